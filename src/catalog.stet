@@ -1,0 +1,134 @@
+// Reads the catalog, and checks each database's part of it.
+import json { Json }
+import ./database { Backup, ByteCount, Database, File, Parent, Segment }
+import ./timeline { Mark, Position }
+
+// How far the clock that dated a file may be ahead of ours.
+const clock_tolerance: Duration = 1m
+
+// Increments have a list of their own, so that one with no parent can't pass for a full backup.
+pub data FullRow is Json { file: Text, size: ByteCount, time: Moment, position: Position }
+
+pub data IncrementRow is Json {
+  file: Text,
+  size: ByteCount,
+  time: Moment,
+  position: Position,
+  parent: Text,
+}
+
+pub data LogRow is Json {
+  file: Text,
+  size: ByteCount,
+  time: Moment,
+  start: Position,
+  end: Position,
+} where start <= end, "a log segment can't end before it starts"
+
+pub data Entry is Json {
+  customer: Text,
+  name: Text,
+  created: Moment? = none,
+  full: List<FullRow> = [],
+  incremental: List<IncrementRow> = [],
+  log: List<LogRow> = [],
+}
+
+data Catalog is Json { databases: List<Entry> }
+
+pub data Unreadable { reason: Text }
+
+// Why nothing that an entry says can be relied on. The other entries aren't affected.
+pub data Unsound { reason: Text }
+
+// Returns the entries in order of customer, and then of name.
+pub fn parse(source: [u8]) -> List<Entry> {
+  var catalog = json.decode_strict<Catalog>(source) catch e { fail Unreadable { reason: "{e}" } }
+  var entries = take catalog.databases
+  entries.sort_by(entry => (entry.customer[..], entry.name[..]))
+  for i in 1..entries.size {
+    if entries[i].is_named(entries[i - 1].customer, entries[i - 1].name) {
+      fail Unreadable { reason: "{entries[i].title()} is listed twice" }
+    }
+  }
+
+  entries
+}
+
+pub fn Entry.is_named(self, customer: Str, name: Str) -> Bool {
+  @customer == customer and @name == name
+}
+
+pub fn Entry.title(self) -> Text { "{@customer}/{@name}" }
+
+pub fn Entry.to_database(self, now: Moment) -> Database {
+  segments = @log.map(row => Segment {
+    file: File { name: row.file, size: row.size },
+    start: row.start,
+    mark: Mark { time: row.time, position: row.end },
+  })
+
+  checked = Database(@created, @linked_backups(), segments) catch timeline.Rewind(rewind) {
+    fail Unsound {
+      reason: "the log goes back from {place(rewind.earlier)} to {place(rewind.later)}",
+    }
+  }
+
+  check_files(checked.files())
+  if @created is some(created) { check_date(created, now) }
+  if checked.timeline.marks.last() is some(newest) { check_date(newest.time, now) }
+  checked
+}
+
+fn place(mark: Mark) -> Text { "position {mark.position} at {timeline.format(mark.time)}" }
+
+// Returns the backups, oldest first, with each parent's name replaced by its index.
+fn Entry.linked_backups(self) -> List<Backup> {
+  var backups = @full.map(row => Backup {
+    file: File { name: row.file, size: row.size },
+    mark: Mark { time: row.time, position: row.position },
+    parent: :nothing,
+  })
+
+  backups += @incremental.map(row => Backup {
+    file: File { name: row.file, size: row.size },
+    mark: Mark { time: row.time, position: row.position },
+    parent: :unlisted(row.parent),
+  })
+
+  backups.sort_by(backup => (backup.mark.time, backup.mark.position))
+
+  var indexes = Map<Text, Size>()
+  for index, backup in backups { indexes[backup.file.name] = index }
+
+  for index in 0..backups.size {
+    :unlisted(name) = backups[index].parent else continue
+    parent = indexes.get(name) else continue
+    if backups[parent].mark.time >= backups[index].mark.time {
+      fail Unsound { reason: "{backups[index].file.name} isn't newer than its parent, {name}" }
+    }
+
+    backups[index].parent = :backup(parent)
+  }
+
+  backups
+}
+
+fn check_files(files: [File]) {
+  var names = Set<Str>(), total = 0
+  for file in files {
+    if not names.add(file.name) { fail Unsound { reason: "{file.name} is listed twice" } }
+
+    // No download can then be too large to add up.
+    total = total.checked_add(file.size)
+      else fail Unsound { reason: "its files add up to 8 EiB or more" }
+  }
+}
+
+// A segment that's dated in the future would vouch for changes that haven't been made yet, and a
+// database that's created in the future would be promised nothing.
+fn check_date(date: Moment, now: Moment) {
+  if date > now + clock_tolerance {
+    fail Unsound { reason: "{timeline.format(date)} is in the future" }
+  }
+}

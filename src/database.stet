@@ -1,0 +1,39 @@
+// What the catalog says about one database, once it's known not to contradict itself.
+import ./timeline { Mark, Position, Timeline }
+
+pub type ByteCount = Int where it >= 0
+
+pub data File { name: Text, size: ByteCount }
+
+// What a backup is applied to.
+pub type Parent =
+  | nothing         // It's a full backup.
+  | backup(Size)    // An earlier backup, by its index.
+  | unlisted(Text)  // A file that the catalog doesn't have among this database's backups.
+
+pub data Backup { file: File, mark: Mark, parent: Parent }
+
+// Holds the log from `start` up to, but not including, the position of its mark.
+pub data Segment { file: File, start: Position, mark: Mark }
+
+pub fn Segment.end(self) -> Position { @mark.position }
+
+pub type Database {
+  pub readonly created: Moment?,
+  pub readonly backups: List<Backup>,  // oldest first
+  pub readonly segments: List<Segment>,
+  pub readonly timeline: Timeline,
+}
+
+pub fn Database.new(
+  created: Moment?,
+  take backups: List<Backup>,
+  take segments: List<Segment>,
+) -> Database {
+  marks = backups.map(backup => backup.mark) + segments.map(segment => segment.mark)
+  Database { created, backups, segments, timeline: Timeline.of(marks) }
+}
+
+pub fn Database.files(self) -> List<File> {
+  @backups.map(backup => backup.file) + @segments.map(segment => segment.file)
+}
