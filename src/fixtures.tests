@@ -1,6 +1,8 @@
 // Short ways to write a database in a test. A time is a number of hours into February 2027.
 import ./catalog { Entry, FullRow, IncrementRow, LogRow }
 import ./database { Database }
+import ./inventory { Inventory }
+import ./timeline { Period }
 
 pub fn hour(count: Int) -> Moment { Moment.from_seconds(1_801_440_000) + 1h * count }
 
@@ -21,3 +23,29 @@ pub fn entry(full: [FullRow] = [], incremental: [IncrementRow] = [], log: [LogRo
 }
 
 pub fn checked(of: Entry) -> Database { of.to_database(now: hour(600)) }
+
+pub fn hours(first: Int, last: Int) -> Period { Period { first: hour(first), last: hour(last) } }
+
+// The moments strictly between two hours.
+pub fn between(after: Int, before: Int) -> Period {
+  Period { first: hour(after) + 1us, last: hour(before) - 1us }
+}
+
+// Storage that holds all of a database's files but the `lost` ones.
+pub fn storage(of: Database, lost: [Str] = []) -> Inventory {
+  var stored = Inventory()
+  for file in of.files() {
+    if not lost.has(file.name) { stored.record(file.name, file.size) }
+  }
+
+  stored
+}
+
+// A full backup at hour 0, increments at hours 2 and 4, and a segment of ten positions each hour.
+pub fn six_hours() -> Entry {
+  entry(
+    [full("f0", 0, 0)],
+    [increment("i2", "f0", 2, 20), increment("i4", "i2", 4, 40)],
+    List.filled_by(6, i => segment("l{i + 1}", i + 1, i * 10, i * 10 + 10)),
+  )
+}

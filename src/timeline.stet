@@ -6,6 +6,9 @@ pub type Position = Int where it >= 0
 // Says that the log had reached `position` at `time`. Every backup and log segment leaves one.
 pub data Mark { time: Moment, position: Position }
 
+// The moments from `first` to `last`, including both. Moments are a microsecond apart.
+pub data Period { first: Moment, last: Moment }
+
 // Two marks that say that the log went backward.
 pub data Rewind { earlier: Mark, later: Mark }
 
@@ -20,6 +23,27 @@ pub fn Timeline.of(take marks: List<Mark>) -> Timeline {
   }
 
   Timeline { marks }
+}
+
+// Returns how far the log has to be replayed to be sure of every change up to `moment`, or none if
+// the catalog ends before then. Between two marks, any change might be anywhere up to the later
+// one. Where several marks share a moment, that moment takes the furthest of them.
+pub fn Timeline.position_needed(self, moment: Moment) -> Position? {
+  next = @marks.partition_point(mark => mark.time <= moment)
+  if next > 0 and @marks[next - 1].time == moment { return @marks[next - 1].position }
+  @marks.get(next)?.position
+}
+
+// Returns the end of the stretch from `moment` to `limit` in which no mark is reached or left
+// behind. Either all of that stretch can be restored, or none of it.
+pub fn Timeline.steady_until(self, moment: Moment, limit: Moment) -> Moment {
+  next = @marks.get(@marks.partition_point(mark => mark.time < moment)) else return limit
+  if next.time == moment { moment } else { min(next.time - 1us, limit) }
+}
+
+// Returns the period from the oldest mark to the newest. Nothing outside it can be restored.
+pub fn Timeline.span(self) -> Period? {
+  Period { first: (try @marks.first()).time, last: (try @marks.last()).time }
 }
 
 // Writes RFC 3339 in UTC, with a fraction of a second only if there is one.

@@ -1,0 +1,13 @@
+// What storage is known to hold.
+import ./database { ByteCount, File }
+
+pub type Inventory { pub readonly sizes: Map<Text, ByteCount> = Map() }
+
+pub fn Inventory.new() -> Inventory { Inventory {} }
+
+// Notes the size that storage has for a file, or that it has no such file.
+pub fn Inventory.record(edit self, name: Str, size: ByteCount?) {
+  if size is some(bytes) { @sizes[name] = bytes } else { @sizes.swap_remove(name) }
+}
+
+pub fn Inventory.holds(self, file: File) -> Bool { @sizes.get(file.name) == file.size }

@@ -1,0 +1,99 @@
+// Small generated databases, and a slow model of SPEC.md that uses none of the program's logic.
+import ./catalog { Entry, LogRow }
+import ./fixtures { entry, full, hour, increment, segment }
+import ./inventory { Inventory }
+
+// With such small steps, files often tie, overlap, hold nothing or leave a hole.
+pub type Step = Int where 0 <= it <= 2
+pub type Bytes = Int where 0 <= it <= 9
+pub type Kind = full | increment(skipped: Step) | next_segment | other_segment(Step, Step)
+pub type Fate = stored | also_stored | stored_too | lost | resized
+pub data Event { hours: Step, positions: Step, kind: Kind, size: Bytes, fate: Fate }
+
+pub data World { entry: Entry, sizes: Map<Text, Int>, last_hour: Int }
+
+// Each event adds one file. Only the first ten count, since the model tries every set of segments.
+pub fn world(events: [Event]) -> World {
+  var rows = entry(), sizes = Map<Text, Int>(), backups = List<(Text, Int)>()
+  var at = 0, position = 0, logged = 0
+  for index, event in events.first_items(10) {
+    name = "file{index}"
+    at += event.hours
+    position += event.positions
+    match event.kind {
+      :full => rows.full.insert(0, full(name, at, position, event.size))
+      :increment(skipped) => {
+        older = backups.filter(((_, taken)) => taken < at)
+        parent = older.get(older.size - 1 - skipped)?.0 else "unlisted"
+        rows.incremental.insert(0, increment(name, parent, at, position, event.size))
+      }
+      :next_segment => rows.log.push(segment(name, at, logged, position, event.size))
+      :other_segment(a, b) => {
+        rows.log.insert(0, segment(name, at, max(position - a - b, 0), position, event.size))
+      }
+    }
+
+    if event.kind is :full | :increment(_) { backups.push((name, at)) } else { logged = position }
+    if event.fate is not :lost {
+      sizes[name] = event.size + if event.fate is :resized { 1 } else { 0 }
+    }
+  }
+
+  World { entry: rows, sizes, last_hour: at }
+}
+
+pub fn World.inventory(self) -> Inventory {
+  var stored = Inventory()
+  for name, size in @sizes { stored.record(name, size) }
+  stored
+}
+
+// Every hour, the moments on each side of it, and every half hour.
+pub fn World.moments(self) -> List<Moment> {
+  var moments = List<Moment>()
+  for at in -1..=@last_hour + 1 {
+    moments.extend([hour(at) - 1us, hour(at), hour(at) + 1us, hour(at) + 30m])
+  }
+
+  moments
+}
+
+pub fn World.has(self, name: Str, size: Int) -> Bool { @sizes.get(name) == size }
+
+// Returns the size of a backup and all that it's built on, or none if any of that is missing.
+fn World.chain_size(self, name: Str) -> Int? {
+  if @entry.full.first_where(row => row.file == name) is some(row) {
+    return if @has(name, row.size) { row.size } else { none }
+  }
+
+  row = try @entry.incremental.first_where(each => each.file == name)
+  if @has(name, row.size) { row.size + try @chain_size(row.parent) } else { none }
+}
+
+fn World.backups(self) -> List<(Text, Moment, Int)> {
+  fulls: List<(Text, Moment, Int)> = @entry.full.map(row => (row.file, row.time, Int(row.position)))
+  fulls + @entry.incremental.map(row => (row.file, row.time, Int(row.position)))
+}
+
+// Whether the catalog shows that every change up to `moment` comes before `position`.
+pub fn World.is_far_enough(self, position: Int, moment: Moment) -> Bool {
+  marks = @backups().map(((_, at, reached)) => (at, reached))
+    + @entry.log.map(row => (row.time, Int(row.end)))
+  marks.any(((at, reached)) => at >= moment and reached <= position)
+    and marks.all(((at, reached)) => at > moment or reached <= position)
+}
+
+fn replayed(start: Int, segments: [LogRow]) -> Int {
+  var position = start
+  while segments.any(row => row.start <= position < row.end) { position += 1 }
+  position
+}
+
+pub fn World.can_restore(self, moment: Moment) -> Bool {
+  stored = @entry.log.filter(row => @has(row.file, row.size))
+  @backups().any(((name, at, position)) => {
+    at <= moment
+      and @chain_size(name) is not none
+      and @is_far_enough(replayed(position, stored), moment)
+  })
+}
