@@ -1,4 +1,5 @@
 // What the catalog says about one database, once it's known not to contradict itself.
+import ./positions { Range }
 import ./timeline { Mark, Position, Timeline }
 
 pub type ByteCount = Int where it >= 0
@@ -17,6 +18,8 @@ pub data Backup { file: File, mark: Mark, parent: Parent }
 pub data Segment { file: File, start: Position, mark: Mark }
 
 pub fn Segment.end(self) -> Position { @mark.position }
+
+pub fn Segment.range(self) -> Range { Range { start: @start, end: @end() } }
 
 pub type Database {
   pub readonly created: Moment?,

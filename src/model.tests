@@ -10,7 +10,15 @@ pub type Kind = full | increment(skipped: Step) | next_segment | other_segment(S
 pub type Fate = stored | also_stored | stored_too | lost | resized
 pub data Event { hours: Step, positions: Step, kind: Kind, size: Bytes, fate: Fate }
 
-pub data World { entry: Entry, sizes: Map<Text, Int>, last_hour: Int }
+pub data World {
+  entry: Entry,
+  sizes: Map<Text, Int>,
+  last_hour: Int,
+
+  // A test sets these to suppose that what the catalog lacks has been found.
+  has_unlisted_parents: Bool = false,
+  unlisted_positions: List<Int> = [],
+}
 
 // Each event adds one file. Only the first ten count, since the model tries every set of segments.
 pub fn world(events: [Event]) -> World {
@@ -62,6 +70,7 @@ pub fn World.has(self, name: Str, size: Int) -> Bool { @sizes.get(name) == size 
 
 // Returns the size of a backup and all that it's built on, or none if any of that is missing.
 fn World.chain_size(self, name: Str) -> Int? {
+  if name == "unlisted" and @has_unlisted_parents { return 0 }
   if @entry.full.first_where(row => row.file == name) is some(row) {
     return if @has(name, row.size) { row.size } else { none }
   }
@@ -75,6 +84,10 @@ fn World.backups(self) -> List<(Text, Moment, Int)> {
   fulls + @entry.incremental.map(row => (row.file, row.time, Int(row.position)))
 }
 
+pub fn World.has_backup_by(self, moment: Moment) -> Bool {
+  @backups().any(((_, at, _)) => at <= moment)
+}
+
 // Whether the catalog shows that every change up to `moment` comes before `position`.
 pub fn World.is_far_enough(self, position: Int, moment: Moment) -> Bool {
   marks = @backups().map(((_, at, reached)) => (at, reached))
@@ -83,9 +96,12 @@ pub fn World.is_far_enough(self, position: Int, moment: Moment) -> Bool {
     and marks.all(((at, reached)) => at > moment or reached <= position)
 }
 
-fn replayed(start: Int, segments: [LogRow]) -> Int {
+fn World.replayed(self, start: Int, segments: [LogRow]) -> Int {
   var position = start
-  while segments.any(row => row.start <= position < row.end) { position += 1 }
+  while segments.any(row => row.start <= position < row.end) or @unlisted_positions.has(position) {
+    position += 1
+  }
+
   position
 }
 
@@ -94,6 +110,6 @@ pub fn World.can_restore(self, moment: Moment) -> Bool {
   @backups().any(((name, at, position)) => {
     at <= moment
       and @chain_size(name) is not none
-      and @is_far_enough(replayed(position, stored), moment)
+      and @is_far_enough(@replayed(position, stored), moment)
   })
 }

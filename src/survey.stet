@@ -1,7 +1,7 @@
 // Works out which moments of a database can be restored from what storage holds.
 import ./database { Database }
 import ./inventory { Inventory }
-import ./positions { PositionSet, Range }
+import ./positions { PositionSet }
 import ./timeline { Mark, Period }
 
 pub type Survey {
@@ -44,7 +44,7 @@ fn marks_of_usable(database: Database, is_usable: [Bool]) -> List<Mark> {
 
 fn stored_log(database: Database, inventory: Inventory) -> PositionSet {
   stored = database.segments.filter(segment => inventory.holds(segment.file))
-  PositionSet.of(stored.map(segment => Range { start: segment.start, end: segment.end() }))
+  PositionSet.of(stored.map(segment => segment.range()))
 }
 
 // Returns the mark of the newest usable backup at or before `moment`. It needs the least of the

@@ -1,0 +1,129 @@
+// Finds what's missing behind each gap.
+import ./database { File, Segment }
+import ./positions { PositionSet, Range }
+import ./survey { Survey }
+import ./timeline { Mark, Period, Position }
+
+pub type Cause =
+  | no_backup  // The catalog has none that's old enough for the gap's first moment.
+  | missing_backup(File)
+  | unlisted_parent(name: Text, child: Text)
+  | missing_segment(Segment)
+  | unlisted_log(Range)  // No segment in the catalog has these positions.
+  | catalog_ends(Mark)   // The catalog says nothing of the time after this mark.
+
+pub type Gap { pub readonly period: Period, pub readonly causes: List<Cause> }
+  where not causes.is_empty()
+
+// Returns the gaps in `window`, oldest first.
+pub fn explain(found: Survey, window: Period) -> List<Gap> {
+  log = LogFaults(found)
+  found.gaps_within(window).map(period => Gap { period, causes: causes_of(period, found, log) })
+}
+
+fn causes_of(gap: Period, found: Survey, log: LogFaults) -> List<Cause> {
+  backups = found.database.backups[..]
+  taken_before = backups.partition_point(backup => backup.mark.time <= gap.first)
+  taken_by_end = backups.partition_point(backup => backup.mark.time <= gap.last)
+
+  var causes = List<Cause>()
+  if taken_before == 0 { causes.push(:no_backup) }
+
+  if found.base(gap.first) is some(base) {
+    // A broken backup is only to blame if it would have got past the log's first hole.
+    hole = found.stored_log.first_hole(base.position)
+    before_hole = backups[..taken_by_end].partition_point(backup => backup.mark.position <= hole)
+    causes += chain_faults(found, before_hole, taken_by_end)
+    causes += log.faults(found, base.position, gap.last)
+  } else if taken_by_end > 0 {
+    // No backup is usable, so blame the one that a restore would have begun with.
+    wanted = max(taken_before - 1, 0)
+    causes += chain_faults(found, wanted, taken_by_end)
+    causes += log.faults(found, backups[wanted].mark.position, gap.last)
+  }
+
+  if found.database.timeline.marks.last() is some(newest) and newest.time < gap.last {
+    causes.push(:catalog_ends(newest))
+  }
+
+  causes
+}
+
+// Returns what's missing from the chains of the backups from index `start` up to `end`.
+fn chain_faults(found: Survey, start: Int, end: Int) -> List<Cause> {
+  backups = found.database.backups[..]
+  var broken = Set<Int>()
+  for tip in start..end {
+    var index = tip
+    while not found.is_usable[index] and broken.add(index) {
+      :backup(parent) = backups[index].parent else break
+      index = parent
+    }
+  }
+
+  var causes = List<Cause>()
+  for index in broken.keys().sorted() {
+    backup = backups[index]
+    if backup.parent is :unlisted(name) { causes.push(:unlisted_parent(name, backup.file.name)) }
+    if not found.inventory.holds(backup.file) { causes.push(:missing_backup(backup.file)) }
+  }
+
+  causes
+}
+
+// Finds the faults in a stretch of the log without reading all of it for each gap.
+type LogFaults {
+  listed: PositionSet,     // what the catalog has, whether it's stored or not
+  missing: List<Segment>,  // in order of their starts
+  furthest: List<Int>,     // for each of those, the greatest end among it and the ones before it
+}
+
+fn LogFaults.new(found: Survey) -> LogFaults {
+  segments = found.database.segments[..]
+  var missing = segments.filter(segment => not found.inventory.holds(segment.file))
+  missing.sort_by(segment => segment.start)
+
+  var furthest = List<Int>(), end = 0
+  for segment in missing {
+    end = max(end, segment.end())
+    furthest.push(end)
+  }
+
+  LogFaults { listed: PositionSet.of(segments.map(segment => segment.range())), missing, furthest }
+}
+
+// Returns what's missing from the log that leads from position `start` to `moment`.
+fn LogFaults.faults(self, found: Survey, start: Position, moment: Moment) -> List<Cause> {
+  history = found.database.timeline
+  end = history.position_needed(moment) else history.marks[history.marks.size - 1].position
+
+  var causes = List<Cause>()
+  for segment in @missing[@furthest.partition_point(each => each <= start)..] {
+    if segment.start >= end { break }
+
+    // It isn't to blame if other segments hold the part of it that's needed.
+    if found.stored_log.first_hole(max(segment.start, start)) < min(segment.end(), end) {
+      causes.push(:missing_segment(segment))
+    }
+  }
+
+  for hole in @listed.holes(Range { start, end }) { causes.push(:unlisted_log(hole)) }
+  causes
+}
+
+// Returns the missing files that none of these gaps names.
+pub fn other_missing_files(found: Survey, gaps: [Gap]) -> List<File> {
+  var named = Set<Text>()
+  for gap in gaps {
+    for cause in gap.causes {
+      match cause {
+        :missing_backup(file) => named.add(file.name)
+        :missing_segment(segment) => named.add(segment.file.name)
+        :no_backup | :unlisted_parent(_, _) | :unlisted_log(_) | :catalog_ends(_) => {}
+      }
+    }
+  }
+
+  found.database.files()
+    .filter(file => not found.inventory.holds(file) and not named.has(file.name))
+}

@@ -1,0 +1,88 @@
+import ./catalog { Entry }
+import ./fixtures { checked, entry, full, hour, hours, increment, segment, six_hours, storage }
+import ./model { Event }
+
+fn label(cause: Cause) -> Text {
+  match cause {
+    :no_backup => "no backup"
+    :missing_backup(file) => file.name
+    :unlisted_parent(name, child) => "{name} of {child}"
+    :missing_segment(lost) => lost.file.name
+    :unlisted_log(range) => "{range.start}..{range.end}"
+    :catalog_ends(mark) => "{mark.position}.."
+  }
+}
+
+// Lists each gap's causes, and then the other missing files.
+fn blamed(of: Entry, lost: [Str] = [], window: Period = hours(0, 6)) -> Text {
+  sound = checked(of)
+  stored = storage(sound, lost)
+  found = Survey(sound, stored)
+  gaps = explain(found, window)
+  causes = gaps.map(gap => gap.causes.map(cause => label(cause)).join(", "))
+  "{causes.join("; ")} | {other_missing_files(found, gaps).map(file => file.name).join(", ")}"
+}
+
+test "each gap names its own files" {
+  expect blamed(six_hours()) == " | "
+  expect blamed(six_hours(), lost: ["l1", "l3", "l4"]) == "l1; l3, l4 | "
+  expect blamed(six_hours(), lost: ["f0", "l5"]) == "f0, l5 | "
+}
+
+test "a lost increment is blamed only where it would have helped" {
+  expect blamed(six_hours(), lost: ["i2"]) == " | i2"
+  expect blamed(six_hours(), lost: ["i2", "l3"]) == "i2, l3 | "
+  expect blamed(six_hours(), lost: ["i2", "l5"]) == "l5 | i2"
+}
+
+test "a lost segment isn't blamed if another holds its positions" {
+  var doubled = six_hours()
+  doubled.log.push(segment("copy", 3, 20, 30))
+  expect blamed(doubled, lost: ["l3", "l4"]) == "l4 | l3"
+}
+
+test "what the catalog itself lacks is named" {
+  holed = entry([full("f", 0, 0)], log: [segment("a", 1, 0, 10), segment("b", 6, 25, 30)])
+  expect blamed(holed) == "10..25 | "
+  expect blamed(entry([], [increment("i", "gone", 0, 0)]), window: hours(0, 0)) == "gone of i | "
+  expect blamed(six_hours(), window: hours(-1, 7)) == "no backup; 60.. | "
+  expect blamed(entry()) == "no backup | "
+}
+
+test "what a gap names is missing, and putting it back closes the gap" (events: List<Event>) {
+  world = model.world(events)
+  sound = checked(world.entry)
+  stored = world.inventory()
+  found = Survey(sound, stored)
+  window = hours(each(-1, 2), each(3, 30))
+  for gap in explain(found, window) {
+    var repaired = copy world
+    for cause in gap.causes {
+      match cause {
+        :missing_backup(file) | :missing_segment(Segment { file, .. }) => {
+          expect not world.has(file.name, file.size)
+          repaired.sizes[file.name] = file.size
+        }
+        :unlisted_parent(name, _) => {
+          expect name == "unlisted"
+          repaired.has_unlisted_parents = true
+        }
+        :unlisted_log(range) => for position in range.start..range.end {
+          expect not world.entry.log.any(row => row.start <= position < row.end)
+          repaired.unlisted_positions.push(position)
+        }
+        :no_backup | :catalog_ends(_) => {}
+      }
+    }
+
+    // No file can bring back a moment before the first backup, or after the catalog's end.
+    expect gap.causes.has(:no_backup) == not world.has_backup_by(gap.period.first)
+    expect gap.causes.any(cause => cause is :catalog_ends(_))
+      == (not events.is_empty() and gap.period.last > hour(world.last_hour))
+    for moment in world.moments() {
+      if gap.period.first <= moment <= min(gap.period.last, hour(world.last_hour)) {
+        expect repaired.can_restore(moment) == world.has_backup_by(moment)
+      }
+    }
+  }
+}
