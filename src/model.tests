@@ -113,3 +113,44 @@ pub fn World.can_restore(self, moment: Moment) -> Bool {
       and @is_far_enough(@replayed(position, stored), moment)
   })
 }
+
+// Tries every backup with every set of segments.
+pub fn World.fewest_bytes(self, moment: Moment) -> Int? {
+  stored = @entry.log.filter(row => @has(row.file, row.size))
+  var totals = List<Int>()
+  for (name, at, position) in @backups() {
+    chain = @chain_size(name) else continue
+    if at > moment { continue }
+
+    for mask in 0..1 << stored.size {
+      var chosen = List<LogRow>()
+      for i, row in stored {
+        if ((mask >> i) & 1) == 1 { chosen.push(row) }
+      }
+
+      if @is_far_enough(@replayed(position, chosen), moment) {
+        totals.push(chain + chosen.sum(row => row.size))
+      }
+    }
+  }
+
+  totals.min()
+}
+
+// Applies the files in order, as a restore would, and says whether that reaches `moment`.
+pub fn World.restores(self, names: [Text], moment: Moment) -> Bool {
+  base = @entry.full.first_where(row => row.file == names[0]) else return false
+  var tip = copy base.file, taken = base.time, position = base.position, is_replaying = false
+  for name in names[1..] {
+    if @entry.incremental.first_where(row => row.file == name) is some(row) {
+      if is_replaying or row.parent != tip { return false }
+      (tip, taken, position) = (row.file, row.time, row.position)
+    } else {
+      row = @entry.log.first_where(each => each.file == name) else return false
+      if not row.start <= position <= row.end { return false }
+      (position, is_replaying) = (row.end, true)
+    }
+  }
+
+  taken <= moment and @is_far_enough(position, moment)
+}
