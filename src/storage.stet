@@ -1,0 +1,97 @@
+// Asks the storage server what it holds. Every failure to get an answer is passed on, so that it's
+// never mistaken for a missing file.
+import error
+import json { Json }
+import settings
+import tasks
+import web
+import ./database { ByteCount, File }
+import ./inventory { Inventory }
+
+const lookups_at_once = 8
+
+pub type Storage { api: web.Client }
+
+pub fn configured() -> Storage {
+  url = settings.url("STORAGE_URL") else fail error.bad_request("STORAGE_URL isn't set")
+  auth: web.Auth? = if settings.has("STORAGE_TOKEN") {
+    web.bearer_from_env("STORAGE_TOKEN", url)
+  } else {
+    none
+  }
+
+  // Every call only reads, so any that may do better another time is repeated.
+  retry = web.Retry {
+    max_attempts: 5,
+    statuses: [408, 429, 500, 502, 503, 504],
+    first_delay: 500ms,
+  }
+
+  Storage { api: web.Client { site: web.site(url), auth, timeout: 30s, retry } }
+}
+
+data FileRow is Json { name: Text, size: ByteCount }
+
+data Page is Json { files: List<FileRow>, next_page: Text? }
+
+// Finds out which of these files storage holds. The listing may lag, so any file that it leaves
+// out, or shows with another size, is then looked up by name.
+pub fn Storage.take_inventory(self, files: [File]) -> Inventory {
+  var stored = @list(files)
+  @recheck(edit stored, files.filter(file => not stored.holds(file)))
+  stored
+}
+
+// Replaces what's known of these files with what a lookup of each says now.
+pub fn Storage.recheck(self, edit stored: Inventory, files: [File]) {
+  sizes = tasks.map(files, max_tasks: lookups_at_once, file => @look_up(file.name))
+  for index, file in files { stored.record(file.name, sizes[index]) }
+}
+
+// The name goes in the query, since a path can't carry one such as "a/../b".
+fn Storage.look_up(self, name: Str) -> ByteCount? {
+  row = @api.get_json<FileRow>("/file?name={name}") catch error.Error { code: "404", .. } {
+    return none
+  }
+
+  if row.name != name { fail error.new(502, "a lookup answered for another file") }
+  row.size
+}
+
+// Reads every page of the listing, and keeps what it says about these files.
+fn Storage.list(self, files: [File]) -> Inventory {
+  var stored = Inventory()
+  prefix = common_folder(files) else return stored
+  var wanted = Set<Str>()
+  for file in files { wanted.add(file.name) }
+
+  first_page: Url = "/files?prefix={prefix}"
+  var token: Text? = none, used_tokens = Set<Text>()
+  loop {
+    page = @api.get_json<Page>(first_page.add_query_param("page", token))
+    for row in page.files {
+      if wanted.has(row.name) { stored.record(row.name, row.size) }
+    }
+
+    // A page may be empty without being the last.
+    next = page.next_page else return stored
+    if next.is_empty() { return stored }
+    if not used_tokens.add(next) { fail error.new(502, "the listing goes round in a circle") }
+    token = next
+  }
+}
+
+// Returns the deepest folder that has all these files, such as "acme/orders/", or "" for the top.
+// Returns none if there are no files.
+fn common_folder(files: [File]) -> Str? {
+  var folder = folder_of((try files.first()).name)
+  for file in files {
+    while not file.name.starts_with(folder) { folder = folder_of(folder[..folder.size - 1]) }
+  }
+
+  folder
+}
+
+fn folder_of(name: Str) -> Str {
+  if name.find_last('/') is some(slash) { name[..slash + 1] } else { "" }
+}
