@@ -1,10 +1,221 @@
-// These tests run the real main on a simulated machine.
-import server/scenarios { CommandResult, run_command }
+// These tests run the real main against a fake storage server, on a simulated network and clock.
+// Each begins on 2027-03-01 at 09:00 UTC.
+import json
+import server/scenarios {
+  Behavior, CommandResult, FakeResponse, PeerRequest, Peers, checkpoint, peer_address, run_command,
+  set_peer, set_peer_behavior, start_command, write_file,
+}
+import ./fixtures { entry, full, hour, increment, segment, six_hours }
 
-test "a catalog that can't be read ends the run with 2" with scenarios {
-  scenarios.run(main, autostart: false, files: [("empty", `{"databases": []}`)], () => {
-    expect run_command("empty") == CommandResult {}
-    expect run_command("x")
+with scenarios
+
+// ## The fake storage server
+
+// `listed` is what the listing shows, which may lag behind `files`.
+shared type FakeStorage { files: Map<Text, Int> = Map(), listed: Map<Text, Int> = Map() }
+
+FakeStorage is Peers {
+  fn respond(edit self, request: PeerRequest) -> FakeResponse {
+    if request.header("authorization") != "Bearer placeholder-token" {
+      return FakeResponse { status: 401 }
+    }
+
+    expect request.route[0] == "GET"  // Storage is never changed.
+    match request.route[1..] {
+      ["files"] => page_of(@listed, request.query["prefix"], request.query.get("page") else "")
+      ["file"] if @files.get(request.query["name"]) is some(size) => {
+        FakeResponse { body: file_json(request.query["name"], size) }
+      }
+      else => FakeResponse { status: 404 }
+    }
+  }
+}
+
+fn file_json(name: Str, size: Int) -> Text {
+  json.object().put("name", name).put("size", size).finish()
+}
+
+// A page has up to four files, and its last name is the token for the next.
+fn page_of(listed: Map<Text, Int>, prefix: Str, after: Str) -> FakeResponse {
+  names = listed.keys().filter(name => name.starts_with(prefix) and name > after).sorted()
+  rows = names.first_items(4).map(name => file_json(name, listed[name]))
+  next = if names.size > 4 { names[3][..] } else { "" }
+  FakeResponse { body: json.object().raw_list("files", rows).put("next_page", next).finish() }
+}
+
+with Peers = FakeStorage {}
+
+fn store(name: Str, size: Int) {
+  Peers.files[name] = size
+  Peers.listed[name] = size
+}
+
+fn lose(name: Str) {
+  Peers.files.swap_remove(name)
+  Peers.listed.swap_remove(name)
+}
+
+// ## Running the tool
+
+// Runs a scene that starts with these entries in catalog.json, and all their files in storage.
+fn with_catalog(entries: [Entry], scene: fn()) {
+  for each in entries {
+    for row in each.full { store(row.file, row.size) }
+    for row in each.incremental { store(row.file, row.size) }
+    for row in each.log { store(row.file, row.size) }
+  }
+
+  source = json.object().raw_list("databases", entries.map(each => json.encode(each))).finish()
+  variables: [Str] = ["STORAGE_URL={peer_address("storage")}", "STORAGE_TOKEN=placeholder-token"]
+  scenarios.run(
+    main,
+    autostart: false,
+    settings: variables,
+    files: [("catalog.json", source)],
+    scene,
+  )
+}
+
+fn orders() -> Entry { Entry { ..six_hours(), created: hour(0) } }
+
+const report_at_six = "report catalog.json --as-of 2027-02-01T06:05:00Z"
+
+const kept_report = """
+  Promised: 2027-01-25T06:05:00Z to 2027-02-01T06:00:00Z
+
+  acme/orders: promise kept
+    restorable 2027-02-01T00:00:00Z to 2027-02-01T06:00:00Z
+
+  1 database: 1 kept, 0 broken, 0 not checked
+
+  """
+
+// ## The report
+
+test "a promise is kept when every file is stored, and then nothing is looked up" {
+  with_catalog([orders()], () => {
+    since = checkpoint()
+    expect run_command(report_at_six) == CommandResult { stdout: kept_report }
+    expect since.outgoing_calls("GET /files?").size == 3
+    expect since.outgoing_calls("GET /file?").is_empty()
+  })
+}
+
+test "the report has every kind of finding" {
+  holed = entry(
+    [full("h/f", 1, 0)],
+    [increment("h/i", "h/gone", 3, 20)],
+    [segment("h/a", 2, 0, 10), segment("h/b", 5, 25, 30)],
+  )
+  rewound = entry([full("r/f", 1, 5), full("r/g", 2, 4)])
+  entries = [orders(), Entry { ..holed, name: "holed" }, Entry { ..rewound, customer: "zed" }]
+  with_catalog(entries, () => {
+    lose("l1")
+    store("l5", 7)
+    lose("i4")
+    expected = """
+      Promised: 2027-01-25T06:05:00Z to 2027-02-01T06:00:00Z
+
+      acme/holed: PROMISE BROKEN
+        restorable 2027-02-01T01:00:00Z to 2027-02-01T02:00:00Z
+        gap 2027-01-25T06:05:00Z to 2027-02-01T00:59:59.999999Z
+          the catalog has no full backup from before this gap
+        gap 2027-02-01T02:00:00.000001Z to 2027-02-01T06:00:00Z
+          backup h/gone, the parent of h/i, isn't in the catalog
+          log positions [10, 25): not in the catalog
+          log from position 30 on: the catalog ends at 2027-02-01T05:00:00Z
+
+      acme/orders: PROMISE BROKEN
+        restorable 2027-02-01T00:00:00Z only
+        restorable 2027-02-01T02:00:00Z to 2027-02-01T04:00:00Z
+        gap 2027-02-01T00:00:00.000001Z to 2027-02-01T01:59:59.999999Z
+          log positions [0, 10): l1 isn't in storage
+        gap 2027-02-01T04:00:00.000001Z to 2027-02-01T06:00:00Z
+          log positions [40, 50): l5 has 7 bytes in storage, and should have 10
+        warning: i4 isn't in storage
+
+      zed/orders: NOT CHECKED
+        in the catalog, the log goes back from position 5 at 2027-02-01T01:00:00Z to position 4 at 2027-02-01T02:00:00Z
+
+      3 databases: 0 kept, 2 broken, 1 not checked
+
+      """
+    expect run_command(report_at_six) == CommandResult { exit_code: 1, stdout: expected }
+  })
+}
+
+test "the week ends now, less the archive delay" {
+  last_week = entry([full("f", 513, 0)], log: [segment("l", 680, 0, 10)])
+  with_catalog([last_week], () => {
+    expect run_command("report catalog.json").exit_code == 1
+    expect run_command("report catalog.json --archive-delay 61m").exit_code == 0
+    expect run_command("report catalog.json --archive-delay 168h").exit_code == 2
+  })
+}
+
+test "a database that wasn't checked fails the run, and its name can't forge a line" {
+  with_catalog([Entry { ..entry([full("f", 999, 0)]), name: "x: promise kept\nacme/y" }], () => {
+    run = run_command(report_at_six)
+    expect run.exit_code == 1
+    expect run.stdout.contains("\nacme/x: promise kept\u{fffd}acme/y: NOT CHECKED\n")
+  })
+}
+
+test "a listing that lags makes no gap" {
+  with_catalog([orders()], () => {
+    Peers.listed.swap_remove("f0")
+    Peers.listed["l6"] = 3
+    since = checkpoint()
+    expect run_command(report_at_six) == CommandResult { stdout: kept_report }
+    expect since.outgoing_calls("GET /file?").size == 2
+  })
+}
+
+test "if storage doesn't answer, there's no report" {
+  path = each("/files?", "/file?")
+  response = each<scenarios.PeerResponse>(:status(500), :status(403), :stall, :drop)
+  with_catalog([orders()], () => {
+    Peers.listed.swap_remove("l6")
+    set_peer_behavior("storage", Behavior { path, response })
+    run = run_command(report_at_six)
+    expect run.exit_code == 3 and run.stdout == ""
+    expect run.stderr.contains("restorable: can't tell what storage holds: ")
+    expect not run.stderr.contains("placeholder-token")
+  })
+}
+
+test "whatever fails, the report is right or there's none" {
+  with_catalog([orders()], () => {
+    for name in ["f0", "l3", "l6"] { Peers.listed.swap_remove(name) }
+    set_peer("storage", :flaky(30))
+    run = simulate(() => run_command(report_at_six))
+    expect run.stdout == if run.exit_code == 0 { kept_report } else { "" }
+    expect run.exit_code != 1
+  })
+}
+
+test "a catalog that can't be read ends the run with 2" {
+  with_catalog([], () => {
+    expect run_command("report x")
       == CommandResult { exit_code: 2, stderr: "restorable: \"x\": no such file or folder\n" }
+
+    write_file("cut.json", `{"databases": [`)
+    run = run_command("report cut.json")
+    expect run.exit_code == 2 and run.stderr.starts_with("restorable: cut.json: ")
+  })
+}
+
+test "the storage server has to be named" {
+  scenarios.run(main, autostart: false, () => {
+    expect run_command("report x")
+      == CommandResult { exit_code: 2, stderr: "restorable: STORAGE_URL isn't set\n" }
+  })
+}
+
+test "a report that can't be written ends the run with 4" {
+  with_catalog([orders()], () => {
+    process = start_command(report_at_six)
+    process.close_output()
+    expect process.wait_for_exit(1m) == 4
   })
 }

@@ -1,0 +1,41 @@
+// Puts findings into words.
+import printf
+import ./database { File }
+import ./gaps { Cause, Gap }
+import ./inventory { Inventory }
+import ./positions { Range }
+import ./timeline { Period }
+
+// Customers choose some of the names, so none may start a line of its own or control a terminal.
+pub fn line(text: Str) -> Text { printf.replace_control_chars(text) + "\n" }
+
+pub fn period(of: Period) -> Text {
+  first = timeline.format(of.first)
+  if of.first == of.last { "{first} only" } else { "{first} to {timeline.format(of.last)}" }
+}
+
+pub fn causes(of: Gap, stored: Inventory) -> Text {
+  of.causes.map(each => line("    {cause(each, stored)}")).join("")
+}
+
+fn cause(of: Cause, stored: Inventory) -> Text {
+  match of {
+    :no_backup => "the catalog has no full backup from before this gap"
+    :missing_backup(file) => "backup {missing_file(file, stored)}"
+    :unlisted_parent(name, child) => "backup {name}, the parent of {child}, isn't in the catalog"
+    :missing_segment(segment) => {
+      "log {positions(segment.range())}: {missing_file(segment.file, stored)}"
+    }
+    :unlisted_log(range) => "log {positions(range)}: not in the catalog"
+    :catalog_ends(mark) => {
+      "log from position {mark.position} on: the catalog ends at {timeline.format(mark.time)}"
+    }
+  }
+}
+
+pub fn missing_file(file: File, stored: Inventory) -> Text {
+  size = stored.sizes.get(file.name) else return "{file.name} isn't in storage"
+  "{file.name} has {size.with_noun("byte", "bytes")} in storage, and should have {file.size.with_commas()}"
+}
+
+fn positions(range: Range) -> Text { "positions [{range.start}, {range.end})" }
