@@ -1,4 +1,5 @@
 // restorable report CATALOG
+// restorable plan CATALOG CUSTOMER DATABASE MOMENT
 //
 // Checks a backup catalog against the storage server at STORAGE_URL.
 import cli
@@ -6,14 +7,18 @@ import error
 import io
 import system
 import ./catalog { Entry }
+import ./download
 import ./promise
 import ./report { Subject }
 import ./storage
+import ./survey { Survey }
 
 // Works out which moments each database can be restored to. STORAGE_URL names the storage server,
 // and STORAGE_TOKEN is its token, if it needs one.
 type Command =
   | report(catalog: cli.File, ReportOptions)  // list restorable periods and broken promises
+  // list the smallest download that restores a moment
+  | plan(catalog: cli.File, customer: Text, database: Text, moment: Moment)
 
 data ReportOptions {
   as_of: Moment?,                            // when the promised week ends, if not now
@@ -63,9 +68,33 @@ fn run_report(file: cli.File, options: ReportOptions) -> Answer {
   Answer { text: written.text, is_good: written.is_all_kept }
 }
 
+fn run_plan(file: cli.File, customer: Str, name: Str, moment: Moment) -> Answer {
+  server = connect()
+  entries = read_catalog(file)
+  entry = entries.first_where(each => each.is_named(customer, name))
+    else fail bad_input("{customer}/{name} isn't in the catalog")
+  title = entry.title()
+  database = entry.to_database(Clock.now()) catch e { fail bad_input("{title}: {e.reason}") }
+
+  var stored = server.take_inventory(database.files()) catch e { fail no_storage(e) }
+  chosen = download.confirmed_plan(server, database, edit stored, moment) catch e {
+    fail no_storage(e)
+  }
+
+  if chosen is some(plan) {
+    Answer { text: download.describe(title, database, moment, plan), is_good: true }
+  } else {
+    Answer {
+      text: download.explain_refusal(title, Survey(database, stored), moment),
+      is_good: false,
+    }
+  }
+}
+
 fn run(command: Command) -> u8 {
   answer = match command {
     :report(file, options) => run_report(file, options)
+    :plan(file, customer, name, moment) => run_plan(file, customer, name, moment)
   }
 
   io.write_stdout(answer.text) catch e {

@@ -119,7 +119,7 @@ test "the report has every kind of finding" {
       acme/holed: PROMISE BROKEN
         restorable 2027-02-01T01:00:00Z to 2027-02-01T02:00:00Z
         gap 2027-01-25T06:05:00Z to 2027-02-01T00:59:59.999999Z
-          the catalog has no full backup from before this gap
+          the catalog has no full backup that's old enough
         gap 2027-02-01T02:00:00.000001Z to 2027-02-01T06:00:00Z
           backup h/gone, the parent of h/i, isn't in the catalog
           log positions [10, 25): not in the catalog
@@ -217,5 +217,83 @@ test "a report that can't be written ends the run with 4" {
     process = start_command(report_at_six)
     process.close_output()
     expect process.wait_for_exit(1m) == 4
+  })
+}
+
+// ## The plan
+
+const plan_at_half_past_two = "plan catalog.json acme orders 2027-02-01T02:30:00Z"
+
+const plan_by_log = """
+  acme/orders can be restored to 2027-02-01T02:30:00Z from 4 files, 1,030 bytes
+    full 1000 f0
+    log 10 l1
+    log 10 l2
+    log 10 l3
+
+  """
+
+const plan_by_increment = """
+  acme/orders can be restored to 2027-02-01T02:30:00Z from 3 files, 1,110 bytes
+    full 1000 f0
+    incremental 100 i2
+    log 10 l3
+
+  """
+
+test "the plan is the smallest, even if the listing doesn't show all of it yet" {
+  with_catalog([orders()], () => {
+    expect run_command(plan_at_half_past_two) == CommandResult { stdout: plan_by_log }
+
+    Peers.listed.swap_remove("l1")
+    expect run_command(plan_at_half_past_two) == CommandResult { stdout: plan_by_log }
+  })
+}
+
+test "a plan never has a file that's gone, even if the listing still shows it" {
+  with_catalog([orders()], () => {
+    Peers.files.swap_remove("l1")
+    expect run_command(plan_at_half_past_two) == CommandResult { stdout: plan_by_increment }
+
+    Peers.files["i2"] = 1
+    expected = """
+      acme/orders can't be restored to 2027-02-01T02:30:00Z
+        backup i2 has 1 byte in storage, and should have 100
+        log positions [0, 10): l1 isn't in storage
+
+      """
+    expect run_command(plan_at_half_past_two) == CommandResult { exit_code: 1, stdout: expected }
+  })
+}
+
+test "a plan asks only about its own database" {
+  other = Entry { ..entry([full("zed/f", 0, 0)]), customer: "zed" }
+  with_catalog([orders(), other], () => {
+    since = checkpoint()
+    expect run_command("plan catalog.json zed orders 2027-02-01T00:00:00Z").exit_code == 0
+    expect since.outgoing_calls("GET /files?prefix=zed%2F").size == 1
+    expect since.outgoing_calls("GET").size == 2
+  })
+}
+
+test "a plan needs a sound database and a moment" {
+  with_catalog([entry([full("f", 1, 5), full("g", 2, 4)])], () => {
+    expect run_command("plan catalog.json acme x 2027-02-01T00:00:00Z")
+      == CommandResult { exit_code: 2, stderr: "restorable: acme/x isn't in the catalog\n" }
+    expect run_command("plan catalog.json acme orders yesterday").exit_code == 2
+
+    run = run_command(plan_at_half_past_two)
+    expect run.exit_code == 2 and run.stderr.contains("acme/orders: the log goes back")
+  })
+}
+
+test "whatever fails, the plan is right or there's none" {
+  with_catalog([orders()], () => {
+    Peers.files.swap_remove("l1")
+    Peers.listed.swap_remove("i2")
+    set_peer("storage", :flaky(30))
+    run = simulate(() => run_command(plan_at_half_past_two))
+    expect run.stdout == if run.exit_code == 0 { plan_by_increment } else { "" }
+    expect run.exit_code != 1
   })
 }

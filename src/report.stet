@@ -64,7 +64,8 @@ fn details(found: Survey, breaches: [gaps.Gap]) -> Text {
   if text.is_empty() { text += line("  nothing is restorable") }
 
   for gap in breaches {
-    text += line("  gap {wording.period(gap.period)}") + wording.causes(gap, found.inventory)
+    text += line("  gap {wording.period(gap.period)}")
+    text += wording.causes(gap, found.inventory, indent: "    ")
   }
 
   for file in gaps.other_missing_files(found, breaches) {

@@ -14,13 +14,13 @@ pub fn period(of: Period) -> Text {
   if of.first == of.last { "{first} only" } else { "{first} to {timeline.format(of.last)}" }
 }
 
-pub fn causes(of: Gap, stored: Inventory) -> Text {
-  of.causes.map(each => line("    {cause(each, stored)}")).join("")
+pub fn causes(of: Gap, stored: Inventory, indent: Str) -> Text {
+  of.causes.map(each => line("{indent}{cause(each, stored)}")).join("")
 }
 
 fn cause(of: Cause, stored: Inventory) -> Text {
   match of {
-    :no_backup => "the catalog has no full backup from before this gap"
+    :no_backup => "the catalog has no full backup that's old enough"
     :missing_backup(file) => "backup {missing_file(file, stored)}"
     :unlisted_parent(name, child) => "backup {name}, the parent of {child}, isn't in the catalog"
     :missing_segment(segment) => {
