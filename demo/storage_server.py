@@ -1,0 +1,62 @@
+"""A stand-in storage server, for the demo and the scripts in test/.
+
+    python3 storage_server.py SIZES.json PORT
+
+SIZES.json maps each file's name to its size. The server stops after five minutes.
+"""
+import bisect
+import json
+import sys
+import threading
+import time
+from http.server import BaseHTTPRequestHandler, ThreadingHTTPServer
+from urllib.parse import parse_qsl, urlsplit
+
+PAGE_SIZE = 1000
+
+
+def start(sizes, port, unlisted=frozenset()):
+    """Serves in the background until this process ends. The listing leaves out `unlisted`."""
+    listed = sorted(sizes.keys() - unlisted)
+
+    def row(name):
+        return {"name": name, "size": sizes[name]}
+
+    class Handler(BaseHTTPRequestHandler):
+        protocol_version = "HTTP/1.1"
+        disable_nagle_algorithm = True
+
+        def do_GET(self):
+            url = urlsplit(self.path)
+            query = dict(parse_qsl(url.query, keep_blank_values=True))
+            if url.path == "/files":
+                first = bisect.bisect_left(listed, query.get("page", query["prefix"]))
+                names = [n for n in listed[first:first + PAGE_SIZE + 1] if n.startswith(query["prefix"])]
+                next_page = names.pop() if len(names) > PAGE_SIZE else None
+                self.reply(200, {"files": [row(name) for name in names], "next_page": next_page})
+            elif url.path == "/file" and query["name"] in sizes:
+                self.reply(200, row(query["name"]))
+            else:
+                self.reply(404, {})
+
+        def reply(self, status, value):
+            body = json.dumps(value).encode()
+            self.send_response(status)
+            self.send_header("content-length", str(len(body)))
+            self.end_headers()
+            self.wfile.write(body)
+
+        def log_message(self, *_):
+            pass
+
+    class Server(ThreadingHTTPServer):
+        request_queue_size = 64
+
+    server = Server(("127.0.0.1", port), Handler)
+    threading.Thread(target=server.serve_forever, daemon=True).start()
+
+
+if __name__ == "__main__":
+    with open(sys.argv[1]) as file:
+        start(json.load(file), int(sys.argv[2]))
+    time.sleep(300)
