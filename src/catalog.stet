@@ -84,6 +84,8 @@ fn place(mark: Mark) -> Text { "position {mark.position} at {timeline.format(mar
 
 // Returns the backups, oldest first, with each parent's name replaced by its index.
 fn Entry.linked_backups(self) -> List<Backup> {
+  claim if succeeds { database.are_sorted(result) }
+
   var backups = @full.map(row => Backup {
     file: File { name: row.file, size: row.size },
     mark: Mark { time: row.time, position: row.position },
@@ -102,6 +104,8 @@ fn Entry.linked_backups(self) -> List<Backup> {
   for index, backup in backups { indexes[backup.file.name] = index }
 
   for index in 0..backups.size {
+    invariant database.are_sorted(backups)
+
     :unlisted(name) = backups[index].parent else continue
     parent = indexes.get(name) else continue
     if backups[parent].mark.time >= backups[index].mark.time {

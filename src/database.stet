@@ -27,12 +27,47 @@ pub type Database {
   pub readonly segments: List<Segment>,
   pub readonly timeline: Timeline,
 }
+  claim are_in_order(@backups)
+
+  // The timeline has every file's mark, and no other.
+  claim every backup in @backups { @timeline.marks.has(backup.mark) }
+  claim every segment in @segments { @timeline.marks.has(segment.mark) }
+  claim every mark in @timeline.marks {
+    (any backup in @backups { backup.mark == mark })
+      or any segment in @segments { segment.mark == mark }
+  }
+
+// Each backup comes after its parent, and after any that's older or at an earlier position.
+pub spec fn are_in_order(backups: [Backup]) -> Bool {
+  every index, backup in backups {
+    (if backup.parent is :backup(parent) { parent < index }) and every earlier in 0..index {
+      backups[earlier].mark.time <= backup.mark.time
+        and backups[earlier].mark.position <= backup.mark.position
+    }
+  }
+}
+
+// As above, but positions only have to be in order where times tie.
+pub spec fn are_sorted(backups: [Backup]) -> Bool {
+  every index, backup in backups {
+    (if backup.parent is :backup(parent) { parent < index }) and every earlier in 0..index {
+      backups[earlier].mark.time < backup.mark.time
+        or (backups[earlier].mark.time == backup.mark.time
+          and backups[earlier].mark.position <= backup.mark.position)
+    }
+  }
+}
 
 pub fn Database.new(
   created: Moment?,
   take backups: List<Backup>,
   take segments: List<Segment>,
 ) -> Database {
+  proved require are_sorted(backups)
+  claim if succeeds {
+    result.created == created and result.backups == old backups and result.segments == old segments
+  }
+
   marks = backups.map(backup => backup.mark) + segments.map(segment => segment.mark)
   Database { created, backups, segments, timeline: Timeline.of(marks) }
 }

@@ -4,13 +4,35 @@ import ./timeline { Position }
 // The positions from `start` up to, but not including, `end`.
 pub data Range { start: Position, end: Position }
 
-// The runs are in order, and there's a hole between each and the next.
 pub type PositionSet { runs: List<Range> }
+  claim are_apart(@runs)
+
+// The runs are in order, and there's a hole between each and the next.
+spec fn are_apart(runs: [Range]) -> Bool {
+  every later, run in runs {
+    run.start < run.end and every earlier in 0..later { runs[earlier].end < run.start }
+  }
+}
+
+pub spec fn is_in(ranges: [Range], position: Int) -> Bool {
+  any range in ranges { range.start <= position < range.end }
+}
+
+pub spec fn PositionSet.has(self, position: Int) -> Bool { is_in(@runs, position) }
 
 pub fn PositionSet.of(take ranges: List<Range>) -> PositionSet {
+  claim every position: Int { result.has(position) == is_in(old ranges, position) }
+
   ranges.sort_by(range => range.start)
   var runs = List<Range>()
-  for range in ranges {
+  for done, range in ranges {
+    invariant are_apart(runs)
+    invariant every run in runs {
+      every later in done..ranges.size { run.start <= ranges[later].start }
+    }
+
+    invariant every position: Int { is_in(runs, position) == is_in(ranges[..done], position) }
+
     if range.end <= range.start { continue }
 
     if runs.last() is some(last) and range.start <= last.end {
@@ -25,6 +47,9 @@ pub fn PositionSet.of(take ranges: List<Range>) -> PositionSet {
 
 // Returns the first position from `start` on that isn't in the set.
 pub fn PositionSet.first_hole(self, start: Position) -> Position {
+  claim result >= start and not @has(result)
+  claim every position in start..result { @has(position) }
+
   index = @runs.partition_point(run => run.end <= start)
   if @runs.get(index) is some(run) and run.start <= start { run.end } else { start }
 }

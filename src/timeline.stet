@@ -1,5 +1,6 @@
 // Relates the moments of one database's life to positions in its change log.
 import time
+import ./rules { is_far_enough }
 
 pub type Position = Int where it >= 0
 
@@ -13,10 +14,30 @@ pub data Period { first: Moment, last: Moment }
 pub data Rewind { earlier: Mark, later: Mark }
 
 pub type Timeline { pub readonly marks: List<Mark> }
+  claim is_in_order(@marks)
+
+pub spec fn is_in_order(marks: [Mark]) -> Bool {
+  every later in 0..marks.size {
+    every earlier in 0..later {
+      marks[earlier].time <= marks[later].time and marks[earlier].position <= marks[later].position
+    }
+  }
+}
 
 pub fn Timeline.of(take marks: List<Mark>) -> Timeline {
+  claim if succeeds { is_permutation(result.marks, old marks) }
+  claim fails == any earlier in old marks {
+    any later in old marks {
+      earlier.time < later.time and earlier.position > later.position
+    }
+  }
+
   marks.sort_by(mark => (mark.time, mark.position))
   for i in 1..marks.size {
+    invariant every later in 0..min(i, marks.size) {
+      every earlier in 0..later { marks[earlier].position <= marks[later].position }
+    }
+
     if marks[i].position < marks[i - 1].position {
       fail Rewind { earlier: marks[i - 1], later: marks[i] }
     }
@@ -29,6 +50,11 @@ pub fn Timeline.of(take marks: List<Mark>) -> Timeline {
 // the catalog ends before then. Between two marks, any change might be anywhere up to the later
 // one. Where several marks share a moment, that moment takes the furthest of them.
 pub fn Timeline.position_needed(self, moment: Moment) -> Position? {
+  claim if result is some(needed) { is_far_enough(@marks, needed, moment) }
+  claim every position: Int {
+    is_far_enough(@marks, position, moment) == (result is some(needed) and needed <= position)
+  }
+
   next = @marks.partition_point(mark => mark.time <= moment)
   if next > 0 and @marks[next - 1].time == moment { return @marks[next - 1].position }
   @marks.get(next)?.position
@@ -37,12 +63,19 @@ pub fn Timeline.position_needed(self, moment: Moment) -> Position? {
 // Returns the end of the stretch from `moment` to `limit` in which no mark is reached or left
 // behind. Either all of that stretch can be restored, or none of it.
 pub fn Timeline.steady_until(self, moment: Moment, limit: Moment) -> Moment {
+  claim if moment <= limit { moment <= result <= limit }
+  claim result == moment or every mark in @marks { mark.time < moment or mark.time > result }
+
   next = @marks.get(@marks.partition_point(mark => mark.time < moment)) else return limit
   if next.time == moment { moment } else { min(next.time - 1us, limit) }
 }
 
 // Returns the period from the oldest mark to the newest. Nothing outside it can be restored.
 pub fn Timeline.span(self) -> Period? {
+  claim every mark in @marks {
+    result is some(span) and span.first <= mark.time <= span.last
+  }
+
   Period { first: (try @marks.first()).time, last: (try @marks.last()).time }
 }
 
