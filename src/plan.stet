@@ -1,11 +1,52 @@
 // Chooses the smallest download that restores a moment.
+part proofs/plan
+
 import ./cover { Piece }
 import ./database { Database, File }
+import ./inventory { Inventory }
+import ./rules { has_chain, is_far_enough, is_restorable, is_stored }
 import ./survey { Survey }
 
 // A chain of backups, from the full one on, and then log segments in the order to replay them. Each
 // is given by its index in the database.
 pub data Plan { backups: List<Size>, segments: List<Size> }
+
+// These backups are all stored. The first is a full one, and each other is built on the one before.
+pub spec fn is_chain(indexes: [Size], of: Database, stored: Inventory) -> Bool {
+  indexes.size > 0
+    and (every index in indexes {
+      index < of.backups.size and is_stored(stored, of.backups[index].file)
+    })
+    and of.backups[indexes[0]].parent is :nothing
+    and every i in 1..indexes.size { of.backups[indexes[i]].parent == :backup(indexes[i - 1]) }
+}
+
+// Applying the plan's files in order restores `moment`, and storage holds them all.
+pub spec fn Plan.works(self, of: Database, stored: Inventory, moment: Moment) -> Bool {
+  if not is_chain(@backups, of, stored) { return false }
+  if any index in @segments { index >= of.segments.size } { return false }
+
+  tip = of.backups[@backups[@backups.size - 1]].mark
+  end = if @segments.is_empty() { tip } else { of.segments[@segments[@segments.size - 1]].mark }
+  tip.time <= moment
+    and is_far_enough(of.timeline.marks, end.position, moment)
+    and every i, index in @segments {
+      previous = if i == 0 { tip } else { of.segments[@segments[i - 1]].mark }
+      is_stored(stored, of.segments[index].file) and of.segments[index].start <= previous.position
+    }
+}
+
+pub spec fn Plan.bytes(self, of: Database) -> Int {
+  backup_bytes(@backups, of) + log_bytes(@segments, of)
+}
+
+spec fn backup_bytes(indexes: [Size], of: Database) -> Int {
+  indexes.sum(index => if index < of.backups.size { of.backups[index].file.size } else { 0 })
+}
+
+spec fn log_bytes(indexes: [Size], of: Database) -> Int {
+  indexes.sum(index => if index < of.segments.size { of.segments[index].file.size } else { 0 })
+}
 
 // A chain of backups is treated as one piece of log that starts here, before any real position. So
 // every run of pieces from here begins with a chain.
@@ -13,15 +54,52 @@ const origin = -1
 
 // Returns none if the moment can't be restored.
 pub fn smallest(found: Survey, moment: Moment) -> Plan? {
+  claim if result is some(chosen) { chosen.works(found.database, found.inventory, moment) }
+  claim every other: Plan {
+    if other.works(found.database, found.inventory, moment) {
+      result is some(chosen) and chosen.bytes(found.database) <= other.bytes(found.database)
+    }
+  }
+
   needed = try found.database.timeline.position_needed(moment)
-  run = try cover.cheapest(chain_pieces(found, moment) + log_pieces(found), origin, needed)
-  Plan { backups: chain(found.database, run[0].id), segments: run[1..].map(piece => piece.id) }
+  pieces = chain_pieces(found, moment) + log_pieces(found)
+  spec available = pieces
+  prove are_pieces(available, found.database, found.inventory, moment)
+  prove every other: Plan {
+    if other.works(found.database, found.inventory, moment) {
+      any same: cover.Run {
+        cover.leads(same.pieces, available, origin, needed)
+          and cover.total(same.pieces) == other.bytes(found.database)
+      }
+    }
+  } by {
+    plan_is_run(other, available, found.database, found.inventory, moment, needed)
+  }
+
+  run = try cover.cheapest(pieces, origin, needed)
+  chosen = Plan { backups: chain(found, run[0].id), segments: run[1..].map(piece => piece.id) }
+  proof run_is_plan(run, chosen, available, found.database, found.inventory, moment, needed)
+  chosen
 }
 
 fn chain_pieces(found: Survey, moment: Moment) -> List<Piece> {
+  claim every piece in result {
+    is_chain_piece(piece, found.database, found.inventory, moment)
+  }
+
+  claim has_chain_pieces(
+    result, found.database, found.inventory, moment, found.database.backups.size,
+  )
+
   costs = chain_sizes(found.database)
   var pieces = List<Piece>()
   for id, backup in found.database.backups {
+    invariant every piece in pieces {
+      is_chain_piece(piece, found.database, found.inventory, moment)
+    }
+
+    invariant has_chain_pieces(pieces, found.database, found.inventory, moment, id)
+
     if found.is_usable[id] and backup.mark.time <= moment {
       pieces.push(Piece { id, start: origin, end: backup.mark.position, cost: costs[id] })
     }
@@ -31,8 +109,14 @@ fn chain_pieces(found: Survey, moment: Moment) -> List<Piece> {
 }
 
 fn log_pieces(found: Survey) -> List<Piece> {
+  claim every piece in result { is_log_piece(piece, found.database, found.inventory) }
+  claim has_log_pieces(result, found.database, found.inventory, found.database.segments.size)
+
   var pieces = List<Piece>()
   for id, segment in found.database.segments {
+    invariant every piece in pieces { is_log_piece(piece, found.database, found.inventory) }
+    invariant has_log_pieces(pieces, found.database, found.inventory, id)
+
     if found.inventory.holds(segment.file) {
       pieces.push(Piece { id, start: segment.start, end: segment.end(), cost: segment.file.size })
     }
@@ -43,6 +127,9 @@ fn log_pieces(found: Survey) -> List<Piece> {
 
 // Returns the size of each backup together with all that it's built on.
 fn chain_sizes(of: Database) -> List<cover.Cost> {
+  claim result.size == of.backups.size
+    and every index, size in result { size == chain_size(of, index) }
+
   var sizes = List<cover.Cost>()
   for backup in of.backups {
     below = if backup.parent is :backup(parent) { sizes[parent] } else { 0 }
@@ -52,9 +139,18 @@ fn chain_sizes(of: Database) -> List<cover.Cost> {
   sizes
 }
 
-fn chain(of: Database, tip: Size) -> List<Size> {
+fn chain(found: Survey, tip: Size) -> List<Size> {
+  proved require has_chain(found.database, found.inventory, tip)
+  claim is_chain(result, found.database, found.inventory) and result[result.size - 1] == tip
+
   var indexes: List<Size> = [tip], index = tip
-  while of.backups[index].parent is :backup(parent) {
+  while found.database.backups[index].parent is :backup(parent) {
+    invariant indexes.size > 0 and indexes[0] == tip and indexes[indexes.size - 1] == index
+    invariant every each in indexes { has_chain(found.database, found.inventory, each) }
+    invariant every i in 1..indexes.size {
+      found.database.backups[indexes[i - 1]].parent == :backup(indexes[i])
+    }
+
     indexes.push(parent)
     index = parent
   }
@@ -64,5 +160,7 @@ fn chain(of: Database, tip: Size) -> List<Size> {
 
 // Returns the files in the order to apply them.
 pub fn Plan.files(self, of: Database) -> List<File> {
+  claim result.sum(file => file.size) == @bytes(of)
+
   @backups.map(index => of.backups[index].file) + @segments.map(index => of.segments[index].file)
 }
