@@ -4,7 +4,7 @@ part proofs/plan
 import ./cover { Piece }
 import ./database { Database, File }
 import ./inventory { Inventory }
-import ./rules { has_chain, is_far_enough, is_restorable, is_stored }
+import ./rules { has_chain, is_far_enough, is_logged, is_restorable, is_stored, restores }
 import ./survey { Survey }
 
 // A chain of backups, from the full one on, and then log segments in the order to replay them. Each
@@ -52,8 +52,8 @@ spec fn log_bytes(indexes: [Size], of: Database) -> Int {
 // every run of pieces from here begins with a chain.
 const origin = -1
 
-// Returns none if the moment can't be restored.
 pub fn smallest(found: Survey, moment: Moment) -> Plan? {
+  claim (result is not none) == is_restorable(found.database, found.inventory, moment)
   claim if result is some(chosen) { chosen.works(found.database, found.inventory, moment) }
   claim every other: Plan {
     if other.works(found.database, found.inventory, moment) {
@@ -76,9 +76,21 @@ pub fn smallest(found: Survey, moment: Moment) -> Plan? {
     plan_is_run(other, available, found.database, found.inventory, moment, needed)
   }
 
+  prove every tip in 0..found.database.backups.size {
+    every end: Int {
+      if restores(found.database, found.inventory, tip, end, moment) {
+        any run: cover.Run { cover.leads(run.pieces, available, origin, needed) }
+      }
+    }
+  } by {
+    log_has_run(available, found.database, found.inventory, moment, tip, needed)
+  }
+
   run = try cover.cheapest(pieces, origin, needed)
   chosen = Plan { backups: chain(found, run[0].id), segments: run[1..].map(piece => piece.id) }
   proof run_is_plan(run, chosen, available, found.database, found.inventory, moment, needed)
+  proof run_is_logged(run, available, found.database, found.inventory, moment, needed)
+  prove restores(found.database, found.inventory, run[0].id, needed, moment)
   chosen
 }
 

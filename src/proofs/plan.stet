@@ -137,3 +137,69 @@ proof fn run_is_plan(
   log_adds_up(run[1..], chosen.segments, of)
   prove is_far_enough(of.timeline.marks, run[run.size - 1].end, moment)
 }
+
+proof fn run_is_logged(
+  run: [Piece],
+  pieces: [Piece],
+  of: Database,
+  stored: Inventory,
+  moment: Moment,
+  end: Int,
+) {
+  require are_pieces(pieces, of, stored, moment)
+  require cover.leads(run, pieces, origin, end), every i in 1..run.size { run[i].start > origin }
+  claim every position in run[0].end..end { is_logged(of, stored, position) }
+  decreases run.size
+
+  if run.size > 1 {
+    last = run[run.size - 1]
+    prove is_log_piece(last, of, stored)
+    run_is_logged(run[..run.size - 1], pieces, of, stored, moment, last.start)
+  }
+}
+
+// Works back from `end`, taking any stored segment that has the position before it.
+proof fn log_has_run(
+  pieces: [Piece],
+  of: Database,
+  stored: Inventory,
+  moment: Moment,
+  tip: Int,
+  end: Int,
+) {
+  require are_pieces(pieces, of, stored, moment), 0 <= tip < of.backups.size
+  claim if has_chain(of, stored, tip)
+      and of.backups[tip].mark.time <= moment
+      and (every position in of.backups[tip].mark.position..end {
+        is_logged(of, stored, position)
+      }) {
+    any run: cover.Run { cover.leads(run.pieces, pieces, origin, end) }
+  }
+
+  decreases max(end, 0)
+
+  if end <= of.backups[tip].mark.position {
+    if pieces.first_where(piece => piece.id == tip and piece.start == origin) is some(first) {
+      prove cover.leads(cover.Run { pieces: [first] }.pieces, pieces, origin, end)
+    }
+  } else if of.segments.find_where(
+    segment => is_stored(stored, segment.file) and segment.start <= end - 1 < segment.mark.position
+  ) is some(id) {
+    last = log_piece(of, id)
+    log_has_run(pieces, of, stored, moment, tip, last.start)
+    prove every run: cover.Run {
+      if cover.leads(run.pieces, pieces, origin, last.start) {
+        any longer: cover.Run { cover.leads(longer.pieces, pieces, origin, end) }
+      }
+    } by {
+      run_exists(cover.Run { pieces: run.pieces + [last] }, pieces, end)
+    }
+  } else {
+    prove not is_logged(of, stored, end - 1)
+  }
+}
+
+proof fn run_exists(example: cover.Run, pieces: [Piece], end: Int) {
+  require cover.leads(example.pieces, pieces, origin, end)
+  claim any run: cover.Run { cover.leads(run.pieces, pieces, origin, end) }
+}
