@@ -1,6 +1,7 @@
 // Finds what's missing behind each gap.
 import ./database { File, Segment }
 import ./positions { PositionSet, Range }
+import ./rules { is_restorable }
 import ./survey { Survey }
 import ./timeline { Mark, Period, Position }
 
@@ -17,6 +18,13 @@ pub type Gap { pub readonly period: Period, pub readonly causes: List<Cause> }
 
 // Returns the gaps in `window`, oldest first.
 pub fn explain(found: Survey, window: Period) -> List<Gap> {
+  claim every gap in result { gap.period.first <= gap.period.last }
+  claim every moment: Moment {
+    (any gap in result { gap.period.first <= moment <= gap.period.last })
+      == (window.first <= moment <= window.last
+        and not is_restorable(found.database, found.inventory, moment))
+  }
+
   log = LogFaults(found)
   found.gaps_within(window).map(period => Gap { period, causes: causes_of(period, found, log) })
 }

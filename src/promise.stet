@@ -1,5 +1,8 @@
 // The service's promise: a customer can return to any moment in the past week.
+import ./database { Database }
 import ./gaps { Gap }
+import ./inventory { Inventory }
+import ./rules { is_restorable }
 import ./survey { Survey }
 import ./timeline { Period }
 
@@ -12,8 +15,33 @@ pub fn promised_week(as_of: Moment, delay: ArchiveDelay) -> Period {
   Period { first: as_of - week, last: as_of - delay }
 }
 
-// Returns the gaps that break the promise. A database is owed nothing from before it was created.
+// A database is owed nothing from before it was created.
+pub spec fn is_owed(of: Database, promised: Period, moment: Moment) -> Bool {
+  promised.first <= moment <= promised.last
+    and not (of.created is some(created) and moment < created)
+}
+
+pub spec fn is_kept(of: Database, stored: Inventory, promised: Period) -> Bool {
+  every moment: Moment {
+    if is_owed(of, promised, moment) { is_restorable(of, stored, moment) }
+  }
+}
+
+// Returns the gaps that break the promise.
 pub fn breaches(found: Survey, promised: Period) -> List<Gap> {
+  claim result.is_empty() == is_kept(found.database, found.inventory, promised)
+  claim every moment: Moment {
+    (any gap in result { gap.period.first <= moment <= gap.period.last })
+      == (is_owed(found.database, promised, moment)
+        and not is_restorable(found.database, found.inventory, moment))
+  }
+
   first = max(promised.first, found.database.created else promised.first)
-  gaps.explain(found, Period { first, last: promised.last })
+  found_gaps = gaps.explain(found, Period { first, last: promised.last })
+  prove if found_gaps.first() is some(gap) {
+    is_owed(found.database, promised, gap.period.first)
+      and not is_restorable(found.database, found.inventory, gap.period.first)
+  }
+
+  found_gaps
 }

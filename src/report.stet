@@ -35,6 +35,10 @@ data Section { verdict: Verdict, details: Text }
 pub data Report { text: Text, is_all_kept: Bool }
 
 pub fn write(subjects: [Subject], stored: Inventory, promised: Period) -> Report {
+  claim result.is_all_kept == every subject in subjects {
+    subject.contents is :sound(database) and promise.is_kept(database, stored, promised)
+  }
+
   sections = subjects.map(subject => section(subject.contents, stored, promised))
 
   var text = line("Promised: {wording.period(promised)}")
@@ -47,6 +51,9 @@ pub fn write(subjects: [Subject], stored: Inventory, promised: Period) -> Report
 }
 
 fn section(contents: Contents, stored: Inventory, promised: Period) -> Section {
+  claim (result.verdict is :kept)
+    == (contents is :sound(database) and promise.is_kept(database, stored, promised))
+
   match contents {
     :unsound(reason) => Section { verdict: :unchecked, details: line("  in the catalog, {reason}") }
     :sound(database) => {

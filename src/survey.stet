@@ -122,6 +122,7 @@ pub fn Survey.restorable_periods(self) -> List<Period> {
 
 // Returns the parts of `window` that can't be restored, oldest first.
 pub fn Survey.gaps_within(self, window: Period) -> List<Period> {
+  claim every gap in result { gap.first <= gap.last }
   claim every moment: Moment {
     is_during(result, moment)
       == (window.first <= moment <= window.last
@@ -132,6 +133,7 @@ pub fn Survey.gaps_within(self, window: Period) -> List<Period> {
 }
 
 fn Survey.periods_within(self, window: Period, restorable: Bool) -> List<Period> {
+  claim every period in result { period.first <= period.last }
   claim every moment: Moment {
     is_during(result, moment)
       == (window.first <= moment <= window.last
