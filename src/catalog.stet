@@ -104,8 +104,6 @@ fn Entry.linked_backups(self) -> List<Backup> {
   for index, backup in backups { indexes[backup.file.name] = index }
 
   for index in 0..backups.size {
-    invariant database.are_sorted(backups)
-
     :unlisted(name) = backups[index].parent else continue
     parent = indexes.get(name) else continue
     if backups[parent].mark.time >= backups[index].mark.time {

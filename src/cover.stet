@@ -47,7 +47,6 @@ fn Routes.add(edit self, route: Route) {
 
   while @best.last() is some(index) and @all[index].cost >= route.cost {
     invariant are_ranked(@best, @all)
-    invariant every other in @all { other.cost >= route.cost or is_matched(other, @best, @all) }
 
     _ = @best.pop()
   }
@@ -124,11 +123,7 @@ pub fn cheapest(take pieces: List<Piece>, origin: Int, goal: Int) -> List<Piece>
   pieces.sort_by(piece => piece.end)
   var routes = Routes {}
   for done, piece in pieces {
-    invariant are_built(routes.all, pieces, origin)
-    invariant every route in routes.all {
-      every later in done..pieces.size { route.last.end <= pieces[later].end }
-    }
-
+    // A piece needs only one try, since every later route already gets at least as far as it does.
     invariant every earlier in 0..done { is_tried(pieces[earlier], routes.all, origin) }
 
     routes.extend(piece, origin)

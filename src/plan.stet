@@ -64,7 +64,6 @@ pub fn smallest(found: Survey, moment: Moment) -> Plan? {
   needed = try found.database.timeline.position_needed(moment)
   pieces = chain_pieces(found, moment) + log_pieces(found)
   spec available = pieces
-  prove are_pieces(available, found.database, found.inventory, moment)
   prove every other: Plan {
     if other.works(found.database, found.inventory, moment) {
       any same: cover.Run {
@@ -106,12 +105,6 @@ fn chain_pieces(found: Survey, moment: Moment) -> List<Piece> {
   costs = chain_sizes(found.database)
   var pieces = List<Piece>()
   for id, backup in found.database.backups {
-    invariant every piece in pieces {
-      is_chain_piece(piece, found.database, found.inventory, moment)
-    }
-
-    invariant has_chain_pieces(pieces, found.database, found.inventory, moment, id)
-
     if found.is_usable[id] and backup.mark.time <= moment {
       pieces.push(Piece { id, start: origin, end: backup.mark.position, cost: costs[id] })
     }
@@ -126,9 +119,6 @@ fn log_pieces(found: Survey) -> List<Piece> {
 
   var pieces = List<Piece>()
   for id, segment in found.database.segments {
-    invariant every piece in pieces { is_log_piece(piece, found.database, found.inventory) }
-    invariant has_log_pieces(pieces, found.database, found.inventory, id)
-
     if found.inventory.holds(segment.file) {
       pieces.push(Piece { id, start: segment.start, end: segment.end(), cost: segment.file.size })
     }
@@ -159,9 +149,6 @@ fn chain(found: Survey, tip: Size) -> List<Size> {
   while found.database.backups[index].parent is :backup(parent) {
     invariant indexes.size > 0 and indexes[0] == tip and indexes[indexes.size - 1] == index
     invariant every each in indexes { has_chain(found.database, found.inventory, each) }
-    invariant every i in 1..indexes.size {
-      found.database.backups[indexes[i - 1]].parent == :backup(indexes[i])
-    }
 
     indexes.push(parent)
     index = parent

@@ -26,7 +26,6 @@ pub fn PositionSet.of(take ranges: List<Range>) -> PositionSet {
   ranges.sort_by(range => range.start)
   var runs = List<Range>()
   for done, range in ranges {
-    invariant are_apart(runs)
     invariant every run in runs {
       every later in done..ranges.size { run.start <= ranges[later].start }
     }

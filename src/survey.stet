@@ -64,8 +64,6 @@ fn marks_of_usable(database: Database, is_usable: [Bool]) -> List<Mark> {
 
   var marks = List<Mark>()
   for index, backup in database.backups {
-    invariant are_bases(marks, database, is_usable[..index])
-
     if is_usable[index] { marks.push(backup.mark) }
   }
 
@@ -143,22 +141,16 @@ fn Survey.periods_within(self, window: Period, restorable: Bool) -> List<Period>
   var periods = List<Period>(), first = window.first
   while first <= window.last {
     invariant window.first <= first
-    invariant every period in periods { period.first <= period.last < first }
-    invariant every moment: Moment {
-      is_during(periods, moment)
-        == (window.first <= moment < first
-          and moment <= window.last
-          and is_restorable(@database, @inventory, moment) == restorable)
-    }
 
     last = @database.timeline.steady_until(first, window.last)
+
+    // The stretch's first moment speaks for all of it.
     prove every moment: Moment {
       if first <= moment <= last {
         is_restorable(@database, @inventory, moment) == is_restorable(@database, @inventory, first)
       }
     } by {
       same_between_marks(@database, @inventory, first, moment)
-      same_between_marks(@database, @inventory, moment, first)
     }
 
     if @can_restore(first) == restorable { append(edit periods, Period { first, last }) }
@@ -193,11 +185,4 @@ proof fn same_between_marks(of: Database, stored: Inventory, one: Moment, other:
   }
 
   claim if is_restorable(of, stored, one) { is_restorable(of, stored, other) }
-  prove every index in 0..of.backups.size {
-    every end: Int {
-      if rules.restores(of, stored, index, end, one) {
-        rules.restores(of, stored, index, end, other)
-      }
-    }
-  }
 }

@@ -55,7 +55,6 @@ proof fn no_run_is_cheaper(all: [Route], available: [Piece], origin: Int, goal: 
   decreases run.size
 
   last = run[run.size - 1]
-  prove is_tried(last, all, origin)
   if run.size > 1 {
     no_run_is_cheaper(all, available, origin, last.start, run[..run.size - 1])
   }

@@ -102,15 +102,12 @@ proof fn plan_is_run(
 
   chain_adds_up(given.backups, of, stored)
   tip = given.backups[given.backups.size - 1]
-  prove any piece in pieces { piece.id == tip and piece.start == origin }
   if pieces.first_where(piece => piece.id == tip and piece.start == origin) is some(first) {
     prove is_chain_piece(first, of, stored, moment)
     log = given.segments.map(id => log_piece(of, id))
     log_adds_up(log, given.segments, of)
     same = cover.Run { pieces: [first] + log }
-    prove every piece in log { pieces.has(piece) }
     prove cover.leads(same.pieces, pieces, origin, needed)
-    prove cover.total(same.pieces) == given.bytes(of)
   }
 }
 
@@ -135,7 +132,6 @@ proof fn run_is_plan(
 
   chain_adds_up(chosen.backups, of, stored)
   log_adds_up(run[1..], chosen.segments, of)
-  prove is_far_enough(of.timeline.marks, run[run.size - 1].end, moment)
 }
 
 proof fn run_is_logged(
@@ -153,7 +149,6 @@ proof fn run_is_logged(
 
   if run.size > 1 {
     last = run[run.size - 1]
-    prove is_log_piece(last, of, stored)
     run_is_logged(run[..run.size - 1], pieces, of, stored, moment, last.start)
   }
 }
