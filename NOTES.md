@@ -22,3 +22,25 @@ SPEC.md is a brief, so these were decided here. The owner should confirm them.
 4. No file is called missing because the listing lagged, or because storage didn't answer.
 5. The download that I'm given reaches my moment, and no smaller one does.
 6. A promise is never called kept while any moment of it can't be restored, or wasn't checked.
+
+## Other rules
+- A backup restores its own moment with no log. Any other moment needs the log up to the position
+  of the next backup or segment, since the catalog can't say where in between a change falls.
+- If several files have the same time, that moment needs the furthest of their positions.
+- The times and positions of missing files still count. So if they show that a database was idle,
+  that time needs no log.
+- Nothing after a database's newest file is restorable, and that gap names where the catalog ends.
+  A gap before the oldest backup says that there's none old enough. No file would close either.
+- The promise begins at `created`, if that's within the week. The time from then until the first
+  backup is a gap.
+- Restorable periods cover the catalog's whole history, but gaps only the promised week. A plan may
+  be for any moment.
+- An increment whose parent isn't among its database's backups is unusable, even if storage has a
+  file of that name.
+- A missing file that no gap names is a warning, and doesn't change the exit code.
+- A database is not checked if its log goes backward, it lists a file twice, an increment isn't
+  newer than its parent, its sizes add up to 8 EiB, or it has a time more than a minute in the
+  future by the real clock. The others are still reported. Asking for its plan exits with 2.
+- The whole catalog is refused if it's malformed, has an unknown field or lists a database twice.
+- Databases are reported in order of customer, and then of name.
+- A control character in a name is printed as U+FFFD.
