@@ -76,6 +76,16 @@ fn with_catalog(entries: [Entry], scene: fn()) {
   )
 }
 
+// A run that's killed (137) or stopped (143) may already have printed its answer.
+fn expect_right_or_nothing(run: CommandResult, answer: Str) {
+  expect run.exit_code != 1
+  match run.exit_code {
+    0 => expect run.stdout == answer
+    137 | 143 => expect run.stdout == answer or run.stdout == ""
+    else => expect run.stdout == ""
+  }
+}
+
 fn orders() -> Entry { Entry { ..six_hours(), created: hour(0) } }
 
 const report_at_six = "report catalog.json --as-of 2027-02-01T06:05:00Z"
@@ -189,8 +199,7 @@ test "whatever fails, the report is right or there's none" {
     for name in ["f0", "l3", "l6"] { Peers.listed.swap_remove(name) }
     set_peer("storage", :flaky(30))
     run = simulate(() => run_command(report_at_six))
-    expect run.stdout == if run.exit_code == 0 { kept_report } else { "" }
-    expect run.exit_code != 1
+    expect_right_or_nothing(run, kept_report)
   })
 }
 
@@ -293,7 +302,6 @@ test "whatever fails, the plan is right or there's none" {
     Peers.listed.swap_remove("i2")
     set_peer("storage", :flaky(30))
     run = simulate(() => run_command(plan_at_half_past_two))
-    expect run.stdout == if run.exit_code == 0 { plan_by_increment } else { "" }
-    expect run.exit_code != 1
+    expect_right_or_nothing(run, plan_by_increment)
   })
 }
