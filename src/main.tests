@@ -11,8 +11,14 @@ with scenarios
 
 // ## The fake storage server
 
-// `listed` is what the listing shows, which may lag behind `files`.
-shared type FakeStorage { files: Map<Text, Int> = Map(), listed: Map<Text, Int> = Map() }
+shared type FakeStorage {
+  files: Map<Text, Int> = Map(),
+  listed: Map<Text, Int> = Map(),  // what the listing shows, which may lag behind `files`
+
+  // The first tries of each call get these responses, and only a later one is answered.
+  failures: List<FakeResponse> = [],
+  tries: Map<Text, Int> = Map(),  // how often each call has been made
+}
 
 FakeStorage is Peers {
   fn respond(edit self, request: PeerRequest) -> FakeResponse {
@@ -21,6 +27,10 @@ FakeStorage is Peers {
     }
 
     expect request.route[0] == "GET"  // Storage is never changed.
+    call = "{request.route} {request.query}"
+    @tries.increment(call)
+    if @failures.get(@tries[call] - 1) is some(failure) { return failure }
+
     match request.route[1..] {
       ["files"] => page_of(@listed, request.query["prefix"], request.query.get("page") else "")
       ["file"] if @files.get(request.query["name"]) is some(size) => {
@@ -303,5 +313,67 @@ test "whatever fails, the plan is right or there's none" {
     set_peer("storage", :flaky(30))
     run = simulate(() => run_command(plan_at_half_past_two))
     expect_right_or_nothing(run, plan_by_increment)
+  })
+}
+
+// ## Trying again
+
+fn passing_failure() -> FakeResponse {
+  each(
+    FakeResponse { status: 408 },
+    FakeResponse { status: 429 },
+    FakeResponse { status: 500 },
+    FakeResponse { status: 502 },
+    FakeResponse { status: 503 },
+    FakeResponse { status: 504 },
+    FakeResponse { status: 0 },                      // The connection is dropped.
+    FakeResponse { status: 404, delay_ms: 31_000 },  // The answer comes too late to count.
+  )
+}
+
+test "the report is right if every page and lookup takes five tries" {
+  Peers.failures = List.filled(4, passing_failure())
+  with_catalog([orders()], () => {
+    Peers.listed.swap_remove("l6")
+    run = run_command(report_at_six)
+    expect run.exit_code == 0 and run.stdout == kept_report
+    expect Peers.tries.values() == [5, 5, 5]
+  })
+}
+
+test "the plan is right if every page and lookup takes five tries" {
+  Peers.failures = List.filled(4, passing_failure())
+  with_catalog([orders()], () => {
+    Peers.files.swap_remove("l1")
+    run = run_command(plan_at_half_past_two)
+    expect run.exit_code == 0 and run.stdout == plan_by_increment
+  })
+}
+
+test "a call isn't tried a sixth time" {
+  Peers.failures = List.filled(5, passing_failure())
+  with_catalog([orders()], () => {
+    run = run_command(each(report_at_six, plan_at_half_past_two))
+    expect run.exit_code == 3 and run.stdout == ""
+    expect Peers.tries.values() == [5]
+  })
+}
+
+test "a call that's refused isn't tried again" {
+  Peers.failures = [FakeResponse { status: each(400, 401, 403, 404, 501) }]
+  with_catalog([orders()], () => {
+    run = run_command(report_at_six)
+    expect run.exit_code == 3 and run.stdout == ""
+    expect Peers.tries.values() == [1]
+  })
+}
+
+test "the tries are far enough apart to outlast a short outage" {
+  with_catalog([orders()], () => {
+    set_peer("storage", each<scenarios.PeerResponse>(:down, :status(503)))
+    process = start_command(report_at_six)
+    scenarios.wait(3s)
+    set_peer("storage", :ok)
+    expect process.wait_for_exit(1m) == 0
   })
 }
