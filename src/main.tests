@@ -86,14 +86,20 @@ fn with_catalog(entries: [Entry], scene: fn()) {
   )
 }
 
-// A run that's killed (137) or stopped (143) may already have printed its answer.
-fn expect_right_or_nothing(run: CommandResult, answer: Str) {
-  expect run.exit_code != 1
+// Runs a command while calls and the machine fail. It gives the right answer or none, and once the
+// failures are over it gives the right one.
+fn expect_right_or_nothing(command: Str, answer: CommandResult) {
+  set_peer("storage", :flaky(30))
+  run = simulate(() => run_command(command))
   match run.exit_code {
-    0 => expect run.stdout == answer
-    137 | 143 => expect run.stdout == answer or run.stdout == ""
-    else => expect run.stdout == ""
+    0 | 1 => expect run.exit_code == answer.exit_code and run.stdout == answer.stdout
+    // A run that's killed or stopped may already have printed its answer.
+    137 | 143 => expect run.stdout == answer.stdout or run.stdout == ""
+    else => expect run.exit_code is 2 | 3 | 4 and run.stdout == ""
   }
+
+  set_peer("storage", :ok)
+  expect run_command(command) == answer
 }
 
 fn orders() -> Entry { Entry { ..six_hours(), created: hour(0) } }
@@ -207,9 +213,37 @@ test "if storage doesn't answer, there's no report" {
 test "whatever fails, the report is right or there's none" {
   with_catalog([orders()], () => {
     for name in ["f0", "l3", "l6"] { Peers.listed.swap_remove(name) }
-    set_peer("storage", :flaky(30))
-    run = simulate(() => run_command(report_at_six))
-    expect_right_or_nothing(run, kept_report)
+    expect_right_or_nothing(report_at_six, CommandResult { stdout: kept_report })
+  })
+}
+
+const broken_report = """
+  Promised: 2027-01-25T06:05:00Z to 2027-02-01T06:00:00Z
+
+  acme/orders: PROMISE BROKEN
+    restorable 2027-02-01T00:00:00Z to 2027-02-01T05:00:00Z
+    gap 2027-02-01T05:00:00.000001Z to 2027-02-01T06:00:00Z
+      log positions [50, 60): l6 isn't in storage
+
+  1 database: 0 kept, 1 broken, 0 not checked
+
+  """
+
+// One file breaks the promise, so a failed call that passed for a stored file would hide it.
+test "whatever fails, a broken promise is never called kept" {
+  with_catalog([orders()], () => {
+    lose("l6")
+    Peers.listed.swap_remove("l3")
+    expect_right_or_nothing(report_at_six, CommandResult { exit_code: 1, stdout: broken_report })
+  })
+}
+
+test "a call or a reply that's lost doesn't change the report" {
+  with_catalog([orders()], () => {
+    lose("l6")
+    Peers.listed.swap_remove("l3")
+    run = simulate(only: [:lost_request, :lost_reply, :cut_short], () => run_command(report_at_six))
+    expect run.exit_code == 1 and run.stdout == broken_report
   })
 }
 
@@ -285,6 +319,15 @@ test "a plan never has a file that's gone, even if the listing still shows it" {
   })
 }
 
+test "if a plan's files can't be confirmed, there's no plan" {
+  response = each<scenarios.PeerResponse>(:status(500), :status(403), :stall, :drop)
+  with_catalog([orders()], () => {
+    set_peer_behavior("storage", Behavior { path: "/file?", response })
+    run = run_command(plan_at_half_past_two)
+    expect run.exit_code == 3 and run.stdout == ""
+  })
+}
+
 test "a plan asks only about its own database" {
   other = Entry { ..entry([full("zed/f", 0, 0)]), customer: "zed" }
   with_catalog([orders(), other], () => {
@@ -310,9 +353,19 @@ test "whatever fails, the plan is right or there's none" {
   with_catalog([orders()], () => {
     Peers.files.swap_remove("l1")
     Peers.listed.swap_remove("i2")
-    set_peer("storage", :flaky(30))
-    run = simulate(() => run_command(plan_at_half_past_two))
-    expect_right_or_nothing(run, plan_by_increment)
+    expect_right_or_nothing(plan_at_half_past_two, CommandResult { stdout: plan_by_increment })
+  })
+}
+
+test "whatever fails, there's no plan for a moment that can't be restored" {
+  with_catalog([orders()], () => {
+    Peers.files.swap_remove("l3")  // The listing still shows it, so only a lookup can tell.
+    stdout = """
+      acme/orders can't be restored to 2027-02-01T02:30:00Z
+        log positions [20, 30): l3 isn't in storage
+
+      """
+    expect_right_or_nothing(plan_at_half_past_two, CommandResult { exit_code: 1, stdout })
   })
 }
 
