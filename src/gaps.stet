@@ -18,7 +18,7 @@ pub type Gap { pub readonly period: Period, pub readonly causes: List<Cause> }
 
 // Returns the gaps in `window`, oldest first.
 pub fn explain(found: Survey, window: Period) -> List<Gap> {
-  claim every gap in result { gap.period.first <= gap.period.last }
+  claim survey.are_separate(result.map(gap => gap.period))
   claim every moment: Moment {
     (any gap in result { gap.period.first <= moment <= gap.period.last })
       == (window.first <= moment <= window.last

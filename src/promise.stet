@@ -30,6 +30,7 @@ pub spec fn is_kept(of: Database, stored: Inventory, promised: Period) -> Bool {
 // Returns the gaps that break the promise.
 pub fn breaches(found: Survey, promised: Period) -> List<Gap> {
   claim result.is_empty() == is_kept(found.database, found.inventory, promised)
+  claim survey.are_separate(result.map(gap => gap.period))
   claim every moment: Moment {
     (any gap in result { gap.period.first <= moment <= gap.period.last })
       == (is_owed(found.database, promised, moment)

@@ -108,8 +108,18 @@ pub spec fn is_during(periods: [Period], moment: Moment) -> Bool {
   any period in periods { period.first <= moment <= period.last }
 }
 
+// None is empty, they're oldest first, and there's at least one moment between each and the next.
+// So there's only one way to write a set of moments as such periods.
+pub spec fn are_separate(periods: [Period]) -> Bool {
+  every later, period in periods {
+    period.first <= period.last
+      and every earlier in 0..later { periods[earlier].last + 1us < period.first }
+  }
+}
+
 // Returns every period that can be restored, oldest first.
 pub fn Survey.restorable_periods(self) -> List<Period> {
+  claim are_separate(result)
   claim every moment: Moment {
     is_during(result, moment) == is_restorable(@database, @inventory, moment)
   }
@@ -120,7 +130,7 @@ pub fn Survey.restorable_periods(self) -> List<Period> {
 
 // Returns the parts of `window` that can't be restored, oldest first.
 pub fn Survey.gaps_within(self, window: Period) -> List<Period> {
-  claim every gap in result { gap.first <= gap.last }
+  claim are_separate(result)
   claim every moment: Moment {
     is_during(result, moment)
       == (window.first <= moment <= window.last
@@ -131,7 +141,7 @@ pub fn Survey.gaps_within(self, window: Period) -> List<Period> {
 }
 
 fn Survey.periods_within(self, window: Period, restorable: Bool) -> List<Period> {
-  claim every period in result { period.first <= period.last }
+  claim are_separate(result)
   claim every moment: Moment {
     is_during(result, moment)
       == (window.first <= moment <= window.last
@@ -163,8 +173,9 @@ fn Survey.periods_within(self, window: Period, restorable: Bool) -> List<Period>
 
 // Adds a later period, and joins it to the one before if they touch.
 fn append(edit periods: List<Period>, period: Period) {
-  proved require period.first <= period.last
+  proved require are_separate(periods) and period.first <= period.last
   proved require every each in periods { each.first <= each.last < period.first }
+  claim are_separate(periods)
   claim every each in periods { each.first <= each.last <= period.last }
   claim every moment: Moment {
     is_during(periods, moment)
