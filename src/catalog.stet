@@ -1,6 +1,9 @@
 // Reads the catalog, and checks each database's part of it.
+part proofs/catalog
+
 import json { Json }
 import ./database { Backup, ByteCount, Database, File, Parent, Segment }
+import ./rows
 import ./timeline { Mark, Position }
 
 // How far the clock that dated a file may be ahead of ours.
@@ -43,6 +46,28 @@ pub data Unsound { reason: Text }
 
 // Returns the entries in order of customer, and then of name.
 pub fn parse(source: [u8]) -> List<Entry> {
+  // No database is dropped or made up.
+  claim if succeeds {
+    json.decode_strict<Catalog>(source) returns decoded
+      and is_permutation(result, decoded.databases)
+  }
+
+  // A catalog is only refused if it doesn't decode, or has a database twice.
+  claim if json.decode_strict<Catalog>(source) returns decoded
+      and decoded.databases.all_distinct(entry => (entry.customer, entry.name)) {
+    succeeds
+  }
+
+  // They're in order, and none is there twice.
+  claim if succeeds {
+    every later, entry in result {
+      every earlier in 0..later {
+        result[earlier].customer < entry.customer
+          or (result[earlier].customer == entry.customer and result[earlier].name < entry.name)
+      }
+    }
+  }
+
   var catalog = json.decode_strict<Catalog>(source) catch e { fail Unreadable { reason: "{e}" } }
   var entries = take catalog.databases
   entries.sort_by(entry => (entry.customer[..], entry.name[..]))
@@ -62,13 +87,25 @@ pub fn Entry.is_named(self, customer: Str, name: Str) -> Bool {
 pub fn Entry.title(self) -> Text { "{@customer}/{@name}" }
 
 pub fn Entry.to_database(self, now: Moment) -> Database {
+  claim succeeds == rows.are_sound(self, now)
+  claim if succeeds { rows.describe(self, result) }
+
   segments = @log.map(row => Segment {
     file: File { name: row.file, size: row.size },
     start: row.start,
     mark: Mark { time: row.time, position: row.end },
   })
 
-  checked = Database(@created, @linked_backups(), segments) catch timeline.Rewind(rewind) {
+  sorted = @sorted_backups()
+  spec listed = sorted
+  proof parents_are_kept(self, listed)
+  backups = linked(sorted)
+  prove segments == rows.segments(self)
+  proof backups_are_kept(rows.backups(self), listed, backups)
+  proof files_are_kept(self, listed, backups)
+  proof marks_are_kept(self, listed, backups)
+
+  checked = Database(@created, backups, segments) catch timeline.Rewind(rewind) {
     fail Unsound {
       reason: "the log goes back from {place(rewind.earlier)} to {place(rewind.later)}",
     }
@@ -82,9 +119,10 @@ pub fn Entry.to_database(self, now: Moment) -> Database {
 
 fn place(mark: Mark) -> Text { "position {mark.position} at {timeline.format(mark.time)}" }
 
-// Returns the backups, oldest first, with each parent's name replaced by its index.
-fn Entry.linked_backups(self) -> List<Backup> {
-  claim if succeeds { database.are_sorted(result) }
+// Returns the backups, oldest first, with each parent still given by its name.
+fn Entry.sorted_backups(self) -> List<Backup> {
+  claim is_permutation(result, rows.backups(self))
+  claim database.are_sorted(result) and every backup in result { backup.parent is not :backup(_) }
 
   var backups = @full.map(row => Backup {
     file: File { name: row.file, size: row.size },
@@ -99,11 +137,45 @@ fn Entry.linked_backups(self) -> List<Backup> {
   })
 
   backups.sort_by(backup => (backup.mark.time, backup.mark.position))
+  backups
+}
+
+// Replaces each parent's name by its index.
+fn linked(take backups: List<Backup>) -> List<Backup> {
+  proved require database.are_sorted(backups)
+  proved require every backup in backups { backup.parent is not :backup(_) }
+  claim if succeeds {
+    database.are_sorted(result) and are_linked_in_order(old backups, result)
+  }
+
+  // If two backups share a name, the entry is refused later on.
+  claim if (old backups).all_distinct(backup => backup.file.name) {
+    succeeds == rows.follow_parents(old backups)
+  }
 
   var indexes = Map<Text, Size>()
-  for index, backup in backups { indexes[backup.file.name] = index }
+  for index, backup in backups {
+    invariant every name, at in indexes { at < index and backups[at].file.name == name }
+    invariant every at in 0..index { indexes.has(backups[at].file.name) }
 
+    indexes[backup.file.name] = index
+  }
+
+  spec listed = backups
   for index in 0..backups.size {
+    invariant backups.size == listed.size
+    invariant every at, backup in backups {
+      backup.file == listed[at].file and backup.mark == listed[at].mark
+    }
+
+    invariant every at in index..listed.size { backups[at] == listed[at] }
+    invariant every at in 0..index { rows.is_linked(listed[at], backups[at], listed) }
+    invariant every at in 0..index {
+      if backups[at].parent is :backup(parent) {
+        parent < at and listed[parent].mark.time < listed[at].mark.time
+      }
+    }
+
     :unlisted(name) = backups[index].parent else continue
     parent = indexes.get(name) else continue
     if backups[parent].mark.time >= backups[index].mark.time {
@@ -117,6 +189,9 @@ fn Entry.linked_backups(self) -> List<Backup> {
 }
 
 fn check_files(files: [File]) {
+  claim succeeds
+    == (files.all_distinct(file => file.name) and files.sum(file => file.size) < 1 << 63)
+
   var names = Set<Str>(), total = 0
   for file in files {
     if not names.add(file.name) { fail Unsound { reason: "{file.name} is listed twice" } }

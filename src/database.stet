@@ -58,6 +58,14 @@ pub spec fn are_sorted(backups: [Backup]) -> Bool {
   }
 }
 
+pub spec fn files_of(backups: [Backup], segments: [Segment]) -> [File] {
+  backups.map(backup => backup.file) + segments.map(segment => segment.file)
+}
+
+pub spec fn marks_of(backups: [Backup], segments: [Segment]) -> [Mark] {
+  backups.map(backup => backup.mark) + segments.map(segment => segment.mark)
+}
+
 pub fn Database.new(
   created: Moment?,
   take backups: List<Backup>,
@@ -68,10 +76,22 @@ pub fn Database.new(
     result.created == created and result.backups == old backups and result.segments == old segments
   }
 
+  claim if succeeds {
+    is_permutation(result.timeline.marks, old marks_of(backups, segments))
+  }
+
+  claim fails == any earlier in old marks_of(backups, segments) {
+    any later in old marks_of(backups, segments) {
+      earlier.time < later.time and earlier.position > later.position
+    }
+  }
+
   marks = backups.map(backup => backup.mark) + segments.map(segment => segment.mark)
   Database { created, backups, segments, timeline: Timeline.of(marks) }
 }
 
 pub fn Database.files(self) -> List<File> {
+  claim result == files_of(@backups, @segments)
+
   @backups.map(backup => backup.file) + @segments.map(segment => segment.file)
 }
