@@ -1,7 +1,11 @@
 // Finds what's missing behind each gap.
-import ./database { File, Segment }
+part proofs/gaps
+
+import ./blame { are_behind, is_hole }
+import ./database { Backup, Database, File, Segment }
+import ./inventory { Inventory }
 import ./positions { PositionSet, Range }
-import ./rules { is_restorable }
+import ./rules { is_restorable, is_stored }
 import ./survey { Survey }
 import ./timeline { Mark, Period, Position }
 
@@ -25,11 +29,18 @@ pub fn explain(found: Survey, window: Period) -> List<Gap> {
         and not is_restorable(found.database, found.inventory, moment))
   }
 
+  claim every gap in result {
+    are_behind(gap.causes, gap.period, found.database, found.inventory)
+  }
+
   log = LogFaults(found)
   found.gaps_within(window).map(period => Gap { period, causes: causes_of(period, found, log) })
 }
 
 fn causes_of(gap: Period, found: Survey, log: LogFaults) -> List<Cause> {
+  proved require log.is_of(found.database, found.inventory)
+  claim are_behind(result, gap, found.database, found.inventory)
+
   backups = found.database.backups[..]
   taken_before = backups.partition_point(backup => backup.mark.time <= gap.first)
   taken_by_end = backups.partition_point(backup => backup.mark.time <= gap.last)
@@ -42,12 +53,12 @@ fn causes_of(gap: Period, found: Survey, log: LogFaults) -> List<Cause> {
     hole = found.stored_log.first_hole(base.position)
     before_hole = backups[..taken_by_end].partition_point(backup => backup.mark.position <= hole)
     causes += chain_faults(found, before_hole, taken_by_end)
-    causes += log.faults(found, base.position, gap.last)
+    causes += log.faults(found, base.position, gap)
   } else if taken_by_end > 0 {
     // No backup is usable, so blame the one that a restore would have begun with.
     wanted = max(taken_before - 1, 0)
     causes += chain_faults(found, wanted, taken_by_end)
-    causes += log.faults(found, backups[wanted].mark.position, gap.last)
+    causes += log.faults(found, backups[wanted].mark.position, gap)
   }
 
   if found.database.timeline.marks.last() is some(newest) and newest.time < gap.last {
@@ -59,24 +70,49 @@ fn causes_of(gap: Period, found: Survey, log: LogFaults) -> List<Cause> {
 
 // Returns what's missing from the chains of the backups from index `start` up to `end`.
 fn chain_faults(found: Survey, start: Int, end: Int) -> List<Cause> {
-  backups = found.database.backups[..]
-  var broken = Set<Int>()
-  for tip in start..end {
-    var index = tip
-    while not found.is_usable[index] and broken.add(index) {
-      :backup(parent) = backups[index].parent else break
-      index = parent
+  proved require 0 <= start and end <= found.database.backups.size
+  claim every cause in result {
+    any index in 0..end {
+      is_fault_of(cause, found.database.backups[index], found.inventory)
     }
   }
 
+  backups = found.database.backups[..]
   var causes = List<Cause>()
-  for index in broken.keys().sorted() {
+  for index in broken_backups(found, start, end) {
+    invariant every cause in causes {
+      any at in 0..end { is_fault_of(cause, backups[at], found.inventory) }
+    }
+
     backup = backups[index]
     if backup.parent is :unlisted(name) { causes.push(:unlisted_parent(name, backup.file.name)) }
     if not found.inventory.holds(backup.file) { causes.push(:missing_backup(backup.file)) }
   }
 
   causes
+}
+
+// Returns the indexes of the unusable backups in those chains, in order.
+fn broken_backups(found: Survey, start: Int, end: Int) -> List<Int> {
+  proved require 0 <= start and end <= found.database.backups.size
+  claim every index in result { 0 <= index < end }
+
+  backups = found.database.backups[..]
+  var broken = Set<Int>()
+  for tip in start..end {
+    invariant every each in broken { 0 <= each < end }
+
+    var index = tip
+    while not found.is_usable[index] and broken.add(index) {
+      invariant 0 <= index < end
+      invariant every each in broken { 0 <= each < end }
+
+      :backup(parent) = backups[index].parent else break
+      index = parent
+    }
+  }
+
+  broken.keys().sorted()
 }
 
 // Finds the faults in a stretch of the log without reading all of it for each gap.
@@ -87,6 +123,8 @@ type LogFaults {
 }
 
 fn LogFaults.new(found: Survey) -> LogFaults {
+  claim result.is_of(found.database, found.inventory)
+
   segments = found.database.segments[..]
   var missing = segments.filter(segment => not found.inventory.holds(segment.file))
   missing.sort_by(segment => segment.start)
@@ -100,23 +138,38 @@ fn LogFaults.new(found: Survey) -> LogFaults {
   LogFaults { listed: PositionSet.of(segments.map(segment => segment.range())), missing, furthest }
 }
 
-// Returns what's missing from the log that leads from position `start` to `moment`.
-fn LogFaults.faults(self, found: Survey, start: Position, moment: Moment) -> List<Cause> {
+// Returns what's missing from the log that leads from position `start` to the end of the gap.
+fn LogFaults.faults(self, found: Survey, start: Position, gap: Period) -> List<Cause> {
+  proved require @is_of(found.database, found.inventory)
+  proved require every index, backup in found.database.backups {
+    if found.is_usable[index] and backup.mark.time <= gap.first { backup.mark.position <= start }
+  }
+
+  claim are_behind(result, gap, found.database, found.inventory)
+
   history = found.database.timeline
-  end = history.position_needed(moment) else history.marks[history.marks.size - 1].position
+  end = history.position_needed(gap.last) else history.marks[history.marks.size - 1].position
 
   var causes = List<Cause>()
   for segment in @missing[@furthest.partition_point(each => each <= start)..] {
+    invariant are_behind(causes, gap, found.database, found.inventory)
+
     if segment.start >= end { break }
 
     // It isn't to blame if other segments hold the part of it that's needed.
-    if found.stored_log.first_hole(max(segment.start, start)) < min(segment.end(), end) {
+    hole = found.stored_log.first_hole(max(segment.start, start))
+    if hole < min(segment.end(), end) {
+      prove is_hole(hole, gap, found.database, found.inventory)
       causes.push(:missing_segment(segment))
     }
   }
 
-  for hole in @listed.holes(Range { start, end }) { causes.push(:unlisted_log(hole)) }
-  causes
+  unlisted = @listed.holes(Range { start, end })
+  prove every range in unlisted {
+    every position in range.start..range.end { positions.is_in(unlisted, position) }
+  }
+
+  causes + unlisted.map(range => Cause.unlisted_log(range))
 }
 
 // Returns the missing files that none of these gaps names.

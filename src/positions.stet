@@ -55,8 +55,22 @@ pub fn PositionSet.first_hole(self, start: Position) -> Position {
 
 // Returns the parts of `range` that aren't in the set, in order.
 pub fn PositionSet.holes(self, range: Range) -> List<Range> {
+  claim every hole in result { hole.start < hole.end }
+  claim every position: Int {
+    is_in(result, position) == (range.start <= position < range.end and not @has(position))
+  }
+
   var holes = List<Range>(), start = range.start
-  for run in @runs[@runs.partition_point(each => each.end <= range.start)..] {
+  first = @runs.partition_point(each => each.end <= range.start)
+  for done, run in @runs[first..] {
+    invariant start == if done == 0 { range.start } else { @runs[first + done - 1].end }
+    invariant range.start <= start
+    invariant every hole in holes { hole.start < hole.end }
+    invariant every position: Int {
+      is_in(holes, position)
+        == (range.start <= position < min(start, range.end) and not @has(position))
+    }
+
     if run.start >= range.end { break }
     if start < run.start { holes.push(Range { start, end: run.start }) }
     start = run.end

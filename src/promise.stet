@@ -1,4 +1,5 @@
 // The service's promise: a customer can return to any moment in the past week.
+import ./blame
 import ./database { Database }
 import ./gaps { Gap }
 import ./inventory { Inventory }
@@ -35,6 +36,10 @@ pub fn breaches(found: Survey, promised: Period) -> List<Gap> {
     (any gap in result { gap.period.first <= moment <= gap.period.last })
       == (is_owed(found.database, promised, moment)
         and not is_restorable(found.database, found.inventory, moment))
+  }
+
+  claim every gap in result {
+    blame.are_behind(gap.causes, gap.period, found.database, found.inventory)
   }
 
   first = max(promised.first, found.database.created else promised.first)
