@@ -1,7 +1,7 @@
 // What SPEC.md means by the missing file or range behind a gap. Like the rules in rules.stet, these
 // are never run, and call none of the code that they judge.
 import ./database { Database }
-import ./gaps { Cause }
+import ./gaps { Cause, Gap }
 import ./inventory { Inventory }
 import ./rules { has_chain, is_far_enough, is_logged, is_stored }
 import ./timeline { Period }
@@ -47,4 +47,81 @@ pub spec fn is_listed(of: Database, position: Int) -> Bool {
 
 pub spec fn are_behind(causes: [Cause], gap: Period, of: Database, stored: Inventory) -> Bool {
   every cause in causes { is_behind(cause, gap, of, stored) }
+}
+
+// The chain of the backup at `index` would be whole, if what the causes name were put back.
+pub spec fn has_mended_chain(causes: [Cause], of: Database, stored: Inventory, index: Int) -> Bool {
+  decreases index
+
+  if not 0 <= index < of.backups.size { return false }
+
+  backup = of.backups[index]
+  (is_stored(stored, backup.file) or causes.has(:missing_backup(backup.file)))
+    and match backup.parent {
+      :nothing => true
+      :backup(parent) => parent < index and has_mended_chain(causes, of, stored, parent)
+      :unlisted(name) => causes.has(:unlisted_parent(name, backup.file.name))
+    }
+}
+
+pub spec fn names_position(causes: [Cause], position: Int) -> Bool {
+  any cause in causes {
+    match cause {
+      :missing_segment(segment) => segment.start <= position < segment.mark.position
+      :unlisted_log(range) => range.start <= position < range.end
+      else => false
+    }
+  }
+}
+
+// This is `rules.restores`, if what the causes name were put back.
+pub spec fn would_restore(
+  causes: [Cause],
+  of: Database,
+  stored: Inventory,
+  index: Int,
+  end: Int,
+  moment: Moment,
+) -> Bool {
+  0 <= index < of.backups.size
+    and has_mended_chain(causes, of, stored, index)
+    and of.backups[index].mark.time <= moment
+    and (every position in of.backups[index].mark.position..end {
+      is_logged(of, stored, position) or names_position(causes, position)
+    })
+    and is_far_enough(of.timeline.marks, end, moment)
+}
+
+// Putting back what the causes name would restore the moment. No file can if it's before the oldest
+// backup or after the catalog's end, and then the causes say that.
+pub spec fn account_for(causes: [Cause], of: Database, stored: Inventory, moment: Moment) -> Bool {
+  if every backup in of.backups { backup.mark.time > moment } { return causes.has(:no_backup) }
+  if of.timeline.marks.last() is some(newest) and newest.time < moment {
+    return causes.has(:catalog_ends(newest))
+  }
+
+  any index in 0..of.backups.size {
+    any end: Int { would_restore(causes, of, stored, index, end, moment) }
+  }
+}
+
+// The causes name nothing that isn't behind the gap, and leave out nothing that would close it.
+pub spec fn explain(causes: [Cause], gap: Period, of: Database, stored: Inventory) -> Bool {
+  are_behind(causes, gap, of, stored) and every moment: Moment {
+    if gap.first <= moment <= gap.last { account_for(causes, of, stored, moment) }
+  }
+}
+
+pub spec fn names_file(causes: [Cause], name: Str) -> Bool {
+  any cause in causes {
+    match cause {
+      :missing_backup(file) => file.name == name
+      :missing_segment(segment) => segment.file.name == name
+      else => false
+    }
+  }
+}
+
+pub spec fn name_file(gaps: [Gap], name: Str) -> Bool {
+  any gap in gaps { names_file(gap.causes, name) }
 }

@@ -1,11 +1,11 @@
 // Finds what's missing behind each gap.
 part proofs/gaps
 
-import ./blame { are_behind, is_hole }
+import ./blame { account_for, are_behind, has_mended_chain, is_hole, names_position, would_restore }
 import ./database { Backup, Database, File, Segment }
 import ./inventory { Inventory }
 import ./positions { PositionSet, Range }
-import ./rules { is_restorable, is_stored }
+import ./rules { has_chain, is_far_enough, is_logged, is_restorable, is_stored }
 import ./survey { Survey }
 import ./timeline { Mark, Period, Position }
 
@@ -18,7 +18,7 @@ pub type Cause =
   | catalog_ends(Mark)   // The catalog says nothing of the time after this mark.
 
 pub type Gap { pub readonly period: Period, pub readonly causes: List<Cause> }
-  where not causes.is_empty()
+  claim not @causes.is_empty()
 
 // Returns the gaps in `window`, oldest first.
 pub fn explain(found: Survey, window: Period) -> List<Gap> {
@@ -30,16 +30,31 @@ pub fn explain(found: Survey, window: Period) -> List<Gap> {
   }
 
   claim every gap in result {
-    are_behind(gap.causes, gap.period, found.database, found.inventory)
+    blame.explain(gap.causes, gap.period, found.database, found.inventory)
   }
 
   log = LogFaults(found)
-  found.gaps_within(window).map(period => Gap { period, causes: causes_of(period, found, log) })
+  periods = found.gaps_within(window)
+  var gaps = List<Gap>()
+  for done, period in periods {
+    invariant gaps.size == done and every at, gap in gaps { gap.period == periods[at] }
+    invariant every gap in gaps {
+      blame.explain(gap.causes, gap.period, found.database, found.inventory)
+    }
+
+    causes = causes_of(period, found, log)
+    prove survey.is_during(periods, period.first)
+    proof has_a_cause(causes, found.database, found.inventory, period.first)
+    gaps.push(Gap { period, causes })
+  }
+
+  prove gaps.map(gap => gap.period) == periods
+  gaps
 }
 
 fn causes_of(gap: Period, found: Survey, log: LogFaults) -> List<Cause> {
-  proved require log.is_of(found.database, found.inventory)
-  claim are_behind(result, gap, found.database, found.inventory)
+  proved require log.is_of(found.database, found.inventory) and gap.first <= gap.last
+  claim blame.explain(result, gap, found.database, found.inventory)
 
   backups = found.database.backups[..]
   taken_before = backups.partition_point(backup => backup.mark.time <= gap.first)
@@ -48,21 +63,46 @@ fn causes_of(gap: Period, found: Survey, log: LogFaults) -> List<Cause> {
   var causes = List<Cause>()
   if taken_before == 0 { causes.push(:no_backup) }
 
+  spec var from = 0  // the backup that a restore would begin with, once the causes are put back
   if found.base(gap.first) is some(base) {
     // A broken backup is only to blame if it would have got past the log's first hole.
     hole = found.stored_log.first_hole(base.position)
     before_hole = backups[..taken_by_end].partition_point(backup => backup.mark.position <= hole)
     causes += chain_faults(found, before_hole, taken_by_end)
     causes += log.faults(found, base.position, gap)
+    spec from = range_list(0, backups.size)
+        .find_where(index => found.is_usable[index] and backups[index].mark == base)
+      else 0
+    prove has_chain(found.database, found.inventory, from)
+    prove names_log(causes, found.database, found.inventory, backups[from].mark.position, gap.last)
   } else if taken_by_end > 0 {
     // No backup is usable, so blame the one that a restore would have begun with.
     wanted = max(taken_before - 1, 0)
     causes += chain_faults(found, wanted, taken_by_end)
     causes += log.faults(found, backups[wanted].mark.position, gap)
+    spec from = wanted
+    prove names_log(causes, found.database, found.inventory, backups[from].mark.position, gap.last)
   }
 
   if found.database.timeline.marks.last() is some(newest) and newest.time < gap.last {
     causes.push(:catalog_ends(newest))
+  }
+
+  proof needs_no_mending(causes, found.database, found.inventory, from)
+  prove if taken_by_end > 0 {
+    has_mended_chain(causes, found.database, found.inventory, from)
+  }
+
+  prove if taken_by_end > 0 {
+    names_log(causes, found.database, found.inventory, backups[from].mark.position, gap.last)
+  }
+
+  prove every moment: Moment {
+    if gap.first <= moment <= gap.last and backups.size > 0 and backups[0].mark.time <= moment {
+      account_for(causes, found.database, found.inventory, moment)
+    }
+  } by {
+    is_closed_from(causes, found.database, found.inventory, from, gap.last, moment)
   }
 
   causes
@@ -77,9 +117,23 @@ fn chain_faults(found: Survey, start: Int, end: Int) -> List<Cause> {
     }
   }
 
+  // Any list of causes that has these mends the chains.
+  claim every all: List<Cause> {
+    every tip in start..end {
+      if result.all(cause => all.has(cause)) {
+        has_mended_chain(all, found.database, found.inventory, tip)
+      }
+    }
+  }
+
   backups = found.database.backups[..]
+  broken = broken_backups(found, start, end)
   var causes = List<Cause>()
-  for index in broken_backups(found, start, end) {
+  for done, index in broken {
+    invariant every at in 0..done {
+      names_faults_of(causes, backups[broken[at]], found.inventory)
+    }
+
     invariant every cause in causes {
       any at in 0..end { is_fault_of(cause, backups[at], found.inventory) }
     }
@@ -89,6 +143,16 @@ fn chain_faults(found: Survey, start: Int, end: Int) -> List<Cause> {
     if not found.inventory.holds(backup.file) { causes.push(:missing_backup(backup.file)) }
   }
 
+  prove every all: List<Cause> {
+    every tip in start..end {
+      if causes.all(cause => all.has(cause)) {
+        has_mended_chain(all, found.database, found.inventory, tip)
+      }
+    }
+  } by {
+    chain_is_mended(all, broken, found, tip)
+  }
+
   causes
 }
 
@@ -96,16 +160,30 @@ fn chain_faults(found: Survey, start: Int, end: Int) -> List<Cause> {
 fn broken_backups(found: Survey, start: Int, end: Int) -> List<Int> {
   proved require 0 <= start and end <= found.database.backups.size
   claim every index in result { 0 <= index < end }
+  claim are_closed(result, found) and every tip in start..end { is_followed(tip, result, found) }
 
   backups = found.database.backups[..]
   var broken = Set<Int>()
   for tip in start..end {
     invariant every each in broken { 0 <= each < end }
+    invariant every each in start..min(tip, end) { found.is_usable[each] or broken.has(each) }
+    invariant every each in broken {
+      if backups[each].parent is :backup(parent) { found.is_usable[parent] or broken.has(parent) }
+    }
 
     var index = tip
     while not found.is_usable[index] and broken.add(index) {
       invariant 0 <= index < end
       invariant every each in broken { 0 <= each < end }
+      invariant every each in start..=tip {
+        each == index or found.is_usable[each] or broken.has(each)
+      }
+
+      invariant every each in broken {
+        if backups[each].parent is :backup(parent) {
+          parent == index or found.is_usable[parent] or broken.has(parent)
+        }
+      }
 
       :backup(parent) = backups[index].parent else break
       index = parent
@@ -130,7 +208,13 @@ fn LogFaults.new(found: Survey) -> LogFaults {
   missing.sort_by(segment => segment.start)
 
   var furthest = List<Int>(), end = 0
-  for segment in missing {
+  for done, segment in missing {
+    invariant furthest.size == done and every later in 0..done {
+      furthest[later] <= end and every earlier in 0..=later {
+        missing[earlier].mark.position <= furthest[later] and furthest[earlier] <= furthest[later]
+      }
+    }
+
     end = max(end, segment.end())
     furthest.push(end)
   }
@@ -146,12 +230,20 @@ fn LogFaults.faults(self, found: Survey, start: Position, gap: Period) -> List<C
   }
 
   claim are_behind(result, gap, found.database, found.inventory)
+  claim names_log(result, found.database, found.inventory, start, gap.last)
 
   history = found.database.timeline
   end = history.position_needed(gap.last) else history.marks[history.marks.size - 1].position
 
   var causes = List<Cause>()
-  for segment in @missing[@furthest.partition_point(each => each <= start)..] {
+  first = @furthest.partition_point(each => each <= start)
+  for done, segment in @missing[first..] {
+    invariant every at in 0..first + done {
+      every position in max(@missing[at].start, start)..min(@missing[at].mark.position, end) {
+        found.stored_log.has(position) or causes.has(:missing_segment(@missing[at]))
+      }
+    }
+
     invariant are_behind(causes, gap, found.database, found.inventory)
 
     if segment.start >= end { break }
@@ -169,14 +261,36 @@ fn LogFaults.faults(self, found: Survey, start: Position, gap: Period) -> List<C
     every position in range.start..range.end { positions.is_in(unlisted, position) }
   }
 
-  causes + unlisted.map(range => Cause.unlisted_log(range))
+  prove every position in start..end {
+    if @listed.has(position) {
+      found.stored_log.has(position) or names_position(causes, position)
+    }
+  }
+
+  all = causes + unlisted.map(range => Cause.unlisted_log(range))
+  prove every range in unlisted { all.has(:unlisted_log(range)) }
+  prove every position in start..end {
+    found.stored_log.has(position) or names_position(all, position)
+  }
+
+  all
 }
 
 // Returns the missing files that none of these gaps names.
 pub fn other_missing_files(found: Survey, gaps: [Gap]) -> List<File> {
+  claim result == found.database.files()
+    .filter(file => not is_stored(found.inventory, file) and not blame.name_file(gaps, file.name))
+
   var named = Set<Text>()
-  for gap in gaps {
-    for cause in gap.causes {
+  for done, gap in gaps {
+    invariant every name: Text { named.has(name) == blame.name_file(gaps[..done], name) }
+
+    for seen, cause in gap.causes {
+      invariant every name: Text {
+        named.has(name)
+          == (blame.name_file(gaps[..done], name) or blame.names_file(gap.causes[..seen], name))
+      }
+
       match cause {
         :missing_backup(file) => named.add(file.name)
         :missing_segment(segment) => named.add(segment.file.name)

@@ -39,7 +39,7 @@ pub fn breaches(found: Survey, promised: Period) -> List<Gap> {
   }
 
   claim every gap in result {
-    blame.are_behind(gap.causes, gap.period, found.database, found.inventory)
+    blame.explain(gap.causes, gap.period, found.database, found.inventory)
   }
 
   first = max(promised.first, found.database.created else promised.first)

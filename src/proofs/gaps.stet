@@ -3,6 +3,15 @@ part of gaps
 
 spec fn LogFaults.is_of(self, of: Database, stored: Inventory) -> Bool {
   (every position: Int { @listed.has(position) == blame.is_listed(of, position) })
+    and @furthest.size == @missing.size
+    and (every later in 0..@missing.size {
+      every earlier in 0..=later {
+        @missing[earlier].start <= @missing[later].start
+          and @missing[earlier].mark.position <= @furthest[later]
+          and @furthest[earlier] <= @furthest[later]
+      }
+    })
+    and (every segment in of.segments { is_stored(stored, segment.file) or @missing.has(segment) })
     and every segment in @missing {
       of.segments.has(segment) and not is_stored(stored, segment.file)
     }
@@ -13,5 +22,106 @@ spec fn is_fault_of(cause: Cause, backup: Backup, stored: Inventory) -> Bool {
     :missing_backup(file) => file == backup.file and not is_stored(stored, file)
     :unlisted_parent(name, child) => child == backup.file.name and backup.parent == :unlisted(name)
     else => false
+  }
+}
+
+// Nothing that's unusable in a chain is left out, once the chain has reached one of `broken`.
+spec fn is_followed(index: Int, broken: [Int], found: Survey) -> Bool {
+  0 <= index < found.is_usable.size and (found.is_usable[index] or broken.has(index))
+}
+
+spec fn are_closed(broken: [Int], found: Survey) -> Bool {
+  every index in broken {
+    0 <= index < found.database.backups.size
+      and if found.database.backups[index].parent is :backup(parent) {
+        is_followed(parent, broken, found)
+      }
+  }
+}
+
+spec fn names_faults_of(causes: [Cause], backup: Backup, stored: Inventory) -> Bool {
+  (is_stored(stored, backup.file) or causes.has(:missing_backup(backup.file)))
+    and if backup.parent is :unlisted(name) { causes.has(:unlisted_parent(name, backup.file.name)) }
+}
+
+proof fn chain_is_mended(causes: [Cause], broken: [Int], found: Survey, index: Int) {
+  require are_closed(broken, found), is_followed(index, broken, found)
+  require every each in broken {
+    names_faults_of(causes, found.database.backups[each], found.inventory)
+  }
+
+  claim has_mended_chain(causes, found.database, found.inventory, index)
+  decreases index
+
+  if found.database.backups[index].parent is :backup(parent) {
+    chain_is_mended(causes, broken, found, parent)
+  }
+}
+
+proof fn needs_no_mending(causes: [Cause], of: Database, stored: Inventory, index: Int) {
+  claim if has_chain(of, stored, index) { has_mended_chain(causes, of, stored, index) }
+  claim if causes.is_empty() and has_mended_chain(causes, of, stored, index) {
+    has_chain(of, stored, index)
+  }
+
+  decreases index
+
+  if 0 <= index < of.backups.size and of.backups[index].parent is :backup(parent) {
+    needs_no_mending(causes, of, stored, parent)
+  }
+}
+
+// Every position from `start` that any moment up to `last` may need is stored or named.
+spec fn names_log(
+  causes: [Cause],
+  of: Database,
+  stored: Inventory,
+  start: Int,
+  last: Moment,
+) -> Bool {
+  every position: Int {
+    if start <= position
+        and not is_far_enough(of.timeline.marks, position, last)
+        and (any mark in of.timeline.marks { position < mark.position }) {
+      is_logged(of, stored, position) or names_position(causes, position)
+    }
+  }
+}
+
+proof fn is_closed_from(
+  causes: [Cause],
+  of: Database,
+  stored: Inventory,
+  index: Int,
+  last: Moment,
+  moment: Moment,
+) {
+  require has_mended_chain(causes, of, stored, index), 0 <= index < of.backups.size
+  require names_log(causes, of, stored, of.backups[index].mark.position, last)
+  require of.backups[index].mark.time <= moment <= last
+  require if of.timeline.marks.last() is some(newest) and newest.time < last {
+    causes.has(:catalog_ends(newest))
+  }
+
+  claim account_for(causes, of, stored, moment)
+
+  if of.timeline.position_needed(moment) is some(end) {
+    prove would_restore(causes, of, stored, index, end, moment)
+  }
+}
+
+// A moment that can't be restored takes at least one cause to account for.
+proof fn has_a_cause(causes: [Cause], of: Database, stored: Inventory, moment: Moment) {
+  require account_for(causes, of, stored, moment), not is_restorable(of, stored, moment)
+  claim not causes.is_empty()
+
+  prove every index in 0..of.backups.size {
+    every end: Int {
+      if causes.is_empty() and would_restore(causes, of, stored, index, end, moment) {
+        rules.restores(of, stored, index, end, moment)
+      }
+    }
+  } by {
+    needs_no_mending(causes, of, stored, index)
   }
 }
