@@ -163,18 +163,7 @@ fn linked(take backups: List<Backup>) -> List<Backup> {
 
   spec listed = backups
   for index in 0..backups.size {
-    invariant backups.size == listed.size
-    invariant every at, backup in backups {
-      backup.file == listed[at].file and backup.mark == listed[at].mark
-    }
-
-    invariant every at in index..listed.size { backups[at] == listed[at] }
     invariant every at in 0..index { rows.is_linked(listed[at], backups[at], listed) }
-    invariant every at in 0..index {
-      if backups[at].parent is :backup(parent) {
-        parent < at and listed[parent].mark.time < listed[at].mark.time
-      }
-    }
 
     :unlisted(name) = backups[index].parent else continue
     parent = indexes.get(name) else continue

@@ -38,17 +38,12 @@ pub fn explain(found: Survey, window: Period) -> List<Gap> {
   var gaps = List<Gap>()
   for done, period in periods {
     invariant gaps.size == done and every at, gap in gaps { gap.period == periods[at] }
-    invariant every gap in gaps {
-      blame.explain(gap.causes, gap.period, found.database, found.inventory)
-    }
 
     causes = causes_of(period, found, log)
-    prove survey.is_during(periods, period.first)
     proof has_a_cause(causes, found.database, found.inventory, period.first)
     gaps.push(Gap { period, causes })
   }
 
-  prove gaps.map(gap => gap.period) == periods
   gaps
 }
 
@@ -63,48 +58,36 @@ fn causes_of(gap: Period, found: Survey, log: LogFaults) -> List<Cause> {
   var causes = List<Cause>()
   if taken_before == 0 { causes.push(:no_backup) }
 
-  spec var from = 0  // the backup that a restore would begin with, once the causes are put back
   if found.base(gap.first) is some(base) {
     // A broken backup is only to blame if it would have got past the log's first hole.
     hole = found.stored_log.first_hole(base.position)
     before_hole = backups[..taken_by_end].partition_point(backup => backup.mark.position <= hole)
     causes += chain_faults(found, before_hole, taken_by_end)
     causes += log.faults(found, base.position, gap)
-    spec from = range_list(0, backups.size)
-        .find_where(index => found.is_usable[index] and backups[index].mark == base)
-      else 0
-    prove has_chain(found.database, found.inventory, from)
-    prove names_log(causes, found.database, found.inventory, backups[from].mark.position, gap.last)
   } else if taken_by_end > 0 {
     // No backup is usable, so blame the one that a restore would have begun with.
     wanted = max(taken_before - 1, 0)
     causes += chain_faults(found, wanted, taken_by_end)
     causes += log.faults(found, backups[wanted].mark.position, gap)
-    spec from = wanted
-    prove names_log(causes, found.database, found.inventory, backups[from].mark.position, gap.last)
   }
 
   if found.database.timeline.marks.last() is some(newest) and newest.time < gap.last {
     causes.push(:catalog_ends(newest))
   }
 
-  proof needs_no_mending(causes, found.database, found.inventory, from)
-  prove if taken_by_end > 0 {
-    has_mended_chain(causes, found.database, found.inventory, from)
-  }
-
-  prove if taken_by_end > 0 {
-    names_log(causes, found.database, found.inventory, backups[from].mark.position, gap.last)
-  }
-
-  prove every moment: Moment {
-    if gap.first <= moment <= gap.last and backups.size > 0 and backups[0].mark.time <= moment {
-      account_for(causes, found.database, found.inventory, moment)
+  prove every index, backup in backups {
+    if found.is_usable[index] and found.base(gap.first) == backup.mark {
+      is_start(causes, found.database, found.inventory, index, gap)
     }
   } by {
-    is_closed_from(causes, found.database, found.inventory, from, gap.last, moment)
+    needs_no_mending(causes, found.database, found.inventory, index)
   }
 
+  prove if found.base(gap.first) is none and taken_by_end > 0 {
+    is_start(causes, found.database, found.inventory, max(taken_before - 1, 0), gap)
+  }
+
+  proof gap_is_closed(causes, found.database, found.inventory, gap)
   causes
 }
 
@@ -132,10 +115,6 @@ fn chain_faults(found: Survey, start: Int, end: Int) -> List<Cause> {
   for done, index in broken {
     invariant every at in 0..done {
       names_faults_of(causes, backups[broken[at]], found.inventory)
-    }
-
-    invariant every cause in causes {
-      any at in 0..end { is_fault_of(cause, backups[at], found.inventory) }
     }
 
     backup = backups[index]
@@ -250,10 +229,7 @@ fn LogFaults.faults(self, found: Survey, start: Position, gap: Period) -> List<C
 
     // It isn't to blame if other segments hold the part of it that's needed.
     hole = found.stored_log.first_hole(max(segment.start, start))
-    if hole < min(segment.end(), end) {
-      prove is_hole(hole, gap, found.database, found.inventory)
-      causes.push(:missing_segment(segment))
-    }
+    if hole < min(segment.end(), end) { causes.push(:missing_segment(segment)) }
   }
 
   unlisted = @listed.holes(Range { start, end })
@@ -267,13 +243,7 @@ fn LogFaults.faults(self, found: Survey, start: Position, gap: Period) -> List<C
     }
   }
 
-  all = causes + unlisted.map(range => Cause.unlisted_log(range))
-  prove every range in unlisted { all.has(:unlisted_log(range)) }
-  prove every position in start..end {
-    found.stored_log.has(position) or names_position(all, position)
-  }
-
-  all
+  causes + unlisted.map(range => Cause.unlisted_log(range))
 }
 
 // Returns the missing files that none of these gaps names.

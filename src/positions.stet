@@ -64,8 +64,6 @@ pub fn PositionSet.holes(self, range: Range) -> List<Range> {
   first = @runs.partition_point(each => each.end <= range.start)
   for done, run in @runs[first..] {
     invariant start == if done == 0 { range.start } else { @runs[first + done - 1].end }
-    invariant range.start <= start
-    invariant every hole in holes { hole.start < hole.end }
     invariant every position: Int {
       is_in(holes, position)
         == (range.start <= position < min(start, range.end) and not @has(position))

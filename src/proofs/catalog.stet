@@ -10,13 +10,6 @@ spec fn are_linked_in_order(listed: [Backup], linked: [Backup]) -> Bool {
 proof fn backups_are_kept(written: [Backup], listed: [Backup], linked: [Backup]) {
   require is_permutation(listed, written), are_linked_in_order(listed, linked)
   claim rows.are_linked(written, linked)
-
-  permutation_has_same_items(listed, written)
-  prove every row in written {
-    any backup in linked { rows.is_linked(row, backup, linked) }
-  } by {
-    if listed.find(row) is some(index) { prove rows.is_linked(row, linked[index], linked) }
-  }
 }
 
 proof fn files_are_kept(entry: Entry, listed: [Backup], linked: [Backup]) {
@@ -44,8 +37,4 @@ proof fn parents_are_kept(entry: Entry, listed: [Backup]) {
   claim if rows.files(entry).all_distinct(file => file.name) {
     listed.all_distinct(backup => backup.file.name)
   }
-
-  permutation_has_same_items(listed, rows.backups(entry))
-  permutation_distinct(listed, rows.backups(entry), backup => backup.file.name)
-  prove every index, backup in rows.backups(entry) { rows.files(entry)[index] == backup.file }
 }

@@ -88,25 +88,45 @@ spec fn names_log(
   }
 }
 
-proof fn is_closed_from(
+// Once the causes are put back, the backup at `index` serves every moment of the gap that any
+// could.
+spec fn is_start(
   causes: [Cause],
   of: Database,
   stored: Inventory,
   index: Int,
-  last: Moment,
-  moment: Moment,
-) {
-  require has_mended_chain(causes, of, stored, index), 0 <= index < of.backups.size
-  require names_log(causes, of, stored, of.backups[index].mark.position, last)
-  require of.backups[index].mark.time <= moment <= last
-  require if of.timeline.marks.last() is some(newest) and newest.time < last {
+  gap: Period,
+) -> Bool {
+  0 <= index < of.backups.size
+    and (index == 0 or of.backups[index].mark.time <= gap.first)
+    and has_mended_chain(causes, of, stored, index)
+    and names_log(causes, of, stored, of.backups[index].mark.position, gap.last)
+}
+
+proof fn gap_is_closed(causes: [Cause], of: Database, stored: Inventory, gap: Period) {
+  require causes.has(:no_backup) or any backup in of.backups { backup.mark.time <= gap.first }
+  require if of.timeline.marks.last() is some(newest) and newest.time < gap.last {
     causes.has(:catalog_ends(newest))
   }
 
-  claim account_for(causes, of, stored, moment)
+  require if any backup in of.backups { backup.mark.time <= gap.last } {
+    any index in 0..of.backups.size { is_start(causes, of, stored, index, gap) }
+  }
 
-  if of.timeline.position_needed(moment) is some(end) {
-    prove would_restore(causes, of, stored, index, end, moment)
+  claim every moment: Moment {
+    if gap.first <= moment <= gap.last { account_for(causes, of, stored, moment) }
+  }
+
+  prove every moment: Moment {
+    every index, backup in of.backups {
+      if backup.mark.time <= moment <= gap.last and is_start(causes, of, stored, index, gap) {
+        account_for(causes, of, stored, moment)
+      }
+    }
+  } by {
+    if of.timeline.position_needed(moment) is some(end) {
+      prove would_restore(causes, of, stored, index, end, moment)
+    }
   }
 }
 
