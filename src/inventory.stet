@@ -7,6 +7,11 @@ pub fn Inventory.new() -> Inventory { Inventory {} }
 
 // Notes the size that storage has for a file, or that it has no such file.
 pub fn Inventory.record(edit self, name: Str, size: ByteCount?) {
+  claim @sizes.get(name) == size
+  claim every other: Text {
+    other == name or @sizes.get(other) == (old @sizes).get(other)
+  }
+
   if size is some(bytes) { @sizes[name] = bytes } else { @sizes.swap_remove(name) }
 }
 

@@ -7,6 +7,7 @@ import tasks
 import web
 import ./database { ByteCount, File }
 import ./inventory { Inventory }
+import ./rules { is_stored }
 
 const lookups_at_once = 8
 
@@ -34,9 +35,30 @@ data FileRow is Json { name: Text, size: ByteCount }
 
 data Page is Json { files: List<FileRow>, next_page: Text? }
 
+// A lookup of this name said what the inventory has for it.
+pub spec fn is_looked_up(stored: Inventory, name: Str) -> Bool {
+  any Storage.look_up(_, asked) returned size { asked == name and stored.sizes.get(name) == size }
+}
+
+// A page of the listing showed this name with this size.
+spec fn is_listed(name: Str, size: Int) -> Bool {
+  any web.Client.get_json<Page>(_, _) returned page {
+    any row in page.files { row.name == name and row.size == size }
+  }
+}
+
 // Finds out which of these files storage holds. The listing may lag, so any file that it leaves
 // out, or shows with another size, is then looked up by name.
 pub fn Storage.take_inventory(self, files: [File]) -> Inventory {
+  // Only a lookup can make a file count as missing, and only storage's word can make it count as
+  // stored.
+  claim if succeeds {
+    every file in files {
+      is_looked_up(result, file.name)
+        or (is_stored(result, file) and is_listed(file.name, file.size))
+    }
+  }
+
   var stored = @list(files)
   @recheck(edit stored, files.filter(file => not stored.holds(file)))
   stored
@@ -44,12 +66,40 @@ pub fn Storage.take_inventory(self, files: [File]) -> Inventory {
 
 // Replaces what's known of these files with what a lookup of each says now.
 pub fn Storage.recheck(self, edit stored: Inventory, files: [File]) {
+  claim if succeeds {
+    every file in files { is_looked_up(stored, file.name) }
+  }
+
+  claim every name: Text {
+    stored.sizes.get(name) == (old stored).sizes.get(name) or is_looked_up(stored, name)
+  }
+
   sizes = tasks.map(files, max_tasks: lookups_at_once, file => @look_up(file.name))
-  for index, file in files { stored.record(file.name, sizes[index]) }
+  prove every index, file in files {
+    any Storage.look_up(_, asked) returned size { asked == file.name and size == sizes[index] }
+  }
+
+  for index, file in files {
+    invariant every at in 0..index { is_looked_up(stored, files[at].name) }
+    invariant every name: Text {
+      stored.sizes.get(name) == (old stored).sizes.get(name) or is_looked_up(stored, name)
+    }
+
+    stored.record(file.name, sizes[index])
+  }
 }
 
 // The name goes in the query, since a path can't carry one such as "a/../b".
 fn Storage.look_up(self, name: Str) -> ByteCount? {
+  claim if succeeds and result is some(size) {
+    any web.Client.get_json<FileRow>(_, _) returned row { row.name == name and row.size == size }
+  }
+
+  // No other failure is taken for a missing file.
+  claim if succeeds and result is none {
+    any web.Client.get_json<FileRow>(_, _) failed e { e.code == "404" }
+  }
+
   row = @api.get_json<FileRow>("/file?name={name}") catch error.Error { code: "404", .. } {
     return none
   }
@@ -60,6 +110,10 @@ fn Storage.look_up(self, name: Str) -> ByteCount? {
 
 // Reads every page of the listing, and keeps what it says about these files.
 fn Storage.list(self, files: [File]) -> Inventory {
+  claim if succeeds {
+    every name, size in result.sizes { is_listed(name, size) }
+  }
+
   var stored = Inventory()
   prefix = common_folder(files) else return stored
   var wanted = Set<Str>()
