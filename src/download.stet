@@ -1,9 +1,10 @@
 // Answers a request for one moment: what to download, or why nothing will do.
-import ./database { Database }
+import ./database { Database, File }
 import ./gaps
 import ./inventory { Inventory }
 import ./plan { Plan }
-import ./storage { Storage }
+import ./rules { has_chain, is_restorable, is_stored }
+import ./storage { Storage, is_looked_up }
 import ./survey { Survey }
 import ./timeline { Period }
 import ./wording { line }
@@ -16,16 +17,92 @@ pub fn confirmed_plan(
   edit stored: Inventory,
   moment: Moment,
 ) -> Plan? {
+  claim if succeeds { (result is not none) == is_restorable(of, stored, moment) }
+  claim if succeeds and result is some(chosen) { chosen.is_smallest(of, stored, moment) }
+  claim if succeeds and result is some(chosen) {
+    (every index in chosen.backups { is_looked_up(stored, of.backups[index].file.name) })
+      and every index in chosen.segments { is_looked_up(stored, of.segments[index].file.name) }
+  }
+
+  // Only a lookup changes what's known.
+  claim every name: Text {
+    stored.sizes.get(name) == (old stored).sizes.get(name) or is_looked_up(stored, name)
+  }
+
   var looked_up = Set<Text>()
   loop {
+    invariant every name in looked_up { is_looked_up(stored, name) }
+    invariant every name: Text {
+      stored.sizes.get(name) == (old stored).sizes.get(name) or is_looked_up(stored, name)
+    }
+
+    spec planned_for = stored
     chosen = try plan.smallest(Survey(of, stored), moment)
     files = chosen.files(of)
-    server.recheck(edit stored, files.filter(file => looked_up.add(file.name)))
-    if files.all(file => stored.holds(file)) { return chosen }
+    prove every file in files { is_stored(stored, file) }
+    if confirm(server, files, edit stored, edit looked_up) {
+      prove every name in looked_up { is_looked_up(stored, name) }
+      prove every file in files { looked_up.has(file.name) }
+      prove every file in files { is_looked_up(stored, file.name) }
+      proof same_sizes(of, planned_for, stored, moment)
+      prove every i, index in chosen.backups {
+        is_looked_up(stored, files[i].name) and files[i] == of.backups[index].file
+      }
+
+      prove every i, index in chosen.segments {
+        is_looked_up(stored, files[chosen.backups.size + i].name)
+          and files[chosen.backups.size + i] == of.segments[index].file
+      }
+
+      return chosen
+    }
   }
 }
 
+// Looks up each of these files that hasn't been yet, and says whether storage still holds them all.
+fn confirm(
+  server: Storage,
+  files: [File],
+  edit stored: Inventory,
+  edit looked_up: Set<Text>,
+) -> Bool {
+  proved require every file in files { is_stored(stored, file) }
+  claim if succeeds {
+    every name in looked_up {
+      is_looked_up(stored, name)
+        or ((old looked_up).has(name) and stored.sizes.get(name) == (old stored).sizes.get(name))
+    }
+  }
+
+  claim if succeeds {
+    every file in files { looked_up.has(file.name) }
+  }
+
+  claim every name: Text {
+    stored.sizes.get(name) == (old stored).sizes.get(name) or is_looked_up(stored, name)
+  }
+
+  claim if succeeds and result {
+    every name: Text { stored.sizes.get(name) == (old stored).sizes.get(name) }
+  }
+
+  unconfirmed = files.filter(file => not looked_up.has(file.name))
+  server.recheck(edit stored, unconfirmed)
+  for done, file in unconfirmed {
+    invariant every name: Text {
+      looked_up.has(name)
+        == ((old looked_up).has(name) or any at in 0..done { unconfirmed[at].name == name })
+    }
+
+    looked_up.add(file.name)
+  }
+
+  files.all(file => stored.holds(file))
+}
+
 pub fn describe(title: Str, of: Database, moment: Moment, chosen: Plan) -> Text {
+  proved require chosen.is_within(of)
+
   files = chosen.files(of)
   count = files.size.with_noun("file", "files")
   total = files.sum(file => file.size).with_noun("byte", "bytes")
@@ -47,8 +124,23 @@ pub fn describe(title: Str, of: Database, moment: Moment, chosen: Plan) -> Text 
 }
 
 pub fn explain_refusal(title: Str, found: Survey, moment: Moment) -> Text {
+  proved require not is_restorable(found.database, found.inventory, moment)
+
   [gap] = gaps.explain(found, Period { first: moment, last: moment })
     else panic("a moment that has no plan is in a gap")
   line("{title} can't be restored to {timeline.format(moment)}")
     + wording.causes(gap, found.inventory, indent: "  ")
+}
+
+// The rules only ask an inventory for sizes, so the order in which it learned them doesn't matter.
+proof fn same_sizes(of: Database, one: Inventory, other: Inventory, moment: Moment) {
+  require every name: Text { one.sizes.get(name) == other.sizes.get(name) }
+  claim if is_restorable(of, one, moment) { is_restorable(of, other, moment) }
+  claim every any_plan: Plan {
+    any_plan.works(of, one, moment) == any_plan.works(of, other, moment)
+  }
+
+  prove every index in 0..of.backups.size {
+    has_chain(of, one, index) == has_chain(of, other, index)
+  }
 }

@@ -36,6 +36,18 @@ pub spec fn Plan.works(self, of: Database, stored: Inventory, moment: Moment) ->
     }
 }
 
+pub spec fn Plan.is_within(self, of: Database) -> Bool {
+  (every index in @backups { index < of.backups.size })
+    and every index in @segments { index < of.segments.size }
+}
+
+// The plan works, and no other that does has fewer bytes.
+pub spec fn Plan.is_smallest(self, of: Database, stored: Inventory, moment: Moment) -> Bool {
+  @works(of, stored, moment) and every other: Plan {
+    if other.works(of, stored, moment) { @bytes(of) <= other.bytes(of) }
+  }
+}
+
 pub spec fn Plan.bytes(self, of: Database) -> Int {
   backup_bytes(@backups, of) + log_bytes(@segments, of)
 }
@@ -159,6 +171,10 @@ fn chain(found: Survey, tip: Size) -> List<Size> {
 
 // Returns the files in the order to apply them.
 pub fn Plan.files(self, of: Database) -> List<File> {
+  proved require @is_within(of)
+  claim result.size == @backups.size + @segments.size
+  claim every i, index in @backups { result[i] == of.backups[index].file }
+  claim every i, index in @segments { result[@backups.size + i] == of.segments[index].file }
   claim result.sum(file => file.size) == @bytes(of)
 
   @backups.map(index => of.backups[index].file) + @segments.map(index => of.segments[index].file)

@@ -74,6 +74,11 @@ pub fn Storage.recheck(self, edit stored: Inventory, files: [File]) {
     stored.sizes.get(name) == (old stored).sizes.get(name) or is_looked_up(stored, name)
   }
 
+  claim every name: Text {
+    stored.sizes.get(name) == (old stored).sizes.get(name)
+      or any file in files { file.name == name }
+  }
+
   sizes = tasks.map(files, max_tasks: lookups_at_once, file => @look_up(file.name))
   prove every index, file in files {
     any Storage.look_up(_, asked) returned size { asked == file.name and size == sizes[index] }
