@@ -170,6 +170,24 @@ test "the report has every kind of finding" {
   })
 }
 
+test "a database that has lost its only full backup has nothing restorable" {
+  with_catalog([orders()], () => {
+    lose("f0")
+    expected = """
+      Promised: 2027-01-25T06:05:00Z to 2027-02-01T06:00:00Z
+
+      acme/orders: PROMISE BROKEN
+        nothing is restorable
+        gap 2027-02-01T00:00:00Z to 2027-02-01T06:00:00Z
+          backup f0 isn't in storage
+
+      1 database: 0 kept, 1 broken, 0 not checked
+
+      """
+    expect run_command(report_at_six) == CommandResult { exit_code: 1, stdout: expected }
+  })
+}
+
 test "the week ends now, less the archive delay" {
   last_week = entry([full("f", 513, 0)], log: [segment("l", 680, 0, 10)])
   with_catalog([last_week], () => {

@@ -1,9 +1,12 @@
 // Writes the report on every database in the catalog.
+import ./blame
 import ./catalog { Entry }
 import ./database { Database, File }
-import ./gaps
+import ./gaps { Gap }
 import ./inventory { Inventory }
 import ./promise
+import ./rows
+import ./rules { is_restorable, is_stored }
 import ./survey { Survey }
 import ./timeline { Period }
 import ./wording { line }
@@ -13,6 +16,10 @@ pub type Contents = sound(Database) | unsound(reason: Text)
 pub data Subject { title: Text, contents: Contents }
 
 pub fn Subject.of(entry: Entry, now: Moment) -> Subject {
+  claim result.title == "{entry.customer}/{entry.name}"
+  claim (result.contents is :sound(_)) == rows.are_sound(entry, now)
+  claim if result.contents is :sound(database) { rows.describe(entry, database) }
+
   contents = Contents.sound(entry.to_database(now)) catch e { :unsound(e.reason) }
   Subject { title: entry.title(), contents }
 }
@@ -30,56 +37,140 @@ table Verdict | heading: Str {
   unchecked   | "NOT CHECKED"
 }
 
-data Section { verdict: Verdict, details: Text }
+// Something that's printed under a database's heading.
+type Finding =
+  | flaw(reason: Text)
+  | restorable(Period)
+  | nothing_restorable
+  | gap(Gap)
+  | warning(File)
+
+data Section { title: Text, verdict: Verdict, findings: List<Finding> }
 
 pub data Report { text: Text, is_all_kept: Bool }
+
+// The findings have every restorable moment and every gap in the promise, with its causes, and
+// every other missing file. They say nothing that's false.
+spec fn are_true(findings: [Finding], of: Database, stored: Inventory, promised: Period) -> Bool {
+  (every moment: Moment {
+    (any finding in findings {
+      finding is :restorable(period) and period.first <= moment <= period.last
+    }) == is_restorable(of, stored, moment)
+  })
+    and (every moment: Moment {
+      (any finding in findings {
+        finding is :gap(gap) and gap.period.first <= moment <= gap.period.last
+      }) == (promise.is_owed(of, promised, moment) and not is_restorable(of, stored, moment))
+    })
+    and findings.has(:nothing_restorable)
+      == (every moment: Moment { not is_restorable(of, stored, moment) })
+    and (every finding in findings {
+      match finding {
+        :flaw(_) => false
+        :gap(gap) => blame.explain(gap.causes, gap.period, of, stored)
+        :warning(file) =>
+          database.files_of(of.backups, of.segments).has(file) and not is_stored(stored, file)
+        :restorable(_) | :nothing_restorable => true
+      }
+    })
+    and every file in database.files_of(of.backups, of.segments) {
+      is_stored(stored, file) or findings.has(:warning(file)) or any finding in findings {
+        finding is :gap(gap) and blame.names_file(gap.causes, file.name)
+      }
+    }
+}
+
+spec fn Section.is_true(self, subject: Subject, stored: Inventory, promised: Period) -> Bool {
+  @title == subject.title and match subject.contents {
+    :unsound(reason) => @verdict is :unchecked and @findings == [Finding.flaw(reason)]
+    :sound(of) => @verdict
+        == (if promise.is_kept(of, stored, promised) { Verdict.kept } else { Verdict.broken })
+      and are_true(@findings, of, stored, promised)
+  }
+}
 
 pub fn write(subjects: [Subject], stored: Inventory, promised: Period) -> Report {
   claim result.is_all_kept == every subject in subjects {
     subject.contents is :sound(database) and promise.is_kept(database, stored, promised)
   }
 
-  sections = subjects.map(subject => section(subject.contents, stored, promised))
-
-  var text = line("Promised: {wording.period(promised)}")
-  for index, each in sections {
-    text += "\n" + line("{subjects[index].title}: {each.verdict.heading}") + each.details
+  // What's put into words is one true section for each database, in order.
+  claim any page(sections, sizes, period) returned text {
+    text == result.text
+      and identical(sizes, stored)
+      and period == promised
+      and sections.size == subjects.size
+      and every index, each in sections { each.is_true(subjects[index], stored, promised) }
   }
 
-  text += "\n" + summary(sections)
-  Report { text, is_all_kept: sections.all(each => each.verdict is :kept) }
+  sections = subjects.map(subject => section(subject, stored, promised))
+  Report {
+    text: page(sections, stored, promised),
+    is_all_kept: sections.all(each => each.verdict is :kept),
+  }
 }
 
-fn section(contents: Contents, stored: Inventory, promised: Period) -> Section {
-  claim (result.verdict is :kept)
-    == (contents is :sound(database) and promise.is_kept(database, stored, promised))
+fn section(subject: Subject, stored: Inventory, promised: Period) -> Section {
+  claim result.is_true(subject, stored, promised)
 
-  match contents {
-    :unsound(reason) => Section { verdict: :unchecked, details: line("  in the catalog, {reason}") }
+  match subject.contents {
+    :unsound(reason) => Section {
+      title: subject.title,
+      verdict: :unchecked,
+      findings: [:flaw(reason)],
+    }
     :sound(database) => {
       found = Survey(database, stored)
       breaches = promise.breaches(found, promised)
       verdict: Verdict = if breaches.is_empty() { :kept } else { :broken }
-      Section { verdict, details: details(found, breaches) }
+      periods = found.restorable_periods()
+      prove if periods.first() is some(period) { survey.is_during(periods, period.first) }
+      findings = in_order(periods, breaches, gaps.other_missing_files(found, breaches))
+      Section { title: subject.title, verdict, findings }
     }
   }
 }
 
-fn details(found: Survey, breaches: [gaps.Gap]) -> Text {
-  var text = ""
-  for period in found.restorable_periods() { text += line("  restorable {wording.period(period)}") }
-  if text.is_empty() { text += line("  nothing is restorable") }
-
-  for gap in breaches {
-    text += line("  gap {wording.period(gap.period)}")
-    text += wording.causes(gap, found.inventory, indent: "    ")
+fn in_order(periods: [Period], breaches: [Gap], missing: [File]) -> List<Finding> {
+  claim every finding in result {
+    match finding {
+      :flaw(_) => false
+      :restorable(period) => periods.has(period)
+      :nothing_restorable => periods.is_empty()
+      :gap(gap) => breaches.has(gap)
+      :warning(file) => missing.has(file)
+    }
   }
 
-  for file in gaps.other_missing_files(found, breaches) {
-    text += line("  warning: {wording.missing_file(file, found.inventory)}")
+  claim every period in periods { result.has(:restorable(period)) }
+  claim if periods.is_empty() { result.has(:nothing_restorable) }
+  claim every gap in breaches { result.has(:gap(gap)) }
+  claim every file in missing { result.has(:warning(file)) }
+
+  var findings = periods.map(period => Finding.restorable(period))
+  if findings.is_empty() { findings.push(:nothing_restorable) }
+  findings + breaches.map(gap => Finding.gap(gap)) + missing.map(file => Finding.warning(file))
+}
+
+fn page(sections: [Section], stored: Inventory, promised: Period) -> Text {
+  var text = line("Promised: {wording.period(promised)}")
+  for each in sections {
+    text += "\n" + line("{each.title}: {each.verdict.heading}")
+    for finding in each.findings { text += words(finding, stored) }
   }
 
-  text
+  text + "\n" + summary(sections)
+}
+
+fn words(finding: Finding, stored: Inventory) -> Text {
+  match finding {
+    :flaw(reason) => line("  in the catalog, {reason}")
+    :restorable(period) => line("  restorable {wording.period(period)}")
+    :nothing_restorable => line("  nothing is restorable")
+    :gap(gap) =>
+      line("  gap {wording.period(gap.period)}") + wording.causes(gap, stored, indent: "    ")
+    :warning(file) => line("  warning: {wording.missing_file(file, stored)}")
+  }
 }
 
 fn summary(sections: [Section]) -> Text {
