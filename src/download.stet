@@ -1,4 +1,5 @@
 // Answers a request for one moment: what to download, or why nothing will do.
+import ./blame
 import ./database { Database, File }
 import ./gaps
 import ./inventory { Inventory }
@@ -102,29 +103,56 @@ fn confirm(
 
 pub fn describe(title: Str, of: Database, moment: Moment, chosen: Plan) -> Text {
   proved require chosen.is_within(of)
+  claim result.ends_with(wording.lines(file_lines(of, chosen)))
 
   files = chosen.files(of)
   count = files.size.with_noun("file", "files")
   total = files.sum(file => file.size).with_noun("byte", "bytes")
+  line("{title} can be restored to {timeline.format(moment)} from {count}, {total}")
+    + wording.lines(file_lines(of, chosen))
+}
 
-  var text = line("{title} can be restored to {timeline.format(moment)} from {count}, {total}")
-  for index, file in files {
-    kind = if index == 0 {
-      "full"
-    } else if index < chosen.backups.size {
-      "incremental"
-    } else {
-      "log"
-    }
-
-    text += line("  {kind} {file.size} {file.name}")
+fn file_lines(of: Database, chosen: Plan) -> List<Text> {
+  proved require chosen.is_within(of)
+  claim result.size == chosen.backups.size + chosen.segments.size
+  claim every i, index in chosen.backups {
+    backup = of.backups[index]
+    kind = if backup.parent is :nothing { "full" } else { "incremental" }
+    result[i] == "  {kind} {backup.file.size} {backup.file.name}"
   }
 
-  text
+  claim every i, index in chosen.segments {
+    file = of.segments[index].file
+    result[chosen.backups.size + i] == "  log {file.size} {file.name}"
+  }
+
+  var lines = List<Text>()
+  for index, file in chosen.files(of) {
+    kind = if index >= chosen.backups.size {
+      "log"
+    } else if of.backups[chosen.backups[index]].parent is :nothing {
+      "full"
+    } else {
+      "incremental"
+    }
+
+    lines.push("  {kind} {file.size} {file.name}")
+  }
+
+  lines
 }
 
 pub fn explain_refusal(title: Str, found: Survey, moment: Moment) -> Text {
   proved require not is_restorable(found.database, found.inventory, moment)
+  claim any wording.causes(gap, _, _) returned text {
+    result.ends_with(text)
+      and blame.explain(
+        gap.causes,
+        Period { first: moment, last: moment },
+        found.database,
+        found.inventory,
+      )
+  }
 
   [gap] = gaps.explain(found, Period { first: moment, last: moment })
     else panic("a moment that has no plan is in a gap")

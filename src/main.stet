@@ -10,6 +10,8 @@ import ./catalog { Entry }
 import ./download
 import ./promise
 import ./report { Subject }
+import ./rows
+import ./rules
 import ./storage
 import ./survey { Survey }
 
@@ -55,6 +57,26 @@ fn connect() -> storage.Storage {
 }
 
 fn run_report(file: cli.File, options: ReportOptions) -> Answer {
+  // The answer is the report on all of the catalog, by what storage said of all of its files.
+  claim if succeeds {
+    any report.write(subjects, stored, promised) returned written {
+      result.text == written.text
+        and result.is_good == written.is_all_kept
+        and (any promise.promised_week(as_of, delay) returned week {
+          week == promised
+            and delay == options.archive_delay
+            and (options.as_of is none or options.as_of == as_of)
+        })
+        and (any read_catalog(_) returned entries {
+          subjects.size == entries.size
+            and every index, entry in entries { subjects[index].is_of(entry) }
+        })
+        and every subject in subjects {
+          if subject.contents is :sound(database) { storage.has_checked(stored, database) }
+        }
+    }
+  }
+
   server = connect()
 
   // The week is fixed first, so that a slow run doesn't ask more of the catalog than it could know.
@@ -69,6 +91,35 @@ fn run_report(file: cli.File, options: ReportOptions) -> Answer {
 }
 
 fn run_plan(file: cli.File, customer: Str, name: Str, moment: Moment) -> Answer {
+  // The answer is about the database that was asked for, by what storage said of all of its files.
+  claim if succeeds {
+    any download.confirmed_plan(_, database, stored, at) returned chosen {
+      at == moment
+        and (any read_catalog(_) returned entries {
+          any entry in entries {
+            entry.customer == customer and entry.name == name and rows.describe(entry, database)
+          }
+        })
+        and storage.has_checked(stored, database)
+        and result.is_good == rules.is_restorable(database, stored, moment)
+        and if chosen is some(plan) {
+          any download.describe(_, of, reached, described) returned text {
+            text == result.text
+              and identical(of, database)
+              and reached == moment
+              and described == plan
+          }
+        } else {
+          any download.explain_refusal(_, found, refused) returned text {
+            text == result.text
+              and identical(found.database, database)
+              and identical(found.inventory, stored)
+              and refused == moment
+          }
+        }
+    }
+  }
+
   server = connect()
   entries = read_catalog(file)
   entry = entries.first_where(each => each.is_named(customer, name))
@@ -91,7 +142,17 @@ fn run_plan(file: cli.File, customer: Str, name: Str, moment: Moment) -> Answer 
   }
 }
 
+// The answer is all that was printed, and the exit code says whether it's good news.
+spec fn is_delivered(answer: Answer, exit_code: u8) -> Bool {
+  io.printed() == answer.text and exit_code == if answer.is_good { 0 } else { 1 }
+}
+
 fn run(command: Command) -> u8 {
+  claim if succeeds {
+    (any run_report(_, _) returned answer { is_delivered(answer, result) })
+      or any run_plan(_, _, _, _) returned answer { is_delivered(answer, result) }
+  }
+
   answer = match command {
     :report(file, options) => run_report(file, options)
     :plan(file, customer, name, moment) => run_plan(file, customer, name, moment)
@@ -105,6 +166,10 @@ fn run(command: Command) -> u8 {
 }
 
 fn main() -> u8 {
+  // A run that has no answer can't pass for one that has.
+  claim every run(_) returned exit_code { result == exit_code }
+  claim if run failed _ { result >= 2 }
+
   command = cli.read<Command>("restorable") catch e { return cli.report(e) }
   run(command) catch failure {
     io.report(failure.trouble.exit_code, "restorable: {system.unquoted_line(failure.message)}")

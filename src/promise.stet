@@ -13,6 +13,8 @@ const week: Duration = 168h
 pub type ArchiveDelay = Duration where 0s <= it < week, "must be at least 0s, and under a week"
 
 pub fn promised_week(as_of: Moment, delay: ArchiveDelay) -> Period {
+  claim result.first == as_of - 168h and result.last == as_of - delay
+
   Period { first: as_of - week, last: as_of - delay }
 }
 

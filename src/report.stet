@@ -15,16 +15,21 @@ pub type Contents = sound(Database) | unsound(reason: Text)
 
 pub data Subject { title: Text, contents: Contents }
 
+pub spec fn Subject.is_of(self, entry: Entry) -> Bool {
+  @title == "{entry.customer}/{entry.name}"
+    and if @contents is :sound(database) { rows.describe(entry, database) }
+}
+
 pub fn Subject.of(entry: Entry, now: Moment) -> Subject {
-  claim result.title == "{entry.customer}/{entry.name}"
-  claim (result.contents is :sound(_)) == rows.are_sound(entry, now)
-  claim if result.contents is :sound(database) { rows.describe(entry, database) }
+  claim result.is_of(entry) and (result.contents is :sound(_)) == rows.are_sound(entry, now)
 
   contents = Contents.sound(entry.to_database(now)) catch e { :unsound(e.reason) }
   Subject { title: entry.title(), contents }
 }
 
 pub fn Subject.files(self) -> List<File> {
+  claim if @contents is :sound(of) { result == database.files_of(of.backups, of.segments) }
+
   match @contents {
     :sound(database) => database.files()
     :unsound(_) => []

@@ -5,7 +5,7 @@ import json { Json }
 import settings
 import tasks
 import web
-import ./database { ByteCount, File }
+import ./database { ByteCount, Database, File }
 import ./inventory { Inventory }
 import ./rules { is_stored }
 
@@ -47,16 +47,21 @@ spec fn is_listed(name: Str, size: Int) -> Bool {
   }
 }
 
+// Only a lookup can make a file count as missing, and only storage's word can make it count as
+// stored.
+spec fn is_checked(stored: Inventory, file: File) -> Bool {
+  is_looked_up(stored, file.name) or (is_stored(stored, file) and is_listed(file.name, file.size))
+}
+
+pub spec fn has_checked(stored: Inventory, of: Database) -> Bool {
+  every file in database.files_of(of.backups, of.segments) { is_checked(stored, file) }
+}
+
 // Finds out which of these files storage holds. The listing may lag, so any file that it leaves
 // out, or shows with another size, is then looked up by name.
 pub fn Storage.take_inventory(self, files: [File]) -> Inventory {
-  // Only a lookup can make a file count as missing, and only storage's word can make it count as
-  // stored.
   claim if succeeds {
-    every file in files {
-      is_looked_up(result, file.name)
-        or (is_stored(result, file) and is_listed(file.name, file.size))
-    }
+    every file in files { is_checked(result, file) }
   }
 
   var stored = @list(files)

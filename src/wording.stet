@@ -7,7 +7,14 @@ import ./positions { Range }
 import ./timeline { Period }
 
 // Customers choose some of the names, so none may start a line of its own or control a terminal.
-pub fn line(text: Str) -> Text { printf.replace_control_chars(text) + "\n" }
+pub fn line(text: Str) -> Text {
+  claim result.size > 0 and result[result.size - 1] == '\n'
+  claim every i in 0..result.size - 1 { result[i] >= ' ' and result[i] != 127 }
+
+  printf.replace_control_chars(text) + "\n"
+}
+
+pub fn lines(texts: [Text]) -> Text { texts.map(text => line(text)).join("") }
 
 pub fn period(of: Period) -> Text {
   first = timeline.format(of.first)
