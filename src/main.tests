@@ -421,12 +421,33 @@ test "the plan is right if every page and lookup takes five tries" {
   })
 }
 
+test "calls are still tried again after half a minute of passing failures" {
+  Peers.failures = [FakeResponse { status: 503 }]
+  log = List.filled_by(600, i => segment("l{i}", 6, i, i + 1))
+  with_catalog([Entry { ..entry([full("f", 0, 0)], log: log), created: hour(0) }], () => {
+    Peers.listed.clear()
+    run = run_command(report_at_six)
+    expect run.exit_code == 0 and run.stdout == kept_report
+  })
+}
+
 test "a call isn't tried a sixth time" {
   Peers.failures = List.filled(5, passing_failure())
   with_catalog([orders()], () => {
     run = run_command(each(report_at_six, plan_at_half_past_two))
     expect run.exit_code == 3 and run.stdout == ""
     expect Peers.tries.values() == [5]
+  })
+}
+
+test "a server that fails every lookup only gets the tries of the first few" {
+  log = List.filled_by(600, i => segment("l{i}", 6, i, i + 1))
+  with_catalog([entry(log: log)], () => {
+    Peers.listed.clear()
+    set_peer_behavior("storage", Behavior { path: "/file?", response: :status(503) })
+    since = checkpoint()
+    expect run_command(report_at_six).exit_code == 3
+    expect since.outgoing_calls("GET /file?").size <= 8 * 5
   })
 }
 

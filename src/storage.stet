@@ -26,6 +26,10 @@ pub fn configured() -> Storage {
     max_attempts: 5,
     statuses: [408, 429, 500, 502, 503, 504],
     first_delay: 500ms,
+
+    // A budget would end a long run at a call's first failure. Retries can't add to the load here,
+    // since only a few calls are made at once, and the first to use up its tries ends the run.
+    budget: false,
   }
 
   Storage { api: web.Client { site: web.site(url), auth, timeout: 30s, retry } }
