@@ -1,11 +1,14 @@
 // These tests run the real main against a fake storage server, on a simulated network and clock.
 // Each begins on 2027-03-01 at 09:00 UTC.
 import json
+import time
 import server/scenarios {
   Behavior, CommandResult, FakeResponse, PeerRequest, Peers, checkpoint, peer_address, run_command,
   set_peer, set_peer_behavior, start_command, write_file,
 }
 import ./fixtures { entry, full, hour, increment, segment, six_hours }
+import ./model { Event, World }
+import ./timeline { Period }
 
 with scenarios
 
@@ -265,6 +268,14 @@ test "a call or a reply that's lost doesn't change the report" {
   })
 }
 
+test "an empty catalog breaks no promise, and asks storage nothing" {
+  with_catalog([], () => {
+    run = run_command(report_at_six)
+    expect run.exit_code == 0 and Peers.tries.is_empty()
+    expect run.stdout.ends_with("\n0 databases: 0 kept, 0 broken, 0 not checked\n")
+  })
+}
+
 test "a catalog that can't be read ends the run with 2" {
   with_catalog([], () => {
     expect run_command("report x")
@@ -468,4 +479,125 @@ test "the tries are far enough apart to outlast a short outage" {
     set_peer("storage", :ok)
     expect process.wait_for_exit(1m) == 0
   })
+}
+
+// ## What's printed, against the model
+
+// What the listing shows of a file. Only `as_cataloged` can make a missing file look stored.
+type Listing = truly | not_at_all | too_small | as_cataloged
+
+// Runs a scene in which storage has the world's files, and lists them as `listings` says.
+fn with_world(world: World, listings: [Listing], scene: fn()) {
+  with_catalog([world.entry], () => {
+    for index, (name, size) in world.files() {
+      lose(name)
+      if world.sizes.get(name) is some(real) { store(name, real) }
+      match listings.get(index) else :truly {
+        :truly => {}
+        :not_at_all => Peers.listed.swap_remove(name)
+        :too_small => if size > 0 { Peers.listed[name] = size - 1 }
+        :as_cataloged => Peers.listed[name] = size
+      }
+    }
+
+    scene()
+  })
+}
+
+fn read_moment(word: Str) -> Moment { time.parse(word) else panic("{word} isn't a moment") }
+
+// Reads back the periods on the lines that begin with this word.
+fn printed_periods(stdout: Str, word: Str) -> List<Period> {
+  stdout.lines().filter_map(line => match line.words().list() {
+    [kind, only, "only"] if kind == word => Period {
+      first: read_moment(only),
+      last: read_moment(only),
+    }
+    [kind, first, "to", last] if kind == word => Period {
+      first: read_moment(first),
+      last: read_moment(last),
+    }
+    else => none
+  })
+}
+
+fn is_in(periods: [Period], moment: Moment) -> Bool {
+  periods.any(period => period.first <= moment <= period.last)
+}
+
+test "the printed report agrees with the model" (events: List<Event>, listings: List<Listing>) {
+  var world = model.world(events)
+  world.entry.created = hour(0)
+
+  // A report believes a listing that shows a file as it's cataloged (NOTES.md).
+  var believed = copy world
+  for index, (name, size) in world.files() {
+    if listings.get(index) == :as_cataloged { believed.sizes[name] = size }
+  }
+
+  with_world(world, listings, () => {
+    end = hour(world.last_hour)
+    run = run_command("report catalog.json --as-of {end} --archive-delay 0s")
+    periods = printed_periods(run.stdout, "restorable")
+    gaps = printed_periods(run.stdout, "gap")
+    for moment in world.moments() {
+      expect is_in(periods, moment) == believed.can_restore(moment)
+      expect is_in(gaps, moment) == (hour(0) <= moment <= end and not believed.can_restore(moment))
+    }
+
+    expect run.stdout.contains("\n  nothing is restorable\n") == periods.is_empty()
+    (exit_code, verdict, counts) = if gaps.is_empty() {
+      (0, "promise kept", "1 kept, 0 broken")
+    } else {
+      (1, "PROMISE BROKEN", "0 kept, 1 broken")
+    }
+
+    expect run.exit_code == exit_code and run.stdout.contains("\nacme/orders: {verdict}\n")
+    expect run.stdout.ends_with("\n1 database: {counts}, 0 not checked\n")
+
+    for (name, size) in world.files() {
+      expect run.stdout.contains(" {name} isn't in storage\n") == not believed.sizes.has(name)
+      expect run.stdout.contains(" {name} has ")
+        == (believed.sizes.has(name) and not believed.has(name, size))
+    }
+  })
+}
+
+test "the printed plan agrees with the model, whatever the listing shows" (
+  events: List<Event>,
+  listings: List<Listing>,
+  choice: u8,
+) {
+  world = model.world(events)
+  moments = world.moments()
+  possible = moments.filter(moment => world.can_restore(moment))
+  with_world(world, listings, () => {
+    for moment in [moments[choice % moments.size], possible.last() else hour(0)] {
+      run = run_command("plan catalog.json acme orders {moment}")
+      lines = run.stdout.lines()
+      if world.fewest_bytes(moment) is some(bytes) {
+        names = lines[1..].map(line => Text(line.cut_last(' ').1 else ""))
+        expect run.exit_code == 0 and world.restores(names, moment)
+        for index, name in names { expect lines[index + 1] == file_line(world, name) }
+        expect names.sum(name => world.sizes[name]) == bytes
+        expect lines[0].ends_with(" from {names.size.with_noun("file")}, {bytes.with_noun("byte")}")
+      } else {
+        expect run.exit_code == 1 and lines[0].starts_with("acme/orders can't be restored to ")
+        expect lines.size > 1
+      }
+    }
+  })
+}
+
+fn file_line(world: World, name: Str) -> Text {
+  kind = if world.entry.full.any(row => row.file == name) {
+    "full"
+  } else if world.entry.incremental.any(row => row.file == name) {
+    "incremental"
+  } else {
+    "log"
+  }
+
+  expect world.files().has((name, world.sizes[name]))
+  "  {kind} {world.sizes[name]} {name}"
 }

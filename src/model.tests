@@ -56,6 +56,15 @@ pub fn World.inventory(self) -> Inventory {
   stored
 }
 
+// The name and size of each file in the catalog.
+pub fn World.files(self) -> List<(Text, Int)> {
+  var files = List<(Text, Int)>()
+  for row in @entry.full { files.push((row.file, row.size)) }
+  for row in @entry.incremental { files.push((row.file, row.size)) }
+  for row in @entry.log { files.push((row.file, row.size)) }
+  files
+}
+
 // Every hour, the moments on each side of it, and every half hour.
 pub fn World.moments(self) -> List<Moment> {
   var moments = List<Moment>()
