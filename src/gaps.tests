@@ -35,6 +35,14 @@ test "a lost increment is blamed only where it would have helped" {
   expect blamed(six_hours(), lost: ["i2", "l5"]) == "l5 | i2"
 }
 
+test "if no backup is usable, the newest before the gap is blamed, from its full backup on" {
+  var two_fulls = six_hours()
+  two_fulls.full.push(full("f3", 3, 30))
+  expect blamed(two_fulls, lost: ["f0", "f3", "l1"], window: hours(3, 3)) == "f3 | f0, l1"
+  expect blamed(six_hours(), lost: ["f0", "i2", "i4", "l1"], window: hours(4, 6))
+    == "f0, i2, i4 | l1"
+}
+
 test "a lost segment isn't blamed if another holds its positions" {
   var doubled = six_hours()
   doubled.log.push(segment("copy", 3, 20, 30))

@@ -191,6 +191,14 @@ test "a database that has lost its only full backup has nothing restorable" {
   })
 }
 
+test "a file of the wrong size is shown with both sizes" {
+  with_catalog([orders()], () => {
+    store("f0", 2000)
+    expect run_command(report_at_six).stdout
+      .contains("\n    backup f0 has 2,000 bytes in storage, and should have 1,000\n")
+  })
+}
+
 test "the week ends now, less the archive delay" {
   last_week = entry([full("f", 513, 0)], log: [segment("l", 680, 0, 10)])
   with_catalog([last_week], () => {
@@ -205,6 +213,53 @@ test "a database that wasn't checked fails the run, and its name can't forge a l
     run = run_command(report_at_six)
     expect run.exit_code == 1
     expect run.stdout.contains("\nacme/x: promise kept\u{fffd}acme/y: NOT CHECKED\n")
+  })
+}
+
+test "no name can start a line or control a terminal, wherever it's printed" {
+  evil = "\n\u{1b}"
+  odd = Entry {
+    ..entry(
+      [full("f{evil}", 0, 0), full("spare{evil}", 0, 0)],
+      [increment("i{evil}", "parent{evil}", 2, 10)],
+      [segment("l{evil}", 2, 0, 10)],
+    ),
+    name: "odd\u{1b}",
+  }
+
+  twice = entry([full("t{evil}", 0, 0), full("t{evil}", 0, 0)])
+  (command, names) = each(
+    (report_at_six, "parent i l spare t"),
+    ("plan catalog.json acme odd\u{1b} 2027-02-01T00:00:00Z", "f"),
+    ("plan catalog.json acme odd\u{1b} 2027-02-01T02:00:00Z", "parent i l"),
+  )
+  with_catalog([odd, twice], () => {
+    lose("spare{evil}")
+    lose("l{evil}")
+    stdout = run_command(command).stdout
+    expect not stdout.contains("\u{1b}") and stdout.contains("acme/odd\u{fffd}")
+    for name in names.words() { expect stdout.contains(" {name}\u{fffd}\u{fffd}") }
+  })
+}
+
+test "a date is judged by the real clock, whatever moment is asked about" {
+  with_catalog([orders(), Entry { ..entry([full("f", 682, 0)]), name: "early" }], () => {
+    for as_of in [hour(0), hour(999)] {
+      stdout = run_command("report catalog.json --as-of {as_of}").stdout
+      expect stdout.contains("acme/early: NOT CHECKED") and stdout.ends_with(", 1 not checked\n")
+    }
+
+    expect run_command("plan catalog.json acme early {hour(682)}") == CommandResult {
+      exit_code: 2,
+      stderr: "restorable: acme/early: 2027-03-01T10:00:00Z is in the future\n",
+    }
+  })
+}
+
+test "a slow answer is waited for" {
+  with_catalog([orders()], () => {
+    set_peer("storage", :slow(29s))
+    expect run_command(report_at_six) == CommandResult { stdout: kept_report }
   })
 }
 
