@@ -85,12 +85,26 @@ spec fn are_true(findings: [Finding], of: Database, stored: Inventory, promised:
     }
 }
 
+// Periods are oldest first, and never overlap or touch. The same goes for gaps.
+spec fn are_in_order(findings: [Finding]) -> Bool {
+  every later in 0..findings.size {
+    every earlier in 0..later {
+      match (findings[earlier], findings[later]) {
+        (:restorable(one), :restorable(other)) => one.last + 1us < other.first
+        (:gap(one), :gap(other)) => one.period.last + 1us < other.period.first
+        else => true
+      }
+    }
+  }
+}
+
 spec fn Section.is_true(self, subject: Subject, stored: Inventory, promised: Period) -> Bool {
   @title == subject.title and match subject.contents {
     :unsound(reason) => @verdict is :unchecked and @findings == [Finding.flaw(reason)]
     :sound(of) => @verdict
         == (if promise.is_kept(of, stored, promised) { Verdict.kept } else { Verdict.broken })
       and are_true(@findings, of, stored, promised)
+      and are_in_order(@findings)
   }
 }
 
@@ -130,13 +144,16 @@ fn section(subject: Subject, stored: Inventory, promised: Period) -> Section {
       verdict: Verdict = if breaches.is_empty() { :kept } else { :broken }
       periods = found.restorable_periods()
       prove if periods.first() is some(period) { survey.is_during(periods, period.first) }
-      findings = in_order(periods, breaches, gaps.other_missing_files(found, breaches))
+      findings = list_findings(periods, breaches, gaps.other_missing_files(found, breaches))
       Section { title: subject.title, verdict, findings }
     }
   }
 }
 
-fn in_order(periods: [Period], breaches: [Gap], missing: [File]) -> List<Finding> {
+fn list_findings(periods: [Period], breaches: [Gap], missing: [File]) -> List<Finding> {
+  proved require survey.are_separate(periods)
+    and survey.are_separate(breaches.map(gap => gap.period))
+  claim are_in_order(result)
   claim every finding in result {
     match finding {
       :flaw(_) => false
