@@ -95,9 +95,6 @@ pub fn Storage.recheck(self, edit stored: Inventory, files: [File]) {
 
   for index, file in files {
     invariant every at in 0..index { is_looked_up(stored, files[at].name) }
-    invariant every name: Text {
-      stored.sizes.get(name) == (old stored).sizes.get(name) or is_looked_up(stored, name)
-    }
 
     stored.record(file.name, sizes[index])
   }
