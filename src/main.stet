@@ -48,6 +48,13 @@ fn no_storage(e: error.Error) -> Failure {
 }
 
 fn read_catalog(file: cli.File) -> List<Entry> {
+  claim if succeeds {
+    any io.read(path, _) returned contents {
+      path == file.path()
+        and any catalog.parse(source) returned entries { source == contents and entries == result }
+    }
+  }
+
   source = io.read(file.path()) catch e { fail bad_input("{e}") }
   catalog.parse(source) catch e { fail bad_input("{file.text()}: {e.reason}") }
 }
