@@ -37,10 +37,13 @@ SPEC.md is a brief, so these were decided here. The owner should confirm them.
   be for any moment.
 - An increment whose parent isn't among its database's backups is unusable, even if storage has a
   file of that name.
+- If no backup is usable when a gap begins, it blames the newest one from before it, with that one's
+  chain and the log from there on.
 - A missing file that no gap names is a warning, and doesn't change the exit code.
 - A database is not checked if its log goes backward, it lists a file twice, an increment isn't
   newer than its parent, its sizes add up to 8 EiB, or it has a time more than a minute in the
   future by the real clock. The others are still reported. Asking for its plan exits with 2.
 - The whole catalog is refused if it's malformed, has an unknown field or lists a database twice.
+- A catalog with no databases breaks no promise, so its report exits with 0.
 - Databases are reported in order of customer, and then of name.
 - A control character in a name is printed as U+FFFD.

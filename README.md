@@ -68,30 +68,57 @@ Segments may overlap. An idle database shows that time has passed by a segment w
 | `GET /file?name=N` | `{"name": "a/b", "size": 5}`, or 404 |
 
 The listing may lag, so each file that it lacks or shows with the wrong size is looked up by name,
-and so is each file of a plan. A call that may do better another time is tried up to five times.
+and so is each file of a plan. A call is tried up to five times if it gets no answer in 30 seconds,
+loses its connection, or gets a 408, 429, 500, 502, 503 or 504.
 
 ## What's proved, and what's tested
-[src/rules.stet](src/rules.stet) says when a moment is restorable: storage holds, at the right
-sizes, a full backup, every needed increment and an unbroken run of log positions. Given a database
-as it was read from the catalog, and the sizes that storage reported, these are **proved**:
+The claims use three short files of definitions: [src/rules.stet](src/rules.stet) says when a moment
+is restorable, [src/blame.stet](src/blame.stet) what's behind a gap, and
+[src/rows.stet](src/rows.stet) what the catalog's rows mean. "Stored" always means that storage said
+so. The proofs cover runs that end without a panic, and take Stet's JSON reader and HTTP client as
+given.
 
-- The restorable periods have every moment that's restorable, and no other.
-- The gaps have every promised moment that isn't restorable, and no other.
-- The report finds all promises kept exactly when every database was checked, and every moment
-  that it's owed is restorable.
-- A moment has a plan exactly when it's restorable. The plan's files are stored and reach the
-  moment, and no other plan that does so has fewer bytes.
+These are **proved**:
 
-That every gap has at least one cause is **checked on every run**.
+- **The catalog.** The report has one section for each database in the catalog. A database has the
+  files, sizes, times, positions and parents that its rows give, and no others. Given the time now,
+  it's left unchecked exactly when it has one of the flaws in NOTES.md.
+- **Storage.** A file only counts as missing if a lookup of it got a 404 or another size. It only
+  counts as stored if the listing or a lookup showed its name and size.
+- **Periods and gaps.** The restorable periods have every moment that's restorable, and no other.
+  The gaps have every owed moment that isn't, and no other. Each list is oldest first, and no two of
+  its periods overlap or touch. A database is found to have nothing restorable exactly when it has
+  no such moment.
+- **Causes.** Every gap has a cause, and what a cause names is really missing. Putting back all that
+  a gap names would restore each of its moments, except those before the oldest backup or after the
+  catalog's end, and the gap says if it has any of those. Every missing file is named by a gap or a
+  warning.
+- **The promise.** It's called kept exactly when the database was checked, and every moment that
+  it's owed is restorable. The week begins 168 hours before `--as-of`, and stops the archive delay
+  short of it.
+- **The plan.** A moment has a plan exactly when it's restorable. The plan reaches the moment, a
+  lookup has confirmed each of its files, and no other plan that works has fewer bytes. Its lines
+  have each file's kind, size and name, in the order to apply them. A refusal has causes as a gap
+  does.
+- **The exit code.** A run that has printed its answer exits with 0 if every promise is kept or
+  there's a plan, and otherwise with 1. One that fails to get or print an answer exits with 2 or
+  more.
 
-The rest is **only tested**:
+The proofs stop short of these, which are **only tested**:
 
-- That a gap's causes are really missing, and that putting them back closes it. This is tested on
-  generated databases against a slow model, as are the periods and plans.
-- Reading the catalog, linking increments to their parents, and working out the promised week.
-- Paging, rechecking, confirming a plan's files, and never taking a failed call for a missing file.
-  These run against a fake server that lags and fails.
-- The printed text and the exit codes.
+- **The wording.** A report is proved up to each database's verdict and list of findings, and a plan
+  up to its lines. Turning those into text is tested: the headings, dates, causes and totals, and
+  replacing control characters. The tests read back what's printed for generated databases, and
+  compare it with a slow model.
+- **That a gap blames no more than it should.** It's proved that a backup it names was taken by the
+  gap's end, and that a log range has a position which the gap needs and no usable earlier backup
+  gets past. Which of those it picks, and their order, are tested.
+- **The calls themselves:** their addresses, the token, reading every page and trying again. These
+  run against a fake server that lags and fails. If a call fails four times and then works, the
+  answer is right. Whatever else fails, the answer is right or there's none, whether the promise is
+  kept or broken.
+- **The command line, the settings and the clock,** the JSON field names, and which of 2, 3 and 4 a
+  failure exits with.
 
 Files are compared by name and size, and their contents are never read. The catalog is held in
 memory: a report on half a million files takes about 140 MB, and under a second of processor time.
