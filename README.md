@@ -72,8 +72,8 @@ and so is each file of a plan. A call is tried up to five times if it gets no an
 loses its connection, or gets a 408, 429, 500, 502, 503 or 504.
 
 ## What's proved, and what's tested
-The claims use three short files of definitions: [src/rules.stet](src/rules.stet) says when a moment
-is restorable, [src/blame.stet](src/blame.stet) what's behind a gap, and
+Three files define the claims' main terms: [src/rules.stet](src/rules.stet) says when a moment is
+restorable, [src/blame.stet](src/blame.stet) what's behind a gap, and
 [src/rows.stet](src/rows.stet) what the catalog's rows mean. "Stored" always means that storage said
 so. The proofs cover runs that end without a panic, and take Stet's JSON reader and HTTP client as
 given.
@@ -91,8 +91,8 @@ These are **proved**:
   no such moment.
 - **Causes.** Every gap has a cause, and what a cause names is really missing. Putting back all that
   a gap names would restore each of its moments, except those before the oldest backup or after the
-  catalog's end, and the gap says if it has any of those. Every missing file is named by a gap or a
-  warning.
+  catalog's end, and the gap says if it has any of those. A parent that the catalog lacks has to
+  come back with its own chain. Every missing file is named by a gap or a warning.
 - **The promise.** It's called kept exactly when the database was checked, and every moment that
   it's owed is restorable. The week begins 168 hours before `--as-of`, and stops the archive delay
   short of it.
