@@ -35,6 +35,15 @@ test "a lost increment is blamed only where it would have helped" {
   expect blamed(six_hours(), lost: ["i2", "l5"]) == "l5 | i2"
 }
 
+test "a lost increment isn't blamed if the stored log can take its place" {
+  expect blamed(six_hours(), lost: ["f0", "i4"]) == "f0 | i4"
+  expect blamed(six_hours(), lost: ["f0", "i4"], window: hours(5, 5)) == "f0 | i4"
+  expect blamed(six_hours(), lost: ["l1", "i2", "i4"]) == "i2, l1 | i4"
+
+  // Here i4 would get past a hole, and it's built on i2.
+  expect blamed(six_hours(), lost: ["f0", "i2", "i4", "l4"]) == "f0, i2, i4, l4 | "
+}
+
 test "if no backup is usable, the newest before the gap is blamed, from its full backup on" {
   var two_fulls = six_hours()
   two_fulls.full.push(full("f3", 3, 30))
