@@ -18,12 +18,33 @@ pub spec fn is_hole(position: Int, gap: Period, of: Database, stored: Inventory)
     }
 }
 
+// The stored log can't take the place of the backup at `index`, or of one that's built on it and was
+// taken by the gap's end. It can only ever stand in for an increment, by leading on from the parent.
+pub spec fn is_needed(index: Int, gap: Period, of: Database, stored: Inventory) -> Bool {
+  decreases of.backups.size - index
+
+  if not 0 <= index < of.backups.size { return false }
+
+  backup = of.backups[index]
+  :backup(parent) = backup.parent else return true
+  (any position in of.backups[parent].mark.position..backup.mark.position {
+    not is_logged(of, stored, position)
+  })
+    or any child in index + 1..of.backups.size {
+      of.backups[child].parent == :backup(index)
+        and of.backups[child].mark.time <= gap.last
+        and is_needed(child, gap, of, stored)
+    }
+}
+
 // What the cause says is true, and has a bearing on this gap.
 pub spec fn is_behind(cause: Cause, gap: Period, of: Database, stored: Inventory) -> Bool {
   match cause {
     :no_backup => every backup in of.backups { backup.mark.time > gap.first }
     :missing_backup(file) => not is_stored(stored, file)
-      and any backup in of.backups { backup.file == file and backup.mark.time <= gap.last }
+      and any index, backup in of.backups {
+        backup.file == file and backup.mark.time <= gap.last and is_needed(index, gap, of, stored)
+      }
     :unlisted_parent(name, child) => any backup in of.backups {
       backup.file.name == child
         and backup.parent == :unlisted(name)

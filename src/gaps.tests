@@ -103,3 +103,40 @@ test "what a gap names is missing, and putting it back closes the gap" (events: 
     }
   }
 }
+
+test "while storage has the whole log, no gap blames an increment" (events: List<Event>) {
+  var world = model.world(events)
+  world.entry.log.push(segment("whole log", world.last_hour, 0, 99))
+  world.sizes["whole log"] = 10
+  sound = checked(world.entry)
+  stored = world.inventory()
+  for gap in explain(Survey(sound, stored), hours(each(-1, 2, 5), 30)) {
+    for row in world.entry.incremental {
+      expect row.parent == "unlisted" or not is_named(row.file, gap)
+    }
+  }
+}
+
+test "a file that would restore some of a gap by itself is named" (events: List<Event>) {
+  world = model.world(events)
+  sound = checked(world.entry)
+  stored = world.inventory()
+  found = Survey(sound, stored)
+  for gap in explain(found, hours(each(-1, 2, 5), 30)) {
+    moments = world.moments().filter(moment => gap.period.first <= moment <= gap.period.last)
+    for (name, size) in world.files() {
+      // If no backup is usable, the gap only blames one chain from before it (NOTES.md).
+      is_older = sound.backups.any(backup => {
+        backup.file.name == name and backup.mark.time <= gap.period.first
+      })
+
+      if is_older and found.base(gap.period.first) is none { continue }
+
+      var repaired = copy world
+      repaired.sizes[name] = size
+      if moments.any(moment => repaired.can_restore(moment)) { expect is_named(name, gap) }
+    }
+  }
+}
+
+fn is_named(file: Str, gap: Gap) -> Bool { gap.causes.any(cause => label(cause) == file) }
