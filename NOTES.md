@@ -38,7 +38,9 @@ SPEC.md is a brief, so these were decided here. The owner should confirm them.
 - An increment whose parent isn't among its database's backups is unusable, even if storage has a
   file of that name.
 - If no backup is usable when a gap begins, it blames the newest one from before it, with that one's
-  chain and the log from there on.
+  chain, and the backups and the log from there on.
+- A gap leaves out an increment if the stored log leads to it from its parent, unless a backup that
+  it blames is built on that increment.
 - A missing file that no gap names is a warning, and doesn't change the exit code.
 - A database is not checked if its log goes backward, it lists a file twice, an increment isn't
   newer than its parent, its sizes add up to 8 EiB, or it has a time more than a minute in the

@@ -18,8 +18,9 @@ pub spec fn is_hole(position: Int, gap: Period, of: Database, stored: Inventory)
     }
 }
 
-// The stored log can't take the place of the backup at `index`, or of one that's built on it and was
-// taken by the gap's end. It can only ever stand in for an increment, by leading on from the parent.
+// The stored log can't take the place of the backup at `index`, or of one that's built on it and
+// was taken by the gap's end. It can only ever stand in for an increment, by leading on from the
+// parent.
 pub spec fn is_needed(index: Int, gap: Period, of: Database, stored: Inventory) -> Bool {
   decreases of.backups.size - index
 
@@ -41,10 +42,9 @@ pub spec fn is_needed(index: Int, gap: Period, of: Database, stored: Inventory) 
 pub spec fn is_behind(cause: Cause, gap: Period, of: Database, stored: Inventory) -> Bool {
   match cause {
     :no_backup => every backup in of.backups { backup.mark.time > gap.first }
-    :missing_backup(file) => not is_stored(stored, file)
-      and any index, backup in of.backups {
-        backup.file == file and backup.mark.time <= gap.last and is_needed(index, gap, of, stored)
-      }
+    :missing_backup(file) => not is_stored(stored, file) and any index, backup in of.backups {
+      backup.file == file and backup.mark.time <= gap.last and is_needed(index, gap, of, stored)
+    }
     :unlisted_parent(name, child) => any backup in of.backups {
       backup.file.name == child
         and backup.parent == :unlisted(name)

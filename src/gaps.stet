@@ -62,12 +62,15 @@ fn causes_of(gap: Period, found: Survey, log: LogFaults) -> List<Cause> {
     // A broken backup is only to blame if it would have got past the log's first hole.
     hole = found.stored_log.first_hole(base.position)
     before_hole = backups[..taken_by_end].partition_point(backup => backup.mark.position <= hole)
-    causes += chain_faults(found, before_hole, taken_by_end)
+    tips = irreplaceable_backups(found, before_hole, taken_by_end)
+    causes += chain_faults(found, tips, proof_only(gap))
     causes += log.faults(found, base.position, gap)
   } else if taken_by_end > 0 {
     // No backup is usable, so blame the one that a restore would have begun with.
-    wanted = max(taken_before - 1, 0)
-    causes += chain_faults(found, wanted, taken_by_end)
+    latest = max(taken_before - 1, 0)
+    wanted = newest_irreplaceable(found, latest)
+    tips = irreplaceable_backups(found, latest + 1, taken_by_end)
+    causes += chain_faults(found, [wanted] + tips, proof_only(gap))
     causes += log.faults(found, backups[wanted].mark.position, gap)
   }
 
@@ -84,25 +87,57 @@ fn causes_of(gap: Period, found: Survey, log: LogFaults) -> List<Cause> {
   }
 
   prove if found.base(gap.first) is none and taken_by_end > 0 {
-    is_start(causes, found.database, found.inventory, max(taken_before - 1, 0), gap)
+    wanted = newest_irreplaceable(found, max(taken_before - 1, 0))
+    is_start(causes, found.database, found.inventory, wanted, gap)
   }
 
   proof gap_is_closed(causes, found.database, found.inventory, gap)
   causes
 }
 
-// Returns what's missing from the chains of the backups from index `start` up to `end`.
-fn chain_faults(found: Survey, start: Int, end: Int) -> List<Cause> {
+// If the backup at `index` is an increment, and the stored log leads to it from its parent, returns
+// the parent. That restores all that the increment does.
+fn replacement(found: Survey, index: Int) -> Size? {
+  proved require 0 <= index < found.database.backups.size
+  claim never panics
+
+  backups = found.database.backups[..]
+  :backup(parent) = backups[index].parent else return none
+  hole = found.stored_log.first_hole(backups[parent].mark.position)
+  if hole >= backups[index].mark.position { parent } else { none }
+}
+
+// Returns the indexes from `start` up to `end` of the backups that have no replacement.
+fn irreplaceable_backups(found: Survey, start: Int, end: Int) -> List<Int> {
   proved require 0 <= start and end <= found.database.backups.size
-  claim every cause in result {
-    any index in 0..end {
-      is_fault_of(cause, found.database.backups[index], found.inventory)
-    }
+  claim every index in result { start <= index < end and replacement(found, index) is none }
+
+  var indexes = List<Int>()
+  for index in start..end {
+    if replacement(found, index) is none { indexes.push(index) }
   }
+
+  indexes
+}
+
+// Returns the newest backup in the chain of `tip` that has no replacement.
+fn newest_irreplaceable(found: Survey, tip: Int) -> Int {
+  proved require 0 <= tip < found.database.backups.size
+  claim 0 <= result <= tip and replacement(found, result) is none
+
+  var index = tip
+  while replacement(found, index) is some(parent) { index = parent }
+  index
+}
+
+// Returns what's missing from the chains of the backups at these indexes.
+fn chain_faults(found: Survey, tips: [Int], gap: ProofOnly<Period>) -> List<Cause> {
+  proved require every tip in tips { may_blame(tip, gap, found) }
+  claim are_behind(result, gap, found.database, found.inventory)
 
   // Any list of causes that has these mends the chains.
   claim every all: List<Cause> {
-    every tip in start..end {
+    every tip in tips {
       if result.all(cause => all.has(cause)) {
         has_mended_chain(all, found.database, found.inventory, tip)
       }
@@ -110,7 +145,7 @@ fn chain_faults(found: Survey, start: Int, end: Int) -> List<Cause> {
   }
 
   backups = found.database.backups[..]
-  broken = broken_backups(found, start, end)
+  broken = broken_backups(found, tips, gap)
   var causes = List<Cause>()
   for done, index in broken {
     invariant every at in 0..done {
@@ -123,7 +158,7 @@ fn chain_faults(found: Survey, start: Int, end: Int) -> List<Cause> {
   }
 
   prove every all: List<Cause> {
-    every tip in start..end {
+    every tip in tips {
       if causes.all(cause => all.has(cause)) {
         has_mended_chain(all, found.database, found.inventory, tip)
       }
@@ -136,25 +171,25 @@ fn chain_faults(found: Survey, start: Int, end: Int) -> List<Cause> {
 }
 
 // Returns the indexes of the unusable backups in those chains, in order.
-fn broken_backups(found: Survey, start: Int, end: Int) -> List<Int> {
-  proved require 0 <= start and end <= found.database.backups.size
-  claim every index in result { 0 <= index < end }
-  claim are_closed(result, found) and every tip in start..end { is_followed(tip, result, found) }
+fn broken_backups(found: Survey, tips: [Int], gap: ProofOnly<Period>) -> List<Int> {
+  proved require every tip in tips { may_blame(tip, gap, found) }
+  claim every index in result { may_blame(index, gap, found) }
+  claim are_closed(result, found) and every tip in tips { is_followed(tip, result, found) }
 
   backups = found.database.backups[..]
   var broken = Set<Int>()
-  for tip in start..end {
-    invariant every each in broken { 0 <= each < end }
-    invariant every each in start..min(tip, end) { found.is_usable[each] or broken.has(each) }
+  for done, tip in tips {
+    invariant every each in broken { may_blame(each, gap, found) }
+    invariant every each in tips[..done] { found.is_usable[each] or broken.has(each) }
     invariant every each in broken {
       if backups[each].parent is :backup(parent) { found.is_usable[parent] or broken.has(parent) }
     }
 
     var index = tip
     while not found.is_usable[index] and broken.add(index) {
-      invariant 0 <= index < end
-      invariant every each in broken { 0 <= each < end }
-      invariant every each in start..=tip {
+      invariant may_blame(index, gap, found)
+      invariant every each in broken { may_blame(each, gap, found) }
+      invariant every each in tips[..done + 1] {
         each == index or found.is_usable[each] or broken.has(each)
       }
 

@@ -49,7 +49,9 @@ test "if no backup is usable, the newest before the gap is blamed, from its full
   two_fulls.full.push(full("f3", 3, 30))
   expect blamed(two_fulls, lost: ["f0", "f3", "l1"], window: hours(3, 3)) == "f3 | f0, l1"
   expect blamed(six_hours(), lost: ["f0", "i2", "i4", "l1"], window: hours(4, 6))
-    == "f0, i2, i4 | l1"
+    == "f0, i2 | i4, l1"
+  expect blamed(six_hours(), lost: ["f0", "i2", "i4", "l1", "l3"], window: hours(4, 6))
+    == "f0, i2, i4 | l1, l3"
 }
 
 test "a lost segment isn't blamed if another holds its positions" {

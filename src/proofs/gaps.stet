@@ -17,12 +17,11 @@ spec fn LogFaults.is_of(self, of: Database, stored: Inventory) -> Bool {
     }
 }
 
-spec fn is_fault_of(cause: Cause, backup: Backup, stored: Inventory) -> Bool {
-  match cause {
-    :missing_backup(file) => file == backup.file and not is_stored(stored, file)
-    :unlisted_parent(name, child) => child == backup.file.name and backup.parent == :unlisted(name)
-    else => false
-  }
+// If the backup at `index` is missing, or its parent is unlisted, that's behind the gap.
+spec fn may_blame(index: Int, gap: Period, found: Survey) -> Bool {
+  0 <= index < found.database.backups.size
+    and found.database.backups[index].mark.time <= gap.last
+    and blame.is_needed(index, gap, found.database, found.inventory)
 }
 
 // Nothing that's unusable in a chain is left out, once the chain has reached one of `broken`.
