@@ -403,6 +403,26 @@ test "a plan never has a file that's gone, even if the listing still shows it" {
   })
 }
 
+test "a plan doesn't wait for hundreds of deleted files, one after another" {
+  // Each of these would make a smaller plan than the next, and all beat the log.
+  full_backups = List.filled_by(400, i => full("gone{i}", 6, 60, size: i))
+  increments = List.filled_by(400, i => increment("gone{i}", "f", 6, 60, size: i))
+  segments = List.filled_by(400, i => segment("gone{i}", 6, 0, 60, size: i))
+  var rows = each(entry(full_backups), entry(incremental: increments), entry(log: segments))
+  rows.full.push(full("f", 0, 0))
+  rows.log.push(segment("l", 6, 0, 60, size: 500))
+  with_catalog([rows], () => {
+    Peers.files.retain((name, _) => not name.starts_with("gone"))  // They're still listed.
+    set_peer_behavior("storage", Behavior { path: "/file?", response: :slow(1s) })
+    started = Clock.now()
+    run = run_command("plan catalog.json acme orders {hour(6)}")
+    expect run.exit_code == 0 and run.stdout.ends_with(" bytes\n  full 1000 f\n  log 500 l\n")
+
+    // Eight at a time, the lookups take 50 seconds.
+    expect Clock.now() - started < 75s
+  })
+}
+
 test "if a plan's files can't be confirmed, there's no plan" {
   response = each<scenarios.PeerResponse>(:status(500), :status(403), :stall, :drop)
   with_catalog([orders()], () => {
