@@ -30,6 +30,9 @@ pub fn confirmed_plan(
     stored.sizes.get(name) == (old stored).sizes.get(name) or is_looked_up(stored, name)
   }
 
+  // However many files are gone, it doesn't start again for each.
+  claim plan.smallest.calls.size <= 60
+
   var looked_up = Set<Text>()
   loop {
     invariant every name in looked_up { is_looked_up(stored, name) }
