@@ -68,8 +68,10 @@ Segments may overlap. An idle database shows that time has passed by a segment w
 | `GET /file?name=N` | `{"name": "a/b", "size": 5}`, or 404 |
 
 The listing may lag, so each file that it lacks or shows with the wrong size is looked up by name,
-and so is each file of a plan. A call is tried up to five times if it gets no answer in 30 seconds,
-loses its connection, or gets a 408, 429, 500, 502, 503 or 504.
+and so is each file of a plan. If one of those has gone, so are some files near the plan's moment.
+
+A call is tried up to five times if it gets no answer in 30 seconds, loses its connection, or gets a
+408, 429, 500, 502, 503 or 504.
 
 ## What's proved, and what's tested
 Three files define the claims' main terms: [src/rules.stet](src/rules.stet) says when a moment is

@@ -1,6 +1,6 @@
 // Answers a request for one moment: what to download, or why nothing will do.
 import ./blame
-import ./database { Database, File }
+import ./database { Database, File, files_of }
 import ./gaps
 import ./inventory { Inventory }
 import ./plan { Plan }
@@ -33,8 +33,12 @@ pub fn confirmed_plan(
   // However many files are gone, it doesn't start again for each.
   claim plan.smallest.calls.size <= 60
 
-  var looked_up = Set<Text>()
+  var looked_up = Set<Text>(), reach = 1
   loop {
+    invariant plan.smallest.calls.size <= 58 and reach == 1 << plan.smallest.calls.size
+
+    // No list is that long, so by then every file has been looked up, and this round is the last.
+    invariant reach < 1 << 57 or has_all_stored(looked_up, of, stored)
     invariant every name in looked_up { is_looked_up(stored, name) }
     invariant every name: Text {
       stored.sizes.get(name) == (old stored).sizes.get(name) or is_looked_up(stored, name)
@@ -44,6 +48,8 @@ pub fn confirmed_plan(
     chosen = try plan.smallest(Survey(of, stored), moment)
     files = chosen.files(of)
     prove every file in files { is_stored(stored, file) }
+    prove every file in files { files_of(of.backups, of.segments).has(file) }
+    prove reach < 1 << 57 or every file in files { looked_up.has(file.name) }
     if confirm(server, files, edit stored, edit looked_up) {
       prove every name in looked_up { is_looked_up(stored, name) }
       prove every file in files { looked_up.has(file.name) }
@@ -60,7 +66,36 @@ pub fn confirmed_plan(
 
       return chosen
     }
+
+    prove reach < 1 << 57
+    prove every name in looked_up { is_looked_up(stored, name) }
+
+    // Files are often deleted in batches, so the next best may be gone too. Looking twice as far
+    // each time finds a large batch in a few rounds, and a small one in a few lookups.
+    nearby = nearest_files(of, moment, reach).filter(file => stored.holds(file))
+    _ = confirm(server, nearby, edit stored, edit looked_up)
+    prove every name in looked_up { is_looked_up(stored, name) }
+    reach *= 2
   }
+}
+
+spec fn has_all_stored(names: Set<Text>, of: Database, stored: Inventory) -> Bool {
+  every file in files_of(of.backups, of.segments) {
+    if is_stored(stored, file) { names.has(file.name) }
+  }
+}
+
+// Returns the `count` backups and the `count` segments that are nearest in time to the moment.
+fn nearest_files(of: Database, moment: Moment, count: Int) -> List<File> {
+  proved require count >= 0
+  claim if count >= max(of.backups.size, of.segments.size) {
+    every file in files_of(of.backups, of.segments) { result.has(file) }
+  }
+
+  backups = of.backups.sorted_by(backup => (backup.mark.time - moment).abs())
+  segments = of.segments.sorted_by(segment => (segment.mark.time - moment).abs())
+  backups.first_items(count).map(backup => backup.file)
+    + segments.first_items(count).map(segment => segment.file)
 }
 
 // Looks up each of these files that hasn't been yet, and says whether storage still holds them all.
@@ -86,9 +121,15 @@ fn confirm(
     stored.sizes.get(name) == (old stored).sizes.get(name) or is_looked_up(stored, name)
   }
 
+  claim every name: Text {
+    stored.sizes.get(name) == (old stored).sizes.get(name) or fails or looked_up.has(name)
+  }
+
   claim if succeeds and result {
     every name: Text { stored.sizes.get(name) == (old stored).sizes.get(name) }
   }
+
+  claim if succeeds and every file in files { (old looked_up).has(file.name) } { result }
 
   unconfirmed = files.filter(file => not looked_up.has(file.name))
   server.recheck(edit stored, unconfirmed)

@@ -423,6 +423,17 @@ test "a plan doesn't wait for hundreds of deleted files, one after another" {
   })
 }
 
+test "one deleted file doesn't make a plan look up all the others" {
+  log = List.filled_by(100, i => segment("l{i}", 6, i, i + 1))
+  backups = [full("old", 0, 0), full("gone", 6, 100, size: 1), full("f", 6, 100)]
+  with_catalog([entry(backups, log: log)], () => {
+    Peers.files.swap_remove("gone")
+    since = checkpoint()
+    expect run_command("plan catalog.json acme orders {hour(6)}").stdout.ends_with(" 1000 f\n")
+    expect since.outgoing_calls("GET /file?").size <= 4
+  })
+}
+
 test "if a plan's files can't be confirmed, there's no plan" {
   response = each<scenarios.PeerResponse>(:status(500), :status(403), :stall, :drop)
   with_catalog([orders()], () => {
