@@ -349,6 +349,18 @@ test "the storage server has to be named" {
   })
 }
 
+test "the token isn't sent to another machine over plain http" {
+  variables: [Str] = ["STORAGE_URL=http://storage.example", "STORAGE_TOKEN=placeholder-token"]
+  scenarios.run(main, autostart: false, settings: variables, () => {
+    write_file("c.json", `{"databases": [` + json.encode(orders()) + "]}")
+    since = checkpoint()
+    run = run_command("report c.json")
+    expect run.exit_code == 2 and run.stdout == ""
+    expect run.stderr.contains("a secret can only be sent to an https address or to this machine")
+    expect since.outgoing_calls("GET").is_empty()
+  })
+}
+
 test "a report that can't be written ends the run with 4" {
   with_catalog([orders()], () => {
     process = start_command(report_at_six)
