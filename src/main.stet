@@ -84,6 +84,13 @@ fn run_report(file: cli.File, options: ReportOptions) -> Answer {
     }
   }
 
+  // Each database is as `Subject.of` judged it, so none is left unchecked without a flaw.
+  claim before report.write(subjects, _, _) {
+    every subject in subjects {
+      any Subject.of(_, _) returned judged { identical(judged, subject) }
+    }
+  }
+
   server = connect()
 
   // The week is fixed first, so that a slow run doesn't ask more of the catalog than it could know.
