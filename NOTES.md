@@ -9,10 +9,26 @@ SPEC.md is a brief, so these were decided here. The owner should confirm them.
 2. **What do the catalog and the storage server look like?** The spec gives neither. The catalog is
    one JSON file, and the server has a JSON listing and a lookup for one file. README.md has both.
 3. **Can a lookup lag too?** It's assumed that only the listing lags, and that asking for one file
-   by name tells the truth.
+   by name tells the truth. So any 404 means that the file is missing, even one from a proxy that
+   has no `/file` route. A plan is then refused, though the listing shows all of its files.
 4. **Should a report look up files that the listing does show?** It doesn't, since that would be a
-   call for every file. So a file that was just deleted, and is still listed, counts as stored. A
-   plan does look up each of its files.
+   call for every file. So a file that was just deleted, and is still listed, counts as stored: a
+   database that has just lost every file is reported as "promise kept", and a refused plan may not
+   name all that's missing. A plan does look up each of its files. A report could look up just the
+   backups, which are far fewer than the segments.
+5. **Should `created` be believed if the database has older files?** It is, since a clone may have
+   them. So a wrong date hides every gap before it, and the promise is called kept. Such a database
+   could be left unchecked instead.
+6. **Should an empty catalog pass?** It exits with 0, so a monitor wouldn't notice an export that
+   came out empty. It could exit with 2.
+7. **Should one flaw stop every plan for a database?** It does. If a customer goes back to an
+   earlier moment and the log goes back too, there's no plan even for the time before that. The
+   catalog would need a way to say that the log has branched.
+8. **Can an increment be built on another database's backup, as a clone's might be?** Not here. The
+   gap says that its parent "isn't in the catalog", though it's there under the other database.
+9. **Should a gap name every way to close it, or only the shortest?** If last week's full backup is
+   lost and last month's isn't, it names the lost one and all the expired log between the two.
+   Either would do, and the report doesn't say so.
 
 ## Rules that must always hold
 1. I'm told that I can return to a moment only if storage holds a full backup, every increment that

@@ -71,14 +71,15 @@ The listing may lag, so each file that it lacks or shows with the wrong size is 
 and so is each file of a plan. If one of those has gone, so are some files near the plan's moment.
 
 A call is tried up to five times if it gets no answer in 30 seconds, loses its connection, or gets a
-408, 429, 500, 502, 503 or 504.
+408, 429, 500, 502, 503 or 504. It isn't tried again if Retry-After asks for a very long wait, such
+as an hour, or if an answer that doesn't give its length is cut short.
 
 ## What's proved, and what's tested
 Three files define the claims' main terms: [src/rules.stet](src/rules.stet) says when a moment is
 restorable, [src/blame.stet](src/blame.stet) what's behind a gap, and
 [src/rows.stet](src/rows.stet) what the catalog's rows mean. "Stored" always means that storage said
-so. The proofs cover runs that end without a panic, and take Stet's JSON reader and HTTP client as
-given.
+so, and a report believes a listing that still shows a deleted file. The proofs cover runs that end
+without a panic, and take Stet's JSON reader and HTTP client as given.
 
 These are **proved**:
 
@@ -91,17 +92,19 @@ These are **proved**:
   The gaps have every owed moment that isn't, and no other. Each list is oldest first, and no two of
   its periods overlap or touch. A database is found to have nothing restorable exactly when it has
   no such moment.
-- **Causes.** Every gap has a cause, and what a cause names is really missing. Putting back all that
-  a gap names would restore each of its moments, except those before the oldest backup or after the
-  catalog's end, and the gap says if it has any of those. A parent that the catalog lacks has to
-  come back with its own chain. Every missing file is named by a gap or a warning.
+- **Causes.** Every gap has a cause, and what a cause names is really missing, from storage or from
+  that database's rows. Putting back all that a gap names would restore each of its moments, except
+  those before the oldest backup or after the catalog's end, and the gap says if it has any of
+  those. A parent that the catalog lacks has to come back with its own chain. An increment is only
+  blamed if the stored log can't take its place, or that of one built on it. Every missing file of
+  a checked database is named by a gap or a warning.
 - **The promise.** It's called kept exactly when the database was checked, and every moment that
   it's owed is restorable. The week begins 168 hours before `--as-of`, and stops the archive delay
   short of it.
 - **The plan.** A moment has a plan exactly when it's restorable. The plan reaches the moment, a
   lookup has confirmed each of its files, and no other plan that works has fewer bytes. Its lines
   have each file's kind, size and name, in the order to apply them. A refusal has causes as a gap
-  does.
+  does. However many listed files turn out to be gone, a plan is worked out at most 60 times.
 - **The exit code.** A run that has printed its answer exits with 0 if every promise is kept or
   there's a plan, and otherwise with 1. One that fails to get or print an answer exits with 2 or
   more.
@@ -114,7 +117,8 @@ The proofs stop short of these, which are **only tested**:
   compare it with a slow model.
 - **That a gap blames no more than it should.** It's proved that a backup it names was taken by the
   gap's end, and that a log range has a position which the gap needs and no usable earlier backup
-  gets past. Which of those it picks, and their order, are tested.
+  gets past. Which of those it picks, and their order, are tested. A gap can name more than one way
+  to close it, so not all that it names has to come back.
 - **The calls themselves:** their addresses, the token, reading every page and trying again. These
   run against a fake server that lags and fails. If a call fails four times and then works, the
   answer is right. Whatever else fails, the answer is right or there's none, whether the promise is
