@@ -3,14 +3,6 @@
 ## Open questions
 SPEC.md is a brief, so these were decided here. The owner should confirm them.
 
-1. **How fresh must the newest moment be?** The log always reaches storage a little late, so a
-   promise that ran up to this instant would always be broken. The promised week stops five minutes
-   short of now. `--archive-delay 0s` holds the service to the letter of the promise.
-2. **What do the catalog and the storage server look like?** The spec gives neither. The catalog is
-   one JSON file, and the server has a JSON listing and a lookup for one file. README.md has both.
-3. **Can a lookup lag too?** It's assumed that only the listing lags, and that asking for one file
-   by name tells the truth. So any 404 means that the file is missing, even one from a proxy that
-   has no `/file` route. A plan is then refused, though the listing shows all of its files.
 4. **Should a report look up files that the listing does show?** It doesn't, since that would be a
    call for every file. So a file that was just deleted, and is still listed, counts as stored: a
    database that has just lost every file is reported as "promise kept", and a refused plan may not
@@ -21,14 +13,8 @@ SPEC.md is a brief, so these were decided here. The owner should confirm them.
    could be left unchecked instead.
 6. **Should an empty catalog pass?** It exits with 0, so a monitor wouldn't notice an export that
    came out empty. It could exit with 2.
-7. **Should one flaw stop every plan for a database?** It does. If a customer goes back to an
-   earlier moment and the log goes back too, there's no plan even for the time before that. The
-   catalog would need a way to say that the log has branched.
 8. **Can an increment be built on another database's backup, as a clone's might be?** Not here. The
    gap says that its parent "isn't in the catalog", though it's there under the other database.
-9. **Should a gap name every way to close it, or only the shortest?** If last week's full backup is
-   lost and last month's isn't, it names the lost one and all the expired log between the two.
-   Either would do, and the report doesn't say so.
 
 ## Rules that must always hold
 1. I'm told that I can return to a moment only if storage holds a full backup, every increment that
@@ -40,6 +26,10 @@ SPEC.md is a brief, so these were decided here. The owner should confirm them.
 6. A promise is never called kept while any moment of it can't be restored, or wasn't checked.
 
 ## Other rules
+- The promised week stops five minutes short of its end, since the log always reaches storage a
+  little late. `--archive-delay 0s` holds the service to the letter of the promise.
+- Only the listing may lag, and a lookup tells the truth. Any 404 from a lookup means that the file
+  is missing, even one from a proxy that has no `/file` route.
 - A backup restores its own moment with no log. Any other moment needs the log up to the position
   of the next backup or segment, since the catalog can't say where in between a change falls.
 - If several files have the same time, that moment needs the furthest of their positions.
@@ -57,10 +47,13 @@ SPEC.md is a brief, so these were decided here. The owner should confirm them.
   chain, and the backups and the log from there on.
 - A gap leaves out an increment if the stored log leads to it from its parent, unless a backup that
   it blames is built on that increment.
+- A gap may name several ways to close it, such as a lost full backup and the expired log since the
+  one before, and doesn't say that one is enough.
 - A missing file that no gap names is a warning, and doesn't change the exit code.
 - A database is not checked if its log goes backward, it lists a file twice, an increment isn't
   newer than its parent, its sizes add up to 8 EiB, or it has a time more than a minute in the
-  future by the real clock. The others are still reported. Asking for its plan exits with 2.
+  future by the real clock. The others are still reported. One such flaw stops all of its plans,
+  even for a moment before the flaw, and asking for one exits with 2.
 - The whole catalog is refused if it's malformed, has an unknown field or lists a database twice.
 - A catalog with no databases breaks no promise, so its report exits with 0.
 - Databases are reported in order of customer, and then of name.
