@@ -49,3 +49,19 @@ pub fn six_hours() -> Entry {
     List.filled_by(6, i => segment("l{i + 1}", i + 1, i * 10, i * 10 + 10)),
   )
 }
+
+// The hour at which this day of December 2026 begins.
+pub fn december(day: Int) -> Int { (day - 63) * 24 }
+
+// A full backup, an increment and three segments, which restore 1 to 9 December.
+pub fn eight_days() -> Entry {
+  entry(
+    [full("f1", december(1), 0, size: 900)],
+    [increment("i1", "f1", december(5), 20, size: 50)],
+    [
+      segment("l1", december(3), 0, 10),
+      segment("l2", december(5), 10, 20),
+      segment("l3", december(9), 20, 30),
+    ],
+  )
+}

@@ -6,7 +6,7 @@ import server/scenarios {
   Behavior, CommandResult, FakeResponse, PeerRequest, Peers, checkpoint, peer_address, run_command,
   set_peer, set_peer_behavior, start_command, write_file,
 }
-import ./fixtures { entry, full, hour, increment, segment, six_hours }
+import ./fixtures { december, eight_days, entry, full, hour, increment, segment, six_hours }
 import ./model { Event, World }
 import ./timeline { Period }
 
@@ -21,6 +21,7 @@ shared type FakeStorage {
   // The first tries of each call get these responses, and only a later one is answered.
   failures: List<FakeResponse> = [],
   tries: Map<Text, Int> = Map(),  // how often each call has been made
+  looked_up: List<Text> = [],     // the name in each lookup that was answered
 }
 
 FakeStorage is Peers {
@@ -34,6 +35,7 @@ FakeStorage is Peers {
     @tries.increment(call)
     if @failures.get(@tries[call] - 1) is some(failure) { return failure }
 
+    if request.query.get("name") is some(name) { @looked_up.push(name) }
     match request.route[1..] {
       ["files"] => page_of(@listed, request.query["prefix"], request.query.get("page") else "")
       ["file"] if @files.get(request.query["name"]) is some(size) => {
@@ -118,6 +120,14 @@ const kept_report = """
   1 database: 1 kept, 0 broken, 0 not checked
 
   """
+
+const report_on_the_ninth = "report catalog.json --as-of 2026-12-09T00:00:00Z"
+
+// Expects this exit code, and this as the whole of one database's part of the report.
+fn expect_section(run: CommandResult, exit_code: Int, section: Str) {
+  expect run.stdout.contains("\n\n{section}\n\n")
+  expect run.exit_code == exit_code and run.stderr == ""
+}
 
 // ## The report
 
@@ -270,6 +280,42 @@ test "a listing that lags makes no gap" {
     since = checkpoint()
     expect run_command(report_at_six) == CommandResult { stdout: kept_report }
     expect since.outgoing_calls("GET /file?").size == 2
+  })
+}
+
+test "a lost backup is missing, even if the listing still shows it" {
+  with_catalog([eight_days()], () => {
+    Peers.files.clear()
+    expected = """
+      acme/orders: PROMISE BROKEN
+        nothing is restorable
+        gap 2026-12-02T00:00:00Z to 2026-12-08T23:55:00Z
+          backup f1 isn't in storage
+        warning: i1 isn't in storage
+      """
+    expect_section(run_command(report_on_the_ninth), 1, expected)
+    expect Peers.looked_up.sorted() == ["f1", "i1"]
+  })
+}
+
+test "a backup has the size that its lookup gives, whatever the listing says" {
+  with_catalog([eight_days()], () => {
+    Peers.files["f1"] = 899
+    expected = """
+      acme/orders: PROMISE BROKEN
+        nothing is restorable
+        gap 2026-12-02T00:00:00Z to 2026-12-08T23:55:00Z
+          backup f1 has 899 bytes in storage, and should have 900
+      """
+    expect_section(run_command(report_on_the_ninth), 1, expected)
+  })
+}
+
+test "if a listed backup can't be confirmed, there's no report" {
+  with_catalog([eight_days()], () => {
+    set_peer_behavior("storage", Behavior { path: "/file?name=i1", response: :status(503) })
+    run = run_command(report_on_the_ninth)
+    expect run.exit_code == 3 and run.stdout == ""
   })
 }
 
