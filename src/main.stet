@@ -84,6 +84,15 @@ fn run_report(file: cli.File, options: ReportOptions) -> Answer {
     }
   }
 
+  // The listing's word is never taken for a backup.
+  claim before report.write(subjects, stored, _) {
+    every subject in subjects {
+      if subject.contents is :sound(database) {
+        every backup in database.backups { storage.is_looked_up(stored, backup.file.name) }
+      }
+    }
+  }
+
   // Each database is as `Subject.of` judged it, so none is left unchecked without a flaw.
   claim before report.write(subjects, _, _) {
     every subject in subjects {

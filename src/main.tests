@@ -673,10 +673,11 @@ test "the printed report agrees with the model" (events: List<Event>, listings: 
   var world = model.world(events)
   world.entry.created = hour(0)
 
-  // A report believes a listing that shows a file as it's cataloged (NOTES.md).
+  // A report believes a listing that shows a segment as it's cataloged (NOTES.md).
   var believed = copy world
   for index, (name, size) in world.files() {
-    if listings.get(index) == :as_cataloged { believed.sizes[name] = size }
+    is_segment = world.entry.log.any(row => row.file == name)
+    if is_segment and listings.get(index) == :as_cataloged { believed.sizes[name] = size }
   }
 
   with_world(world, listings, () => {
