@@ -3,11 +3,6 @@
 ## Open questions
 SPEC.md is a brief, so these were decided here. The owner should confirm them.
 
-4. **Should a report look up files that the listing does show?** It doesn't, since that would be a
-   call for every file. So a file that was just deleted, and is still listed, counts as stored: a
-   database that has just lost every file is reported as "promise kept", and a refused plan may not
-   name all that's missing. A plan does look up each of its files. A report could look up just the
-   backups, which are far fewer than the segments.
 5. **Should `created` be believed if the database has older files?** It is, since a clone may have
    them. So a wrong date hides every gap before it, and the promise is called kept. Such a database
    could be left unchecked instead.
@@ -24,6 +19,7 @@ SPEC.md is a brief, so these were decided here. The owner should confirm them.
 4. No file is called missing because the listing lagged, or because storage didn't answer.
 5. The download that I'm given reaches my moment, and no smaller one does.
 6. A promise is never called kept while any moment of it can't be restored, or wasn't checked.
+7. A report never counts on a backup that a lookup hasn't confirmed.
 
 ## Other rules
 - The promised week stops five minutes short of its end, since the log always reaches storage a

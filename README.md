@@ -68,7 +68,9 @@ Segments may overlap. An idle database shows that time has passed by a segment w
 | `GET /file?name=N` | `{"name": "a/b", "size": 5}`, or 404 |
 
 The listing may lag, so each file that it lacks or shows with the wrong size is looked up by name,
-and so is each file of a plan. If one of those has gone, so are some files near the plan's moment.
+and a lookup is always believed over the listing. A report also looks up every full and incremental
+backup of each database that it checks. A plan looks up each of its own files, and if one of those
+has gone, some files near the plan's moment.
 
 A call is tried up to five times if it gets no answer in 30 seconds, loses its connection, or gets a
 408, 429, 500, 502, 503 or 504. It isn't tried again if Retry-After asks for a very long wait, such

@@ -108,7 +108,12 @@ fn run_report(file: cli.File, options: ReportOptions) -> Answer {
   for entry in take read_catalog(file) { subjects.push(Subject.of(entry, Clock.now())) }
 
   files = subjects.flat_map(subject => subject.files())
-  stored = server.take_inventory(files) catch e { fail no_storage(e) }
+  backups = subjects.flat_map(subject => subject.backup_files())
+  stored = server.take_inventory(files, to_confirm: backups) catch e { fail no_storage(e) }
+  prove every subject in subjects {
+    if subject.contents is :sound(database) { storage.has_checked(stored, database) }
+  }
+
   written = report.write(subjects, stored, promised)
   Answer { text: written.text, is_good: written.is_all_kept }
 }

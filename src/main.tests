@@ -131,12 +131,12 @@ fn expect_section(run: CommandResult, exit_code: Int, section: Str) {
 
 // ## The report
 
-test "a promise is kept when every file is stored, and then nothing is looked up" {
+test "a promise is kept when every file is stored, and then only backups are looked up" {
   with_catalog([orders()], () => {
     since = checkpoint()
     expect run_command(report_at_six) == CommandResult { stdout: kept_report }
     expect since.outgoing_calls("GET /files?").size == 3
-    expect since.outgoing_calls("GET /file?").is_empty()
+    expect Peers.looked_up.sorted() == ["f0", "i2", "i4"]
   })
 }
 
@@ -277,9 +277,8 @@ test "a listing that lags makes no gap" {
   with_catalog([orders()], () => {
     Peers.listed.swap_remove("f0")
     Peers.listed["l6"] = 3
-    since = checkpoint()
     expect run_command(report_at_six) == CommandResult { stdout: kept_report }
-    expect since.outgoing_calls("GET /file?").size == 2
+    expect Peers.looked_up.sorted() == ["f0", "i2", "i4", "l6"]
   })
 }
 
@@ -501,6 +500,13 @@ test "if a plan's files can't be confirmed, there's no plan" {
   })
 }
 
+test "a plan doesn't look up a listed backup that it has no use for" {
+  with_catalog([orders()], () => {
+    expect run_command(plan_at_half_past_two) == CommandResult { stdout: plan_by_log }
+    expect Peers.looked_up.sorted() == ["f0", "l1", "l2", "l3"]
+  })
+}
+
 test "a plan asks only about its own database" {
   other = Entry { ..entry([full("zed/f", 0, 0)]), customer: "zed" }
   with_catalog([orders(), other], () => {
@@ -563,7 +569,7 @@ test "the report is right if every page and lookup takes five tries" {
     Peers.listed.swap_remove("l6")
     run = run_command(report_at_six)
     expect run.exit_code == 0 and run.stdout == kept_report
-    expect Peers.tries.values() == [5, 5, 5]
+    expect Peers.tries.values() == [5, 5, 5, 5, 5, 5]  // two pages, three backups and l6
   })
 }
 

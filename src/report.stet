@@ -36,6 +36,13 @@ pub fn Subject.files(self) -> List<File> {
   }
 }
 
+pub fn Subject.backup_files(self) -> List<File> {
+  match @contents {
+    :sound(database) => database.backups.map(backup => backup.file)
+    :unsound(_) => []
+  }
+}
+
 table Verdict | heading: Str {
   kept        | "promise kept"
   broken      | "PROMISE BROKEN"

@@ -62,14 +62,18 @@ pub spec fn has_checked(stored: Inventory, of: Database) -> Bool {
 }
 
 // Finds out which of these files storage holds. The listing may lag, so any file that it leaves
-// out, or shows with another size, is then looked up by name.
-pub fn Storage.take_inventory(self, files: [File]) -> Inventory {
+// out, or shows with another size, is then looked up by name. Those in `to_confirm` are looked up
+// whatever it shows.
+pub fn Storage.take_inventory(self, files: [File], to_confirm: [File] = []) -> Inventory {
+  proved require every file in to_confirm { files.has(file) }
   claim if succeeds {
-    every file in files { is_checked(result, file) }
+    (every file in files { is_checked(result, file) })
+      and every file in to_confirm { is_looked_up(result, file.name) }
   }
 
   var stored = @list(files)
-  @recheck(edit stored, files.filter(file => not stored.holds(file)))
+  missing = files.filter(file => not stored.holds(file))
+  @recheck(edit stored, missing + to_confirm.filter(file => stored.holds(file)))
   stored
 }
 
