@@ -20,6 +20,11 @@ SPEC.md is a brief, so these were decided here. The owner should confirm them.
 5. The download that I'm given reaches my moment, and no smaller one does.
 6. A promise is never called kept while any moment of it can't be restored, or wasn't checked.
 7. A report never counts on a backup that a lookup hasn't confirmed.
+8. With `--confirm-log`, my report is the same whatever files and sizes the listing shows.
+
+Without `--confirm-log`, a report keeps rules 1, 2, 3 and 6 with one limit: a segment that's listed
+with the right size is believed, with no lookup. If storage has lost or changed it, the report may
+call moments restorable that aren't, leave it out of a gap's causes, or call a broken promise kept.
 
 ## Other rules
 - The promised week stops five minutes short of its end, since the log always reaches storage a
@@ -45,6 +50,8 @@ SPEC.md is a brief, so these were decided here. The owner should confirm them.
   it blames is built on that increment.
 - A gap may name several ways to close it, such as a lost full backup and the expired log since the
   one before, and doesn't say that one is enough.
+- A refused plan believes the listing for the files that it didn't look up, so it may not name all
+  that's missing.
 - A missing file that no gap names is a warning, and doesn't change the exit code.
 - A database is not checked if its log goes backward, it lists a file twice, an increment isn't
   newer than its parent, its sizes add up to 8 EiB, or it has a time more than a minute in the

@@ -4,12 +4,17 @@ A managed database service promises that customers can return to any moment in t
 that each database can be restored to, the gaps that break the promise and what's missing behind
 each, and finds the smallest download that reaches a moment.
 
-    restorable report CATALOG [--as-of MOMENT] [--archive-delay 5m]
+    restorable report CATALOG [--as-of MOMENT] [--archive-delay 5m] [--confirm-log]
     restorable plan CATALOG CUSTOMER DATABASE MOMENT
 
 `STORAGE_URL` names the storage server. If it needs a bearer token, set `STORAGE_TOKEN`, which is
 only sent over https or to this machine. The promised week ends at `--as-of`, which is now by
 default, and its last `--archive-delay` isn't held against the service.
+
+**By default, a report can miss a lost log segment.** It looks up every backup by name, but segments
+are too many for that, so it believes one that storage's listing shows with the right size. While
+the listing still shows a lost segment, a broken promise may be called kept. `--confirm-log` looks
+up every segment too, at one call each.
 
 | Exit code | Meaning |
 |-|-|
@@ -69,8 +74,9 @@ Segments may overlap. An idle database shows that time has passed by a segment w
 
 The listing may lag, so each file that it lacks or shows with the wrong size is looked up by name,
 and a lookup is always believed over the listing. A report also looks up every full and incremental
-backup of each database that it checks. A plan looks up each of its own files, and if one of those
-has gone, some files near the plan's moment.
+backup of each database that it checks. With `--confirm-log` it looks up all of their files, and
+doesn't read the listing. A plan looks up each of its own files, and if one of those has gone, some
+files near the plan's moment.
 
 A call is tried up to five times if it gets no answer in 30 seconds, loses its connection, or gets a
 408, 429, 500, 502, 503 or 504. It isn't tried again if Retry-After asks for a very long wait, such

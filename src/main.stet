@@ -8,6 +8,7 @@ import io
 import system
 import ./catalog { Entry }
 import ./download
+import ./inventory { Inventory }
 import ./promise
 import ./report { Subject }
 import ./rows
@@ -23,8 +24,9 @@ type Command =
   | plan(catalog: cli.File, customer: Text, database: Text, moment: Moment)
 
 data ReportOptions {
-  as_of: Moment?,                            // when the promised week ends, if not now
+  as_of: Moment?,  // when the promised week ends, if not now
   archive_delay: promise.ArchiveDelay = 5m,  // how long a change may take to reach storage
+  confirm_log: Bool,  // look up every log segment too, and don't believe the listing
 }
 
 Command is cli.Cli
@@ -63,6 +65,23 @@ fn connect() -> storage.Storage {
   storage.configured() catch e { fail bad_input("{e}") }
 }
 
+// Finds out which of the subjects' files storage holds. Segments are too many to look up on every
+// run, so the listing's word is taken for them unless `confirm_log` is set.
+fn check_storage(server: storage.Storage, subjects: [Subject], confirm_log: Bool) -> Inventory {
+  claim if succeeds {
+    every subject in subjects {
+      if subject.contents is :sound(database) {
+        storage.has_checked(result, database)
+          and storage.has_confirmed(result, database, confirm_log)
+      }
+    }
+  }
+
+  files = subjects.flat_map(subject => subject.files())
+  if confirm_log { return server.look_up_all(files) }
+  server.take_inventory(files, to_confirm: subjects.flat_map(subject => subject.backup_files()))
+}
+
 fn run_report(file: cli.File, options: ReportOptions) -> Answer {
   // The answer is the report on all of the catalog, by what storage said of all of its files.
   claim if succeeds {
@@ -84,14 +103,16 @@ fn run_report(file: cli.File, options: ReportOptions) -> Answer {
     }
   }
 
-  // The listing's word is never taken for a backup.
+  // The listing's word is never taken for a backup, or with --confirm-log for anything.
   claim before report.write(subjects, stored, _) {
     every subject in subjects {
       if subject.contents is :sound(database) {
-        every backup in database.backups { storage.is_looked_up(stored, backup.file.name) }
+        storage.has_confirmed(stored, database, options.confirm_log)
       }
     }
   }
+
+  claim if options.confirm_log { storage.is_listing_unread() }
 
   // Each database is as `Subject.of` judged it, so none is left unchecked without a flaw.
   claim before report.write(subjects, _, _) {
@@ -107,13 +128,7 @@ fn run_report(file: cli.File, options: ReportOptions) -> Answer {
   var subjects = List<Subject>()
   for entry in take read_catalog(file) { subjects.push(Subject.of(entry, Clock.now())) }
 
-  files = subjects.flat_map(subject => subject.files())
-  backups = subjects.flat_map(subject => subject.backup_files())
-  stored = server.take_inventory(files, to_confirm: backups) catch e { fail no_storage(e) }
-  prove every subject in subjects {
-    if subject.contents is :sound(database) { storage.has_checked(stored, database) }
-  }
-
+  stored = check_storage(server, subjects, options.confirm_log) catch e { fail no_storage(e) }
   written = report.write(subjects, stored, promised)
   Answer { text: written.text, is_good: written.is_all_kept }
 }

@@ -123,6 +123,11 @@ const kept_report = """
 
 const report_on_the_ninth = "report catalog.json --as-of 2026-12-09T00:00:00Z"
 
+const eight_days_kept = """
+  acme/orders: promise kept
+    restorable 2026-12-01T00:00:00Z to 2026-12-09T00:00:00Z
+  """
+
 // Expects this exit code, and this as the whole of one database's part of the report.
 fn expect_section(run: CommandResult, exit_code: Int, section: Str) {
   expect run.stdout.contains("\n\n{section}\n\n")
@@ -318,6 +323,44 @@ test "if a listed backup can't be confirmed, there's no report" {
   })
 }
 
+test "a lost segment that's still listed is only found with --confirm-log" {
+  with_catalog([eight_days()], () => {
+    Peers.files.swap_remove("l2")
+    expect_section(run_command(report_on_the_ninth), 0, eight_days_kept)
+
+    expected = """
+      acme/orders: PROMISE BROKEN
+        restorable 2026-12-01T00:00:00Z to 2026-12-03T00:00:00Z
+        restorable 2026-12-05T00:00:00Z to 2026-12-09T00:00:00Z
+        gap 2026-12-03T00:00:00.000001Z to 2026-12-04T23:59:59.999999Z
+          log positions [10, 20): l2 isn't in storage
+      """
+    expect_section(run_command("{report_on_the_ninth} --confirm-log"), 1, expected)
+  })
+}
+
+test "--confirm-log needs every lookup to be answered, and doesn't read the listing" {
+  with_catalog([eight_days()], () => {
+    since = checkpoint()
+    expect_section(run_command("{report_on_the_ninth} --confirm-log"), 0, eight_days_kept)
+    expect since.outgoing_calls("GET /files?").is_empty()
+
+    set_peer_behavior("storage", Behavior { path: "/file?name=l2", response: :status(503) })
+    run = run_command("{report_on_the_ninth} --confirm-log")
+    expect run.exit_code == 3 and run.stdout == ""
+  })
+}
+
+test "files are looked up for every database that's checked, and for no other" {
+  other = Entry { ..entry([full("o/f", 0, 0)], log: [segment("o/l", 1, 0, 5)]), name: "other" }
+  rewound = Entry { ..entry([full("r/f", 1, 5)], log: [segment("r/l", 2, 0, 4)]), name: "back" }
+  (option, names) = each(("", "f1 i1 o/f"), (" --confirm-log", "f1 i1 l1 l2 l3 o/f o/l"))
+  with_catalog([eight_days(), other, rewound], () => {
+    expect run_command("{report_on_the_ninth}{option}").exit_code == 1
+    expect Peers.looked_up.sorted().join(" ") == names
+  })
+}
+
 test "if storage doesn't answer, there's no report" {
   path = each("/files?", "/file?")
   response = each<scenarios.PeerResponse>(:status(500), :status(403), :stall, :drop)
@@ -356,6 +399,14 @@ test "whatever fails, a broken promise is never called kept" {
     lose("l6")
     Peers.listed.swap_remove("l3")
     expect_right_or_nothing(report_at_six, CommandResult { exit_code: 1, stdout: broken_report })
+  })
+}
+
+test "whatever fails, --confirm-log never falls back on the listing" {
+  with_catalog([orders()], () => {
+    Peers.files.swap_remove("l6")
+    answer = CommandResult { exit_code: 1, stdout: broken_report }
+    expect_right_or_nothing("{report_at_six} --confirm-log", answer)
   })
 }
 
@@ -711,6 +762,20 @@ test "the printed report agrees with the model" (events: List<Event>, listings: 
       expect run.stdout.contains(" {name} has ")
         == (believed.sizes.has(name) and not believed.has(name, size))
     }
+  })
+}
+
+test "with --confirm-log, any listing gives the report that a true one does" (
+  events: List<Event>,
+  listings: List<Listing>,
+) {
+  var world = model.world(events)
+  world.entry.created = hour(0)
+  with_world(world, listings, () => {
+    command = "report catalog.json --as-of {hour(world.last_hour)} --archive-delay 0s"
+    confirmed = run_command("{command} --confirm-log")
+    Peers.listed = Peers.files
+    expect confirmed == run_command(command)
   })
 }
 

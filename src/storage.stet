@@ -61,6 +61,16 @@ pub spec fn has_checked(stored: Inventory, of: Database) -> Bool {
   every file in database.files_of(of.backups, of.segments) { is_checked(stored, file) }
 }
 
+// Each backup is known by its lookup, and `with_log`, so is each segment.
+pub spec fn has_confirmed(stored: Inventory, of: Database, with_log: Bool) -> Bool {
+  (every backup in of.backups { is_looked_up(stored, backup.file.name) })
+    and if with_log {
+      every segment in of.segments { is_looked_up(stored, segment.file.name) }
+    }
+}
+
+pub spec fn is_listing_unread() -> Bool { Storage.list never called }
+
 // Finds out which of these files storage holds. The listing may lag, so any file that it leaves
 // out, or shows with another size, is then looked up by name. Those in `to_confirm` are looked up
 // whatever it shows.
@@ -74,6 +84,17 @@ pub fn Storage.take_inventory(self, files: [File], to_confirm: [File] = []) -> I
   var stored = @list(files)
   missing = files.filter(file => not stored.holds(file))
   @recheck(edit stored, missing + to_confirm.filter(file => stored.holds(file)))
+  stored
+}
+
+// Finds out which of these files storage holds by a lookup of each, so the listing isn't needed.
+pub fn Storage.look_up_all(self, files: [File]) -> Inventory {
+  claim if succeeds {
+    every file in files { is_looked_up(result, file.name) }
+  }
+
+  var stored = Inventory()
+  @recheck(edit stored, files)
   stored
 }
 
