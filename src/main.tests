@@ -419,11 +419,22 @@ test "a call or a reply that's lost doesn't change the report" {
   })
 }
 
-test "an empty catalog breaks no promise, and asks storage nothing" {
+test "an empty catalog is refused, and storage is asked nothing" {
   with_catalog([], () => {
-    run = run_command(report_at_six)
-    expect run.exit_code == 0 and Peers.tries.is_empty()
-    expect run.stdout.ends_with("\n0 databases: 0 kept, 0 broken, 0 not checked\n")
+    expect run_command(each(report_on_the_ninth, plan_at_half_past_two)) == CommandResult {
+      exit_code: 2,
+      stderr: "restorable: catalog.json: the catalog has no databases\n",
+    }
+
+    expect Peers.tries.is_empty()
+  })
+}
+
+test "a database with no files is still reported" {
+  with_catalog([], () => {
+    write_file("catalog.json", `{"databases": [{"customer": "a", "name": "b"}]}`)
+    run = run_command(report_on_the_ninth)
+    expect run.exit_code == 1 and run.stdout.contains("\na/b: PROMISE BROKEN\n")
   })
 }
 
