@@ -103,6 +103,13 @@ fn run_report(file: cli.File, options: ReportOptions) -> Answer {
     }
   }
 
+  // Good news means that at least one database was checked.
+  claim if succeeds and result.is_good {
+    any report.write(subjects, _, _) returned _ {
+      any subject in subjects { subject.contents is :sound(_) }
+    }
+  }
+
   // The listing's word is never taken for a backup, or with --confirm-log for anything.
   claim before report.write(subjects, stored, _) {
     every subject in subjects {
