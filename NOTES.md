@@ -6,8 +6,6 @@ SPEC.md is a brief, so these were decided here. The owner should confirm them.
 5. **Should `created` be believed if the database has older files?** It is, since a clone may have
    them. So a wrong date hides every gap before it, and the promise is called kept. Such a database
    could be left unchecked instead.
-6. **Should an empty catalog pass?** It exits with 0, so a monitor wouldn't notice an export that
-   came out empty. It could exit with 2.
 8. **Can an increment be built on another database's backup, as a clone's might be?** Not here. The
    gap says that its parent "isn't in the catalog", though it's there under the other database.
 
@@ -21,6 +19,7 @@ SPEC.md is a brief, so these were decided here. The owner should confirm them.
 6. A promise is never called kept while any moment of it can't be restored, or wasn't checked.
 7. A report never counts on a backup that a lookup hasn't confirmed.
 8. With `--confirm-log`, my report is the same whatever files and sizes the listing shows.
+9. A report never exits with 0 unless it has checked at least one database.
 
 Without `--confirm-log`, a report keeps rules 1, 2, 3 and 6 with one limit: a segment that's listed
 with the right size is believed, with no lookup. If storage has lost or changed it, the report may
@@ -57,7 +56,7 @@ call moments restorable that aren't, leave it out of a gap's causes, or call a b
   newer than its parent, its sizes add up to 8 EiB, or it has a time more than a minute in the
   future by the real clock. The others are still reported. One such flaw stops all of its plans,
   even for a moment before the flaw, and asking for one exits with 2.
-- The whole catalog is refused if it's malformed, has an unknown field or lists a database twice.
-- A catalog with no databases breaks no promise, so its report exits with 0.
+- The whole catalog is refused if it's malformed, has an unknown field, has no databases or lists
+  one twice. A database with no files is still reported.
 - Databases are reported in order of customer, and then of name.
 - A control character in a name is printed as U+FFFD.

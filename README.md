@@ -53,9 +53,9 @@ A period includes both of its ends, to the microsecond. A plan lists each file's
 name, in the order to apply them.
 
 ## The catalog
-It's one JSON file, like [demo/catalog.json](demo/catalog.json). Each of its `databases` has a
-`customer`, a `name`, an optional `created` time and up to three lists, in any order. Every row has
-its `file`'s name in storage, a `size` in bytes and an RFC 3339 `time`.
+It's one JSON file, like [demo/catalog.json](demo/catalog.json). It has one or more `databases`.
+Each has a `customer`, a `name`, an optional `created` time and up to three lists, in any order.
+Every row has its `file`'s name in storage, a `size` in bytes and an RFC 3339 `time`.
 
 | List | Other fields | Meaning |
 |-|-|-|

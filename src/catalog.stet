@@ -52,11 +52,14 @@ pub fn parse(source: [u8]) -> List<Entry> {
       and is_permutation(result, decoded.databases)
   }
 
-  // A catalog is only refused if it doesn't decode, or has a database twice.
+  // A catalog is only refused if it doesn't decode, is empty, or has a database twice.
   claim if json.decode_strict<Catalog>(source) returns decoded
+      and not decoded.databases.is_empty()
       and decoded.databases.all_distinct(entry => (entry.customer, entry.name)) {
     succeeds
   }
+
+  claim if succeeds { not result.is_empty() }
 
   // They're in order, and none is there twice.
   claim if succeeds {
@@ -70,6 +73,10 @@ pub fn parse(source: [u8]) -> List<Entry> {
 
   var catalog = json.decode_strict<Catalog>(source) catch e { fail Unreadable { reason: "{e}" } }
   var entries = take catalog.databases
+
+  // An export that came out empty would otherwise pass for a healthy fleet.
+  if entries.is_empty() { fail Unreadable { reason: "the catalog has no databases" } }
+
   entries.sort_by(entry => (entry.customer[..], entry.name[..]))
   for i in 1..entries.size {
     if entries[i].is_named(entries[i - 1].customer, entries[i - 1].name) {

@@ -136,7 +136,9 @@ fn run_report(file: cli.File, options: ReportOptions) -> Answer {
   for entry in take read_catalog(file) { subjects.push(Subject.of(entry, Clock.now())) }
 
   stored = check_storage(server, subjects, options.confirm_log) catch e { fail no_storage(e) }
+  prove subjects.size > 0
   written = report.write(subjects, stored, promised)
+  prove if written.is_all_kept { subjects[0].contents is :sound(_) }
   Answer { text: written.text, is_good: written.is_all_kept }
 }
 
