@@ -223,6 +223,29 @@ test "the week ends now, less the archive delay" {
   })
 }
 
+const created_on_the_sixth = "warning: promised only from 2026-12-06T00:00:00Z,"
+  + " when it was created, but it has a file from 2026-12-01T00:00:00Z"
+
+test "a created date that may hide a gap is believed, with a warning" {
+  with_catalog([Entry { ..eight_days(), created: hour(december(6)) }], () => {
+    lose("l2")
+    expected = """
+      acme/orders: promise kept
+        restorable 2026-12-01T00:00:00Z to 2026-12-03T00:00:00Z
+        restorable 2026-12-05T00:00:00Z to 2026-12-09T00:00:00Z
+        {created_on_the_sixth}
+        warning: l2 isn't in storage
+      """
+    expect_section(run_command(report_on_the_ninth), 0, expected)
+  })
+}
+
+test "a created date that takes nothing off the week has no warning" {
+  with_catalog([Entry { ..eight_days(), created: hour(december(2)) }], () => {
+    expect_section(run_command(report_on_the_ninth), 0, eight_days_kept)
+  })
+}
+
 test "a database that wasn't checked fails the run, and its name can't forge a line" {
   with_catalog([Entry { ..entry([full("f", 999, 0)]), name: "x: promise kept\nacme/y" }], () => {
     run = run_command(report_at_six)
