@@ -813,6 +813,37 @@ test "with --confirm-log, any listing gives the report that a true one does" (
   })
 }
 
+// A moment at, or just beside, one of a generated database's first hours.
+data NearHour { hours: FewHours, nudge: model.Step }
+type FewHours = Int where 0 <= it <= 5
+
+fn NearHour.moment(self) -> Moment { hour(@hours) + 1us * (@nudge - 1) }
+
+test "a created date never takes time with files off the week without a warning" (
+  events: List<Event>,
+  creation: NearHour,
+  week_start: NearHour,
+) {
+  (created, first) = (creation.moment(), week_start.moment())
+  var world = model.world(events)
+  world.entry.created = created
+  times = world.entry.full.map(row => row.time)
+    + world.entry.incremental.map(row => row.time)
+    + world.entry.log.map(row => row.time)
+  with_world(world, [], () => {
+    stdout = run_command("report catalog.json --as-of {timeline.format(first + 168h)}").stdout
+    if times.min() is some(oldest) and oldest < created and first < created {
+      warning = "  warning: promised only from {timeline.format(created)}, when it was created,"
+        + " but it has a file from {timeline.format(oldest)}\n"
+      expect stdout.count(warning) == 1
+      (above, below) = stdout.cut_text(warning)
+      expect not above.contains("warning:") and below?.contains("  gap ") == false
+    } else {
+      expect not stdout.contains("promised only")
+    }
+  })
+}
+
 test "the printed plan agrees with the model, whatever the listing shows" (
   events: List<Event>,
   listings: List<Listing>,
