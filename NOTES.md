@@ -3,9 +3,6 @@
 ## Open questions
 SPEC.md is a brief, so these were decided here. The owner should confirm them.
 
-5. **Should `created` be believed if the database has older files?** It is, since a clone may have
-   them. So a wrong date hides every gap before it, and the promise is called kept. Such a database
-   could be left unchecked instead.
 8. **Can an increment be built on another database's backup, as a clone's might be?** Not here. The
    gap says that its parent "isn't in the catalog", though it's there under the other database.
 
@@ -38,7 +35,7 @@ call moments restorable that aren't, leave it out of a gap's causes, or call a b
 - Nothing after a database's newest file is restorable, and that gap names where the catalog ends.
   A gap before the oldest backup says that there's none old enough. No file would close either.
 - The promise begins at `created`, if that's within the week. The time from then until the first
-  backup is a gap.
+  backup is a gap. If `created` is after the week, nothing is owed and the promise is kept.
 - Restorable periods cover the catalog's whole history, but gaps only the promised week. A plan may
   be for any moment.
 - An increment whose parent isn't among its database's backups is unusable, even if storage has a

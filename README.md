@@ -66,6 +66,13 @@ Every row has its `file`'s name in storage, a `size` in bytes and an RFC 3339 `t
 Segments may overlap. An idle database shows that time has passed by a segment whose `start` is its
 `end`.
 
+**A wrong `created` date hides every gap before it,** since a database is promised nothing from
+before then. A clone really can have older files, so the date is always believed. But if it's later
+than both the start of the week and the database's oldest file in the catalog, stored or not, the
+report says so, after any gaps and before other warnings. That changes no verdict or exit code.
+
+    warning: promised only from 2026-12-06T00:00:00Z, when it was created, but it has a file from 2026-12-01T00:00:00Z
+
 ## The storage server
 | Call | Answer |
 |-|-|

@@ -53,3 +53,33 @@ pub fn breaches(found: Survey, promised: Period) -> List<Gap> {
 
   found_gaps
 }
+
+// A `created` date that shortens the promise, though the database has an older file. A clone really
+// can have one, so the date is still believed.
+pub data DoubtfulDate { created: Moment, oldest_file: Moment }
+
+pub spec fn is_doubtful(date: DoubtfulDate, of: Database, promised: Period) -> Bool {
+  of.created == date.created
+    and date.created > promised.first
+    and date.created > date.oldest_file
+    and (any mark in of.timeline.marks { mark.time == date.oldest_file })
+    and every mark in of.timeline.marks { mark.time >= date.oldest_file }
+}
+
+pub fn doubtful_date(of: Database, promised: Period) -> DoubtfulDate? {
+  claim every date: DoubtfulDate { (result == date) == is_doubtful(date, of, promised) }
+
+  // Unless it's doubted, the date takes no moment off the week that's as late as one of the files.
+  claim every moment: Moment {
+    every mark in of.timeline.marks {
+      if result is none and max(promised.first, mark.time) <= moment <= promised.last {
+        is_owed(of, promised, moment)
+      }
+    }
+  }
+
+  created = try of.created
+  oldest_file = (try of.timeline.span()).first
+  if created <= max(promised.first, oldest_file) { return none }
+  DoubtfulDate { created, oldest_file }
+}

@@ -4,7 +4,7 @@ import ./catalog { Entry }
 import ./database { Database, File }
 import ./gaps { Gap }
 import ./inventory { Inventory }
-import ./promise
+import ./promise { DoubtfulDate }
 import ./rows
 import ./rules { is_restorable, is_stored }
 import ./survey { Survey }
@@ -55,14 +55,15 @@ type Finding =
   | restorable(Period)
   | nothing_restorable
   | gap(Gap)
+  | doubtful_date(DoubtfulDate)
   | warning(File)
 
 data Section { title: Text, verdict: Verdict, findings: List<Finding> }
 
 pub data Report { text: Text, is_all_kept: Bool }
 
-// The findings have every restorable moment and every gap in the promise, with its causes, and
-// every other missing file. They say nothing that's false.
+// The findings have every restorable moment and every gap in the promise, with its causes, a
+// doubtful date if there is one, and every other missing file. They say nothing that's false.
 spec fn are_true(findings: [Finding], of: Database, stored: Inventory, promised: Period) -> Bool {
   (every moment: Moment {
     (any finding in findings {
@@ -76,13 +77,16 @@ spec fn are_true(findings: [Finding], of: Database, stored: Inventory, promised:
     })
     and findings.has(:nothing_restorable)
       == (every moment: Moment { not is_restorable(of, stored, moment) })
+    and (every date: DoubtfulDate {
+      findings.has(:doubtful_date(date)) == promise.is_doubtful(date, of, promised)
+    })
     and (every finding in findings {
       match finding {
         :flaw(_) => false
         :gap(gap) => blame.explain(gap.causes, gap.period, of, stored)
         :warning(file) =>
           database.files_of(of.backups, of.segments).has(file) and not is_stored(stored, file)
-        :restorable(_) | :nothing_restorable => true
+        :restorable(_) | :nothing_restorable | :doubtful_date(_) => true
       }
     })
     and every file in database.files_of(of.backups, of.segments) {
@@ -151,13 +155,19 @@ fn section(subject: Subject, stored: Inventory, promised: Period) -> Section {
       verdict: Verdict = if breaches.is_empty() { :kept } else { :broken }
       periods = found.restorable_periods()
       prove if periods.first() is some(period) { survey.is_during(periods, period.first) }
-      findings = list_findings(periods, breaches, gaps.other_missing_files(found, breaches))
+      doubt = promise.doubtful_date(database, promised)
+      findings = list_findings(periods, breaches, doubt, gaps.other_missing_files(found, breaches))
       Section { title: subject.title, verdict, findings }
     }
   }
 }
 
-fn list_findings(periods: [Period], breaches: [Gap], missing: [File]) -> List<Finding> {
+fn list_findings(
+  periods: [Period],
+  breaches: [Gap],
+  doubt: DoubtfulDate?,
+  missing: [File],
+) -> List<Finding> {
   proved require survey.are_separate(periods)
     and survey.are_separate(breaches.map(gap => gap.period))
   claim are_in_order(result)
@@ -167,6 +177,7 @@ fn list_findings(periods: [Period], breaches: [Gap], missing: [File]) -> List<Fi
       :restorable(period) => periods.has(period)
       :nothing_restorable => periods.is_empty()
       :gap(gap) => breaches.has(gap)
+      :doubtful_date(date) => doubt == date
       :warning(file) => missing.has(file)
     }
   }
@@ -174,11 +185,14 @@ fn list_findings(periods: [Period], breaches: [Gap], missing: [File]) -> List<Fi
   claim every period in periods { result.has(:restorable(period)) }
   claim if periods.is_empty() { result.has(:nothing_restorable) }
   claim every gap in breaches { result.has(:gap(gap)) }
+  claim if doubt is some(date) { result.has(:doubtful_date(date)) }
   claim every file in missing { result.has(:warning(file)) }
 
   var findings = periods.map(period => Finding.restorable(period))
   if findings.is_empty() { findings.push(:nothing_restorable) }
-  findings + breaches.map(gap => Finding.gap(gap)) + missing.map(file => Finding.warning(file))
+  findings += breaches.map(gap => Finding.gap(gap))
+  if doubt is some(date) { findings.push(:doubtful_date(date)) }
+  findings + missing.map(file => Finding.warning(file))
 }
 
 fn page(sections: [Section], stored: Inventory, promised: Period) -> Text {
@@ -198,6 +212,7 @@ fn words(finding: Finding, stored: Inventory) -> Text {
     :nothing_restorable => line("  nothing is restorable")
     :gap(gap) =>
       line("  gap {wording.period(gap.period)}") + wording.causes(gap, stored, indent: "    ")
+    :doubtful_date(date) => line("  warning: {wording.doubtful_date(date)}")
     :warning(file) => line("  warning: {wording.missing_file(file, stored)}")
   }
 }

@@ -4,6 +4,7 @@ import ./database { File }
 import ./gaps { Cause, Gap }
 import ./inventory { Inventory }
 import ./positions { Range }
+import ./promise { DoubtfulDate }
 import ./timeline { Period }
 
 // Customers choose some of the names, so none may start a line of its own or control a terminal.
@@ -43,6 +44,11 @@ fn cause(of: Cause, stored: Inventory) -> Text {
 pub fn missing_file(file: File, stored: Inventory) -> Text {
   size = stored.sizes.get(file.name) else return "{file.name} isn't in storage"
   "{file.name} has {size.with_noun("byte", "bytes")} in storage, and should have {file.size.with_commas()}"
+}
+
+pub fn doubtful_date(date: DoubtfulDate) -> Text {
+  "promised only from {timeline.format(date.created)}, when it was created,"
+    + " but it has a file from {timeline.format(date.oldest_file)}"
 }
 
 fn positions(range: Range) -> Text { "positions [{range.start}, {range.end})" }
