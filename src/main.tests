@@ -246,6 +246,43 @@ test "a created date that takes nothing off the week has no warning" {
   })
 }
 
+// Its increment is built on the full backup of `eight_days`.
+fn clone() -> Entry {
+  rows = entry(incremental: [increment("c1", "f1", december(6), 25, size: 5)], log: [
+    segment("c2", december(9), 25, 30, size: 5),
+  ])
+  Entry { ..rows, name: "clone", created: hour(december(6)) }
+}
+
+test "a parent that only another database lists isn't among a clone's backups" {
+  cause = "backup f1, the parent of c1, isn't among this database's backups"
+  with_catalog([eight_days(), clone()], () => {
+    expected = """
+      acme/clone: PROMISE BROKEN
+        nothing is restorable
+        gap 2026-12-06T00:00:00Z to 2026-12-08T23:55:00Z
+          {cause}
+      """
+    expect_section(run_command(report_on_the_ninth), 1, expected)
+    expect run_command("plan catalog.json acme clone 2026-12-07T00:00:00Z") == CommandResult {
+      exit_code: 1,
+      stdout: "acme/clone can't be restored to 2026-12-07T00:00:00Z\n  {cause}\n",
+    }
+  })
+}
+
+test "a clone can use a shared backup that's among its own rows" {
+  with_catalog([eight_days(), Entry { ..clone(), full: eight_days().full }], () => {
+    expected = """
+      acme/clone: promise kept
+        restorable 2026-12-01T00:00:00Z only
+        restorable 2026-12-06T00:00:00Z to 2026-12-09T00:00:00Z
+        {created_on_the_sixth}
+      """
+    expect_section(run_command(report_on_the_ninth), 0, expected)
+  })
+}
+
 test "a database that wasn't checked fails the run, and its name can't forge a line" {
   with_catalog([Entry { ..entry([full("f", 999, 0)]), name: "x: promise kept\nacme/y" }], () => {
     run = run_command(report_at_six)
