@@ -881,6 +881,29 @@ test "a created date never takes time with files off the week without a warning"
   })
 }
 
+test "what's said of a parent is true, whichever backups another database has instead" (
+  events: List<Event>,
+  choice: u8,
+) {
+  var world = model.world(events)
+  var other = Entry { ..entry([full("unlisted", 0, 0)]), name: "other" }
+  other.full += world.entry.full.split_off(choice % (world.entry.full.size + 1))
+  true_causes = world.entry.incremental
+    .filter(row => other.full.any(parent => parent.file == row.parent))
+    .map(row => {
+      "backup {row.parent}, the parent of {row.file}, isn't among this database's backups"
+    })
+
+  with_catalog([world.entry, other], () => {
+    end = hour(world.last_hour)
+    printed = run_command("report catalog.json --as-of {end} --archive-delay 0s").stdout
+      + run_command("plan catalog.json acme orders {end}").stdout
+    for line in printed.lines() {
+      if line.contains("parent") { expect true_causes.has(line.trim()) }
+    }
+  })
+}
+
 test "the printed plan agrees with the model, whatever the listing shows" (
   events: List<Event>,
   listings: List<Listing>,
