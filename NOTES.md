@@ -1,10 +1,7 @@
 # Notes
 
 ## Open questions
-SPEC.md is a brief, so these were decided here. The owner should confirm them.
-
-8. **Can an increment be built on another database's backup, as a clone's might be?** Not here. The
-   gap says that its parent "isn't in the catalog", though it's there under the other database.
+None.
 
 ## Rules that must always hold
 1. I'm told that I can return to a moment only if storage holds a full backup, every increment that
@@ -39,7 +36,8 @@ call moments restorable that aren't, leave it out of a gap's causes, or call a b
 - Restorable periods cover the catalog's whole history, but gaps only the promised week. A plan may
   be for any moment.
 - An increment whose parent isn't among its database's backups is unusable, even if storage has a
-  file of that name.
+  file of that name, or another database lists it.
+- Where a gap speaks of "the catalog", as in "not in the catalog", it means its own database's rows.
 - If no backup is usable when a gap begins, it blames the newest one from before it, with that one's
   chain, and the backups and the log from there on.
 - A gap leaves out an increment if the stored log leads to it from its parent, unless a backup that

@@ -66,6 +66,9 @@ Every row has its `file`'s name in storage, a `size` in bytes and an RFC 3339 `t
 Segments may overlap. An idle database shows that time has passed by a segment whose `start` is its
 `end`.
 
+Each database is judged by its own rows alone. So a clone must list a shared backup among its own
+rows, with all that it's built on, even if another database lists it too.
+
 **A wrong `created` date hides every gap before it,** since a database is promised nothing from
 before then. A clone really can have older files, so the date is always believed. But if it's later
 than both the start of the week and the database's oldest file in the catalog, stored or not, the

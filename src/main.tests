@@ -165,7 +165,7 @@ test "the report has every kind of finding" {
         gap 2027-01-25T06:05:00Z to 2027-02-01T00:59:59.999999Z
           the catalog has no full backup that's old enough
         gap 2027-02-01T02:00:00.000001Z to 2027-02-01T06:00:00Z
-          backup h/gone, the parent of h/i, isn't in the catalog
+          backup h/gone, the parent of h/i, isn't among this database's backups
           log positions [10, 25): not in the catalog
           log from position 30 on: the catalog ends at 2027-02-01T05:00:00Z
 

@@ -30,7 +30,9 @@ fn cause(of: Cause, stored: Inventory) -> Text {
   match of {
     :no_backup => "the catalog has no full backup that's old enough"
     :missing_backup(file) => "backup {missing_file(file, stored)}"
-    :unlisted_parent(name, child) => "backup {name}, the parent of {child}, isn't in the catalog"
+    :unlisted_parent(name, child) => {
+      "backup {name}, the parent of {child}, isn't among this database's backups"
+    }
     :missing_segment(segment) => {
       "log {positions(segment.range())}: {missing_file(segment.file, stored)}"
     }
