@@ -145,4 +145,6 @@ The proofs stop short of these, which are **only tested**:
   failure exits with.
 
 Files are compared by name and size, and their contents are never read. The catalog is held in
-memory: a report on half a million files takes about 140 MB, and under a second of processor time.
+memory: a report on half a million files takes about 140 MB. With 25,000 backups among them, it
+takes about 1.5 seconds of processor time, or 8 with `--confirm-log`. Lookups are made eight at a
+time, so a slow server can make either take much longer.

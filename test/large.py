@@ -74,3 +74,12 @@ assert lines[0].endswith(f" {10**12 + 5 * increments + 10 * 15:,} bytes"), lines
 
 code, lines = run("plan", "catalog.json", "acme", "busy", moment(WEEK - 29))
 assert code == 1 and lines[1].endswith(f"busy/log-{WEEK - 30} isn't in storage"), (code, lines)
+
+# Ten calm databases take 22,000 lookups, and only those find a lost segment that's still listed.
+Path("calm.json").write_text(json.dumps({"databases": databases[1:11]}))
+del sizes["calm-3/log-300"]
+report = ("report", "calm.json", "--as-of", moment(WEEK), "--archive-delay", "0s")
+assert run(*report)[0] == 0
+code, lines = run(*report, "--confirm-log")
+assert (code, lines[-1]) == (1, "10 databases: 9 kept, 1 broken, 0 not checked"), (code, lines[-1])
+assert "    log positions [300, 600): calm-3/log-300 isn't in storage" in lines
