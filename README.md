@@ -96,16 +96,18 @@ as an hour, or if an answer that doesn't give its length is cut short.
 Three files define the claims' main terms: [src/rules.stet](src/rules.stet) says when a moment is
 restorable, [src/blame.stet](src/blame.stet) what's behind a gap, and
 [src/rows.stet](src/rows.stet) what the catalog's rows mean. "Stored" always means that storage said
-so, and a report believes a listing that still shows a deleted file. The proofs cover runs that end
-without a panic, and take Stet's JSON reader and HTTP client as given.
+so, and without `--confirm-log` a report believes a listing that still shows a lost segment. The
+proofs cover runs that end without a panic, and take Stet's JSON reader and HTTP client as given.
 
 These are **proved**:
 
 - **The catalog.** The report has one section for each database in the catalog. A database has the
   files, sizes, times, positions and parents that its rows give, and no others. Given the time now,
-  it's left unchecked exactly when it has one of the flaws in NOTES.md.
+  it's left unchecked exactly when it has one of the flaws in NOTES.md. An empty catalog is refused.
 - **Storage.** A file only counts as missing if a lookup of it got a 404 or another size. It only
-  counts as stored if the listing or a lookup showed its name and size.
+  counts as stored if the listing or a lookup showed its name and size. A report goes by a lookup
+  for every backup of every checked database. With `--confirm-log` it does for every segment too,
+  and never reads the listing.
 - **Periods and gaps.** The restorable periods have every moment that's restorable, and no other.
   The gaps have every owed moment that isn't, and no other. Each list is oldest first, and no two of
   its periods overlap or touch. A database is found to have nothing restorable exactly when it has
@@ -113,34 +115,36 @@ These are **proved**:
 - **Causes.** Every gap has a cause, and what a cause names is really missing, from storage or from
   that database's rows. Putting back all that a gap names would restore each of its moments, except
   those before the oldest backup or after the catalog's end, and the gap says if it has any of
-  those. A parent that the catalog lacks has to come back with its own chain. An increment is only
-  blamed if the stored log can't take its place, or that of one built on it. Every missing file of
-  a checked database is named by a gap or a warning.
+  those. A parent that the database's rows lack has to come back with its own chain. An increment is
+  only blamed if the stored log can't take its place, or that of one built on it. Every missing file
+  of a checked database is named by a gap or a warning.
 - **The promise.** It's called kept exactly when the database was checked, and every moment that
   it's owed is restorable. The week begins 168 hours before `--as-of`, and stops the archive delay
-  short of it.
+  short of it. A checked database gets the warning about `created` exactly when that date is later
+  than both the week's start and its oldest file. Without the warning, the date takes nothing off
+  the week from that file's time on.
 - **The plan.** A moment has a plan exactly when it's restorable. The plan reaches the moment, a
   lookup has confirmed each of its files, and no other plan that works has fewer bytes. Its lines
   have each file's kind, size and name, in the order to apply them. A refusal has causes as a gap
   does. However many listed files turn out to be gone, a plan is worked out at most 60 times.
 - **The exit code.** A run that has printed its answer exits with 0 if every promise is kept or
   there's a plan, and otherwise with 1. One that fails to get or print an answer exits with 2 or
-  more.
+  more. A report never exits with 0 unless it has checked at least one database.
 
 The proofs stop short of these, which are **only tested**:
 
 - **The wording.** A report is proved up to each database's verdict and list of findings, and a plan
-  up to its lines. Turning those into text is tested: the headings, dates, causes and totals, and
-  replacing control characters. The tests read back what's printed for generated databases, and
-  compare it with a slow model.
+  up to its lines. Turning those into text is tested: the headings, dates, causes and totals, where
+  the warnings go, and replacing control characters. The tests read back what's printed for
+  generated databases, and compare it with a slow model.
 - **That a gap blames no more than it should.** It's proved that a backup it names was taken by the
   gap's end, and that a log range has a position which the gap needs and no usable earlier backup
   gets past. Which of those it picks, and their order, are tested. A gap can name more than one way
   to close it, so not all that it names has to come back.
-- **The calls themselves:** their addresses, the token, reading every page and trying again. These
-  run against a fake server that lags and fails. If a call fails four times and then works, the
-  answer is right. Whatever else fails, the answer is right or there's none, whether the promise is
-  kept or broken.
+- **The calls themselves:** their addresses, the token, reading every page, trying again, and that a
+  report makes no more lookups than it should. These run against a fake server that lags and fails.
+  If a call fails four times and then works, the answer is right. Whatever else fails, the answer is
+  right or there's none, whether the promise is kept or broken.
 - **The command line, the settings and the clock,** the JSON field names, and which of 2, 3 and 4 a
   failure exits with.
 
