@@ -16,11 +16,12 @@ PAGE_SIZE = 1000
 
 
 def start(sizes, port, unlisted=frozenset()):
-    """Serves in the background until this process ends. The listing leaves out `unlisted`."""
-    listed = sorted(sizes.keys() - unlisted)
+    """Serves in the background until this process ends.
 
-    def row(name):
-        return {"name": name, "size": sizes[name]}
+    The listing leaves out `unlisted`, and only lookups see a later change to `sizes`.
+    """
+    listed = sorted(sizes.keys() - unlisted)
+    listed_sizes = dict(sizes)
 
     class Handler(BaseHTTPRequestHandler):
         protocol_version = "HTTP/1.1"
@@ -33,9 +34,10 @@ def start(sizes, port, unlisted=frozenset()):
                 first = bisect.bisect_left(listed, query.get("page", query["prefix"]))
                 names = [n for n in listed[first:first + PAGE_SIZE + 1] if n.startswith(query["prefix"])]
                 next_page = names.pop() if len(names) > PAGE_SIZE else None
-                self.reply(200, {"files": [row(name) for name in names], "next_page": next_page})
+                rows = [{"name": name, "size": listed_sizes[name]} for name in names]
+                self.reply(200, {"files": rows, "next_page": next_page})
             elif url.path == "/file" and query["name"] in sizes:
-                self.reply(200, row(query["name"]))
+                self.reply(200, {"name": query["name"], "size": sizes[query["name"]]})
             else:
                 self.reply(404, {})
 
