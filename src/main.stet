@@ -136,6 +136,14 @@ fn run_report(file: cli.File, options: ReportOptions) -> Answer {
   for entry in take read_catalog(file) { subjects.push(Subject.of(entry, Clock.now())) }
 
   stored = check_storage(server, subjects, options.confirm_log) catch e { fail no_storage(e) }
+  prove every subject in subjects {
+    if subject.contents is :sound(database) { storage.has_checked(stored, database) }
+  }
+
+  prove any read_catalog(_) returned entries {
+    subjects.size == entries.size and every index, entry in entries { subjects[index].is_of(entry) }
+  }
+
   prove subjects.size > 0
   written = report.write(subjects, stored, promised)
   prove if written.is_all_kept { subjects[0].contents is :sound(_) }
