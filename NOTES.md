@@ -1,7 +1,12 @@
 # Notes
 
 ## Open questions
-None.
+- Should a gap look past an increment whose parent was undone? If no backup is usable, "blamed as
+  now" would blame only the newest. If no file can mend that one, the lost backup that would close
+  the gap goes unnamed, against rule 3. So the blame begins at the newest that files can mend.
+- Is it a flaw if a rewind returns to a moment before an era's first file, at a position below the
+  one that began that era? The ticket only puts that one "before every file". It's taken to count
+  from the era's start, so the log goes backward and the database is not checked.
 
 ## Rules that must always hold
 1. I'm told that I can return to a moment only if storage holds a full backup, every increment that
@@ -14,6 +19,11 @@ None.
 7. A report never counts on a backup that a lookup hasn't confirmed.
 8. With `--confirm-log`, my report is the same whatever files and sizes the listing shows.
 9. A report never exits with 0 unless it has checked at least one database.
+10. My plan has every change that the database held at my moment, and none that stood undone then.
+11. Unless they bring a flaw, a rewind and the files after it change neither which earlier moments I
+    can restore nor the size of their downloads.
+
+All of these hold across rewinds, where a moment only has the files that its era may use.
 
 Without `--confirm-log`, a report keeps rules 1, 2, 3 and 6 with one limit: a segment that's listed
 with the right size is believed, with no lookup. If storage has lost or changed it, the report may
@@ -25,21 +35,27 @@ call moments restorable that aren't, leave it out of a gap's causes, or call a b
 - Only the listing may lag, and a lookup tells the truth. Any 404 from a lookup means that the file
   is missing, even one from a proxy that has no `/file` route.
 - A backup restores its own moment with no log. Any other moment needs the log up to the position
-  of the next backup or segment, since the catalog can't say where in between a change falls.
+  of its era's next backup or segment, since the catalog can't say where in between a change falls.
 - If several files have the same time, that moment needs the furthest of their positions.
 - The times and positions of missing files still count. So if they show that a database was idle,
   that time needs no log.
-- Nothing after a database's newest file is restorable, and that gap names where the catalog ends.
-  A gap before the oldest backup says that there's none old enough. No file would close either.
+- Nothing in an era is restorable after its newest file, and that gap names where the catalog ends.
+  A gap before the oldest backup that its era may use says that there's none old enough. No file
+  would close either, or a gap whose only backups are built on an undone one.
+- A gap past the catalog's end also names what's missing up to that end. In an era with no files,
+  that's what it inherits, up to its rewind's position.
 - The promise begins at `created`, if that's within the week. The time from then until the first
   backup is a gap. If `created` is after the week, nothing is owed and the promise is kept.
 - Restorable periods cover the catalog's whole history, but gaps only the promised week. A plan may
   be for any moment.
 - An increment whose parent isn't among its database's backups is unusable, even if storage has a
   file of that name, or another database lists it.
-- Where a gap speaks of "the catalog", as in "not in the catalog", it means its own database's rows.
-- If no backup is usable when a gap begins, it blames the newest one from before it, with that one's
-  chain, and the backups and the log from there on.
+- Where a gap speaks of "the catalog", as in "not in the catalog", it means the rows of its own
+  database that its era may use.
+- If no backup is usable when an era's part of a gap begins, it blames the newest one from before
+  it, with that one's chain, and the backups and the log from there on. It only begins at one that's
+  built on an undone backup if there's no other.
+- A segment that a gap needs both whole and cut has a line for each range.
 - A gap leaves out an increment if the stored log leads to it from its parent, unless a backup that
   it blames is built on that increment.
 - A gap may name several ways to close it, such as a lost full backup and the expired log since the
@@ -47,10 +63,13 @@ call moments restorable that aren't, leave it out of a gap's causes, or call a b
 - A refused plan believes the listing for the files that it didn't look up, so it may not name all
   that's missing.
 - A missing file that no gap names is a warning, and doesn't change the exit code.
-- A database is not checked if its log goes backward, it lists a file twice, an increment isn't
-  newer than its parent, its sizes add up to 8 EiB, or it has a time more than a minute in the
-  future by the real clock. The others are still reported. One such flaw stops all of its plans,
-  even for a moment before the flaw, and asking for one exits with 2.
+- A database is not checked if its log goes backward within an era, it lists a file twice, an
+  increment isn't newer than its parent, its sizes add up to 8 EiB, a rewind's `to` is after its
+  `time`, two rewinds have the same `time`, or it has a time more than a minute in the future by the
+  real clock. The others are still reported. One such flaw stops all of its plans, even for a moment
+  before the flaw, and asking for one exits with 2.
+- Positions at the very same time never count as going backward, a rewind's at its `to` included.
+- A report has a line for every rewind, even one outside the promised week.
 - The whole catalog is refused if it's malformed, has an unknown field, has no databases or lists
   one twice. A database with no files is still reported.
 - Databases are reported in order of customer, and then of name.
