@@ -1,6 +1,6 @@
 // What SPEC.md means by the missing file or range behind a gap. Like the rules in rules.stet, these
 // are never run, and call none of the code that they judge.
-import ./database { Database }
+import ./era { Era }
 import ./gaps { Cause, Gap }
 import ./inventory { Inventory }
 import ./rules { has_chain, is_far_enough, is_logged, is_stored }
@@ -8,7 +8,7 @@ import ./timeline { Period }
 
 // Storage lacks this position, the gap's last moment needs it, and no usable backup from before the
 // gap has got past it.
-pub spec fn is_hole(position: Int, gap: Period, of: Database, stored: Inventory) -> Bool {
+pub spec fn is_hole(position: Int, gap: Period, of: Era, stored: Inventory) -> Bool {
   not is_logged(of, stored, position)
     and not is_far_enough(of.timeline.marks, position, gap.last)
     and every index, backup in of.backups {
@@ -21,7 +21,7 @@ pub spec fn is_hole(position: Int, gap: Period, of: Database, stored: Inventory)
 // The stored log can't take the place of the backup at `index`, or of one that's built on it and
 // was taken by the gap's end. It can only ever stand in for an increment, by leading on from the
 // parent.
-pub spec fn is_needed(index: Int, gap: Period, of: Database, stored: Inventory) -> Bool {
+pub spec fn is_needed(index: Int, gap: Period, of: Era, stored: Inventory) -> Bool {
   decreases of.backups.size - index
 
   if not 0 <= index < of.backups.size { return false }
@@ -39,7 +39,7 @@ pub spec fn is_needed(index: Int, gap: Period, of: Database, stored: Inventory) 
 }
 
 // What the cause says is true, and has a bearing on this gap.
-pub spec fn is_behind(cause: Cause, gap: Period, of: Database, stored: Inventory) -> Bool {
+pub spec fn is_behind(cause: Cause, gap: Period, of: Era, stored: Inventory) -> Bool {
   match cause {
     :no_backup => every backup in of.backups { backup.mark.time > gap.first }
     :missing_backup(file) => not is_stored(stored, file) and any index, backup in of.backups {
@@ -62,16 +62,16 @@ pub spec fn is_behind(cause: Cause, gap: Period, of: Database, stored: Inventory
   }
 }
 
-pub spec fn is_listed(of: Database, position: Int) -> Bool {
+pub spec fn is_listed(of: Era, position: Int) -> Bool {
   any segment in of.segments { segment.start <= position < segment.mark.position }
 }
 
-pub spec fn are_behind(causes: [Cause], gap: Period, of: Database, stored: Inventory) -> Bool {
+pub spec fn are_behind(causes: [Cause], gap: Period, of: Era, stored: Inventory) -> Bool {
   every cause in causes { is_behind(cause, gap, of, stored) }
 }
 
 // The chain of the backup at `index` would be whole, if what the causes name were put back.
-pub spec fn has_mended_chain(causes: [Cause], of: Database, stored: Inventory, index: Int) -> Bool {
+pub spec fn has_mended_chain(causes: [Cause], of: Era, stored: Inventory, index: Int) -> Bool {
   decreases index
 
   if not 0 <= index < of.backups.size { return false }
@@ -98,7 +98,7 @@ pub spec fn names_position(causes: [Cause], position: Int) -> Bool {
 // This is `rules.restores`, if what the causes name were put back.
 pub spec fn would_restore(
   causes: [Cause],
-  of: Database,
+  of: Era,
   stored: Inventory,
   index: Int,
   end: Int,
@@ -115,7 +115,7 @@ pub spec fn would_restore(
 
 // Putting back what the causes name would restore the moment. No file can if it's before the oldest
 // backup or after the catalog's end, and then the causes say that.
-pub spec fn account_for(causes: [Cause], of: Database, stored: Inventory, moment: Moment) -> Bool {
+pub spec fn account_for(causes: [Cause], of: Era, stored: Inventory, moment: Moment) -> Bool {
   if every backup in of.backups { backup.mark.time > moment } { return causes.has(:no_backup) }
   if of.timeline.marks.last() is some(newest) and newest.time < moment {
     return causes.has(:catalog_ends(newest))
@@ -127,7 +127,7 @@ pub spec fn account_for(causes: [Cause], of: Database, stored: Inventory, moment
 }
 
 // The causes name nothing that isn't behind the gap, and leave out nothing that would close it.
-pub spec fn explain(causes: [Cause], gap: Period, of: Database, stored: Inventory) -> Bool {
+pub spec fn explain(causes: [Cause], gap: Period, of: Era, stored: Inventory) -> Bool {
   are_behind(causes, gap, of, stored) and every moment: Moment {
     if gap.first <= moment <= gap.last { account_for(causes, of, stored, moment) }
   }

@@ -1,6 +1,7 @@
 // Answers a request for one moment: what to download, or why nothing will do.
 import ./blame
-import ./database { Database, File, files_of }
+import ./database { File, files_of }
+import ./era { Era }
 import ./gaps
 import ./inventory { Inventory }
 import ./plan { Plan }
@@ -12,12 +13,7 @@ import ./wording { line }
 
 // Returns the smallest plan whose every file a lookup has confirmed. A listing that lags may still
 // show a file that's gone, so a plan that loses one is made again without it.
-pub fn confirmed_plan(
-  server: Storage,
-  of: Database,
-  edit stored: Inventory,
-  moment: Moment,
-) -> Plan? {
+pub fn confirmed_plan(server: Storage, of: Era, edit stored: Inventory, moment: Moment) -> Plan? {
   claim if succeeds { (result is not none) == is_restorable(of, stored, moment) }
   claim if succeeds and result is some(chosen) { chosen.is_smallest(of, stored, moment) }
   claim if succeeds and result is some(chosen) {
@@ -79,14 +75,14 @@ pub fn confirmed_plan(
   }
 }
 
-spec fn has_all_stored(names: Set<Text>, of: Database, stored: Inventory) -> Bool {
+spec fn has_all_stored(names: Set<Text>, of: Era, stored: Inventory) -> Bool {
   every file in files_of(of.backups, of.segments) {
     if is_stored(stored, file) { names.has(file.name) }
   }
 }
 
 // Returns the `count` backups and the `count` segments that are nearest in time to the moment.
-fn nearest_files(of: Database, moment: Moment, count: Int) -> List<File> {
+fn nearest_files(of: Era, moment: Moment, count: Int) -> List<File> {
   proved require count >= 0
   claim if count >= max(of.backups.size, of.segments.size) {
     every file in files_of(of.backups, of.segments) { result.has(file) }
@@ -145,7 +141,7 @@ fn confirm(
   files.all(file => stored.holds(file))
 }
 
-pub fn describe(title: Str, of: Database, moment: Moment, chosen: Plan) -> Text {
+pub fn describe(title: Str, of: Era, moment: Moment, chosen: Plan) -> Text {
   proved require chosen.is_within(of)
   claim result.ends_with(wording.lines(file_lines(of, chosen)))
 
@@ -156,7 +152,7 @@ pub fn describe(title: Str, of: Database, moment: Moment, chosen: Plan) -> Text 
     + wording.lines(file_lines(of, chosen))
 }
 
-fn file_lines(of: Database, chosen: Plan) -> List<Text> {
+fn file_lines(of: Era, chosen: Plan) -> List<Text> {
   proved require chosen.is_within(of)
   claim result.size == chosen.backups.size + chosen.segments.size
   claim every i, index in chosen.backups {
@@ -187,13 +183,13 @@ fn file_lines(of: Database, chosen: Plan) -> List<Text> {
 }
 
 pub fn explain_refusal(title: Str, found: Survey, moment: Moment) -> Text {
-  proved require not is_restorable(found.database, found.inventory, moment)
+  proved require not is_restorable(found.era, found.inventory, moment)
   claim any wording.causes(gap, _, _) returned text {
     result.ends_with(text)
       and blame.explain(
         gap.causes,
         Period { first: moment, last: moment },
-        found.database,
+        found.era,
         found.inventory,
       )
   }
@@ -205,7 +201,7 @@ pub fn explain_refusal(title: Str, found: Survey, moment: Moment) -> Text {
 }
 
 // The rules only ask an inventory for sizes, so the order in which it learned them doesn't matter.
-proof fn same_sizes(of: Database, one: Inventory, other: Inventory, moment: Moment) {
+proof fn same_sizes(of: Era, one: Inventory, other: Inventory, moment: Moment) {
   require every name: Text { one.sizes.get(name) == other.sizes.get(name) }
   claim if is_restorable(of, one, moment) { is_restorable(of, other, moment) }
   claim every any_plan: Plan {

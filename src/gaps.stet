@@ -3,6 +3,7 @@ part proofs/gaps
 
 import ./blame { account_for, are_behind, has_mended_chain, is_hole, names_position, would_restore }
 import ./database { Backup, Database, File, Segment }
+import ./era { Era }
 import ./inventory { Inventory }
 import ./positions { PositionSet, Range }
 import ./rules { has_chain, is_far_enough, is_logged, is_restorable, is_stored }
@@ -26,11 +27,11 @@ pub fn explain(found: Survey, window: Period) -> List<Gap> {
   claim every moment: Moment {
     (any gap in result { gap.period.first <= moment <= gap.period.last })
       == (window.first <= moment <= window.last
-        and not is_restorable(found.database, found.inventory, moment))
+        and not is_restorable(found.era, found.inventory, moment))
   }
 
   claim every gap in result {
-    blame.explain(gap.causes, gap.period, found.database, found.inventory)
+    blame.explain(gap.causes, gap.period, found.era, found.inventory)
   }
 
   log = LogFaults(found)
@@ -40,7 +41,7 @@ pub fn explain(found: Survey, window: Period) -> List<Gap> {
     invariant gaps.size == done and every at, gap in gaps { gap.period == periods[at] }
 
     causes = causes_of(period, found, log)
-    proof has_a_cause(causes, found.database, found.inventory, period.first)
+    proof has_a_cause(causes, found.era, found.inventory, period.first)
     gaps.push(Gap { period, causes })
   }
 
@@ -48,10 +49,10 @@ pub fn explain(found: Survey, window: Period) -> List<Gap> {
 }
 
 fn causes_of(gap: Period, found: Survey, log: LogFaults) -> List<Cause> {
-  proved require log.is_of(found.database, found.inventory) and gap.first <= gap.last
-  claim blame.explain(result, gap, found.database, found.inventory)
+  proved require log.is_of(found.era, found.inventory) and gap.first <= gap.last
+  claim blame.explain(result, gap, found.era, found.inventory)
 
-  backups = found.database.backups[..]
+  backups = found.era.backups[..]
   taken_before = backups.partition_point(backup => backup.mark.time <= gap.first)
   taken_by_end = backups.partition_point(backup => backup.mark.time <= gap.last)
 
@@ -74,34 +75,34 @@ fn causes_of(gap: Period, found: Survey, log: LogFaults) -> List<Cause> {
     causes += log.faults(found, backups[wanted].mark.position, gap)
   }
 
-  if found.database.timeline.marks.last() is some(newest) and newest.time < gap.last {
+  if found.era.timeline.marks.last() is some(newest) and newest.time < gap.last {
     causes.push(:catalog_ends(newest))
   }
 
   prove every index, backup in backups {
     if found.is_usable[index] and found.base(gap.first) == backup.mark {
-      is_start(causes, found.database, found.inventory, index, gap)
+      is_start(causes, found.era, found.inventory, index, gap)
     }
   } by {
-    needs_no_mending(causes, found.database, found.inventory, index)
+    needs_no_mending(causes, found.era, found.inventory, index)
   }
 
   prove if found.base(gap.first) is none and taken_by_end > 0 {
     wanted = newest_irreplaceable(found, max(taken_before - 1, 0))
-    is_start(causes, found.database, found.inventory, wanted, gap)
+    is_start(causes, found.era, found.inventory, wanted, gap)
   }
 
-  proof gap_is_closed(causes, found.database, found.inventory, gap)
+  proof gap_is_closed(causes, found.era, found.inventory, gap)
   causes
 }
 
 // If the backup at `index` is an increment, and the stored log leads to it from its parent, returns
 // the parent. That restores all that the increment does.
 fn replacement(found: Survey, index: Int) -> Size? {
-  proved require 0 <= index < found.database.backups.size
+  proved require 0 <= index < found.era.backups.size
   claim never panics
 
-  backups = found.database.backups[..]
+  backups = found.era.backups[..]
   :backup(parent) = backups[index].parent else return none
   hole = found.stored_log.first_hole(backups[parent].mark.position)
   if hole >= backups[index].mark.position { parent } else { none }
@@ -109,7 +110,7 @@ fn replacement(found: Survey, index: Int) -> Size? {
 
 // Returns the indexes from `start` up to `end` of the backups that have no replacement.
 fn irreplaceable_backups(found: Survey, start: Int, end: Int) -> List<Int> {
-  proved require 0 <= start and end <= found.database.backups.size
+  proved require 0 <= start and end <= found.era.backups.size
   claim every index in result { start <= index < end and replacement(found, index) is none }
 
   var indexes = List<Int>()
@@ -122,7 +123,7 @@ fn irreplaceable_backups(found: Survey, start: Int, end: Int) -> List<Int> {
 
 // Returns the newest backup in the chain of `tip` that has no replacement.
 fn newest_irreplaceable(found: Survey, tip: Int) -> Int {
-  proved require 0 <= tip < found.database.backups.size
+  proved require 0 <= tip < found.era.backups.size
   claim 0 <= result <= tip and replacement(found, result) is none
 
   var index = tip
@@ -133,18 +134,18 @@ fn newest_irreplaceable(found: Survey, tip: Int) -> Int {
 // Returns what's missing from the chains of the backups at these indexes.
 fn chain_faults(found: Survey, tips: [Int], gap: ProofOnly<Period>) -> List<Cause> {
   proved require every tip in tips { may_blame(tip, gap, found) }
-  claim are_behind(result, gap, found.database, found.inventory)
+  claim are_behind(result, gap, found.era, found.inventory)
 
   // Any list of causes that has these mends the chains.
   claim every all: List<Cause> {
     every tip in tips {
       if result.all(cause => all.has(cause)) {
-        has_mended_chain(all, found.database, found.inventory, tip)
+        has_mended_chain(all, found.era, found.inventory, tip)
       }
     }
   }
 
-  backups = found.database.backups[..]
+  backups = found.era.backups[..]
   broken = broken_backups(found, tips, gap)
   var causes = List<Cause>()
   for done, index in broken {
@@ -160,7 +161,7 @@ fn chain_faults(found: Survey, tips: [Int], gap: ProofOnly<Period>) -> List<Caus
   prove every all: List<Cause> {
     every tip in tips {
       if causes.all(cause => all.has(cause)) {
-        has_mended_chain(all, found.database, found.inventory, tip)
+        has_mended_chain(all, found.era, found.inventory, tip)
       }
     }
   } by {
@@ -176,7 +177,7 @@ fn broken_backups(found: Survey, tips: [Int], gap: ProofOnly<Period>) -> List<In
   claim every index in result { may_blame(index, gap, found) }
   claim are_closed(result, found) and every tip in tips { is_followed(tip, result, found) }
 
-  backups = found.database.backups[..]
+  backups = found.era.backups[..]
   var broken = Set<Int>()
   for done, tip in tips {
     invariant every each in broken { may_blame(each, gap, found) }
@@ -215,9 +216,9 @@ type LogFaults {
 }
 
 fn LogFaults.new(found: Survey) -> LogFaults {
-  claim result.is_of(found.database, found.inventory)
+  claim result.is_of(found.era, found.inventory)
 
-  segments = found.database.segments[..]
+  segments = found.era.segments[..]
   var missing = segments.filter(segment => not found.inventory.holds(segment.file))
   missing.sort_by(segment => segment.start)
 
@@ -238,15 +239,15 @@ fn LogFaults.new(found: Survey) -> LogFaults {
 
 // Returns what's missing from the log that leads from position `start` to the end of the gap.
 fn LogFaults.faults(self, found: Survey, start: Position, gap: Period) -> List<Cause> {
-  proved require @is_of(found.database, found.inventory)
-  proved require every index, backup in found.database.backups {
+  proved require @is_of(found.era, found.inventory)
+  proved require every index, backup in found.era.backups {
     if found.is_usable[index] and backup.mark.time <= gap.first { backup.mark.position <= start }
   }
 
-  claim are_behind(result, gap, found.database, found.inventory)
-  claim names_log(result, found.database, found.inventory, start, gap.last)
+  claim are_behind(result, gap, found.era, found.inventory)
+  claim names_log(result, found.era, found.inventory, start, gap.last)
 
-  history = found.database.timeline
+  history = found.era.timeline
   end = history.position_needed(gap.last) else history.marks[history.marks.size - 1].position
 
   var causes = List<Cause>()
@@ -258,7 +259,7 @@ fn LogFaults.faults(self, found: Survey, start: Position, gap: Period) -> List<C
       }
     }
 
-    invariant are_behind(causes, gap, found.database, found.inventory)
+    invariant are_behind(causes, gap, found.era, found.inventory)
 
     if segment.start >= end { break }
 
@@ -282,9 +283,9 @@ fn LogFaults.faults(self, found: Survey, start: Position, gap: Period) -> List<C
 }
 
 // Returns the missing files that none of these gaps names.
-pub fn other_missing_files(found: Survey, gaps: [Gap]) -> List<File> {
-  claim result == found.database.files()
-    .filter(file => not is_stored(found.inventory, file) and not blame.name_file(gaps, file.name))
+pub fn other_missing_files(of: Database, stored: Inventory, gaps: [Gap]) -> List<File> {
+  claim result == of.files()
+    .filter(file => not is_stored(stored, file) and not blame.name_file(gaps, file.name))
 
   var named = Set<Text>()
   for done, gap in gaps {
@@ -304,6 +305,5 @@ pub fn other_missing_files(found: Survey, gaps: [Gap]) -> List<File> {
     }
   }
 
-  found.database.files()
-    .filter(file => not found.inventory.holds(file) and not named.has(file.name))
+  of.files().filter(file => not stored.holds(file) and not named.has(file.name))
 }

@@ -17,10 +17,11 @@ fn label(cause: Cause) -> Text {
 fn blamed(of: Entry, lost: [Str] = [], window: Period = hours(0, 6)) -> Text {
   sound = checked(of)
   stored = storage(sound, lost)
-  found = Survey(sound, stored)
+  era = Era(sound)
+  found = Survey(era, stored)
   gaps = explain(found, window)
   causes = gaps.map(gap => gap.causes.map(cause => label(cause)).join(", "))
-  "{causes.join("; ")} | {other_missing_files(found, gaps).map(file => file.name).join(", ")}"
+  "{causes.join("; ")} | {other_missing_files(sound, stored, gaps).map(file => file.name).join(", ")}"
 }
 
 test "each gap names its own files" {
@@ -72,7 +73,8 @@ test "what a gap names is missing, and putting it back closes the gap" (events: 
   world = model.world(events)
   sound = checked(world.entry)
   stored = world.inventory()
-  found = Survey(sound, stored)
+  era = Era(sound)
+  found = Survey(era, stored)
   window = hours(each(-1, 2), each(3, 30))
   for gap in explain(found, window) {
     var repaired = copy world
@@ -112,7 +114,7 @@ test "while storage has the whole log, no gap blames an increment" (events: List
   world.sizes["whole log"] = 10
   sound = checked(world.entry)
   stored = world.inventory()
-  for gap in explain(Survey(sound, stored), hours(each(-1, 2, 5), 30)) {
+  for gap in explain(Survey(Era(sound), stored), hours(each(-1, 2, 5), 30)) {
     for row in world.entry.incremental {
       expect row.parent == "unlisted" or not is_named(row.file, gap)
     }
@@ -123,7 +125,8 @@ test "a file that would restore some of a gap by itself is named" (events: List<
   world = model.world(events)
   sound = checked(world.entry)
   stored = world.inventory()
-  found = Survey(sound, stored)
+  era = Era(sound)
+  found = Survey(era, stored)
   for gap in explain(found, hours(each(-1, 2, 5), 30)) {
     moments = world.moments().filter(moment => gap.period.first <= moment <= gap.period.last)
     for (name, size) in world.files() {

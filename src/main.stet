@@ -8,6 +8,7 @@ import io
 import system
 import ./catalog { Entry }
 import ./download
+import ./era { Era }
 import ./inventory { Inventory }
 import ./promise
 import ./report { Subject }
@@ -153,26 +154,26 @@ fn run_report(file: cli.File, options: ReportOptions) -> Answer {
 fn run_plan(file: cli.File, customer: Str, name: Str, moment: Moment) -> Answer {
   // The answer is about the database that was asked for, by what storage said of all of its files.
   claim if succeeds {
-    any download.confirmed_plan(_, database, stored, at) returned chosen {
+    any download.confirmed_plan(_, era, stored, at) returned chosen {
       at == moment
-        and (any read_catalog(_) returned entries {
-          any entry in entries {
-            entry.customer == customer and entry.name == name and rows.describe(entry, database)
-          }
+        and (any Entry.to_database(_, _) returned database {
+          (any read_catalog(_) returned entries {
+            any entry in entries {
+              entry.customer == customer and entry.name == name and rows.describe(entry, database)
+            }
+          })
+            and storage.has_checked(stored, database)
+            and identical(era, Era(database))
+            and result.is_good == rules.is_restorable(era, stored, moment)
         })
-        and storage.has_checked(stored, database)
-        and result.is_good == rules.is_restorable(database, stored, moment)
         and if chosen is some(plan) {
           any download.describe(_, of, reached, described) returned text {
-            text == result.text
-              and identical(of, database)
-              and reached == moment
-              and described == plan
+            text == result.text and identical(of, era) and reached == moment and described == plan
           }
         } else {
           any download.explain_refusal(_, found, refused) returned text {
             text == result.text
-              and identical(found.database, database)
+              and identical(found.era, era)
               and identical(found.inventory, stored)
               and refused == moment
           }
@@ -188,17 +189,13 @@ fn run_plan(file: cli.File, customer: Str, name: Str, moment: Moment) -> Answer 
   database = entry.to_database(Clock.now()) catch e { fail bad_input("{title}: {e.reason}") }
 
   var stored = server.take_inventory(database.files()) catch e { fail no_storage(e) }
-  chosen = download.confirmed_plan(server, database, edit stored, moment) catch e {
-    fail no_storage(e)
-  }
+  era = Era(database)
+  chosen = download.confirmed_plan(server, era, edit stored, moment) catch e { fail no_storage(e) }
 
   if chosen is some(plan) {
-    Answer { text: download.describe(title, database, moment, plan), is_good: true }
+    Answer { text: download.describe(title, era, moment, plan), is_good: true }
   } else {
-    Answer {
-      text: download.explain_refusal(title, Survey(database, stored), moment),
-      is_good: false,
-    }
+    Answer { text: download.explain_refusal(title, Survey(era, stored), moment), is_good: false }
   }
 }
 

@@ -2,17 +2,18 @@
 part proofs/plan
 
 import ./cover { Piece }
-import ./database { Database, File }
+import ./database { File }
+import ./era { Era }
 import ./inventory { Inventory }
 import ./rules { has_chain, is_far_enough, is_logged, is_restorable, is_stored, restores }
 import ./survey { Survey }
 
 // A chain of backups, from the full one on, and then log segments in the order to replay them. Each
-// is given by its index in the database.
+// is given by its index in the era.
 pub data Plan { backups: List<Size>, segments: List<Size> }
 
 // These backups are all stored. The first is a full one, and each other is built on the one before.
-pub spec fn is_chain(indexes: [Size], of: Database, stored: Inventory) -> Bool {
+pub spec fn is_chain(indexes: [Size], of: Era, stored: Inventory) -> Bool {
   indexes.size > 0
     and (every index in indexes {
       index < of.backups.size and is_stored(stored, of.backups[index].file)
@@ -22,7 +23,7 @@ pub spec fn is_chain(indexes: [Size], of: Database, stored: Inventory) -> Bool {
 }
 
 // Applying the plan's files in order restores `moment`, and storage holds them all.
-pub spec fn Plan.works(self, of: Database, stored: Inventory, moment: Moment) -> Bool {
+pub spec fn Plan.works(self, of: Era, stored: Inventory, moment: Moment) -> Bool {
   if not is_chain(@backups, of, stored) { return false }
   if any index in @segments { index >= of.segments.size } { return false }
 
@@ -36,27 +37,27 @@ pub spec fn Plan.works(self, of: Database, stored: Inventory, moment: Moment) ->
     }
 }
 
-pub spec fn Plan.is_within(self, of: Database) -> Bool {
+pub spec fn Plan.is_within(self, of: Era) -> Bool {
   (every index in @backups { index < of.backups.size })
     and every index in @segments { index < of.segments.size }
 }
 
 // The plan works, and no other that does has fewer bytes.
-pub spec fn Plan.is_smallest(self, of: Database, stored: Inventory, moment: Moment) -> Bool {
+pub spec fn Plan.is_smallest(self, of: Era, stored: Inventory, moment: Moment) -> Bool {
   @works(of, stored, moment) and every other: Plan {
     if other.works(of, stored, moment) { @bytes(of) <= other.bytes(of) }
   }
 }
 
-pub spec fn Plan.bytes(self, of: Database) -> Int {
+pub spec fn Plan.bytes(self, of: Era) -> Int {
   backup_bytes(@backups, of) + log_bytes(@segments, of)
 }
 
-spec fn backup_bytes(indexes: [Size], of: Database) -> Int {
+spec fn backup_bytes(indexes: [Size], of: Era) -> Int {
   indexes.sum(index => if index < of.backups.size { of.backups[index].file.size } else { 0 })
 }
 
-spec fn log_bytes(indexes: [Size], of: Database) -> Int {
+spec fn log_bytes(indexes: [Size], of: Era) -> Int {
   indexes.sum(index => if index < of.segments.size { of.segments[index].file.size } else { 0 })
 }
 
@@ -65,58 +66,54 @@ spec fn log_bytes(indexes: [Size], of: Database) -> Int {
 const origin = -1
 
 pub fn smallest(found: Survey, moment: Moment) -> Plan? {
-  claim (result is not none) == is_restorable(found.database, found.inventory, moment)
-  claim if result is some(chosen) { chosen.works(found.database, found.inventory, moment) }
+  claim (result is not none) == is_restorable(found.era, found.inventory, moment)
+  claim if result is some(chosen) { chosen.works(found.era, found.inventory, moment) }
   claim every other: Plan {
-    if other.works(found.database, found.inventory, moment) {
-      result is some(chosen) and chosen.bytes(found.database) <= other.bytes(found.database)
+    if other.works(found.era, found.inventory, moment) {
+      result is some(chosen) and chosen.bytes(found.era) <= other.bytes(found.era)
     }
   }
 
-  needed = try found.database.timeline.position_needed(moment)
+  needed = try found.era.timeline.position_needed(moment)
   pieces = chain_pieces(found, moment) + log_pieces(found)
   spec available = pieces
   prove every other: Plan {
-    if other.works(found.database, found.inventory, moment) {
+    if other.works(found.era, found.inventory, moment) {
       any same: cover.Run {
         cover.leads(same.pieces, available, origin, needed)
-          and cover.total(same.pieces) == other.bytes(found.database)
+          and cover.total(same.pieces) == other.bytes(found.era)
       }
     }
   } by {
-    plan_is_run(other, available, found.database, found.inventory, moment, needed)
+    plan_is_run(other, available, found.era, found.inventory, moment, needed)
   }
 
-  prove every tip in 0..found.database.backups.size {
+  prove every tip in 0..found.era.backups.size {
     every end: Int {
-      if restores(found.database, found.inventory, tip, end, moment) {
+      if restores(found.era, found.inventory, tip, end, moment) {
         any run: cover.Run { cover.leads(run.pieces, available, origin, needed) }
       }
     }
   } by {
-    log_has_run(available, found.database, found.inventory, moment, tip, needed)
+    log_has_run(available, found.era, found.inventory, moment, tip, needed)
   }
 
   run = try cover.cheapest(pieces, origin, needed)
   chosen = Plan { backups: chain(found, run[0].id), segments: run[1..].map(piece => piece.id) }
-  proof run_is_plan(run, chosen, available, found.database, found.inventory, moment, needed)
-  proof run_is_logged(run, available, found.database, found.inventory, moment, needed)
-  prove restores(found.database, found.inventory, run[0].id, needed, moment)
+  proof run_is_plan(run, chosen, available, found.era, found.inventory, moment, needed)
+  proof run_is_logged(run, available, found.era, found.inventory, moment, needed)
+  prove restores(found.era, found.inventory, run[0].id, needed, moment)
   chosen
 }
 
 fn chain_pieces(found: Survey, moment: Moment) -> List<Piece> {
-  claim every piece in result {
-    is_chain_piece(piece, found.database, found.inventory, moment)
-  }
+  claim every piece in result { is_chain_piece(piece, found.era, found.inventory, moment) }
 
-  claim has_chain_pieces(
-    result, found.database, found.inventory, moment, found.database.backups.size,
-  )
+  claim has_chain_pieces(result, found.era, found.inventory, moment, found.era.backups.size)
 
-  costs = chain_sizes(found.database)
+  costs = chain_sizes(found.era)
   var pieces = List<Piece>()
-  for id, backup in found.database.backups {
+  for id, backup in found.era.backups {
     if found.is_usable[id] and backup.mark.time <= moment {
       pieces.push(Piece { id, start: origin, end: backup.mark.position, cost: costs[id] })
     }
@@ -126,11 +123,11 @@ fn chain_pieces(found: Survey, moment: Moment) -> List<Piece> {
 }
 
 fn log_pieces(found: Survey) -> List<Piece> {
-  claim every piece in result { is_log_piece(piece, found.database, found.inventory) }
-  claim has_log_pieces(result, found.database, found.inventory, found.database.segments.size)
+  claim every piece in result { is_log_piece(piece, found.era, found.inventory) }
+  claim has_log_pieces(result, found.era, found.inventory, found.era.segments.size)
 
   var pieces = List<Piece>()
-  for id, segment in found.database.segments {
+  for id, segment in found.era.segments {
     if found.inventory.holds(segment.file) {
       pieces.push(Piece { id, start: segment.start, end: segment.end(), cost: segment.file.size })
     }
@@ -140,7 +137,7 @@ fn log_pieces(found: Survey) -> List<Piece> {
 }
 
 // Returns the size of each backup together with all that it's built on.
-fn chain_sizes(of: Database) -> List<cover.Cost> {
+fn chain_sizes(of: Era) -> List<cover.Cost> {
   claim result.size == of.backups.size
     and every index, size in result { size == chain_size(of, index) }
 
@@ -154,13 +151,13 @@ fn chain_sizes(of: Database) -> List<cover.Cost> {
 }
 
 fn chain(found: Survey, tip: Size) -> List<Size> {
-  proved require has_chain(found.database, found.inventory, tip)
-  claim is_chain(result, found.database, found.inventory) and result[result.size - 1] == tip
+  proved require has_chain(found.era, found.inventory, tip)
+  claim is_chain(result, found.era, found.inventory) and result[result.size - 1] == tip
 
   var indexes: List<Size> = [tip], index = tip
-  while found.database.backups[index].parent is :backup(parent) {
+  while found.era.backups[index].parent is :backup(parent) {
     invariant indexes.size > 0 and indexes[0] == tip and indexes[indexes.size - 1] == index
-    invariant every each in indexes { has_chain(found.database, found.inventory, each) }
+    invariant every each in indexes { has_chain(found.era, found.inventory, each) }
 
     indexes.push(parent)
     index = parent
@@ -170,7 +167,7 @@ fn chain(found: Survey, tip: Size) -> List<Size> {
 }
 
 // Returns the files in the order to apply them.
-pub fn Plan.files(self, of: Database) -> List<File> {
+pub fn Plan.files(self, of: Era) -> List<File> {
   proved require @is_within(of)
   claim result.size == @backups.size + @segments.size
   claim every i, index in @backups { result[i] == of.backups[index].file }

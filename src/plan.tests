@@ -5,8 +5,9 @@ import ./model { Event }
 fn download(of: Entry, moment: Moment, lost: [Str] = []) -> Text {
   sound = checked(of)
   stored = storage(sound, lost)
-  chosen = smallest(Survey(sound, stored), moment) else return "impossible"
-  chosen.files(sound).map(file => file.name).join(" ")
+  era = Era(sound)
+  chosen = smallest(Survey(era, stored), moment) else return "impossible"
+  chosen.files(era).map(file => file.name).join(" ")
 }
 
 test "increments are used only where they save bytes, or get past a hole" {
@@ -41,9 +42,10 @@ test "the plan works, and the model finds none smaller" (events: List<Event>) {
   world = model.world(events)
   sound = checked(world.entry)
   stored = world.inventory()
-  found = Survey(sound, stored)
+  era = Era(sound)
+  found = Survey(era, stored)
   for moment in world.moments() {
-    files = smallest(found, moment).map(chosen => chosen.files(sound))
+    files = smallest(found, moment).map(chosen => chosen.files(era))
     expect files.map(list => list.sum(file => file.size)) == world.fewest_bytes(moment)
     expect (files is not none) == found.can_restore(moment)
     if files is some(list) {

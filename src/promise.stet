@@ -1,6 +1,7 @@
 // The service's promise: a customer can return to any moment in the past week.
 import ./blame
 import ./database { Database }
+import ./era { Era }
 import ./gaps { Gap }
 import ./inventory { Inventory }
 import ./rules { is_restorable }
@@ -26,29 +27,29 @@ pub spec fn is_owed(of: Database, promised: Period, moment: Moment) -> Bool {
 
 pub spec fn is_kept(of: Database, stored: Inventory, promised: Period) -> Bool {
   every moment: Moment {
-    if is_owed(of, promised, moment) { is_restorable(of, stored, moment) }
+    if is_owed(of, promised, moment) { is_restorable(Era(of), stored, moment) }
   }
 }
 
 // Returns the gaps that break the promise.
-pub fn breaches(found: Survey, promised: Period) -> List<Gap> {
-  claim result.is_empty() == is_kept(found.database, found.inventory, promised)
+pub fn breaches(of: Database, found: Survey, promised: Period) -> List<Gap> {
+  proved require identical(found.era, Era(of))
+  claim result.is_empty() == is_kept(of, found.inventory, promised)
   claim survey.are_separate(result.map(gap => gap.period))
   claim every moment: Moment {
     (any gap in result { gap.period.first <= moment <= gap.period.last })
-      == (is_owed(found.database, promised, moment)
-        and not is_restorable(found.database, found.inventory, moment))
+      == (is_owed(of, promised, moment) and not is_restorable(found.era, found.inventory, moment))
   }
 
   claim every gap in result {
-    blame.explain(gap.causes, gap.period, found.database, found.inventory)
+    blame.explain(gap.causes, gap.period, found.era, found.inventory)
   }
 
-  first = max(promised.first, found.database.created else promised.first)
+  first = max(promised.first, of.created else promised.first)
   found_gaps = gaps.explain(found, Period { first, last: promised.last })
   prove if found_gaps.first() is some(gap) {
-    is_owed(found.database, promised, gap.period.first)
-      and not is_restorable(found.database, found.inventory, gap.period.first)
+    is_owed(of, promised, gap.period.first)
+      and not is_restorable(found.era, found.inventory, gap.period.first)
   }
 
   found_gaps

@@ -2,6 +2,7 @@
 import ./blame
 import ./catalog { Entry }
 import ./database { Database, File }
+import ./era { Era }
 import ./gaps { Gap }
 import ./inventory { Inventory }
 import ./promise { DoubtfulDate }
@@ -68,22 +69,22 @@ spec fn are_true(findings: [Finding], of: Database, stored: Inventory, promised:
   (every moment: Moment {
     (any finding in findings {
       finding is :restorable(period) and period.first <= moment <= period.last
-    }) == is_restorable(of, stored, moment)
+    }) == is_restorable(Era(of), stored, moment)
   })
     and (every moment: Moment {
       (any finding in findings {
         finding is :gap(gap) and gap.period.first <= moment <= gap.period.last
-      }) == (promise.is_owed(of, promised, moment) and not is_restorable(of, stored, moment))
+      }) == (promise.is_owed(of, promised, moment) and not is_restorable(Era(of), stored, moment))
     })
     and findings.has(:nothing_restorable)
-      == (every moment: Moment { not is_restorable(of, stored, moment) })
+      == (every moment: Moment { not is_restorable(Era(of), stored, moment) })
     and (every date: DoubtfulDate {
       findings.has(:doubtful_date(date)) == promise.is_doubtful(date, of, promised)
     })
     and (every finding in findings {
       match finding {
         :flaw(_) => false
-        :gap(gap) => blame.explain(gap.causes, gap.period, of, stored)
+        :gap(gap) => blame.explain(gap.causes, gap.period, Era(of), stored)
         :warning(file) =>
           database.files_of(of.backups, of.segments).has(file) and not is_stored(stored, file)
         :restorable(_) | :nothing_restorable | :doubtful_date(_) => true
@@ -150,13 +151,19 @@ fn section(subject: Subject, stored: Inventory, promised: Period) -> Section {
       findings: [:flaw(reason)],
     }
     :sound(database) => {
-      found = Survey(database, stored)
-      breaches = promise.breaches(found, promised)
+      era = Era(database)
+      found = Survey(era, stored)
+      breaches = promise.breaches(database, found, promised)
       verdict: Verdict = if breaches.is_empty() { :kept } else { :broken }
       periods = found.restorable_periods()
       prove if periods.first() is some(period) { survey.is_during(periods, period.first) }
       doubt = promise.doubtful_date(database, promised)
-      findings = list_findings(periods, breaches, doubt, gaps.other_missing_files(found, breaches))
+      findings = list_findings(
+        periods,
+        breaches,
+        doubt,
+        gaps.other_missing_files(database, stored, breaches),
+      )
       Section { title: subject.title, verdict, findings }
     }
   }

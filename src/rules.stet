@@ -1,6 +1,7 @@
 // What SPEC.md means by a restorable moment. The claims are stated in these terms, which are never
 // run, and call none of the code that they judge.
-import ./database { Database, File }
+import ./database { File }
+import ./era { Era }
 import ./inventory { Inventory }
 import ./timeline { Mark }
 
@@ -10,7 +11,7 @@ pub spec fn is_stored(stored: Inventory, file: File) -> Bool {
 }
 
 // Storage holds this backup, and all that it's built on, down to a full backup.
-pub spec fn has_chain(of: Database, stored: Inventory, index: Int) -> Bool {
+pub spec fn has_chain(of: Era, stored: Inventory, index: Int) -> Bool {
   decreases index
 
   if not 0 <= index < of.backups.size { return false }
@@ -22,7 +23,7 @@ pub spec fn has_chain(of: Database, stored: Inventory, index: Int) -> Bool {
   }
 }
 
-pub spec fn is_logged(of: Database, stored: Inventory, position: Int) -> Bool {
+pub spec fn is_logged(of: Era, stored: Inventory, position: Int) -> Bool {
   any segment in of.segments {
     is_stored(stored, segment.file) and segment.start <= position < segment.mark.position
   }
@@ -35,13 +36,7 @@ pub spec fn is_far_enough(marks: [Mark], position: Int, moment: Moment) -> Bool 
 }
 
 // From the backup at `index`, an unbroken run of stored log leads to `end`, which is far enough.
-pub spec fn restores(
-  of: Database,
-  stored: Inventory,
-  index: Int,
-  end: Int,
-  moment: Moment,
-) -> Bool {
+pub spec fn restores(of: Era, stored: Inventory, index: Int, end: Int, moment: Moment) -> Bool {
   0 <= index < of.backups.size
     and has_chain(of, stored, index)
     and of.backups[index].mark.time <= moment
@@ -49,7 +44,7 @@ pub spec fn restores(
     and is_far_enough(of.timeline.marks, end, moment)
 }
 
-pub spec fn is_restorable(of: Database, stored: Inventory, moment: Moment) -> Bool {
+pub spec fn is_restorable(of: Era, stored: Inventory, moment: Moment) -> Bool {
   any index in 0..of.backups.size {
     any end: Int { restores(of, stored, index, end, moment) }
   }

@@ -1,27 +1,25 @@
-// Works out which moments of a database can be restored from what storage holds.
-import ./database { Database }
+// Works out which moments of an era can be restored from what storage holds.
+import ./era { Era }
 import ./inventory { Inventory }
 import ./positions { PositionSet }
 import ./rules { has_chain, is_logged, is_restorable }
 import ./timeline { Mark, Period }
 
 pub type Survey {
-  pub readonly database: read Database,
+  pub readonly era: read Era,
   pub readonly inventory: read Inventory,
   pub readonly is_usable: List<Bool>,  // for each backup, whether its whole chain is stored
   pub readonly stored_log: PositionSet,
   bases: List<Mark>,  // the marks of the usable backups, oldest first
 }
-  claim @is_usable.size == @database.backups.size
-  claim every index, is_usable in @is_usable {
-    is_usable == has_chain(@database, @inventory, index)
-  }
+  claim @is_usable.size == @era.backups.size
+  claim every index, is_usable in @is_usable { is_usable == has_chain(@era, @inventory, index) }
   claim every position: Int {
-    @stored_log.has(position) == is_logged(@database, @inventory, position)
+    @stored_log.has(position) == is_logged(@era, @inventory, position)
   }
-  claim are_bases(@bases, @database, @is_usable)
+  claim are_bases(@bases, @era, @is_usable)
 
-spec fn are_bases(marks: [Mark], of: Database, is_usable: [Bool]) -> Bool {
+spec fn are_bases(marks: [Mark], of: Era, is_usable: [Bool]) -> Bool {
   is_usable.size <= of.backups.size
     and timeline.is_in_order(marks)
     and (every index in 0..is_usable.size {
@@ -32,20 +30,20 @@ spec fn are_bases(marks: [Mark], of: Database, is_usable: [Bool]) -> Bool {
     }
 }
 
-pub fn Survey.new(database: Database, inventory: Inventory) -> Survey {
-  claim identical(result.database, database) and identical(result.inventory, inventory)
+pub fn Survey.new(era: Era, inventory: Inventory) -> Survey {
+  claim identical(result.era, era) and identical(result.inventory, inventory)
 
-  is_usable = usable_backups(database, inventory)
-  bases = marks_of_usable(database, is_usable)
-  Survey { database, inventory, is_usable, stored_log: stored_log(database, inventory), bases }
+  is_usable = usable_backups(era, inventory)
+  bases = marks_of_usable(era, is_usable)
+  Survey { era, inventory, is_usable, stored_log: stored_log(era, inventory), bases }
 }
 
-fn usable_backups(database: Database, inventory: Inventory) -> List<Bool> {
-  claim result.size == database.backups.size
-  claim every index, is_usable in result { is_usable == has_chain(database, inventory, index) }
+fn usable_backups(era: Era, inventory: Inventory) -> List<Bool> {
+  claim result.size == era.backups.size
+  claim every index, is_usable in result { is_usable == has_chain(era, inventory, index) }
 
   var is_usable = List<Bool>()
-  for backup in database.backups {
+  for backup in era.backups {
     has_parent = match backup.parent {
       :nothing => true
       :backup(parent) => is_usable[parent]
@@ -58,24 +56,22 @@ fn usable_backups(database: Database, inventory: Inventory) -> List<Bool> {
   is_usable
 }
 
-fn marks_of_usable(database: Database, is_usable: [Bool]) -> List<Mark> {
-  proved require is_usable.size == database.backups.size
-  claim are_bases(result, database, is_usable)
+fn marks_of_usable(era: Era, is_usable: [Bool]) -> List<Mark> {
+  proved require is_usable.size == era.backups.size
+  claim are_bases(result, era, is_usable)
 
   var marks = List<Mark>()
-  for index, backup in database.backups {
+  for index, backup in era.backups {
     if is_usable[index] { marks.push(backup.mark) }
   }
 
   marks
 }
 
-fn stored_log(database: Database, inventory: Inventory) -> PositionSet {
-  claim every position: Int {
-    result.has(position) == is_logged(database, inventory, position)
-  }
+fn stored_log(era: Era, inventory: Inventory) -> PositionSet {
+  claim every position: Int { result.has(position) == is_logged(era, inventory, position) }
 
-  stored = database.segments.filter(segment => inventory.holds(segment.file))
+  stored = era.segments.filter(segment => inventory.holds(segment.file))
   PositionSet.of(stored.map(segment => segment.range()))
 }
 
@@ -84,10 +80,10 @@ fn stored_log(database: Database, inventory: Inventory) -> PositionSet {
 pub fn Survey.base(self, moment: Moment) -> Mark? {
   claim if result is some(base) {
     base.time <= moment
-      and any index, backup in @database.backups { @is_usable[index] and backup.mark == base }
+      and any index, backup in @era.backups { @is_usable[index] and backup.mark == base }
   }
 
-  claim every index, backup in @database.backups {
+  claim every index, backup in @era.backups {
     if @is_usable[index] and backup.mark.time <= moment {
       result is some(base) and backup.mark.position <= base.position
     }
@@ -97,10 +93,10 @@ pub fn Survey.base(self, moment: Moment) -> Mark? {
 }
 
 pub fn Survey.can_restore(self, moment: Moment) -> Bool {
-  claim result == is_restorable(@database, @inventory, moment)
+  claim result == is_restorable(@era, @inventory, moment)
 
   base = @base(moment) else return false
-  needed = @database.timeline.position_needed(moment) else return false
+  needed = @era.timeline.position_needed(moment) else return false
   @stored_log.first_hole(base.position) >= needed
 }
 
@@ -121,10 +117,10 @@ pub spec fn are_separate(periods: [Period]) -> Bool {
 pub fn Survey.restorable_periods(self) -> List<Period> {
   claim are_separate(result)
   claim every moment: Moment {
-    is_during(result, moment) == is_restorable(@database, @inventory, moment)
+    is_during(result, moment) == is_restorable(@era, @inventory, moment)
   }
 
-  span = @database.timeline.span() else return []
+  span = @era.timeline.span() else return []
   @periods_within(span, restorable: true)
 }
 
@@ -133,8 +129,7 @@ pub fn Survey.gaps_within(self, window: Period) -> List<Period> {
   claim are_separate(result)
   claim every moment: Moment {
     is_during(result, moment)
-      == (window.first <= moment <= window.last
-        and not is_restorable(@database, @inventory, moment))
+      == (window.first <= moment <= window.last and not is_restorable(@era, @inventory, moment))
   }
 
   @periods_within(window, restorable: false)
@@ -145,22 +140,22 @@ fn Survey.periods_within(self, window: Period, restorable: Bool) -> List<Period>
   claim every moment: Moment {
     is_during(result, moment)
       == (window.first <= moment <= window.last
-        and is_restorable(@database, @inventory, moment) == restorable)
+        and is_restorable(@era, @inventory, moment) == restorable)
   }
 
   var periods = List<Period>(), first = window.first
   while first <= window.last {
     invariant window.first <= first
 
-    last = @database.timeline.steady_until(first, window.last)
+    last = @era.timeline.steady_until(first, window.last)
 
     // The stretch's first moment speaks for all of it.
     prove every moment: Moment {
       if first <= moment <= last {
-        is_restorable(@database, @inventory, moment) == is_restorable(@database, @inventory, first)
+        is_restorable(@era, @inventory, moment) == is_restorable(@era, @inventory, first)
       }
     } by {
-      same_between_marks(@database, @inventory, first, moment)
+      same_between_marks(@era, @inventory, first, moment)
     }
 
     if @can_restore(first) == restorable { append(edit periods, Period { first, last }) }
@@ -190,7 +185,7 @@ fn append(edit periods: List<Period>, period: Period) {
 }
 
 // What restores one moment restores another, if no mark is at either or between them.
-proof fn same_between_marks(of: Database, stored: Inventory, one: Moment, other: Moment) {
+proof fn same_between_marks(of: Era, stored: Inventory, one: Moment, other: Moment) {
   require one == other or every mark in of.timeline.marks {
     mark.time < min(one, other) or mark.time > max(one, other)
   }

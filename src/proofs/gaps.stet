@@ -1,7 +1,7 @@
 // Why the causes that gaps.stet finds are the right ones.
 part of gaps
 
-spec fn LogFaults.is_of(self, of: Database, stored: Inventory) -> Bool {
+spec fn LogFaults.is_of(self, of: Era, stored: Inventory) -> Bool {
   (every position: Int { @listed.has(position) == blame.is_listed(of, position) })
     and @furthest.size == @missing.size
     and (every later in 0..@missing.size {
@@ -19,9 +19,9 @@ spec fn LogFaults.is_of(self, of: Database, stored: Inventory) -> Bool {
 
 // If the backup at `index` is missing, or its parent is unlisted, that's behind the gap.
 spec fn may_blame(index: Int, gap: Period, found: Survey) -> Bool {
-  0 <= index < found.database.backups.size
-    and found.database.backups[index].mark.time <= gap.last
-    and blame.is_needed(index, gap, found.database, found.inventory)
+  0 <= index < found.era.backups.size
+    and found.era.backups[index].mark.time <= gap.last
+    and blame.is_needed(index, gap, found.era, found.inventory)
 }
 
 // Nothing that's unusable in a chain is left out, once the chain has reached one of `broken`.
@@ -31,8 +31,8 @@ spec fn is_followed(index: Int, broken: [Int], found: Survey) -> Bool {
 
 spec fn are_closed(broken: [Int], found: Survey) -> Bool {
   every index in broken {
-    0 <= index < found.database.backups.size
-      and if found.database.backups[index].parent is :backup(parent) {
+    0 <= index < found.era.backups.size
+      and if found.era.backups[index].parent is :backup(parent) {
         is_followed(parent, broken, found)
       }
   }
@@ -46,18 +46,18 @@ spec fn names_faults_of(causes: [Cause], backup: Backup, stored: Inventory) -> B
 proof fn chain_is_mended(causes: [Cause], broken: [Int], found: Survey, index: Int) {
   require are_closed(broken, found), is_followed(index, broken, found)
   require every each in broken {
-    names_faults_of(causes, found.database.backups[each], found.inventory)
+    names_faults_of(causes, found.era.backups[each], found.inventory)
   }
 
-  claim has_mended_chain(causes, found.database, found.inventory, index)
+  claim has_mended_chain(causes, found.era, found.inventory, index)
   decreases index
 
-  if found.database.backups[index].parent is :backup(parent) {
+  if found.era.backups[index].parent is :backup(parent) {
     chain_is_mended(causes, broken, found, parent)
   }
 }
 
-proof fn needs_no_mending(causes: [Cause], of: Database, stored: Inventory, index: Int) {
+proof fn needs_no_mending(causes: [Cause], of: Era, stored: Inventory, index: Int) {
   claim if has_chain(of, stored, index) { has_mended_chain(causes, of, stored, index) }
   claim if causes.is_empty() and has_mended_chain(causes, of, stored, index) {
     has_chain(of, stored, index)
@@ -71,13 +71,7 @@ proof fn needs_no_mending(causes: [Cause], of: Database, stored: Inventory, inde
 }
 
 // Every position from `start` that any moment up to `last` may need is stored or named.
-spec fn names_log(
-  causes: [Cause],
-  of: Database,
-  stored: Inventory,
-  start: Int,
-  last: Moment,
-) -> Bool {
+spec fn names_log(causes: [Cause], of: Era, stored: Inventory, start: Int, last: Moment) -> Bool {
   every position: Int {
     if start <= position
         and not is_far_enough(of.timeline.marks, position, last)
@@ -89,20 +83,14 @@ spec fn names_log(
 
 // Once the causes are put back, the backup at `index` serves every moment of the gap that any
 // could.
-spec fn is_start(
-  causes: [Cause],
-  of: Database,
-  stored: Inventory,
-  index: Int,
-  gap: Period,
-) -> Bool {
+spec fn is_start(causes: [Cause], of: Era, stored: Inventory, index: Int, gap: Period) -> Bool {
   0 <= index < of.backups.size
     and (index == 0 or of.backups[index].mark.time <= gap.first)
     and has_mended_chain(causes, of, stored, index)
     and names_log(causes, of, stored, of.backups[index].mark.position, gap.last)
 }
 
-proof fn gap_is_closed(causes: [Cause], of: Database, stored: Inventory, gap: Period) {
+proof fn gap_is_closed(causes: [Cause], of: Era, stored: Inventory, gap: Period) {
   require causes.has(:no_backup) or any backup in of.backups { backup.mark.time <= gap.first }
   require if of.timeline.marks.last() is some(newest) and newest.time < gap.last {
     causes.has(:catalog_ends(newest))
@@ -130,7 +118,7 @@ proof fn gap_is_closed(causes: [Cause], of: Database, stored: Inventory, gap: Pe
 }
 
 // A moment that can't be restored takes at least one cause to account for.
-proof fn has_a_cause(causes: [Cause], of: Database, stored: Inventory, moment: Moment) {
+proof fn has_a_cause(causes: [Cause], of: Era, stored: Inventory, moment: Moment) {
   require account_for(causes, of, stored, moment), not is_restorable(of, stored, moment)
   claim not causes.is_empty()
 

@@ -2,7 +2,7 @@
 // other way round.
 part of plan
 
-spec fn chain_size(of: Database, index: Int) -> Int {
+spec fn chain_size(of: Era, index: Int) -> Int {
   claim result >= 0
   decreases index
 
@@ -13,7 +13,7 @@ spec fn chain_size(of: Database, index: Int) -> Int {
     + if backup.parent is :backup(parent) and parent < index { chain_size(of, parent) } else { 0 }
 }
 
-spec fn is_chain_piece(piece: Piece, of: Database, stored: Inventory, moment: Moment) -> Bool {
+spec fn is_chain_piece(piece: Piece, of: Era, stored: Inventory, moment: Moment) -> Bool {
   piece.id < of.backups.size
     and has_chain(of, stored, piece.id)
     and of.backups[piece.id].mark.time <= moment
@@ -22,13 +22,13 @@ spec fn is_chain_piece(piece: Piece, of: Database, stored: Inventory, moment: Mo
     and piece.cost == chain_size(of, piece.id)
 }
 
-spec fn is_log_piece(piece: Piece, of: Database, stored: Inventory) -> Bool {
+spec fn is_log_piece(piece: Piece, of: Era, stored: Inventory) -> Bool {
   piece.id < of.segments.size
     and is_stored(stored, of.segments[piece.id].file)
     and piece == log_piece(of, piece.id)
 }
 
-spec fn log_piece(of: Database, id: Size) -> Piece {
+spec fn log_piece(of: Era, id: Size) -> Piece {
   segment = of.segments.get(id) else return Piece { id, start: 0, end: 0, cost: 0 }
   Piece { id, start: segment.start, end: segment.mark.position, cost: segment.file.size }
 }
@@ -36,7 +36,7 @@ spec fn log_piece(of: Database, id: Size) -> Piece {
 // There's a piece for each of the first `count` backups that can be used for `moment`.
 spec fn has_chain_pieces(
   pieces: [Piece],
-  of: Database,
+  of: Era,
   stored: Inventory,
   moment: Moment,
   count: Int,
@@ -49,13 +49,13 @@ spec fn has_chain_pieces(
 }
 
 // There's a piece for each of the first `count` segments that's stored.
-spec fn has_log_pieces(pieces: [Piece], of: Database, stored: Inventory, count: Int) -> Bool {
+spec fn has_log_pieces(pieces: [Piece], of: Era, stored: Inventory, count: Int) -> Bool {
   every id, segment in of.segments {
     if id < count and is_stored(stored, segment.file) { pieces.has(log_piece(of, id)) }
   }
 }
 
-spec fn are_pieces(pieces: [Piece], of: Database, stored: Inventory, moment: Moment) -> Bool {
+spec fn are_pieces(pieces: [Piece], of: Era, stored: Inventory, moment: Moment) -> Bool {
   has_chain_pieces(pieces, of, stored, moment, of.backups.size)
     and has_log_pieces(pieces, of, stored, of.segments.size)
     and every piece in pieces {
@@ -63,7 +63,7 @@ spec fn are_pieces(pieces: [Piece], of: Database, stored: Inventory, moment: Mom
     }
 }
 
-proof fn chain_adds_up(indexes: [Size], of: Database, stored: Inventory) {
+proof fn chain_adds_up(indexes: [Size], of: Era, stored: Inventory) {
   require is_chain(indexes, of, stored)
   claim has_chain(of, stored, indexes[indexes.size - 1])
   claim backup_bytes(indexes, of) == chain_size(of, indexes[indexes.size - 1])
@@ -72,7 +72,7 @@ proof fn chain_adds_up(indexes: [Size], of: Database, stored: Inventory) {
   if indexes.size > 1 { chain_adds_up(indexes[..indexes.size - 1], of, stored) }
 }
 
-proof fn log_adds_up(pieces: [Piece], indexes: [Size], of: Database) {
+proof fn log_adds_up(pieces: [Piece], indexes: [Size], of: Era) {
   require pieces.size == indexes.size,
     every i, piece in pieces { piece == log_piece(of, indexes[i]) }
   claim cover.total(pieces) == log_bytes(indexes, of)
@@ -86,7 +86,7 @@ proof fn log_adds_up(pieces: [Piece], indexes: [Size], of: Database) {
 proof fn plan_is_run(
   given: Plan,
   pieces: [Piece],
-  of: Database,
+  of: Era,
   stored: Inventory,
   moment: Moment,
   needed: Int,
@@ -115,7 +115,7 @@ proof fn run_is_plan(
   run: [Piece],
   chosen: Plan,
   pieces: [Piece],
-  of: Database,
+  of: Era,
   stored: Inventory,
   moment: Moment,
   needed: Int,
@@ -137,7 +137,7 @@ proof fn run_is_plan(
 proof fn run_is_logged(
   run: [Piece],
   pieces: [Piece],
-  of: Database,
+  of: Era,
   stored: Inventory,
   moment: Moment,
   end: Int,
@@ -156,7 +156,7 @@ proof fn run_is_logged(
 // Works back from `end`, taking any stored segment that has the position before it.
 proof fn log_has_run(
   pieces: [Piece],
-  of: Database,
+  of: Era,
   stored: Inventory,
   moment: Moment,
   tip: Int,
