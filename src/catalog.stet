@@ -112,10 +112,8 @@ pub fn Entry.to_database(self, now: Moment) -> Database {
   proof files_are_kept(self, listed, backups)
   proof marks_are_kept(self, listed, backups)
 
-  checked = Database(@created, backups, segments) catch timeline.Rewind(rewind) {
-    fail Unsound {
-      reason: "the log goes back from {place(rewind.earlier)} to {place(rewind.later)}",
-    }
+  checked = Database(@created, backups, segments) catch timeline.Reversal(e) {
+    fail Unsound { reason: "the log goes back from {place(e.earlier)} to {place(e.later)}" }
   }
 
   check_files(checked.files())

@@ -2,6 +2,7 @@
 import ./catalog { Entry, FullRow, IncrementRow, LogRow }
 import ./database { Database }
 import ./inventory { Inventory }
+import ./rewinds { Rewind }
 import ./timeline { Period }
 
 pub fn hour(count: Int) -> Moment { Moment.from_seconds(1_801_440_000) + 1h * count }
@@ -16,6 +17,10 @@ pub fn increment(file: Str, parent: Str, at: Int, position: Int, size: Int = 100
 
 pub fn segment(file: Str, at: Int, start: Int, end: Int, size: Int = 10) -> LogRow {
   LogRow { file, size, time: hour(at), start, end }
+}
+
+pub fn rewind(at: Int, to: Int, position: Int) -> Rewind {
+  Rewind { time: hour(at), to: hour(to), position }
 }
 
 pub fn entry(full: [FullRow] = [], incremental: [IncrementRow] = [], log: [LogRow] = []) -> Entry {

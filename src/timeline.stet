@@ -11,7 +11,7 @@ pub data Mark { time: Moment, position: Position }
 pub data Period { first: Moment, last: Moment }
 
 // Two marks that say that the log went backward.
-pub data Rewind { earlier: Mark, later: Mark }
+pub data Reversal { earlier: Mark, later: Mark }
 
 pub type Timeline { pub readonly marks: List<Mark> }
   claim is_in_order(@marks)
@@ -39,7 +39,7 @@ pub fn Timeline.of(take marks: List<Mark>) -> Timeline {
     }
 
     if marks[i].position < marks[i - 1].position {
-      fail Rewind { earlier: marks[i - 1], later: marks[i] }
+      fail Reversal { earlier: marks[i - 1], later: marks[i] }
     }
   }
 
