@@ -3,6 +3,7 @@ part proofs/catalog
 
 import json { Json }
 import ./database { Backup, ByteCount, Database, File, Parent, Segment }
+import ./rewinds { Reversal, Rewind, Rewinds }
 import ./rows
 import ./timeline { Mark, Position }
 
@@ -35,6 +36,7 @@ pub data Entry is Json {
   full: List<FullRow> = [],
   incremental: List<IncrementRow> = [],
   log: List<LogRow> = [],
+  rewinds: List<Rewind> = [],
 }
 
 data Catalog is Json { databases: List<Entry> }
@@ -112,17 +114,58 @@ pub fn Entry.to_database(self, now: Moment) -> Database {
   proof files_are_kept(self, listed, backups)
   proof marks_are_kept(self, listed, backups)
 
-  checked = Database(@created, backups, segments) catch timeline.Reversal(e) {
-    fail Unsound { reason: "the log goes back from {place(e.earlier)} to {place(e.later)}" }
+  checked = Database(
+    @created,
+    backups,
+    segments,
+    checked_rewinds(@rewinds, now),
+  ) catch Reversal(e) {
+    fail Unsound { reason: describe_reversal(e, @rewinds) }
   }
 
   check_files(checked.files())
   if @created is some(created) { check_date(created, now) }
-  if checked.timeline.marks.last() is some(newest) { check_date(newest.time, now) }
+  if checked.marks().max_by(mark => mark.time) is some(newest) { check_date(newest.time, now) }
   checked
 }
 
-fn place(mark: Mark) -> Text { "position {mark.position} at {timeline.format(mark.time)}" }
+fn checked_rewinds(listed: [Rewind], now: Moment) -> Rewinds {
+  claim succeeds == rows.are_sound_rewinds(listed, now)
+  claim if succeeds { is_permutation(result.all, listed) }
+
+  for rewind in listed {
+    check_date(rewind.time, now) catch e { fail Unsound { reason: "the rewind at {e.reason}" } }
+  }
+
+  Rewinds.of(listed) catch flaw {
+    reason = match flaw {
+      :goes_ahead(rewind) =>
+        "{name_of(rewind)} returns to a later moment, {timeline.format(rewind.to)}"
+      :same_time(time) => "there are two rewinds at {timeline.format(time)}"
+    }
+
+    fail Unsound { reason }
+  }
+}
+
+fn name_of(rewind: Rewind) -> Text { "the rewind at {timeline.format(rewind.time)}" }
+
+fn describe_reversal(reversal: Reversal, listed: [Rewind]) -> Text {
+  // Nothing in an era is later than the rewind that ends it, so this one must begin the era.
+  from = if listed.first_where(each => each.start() == reversal.earlier) is some(rewind) {
+    "position {rewind.position} after {name_of(rewind)}"
+  } else {
+    place(reversal.earlier, listed)
+  }
+
+  "the log goes back from {from} to {place(reversal.later, listed)}"
+}
+
+fn place(mark: Mark, listed: [Rewind]) -> Text {
+  text = "position {mark.position} at {timeline.format(mark.time)}"
+  rewind = listed.first_where(each => each.target() == mark) else return text
+  "{text} (according to {name_of(rewind)})"
+}
 
 // Returns the backups, oldest first, with each parent still given by its name.
 fn Entry.sorted_backups(self) -> List<Backup> {

@@ -1,4 +1,4 @@
-import ./fixtures { checked, entry, full, hour, increment, segment }
+import ./fixtures { checked, entry, full, hour, increment, rewind, segment }
 
 fn refusal(source: Str) -> Text {
   _ = parse(source) catch e { return e.reason }
@@ -73,4 +73,54 @@ test "nothing may be dated in the future" {
   expect flaw(late) == "2027-02-26T01:00:00Z is in the future"
   expect flaw(Entry { ..entry(), created: hour(601) }) == "2027-02-26T01:00:00Z is in the future"
   expect late.to_database(now: hour(601) - 1m).segments.size == 1
+}
+
+test "a malformed rewind is refused, with its place" {
+  fields = each(
+    `"to": "2027-02-01T00:00:00Z"`,
+    `"position": 0`,
+    `"to": "yesterday", "position": 0`,
+    `"to": "2027-02-01T00:00:00Z", "position": -1`,
+    `"to": "2027-02-01T00:00:00Z", "position": 0, "file": "f"`,
+  )
+  expect refusal(with_rows(`"rewinds": [{"time": "2027-02-01T01:00:00Z", ` + fields + "}]"))
+    .contains("databases[0].rewinds[0]")
+}
+
+test "a flaw that's about a rewind gives its time" {
+  rows = entry([full("f", 1, 10), full("g", 3, 20), full("h", 5, 15)])
+  (listed, reason): (List<Rewind>, Text) = each(
+    ([rewind(4, 2, 15)], "sound"),
+    ([rewind(4, 5, 15)], "the rewind at 04:00:00Z returns to a later moment, 05:00:00Z"),
+    ([rewind(601, 2, 15)], "the rewind at 2027-02-26T01:00:00Z is in the future"),
+    ([rewind(4, 2, 15), rewind(4, 1, 10)], "there are two rewinds at 04:00:00Z"),
+    (
+      [rewind(4, 2, 9)],
+      "the log goes back from position 10 at 01:00:00Z"
+        + " to position 9 at 02:00:00Z (according to the rewind at 04:00:00Z)",
+    ),
+    (
+      [rewind(4, 2, 21)],
+      "the log goes back from position 21 at 02:00:00Z (according to the rewind at 04:00:00Z)"
+        + " to position 20 at 03:00:00Z",
+    ),
+    (
+      [rewind(4, 2, 16)],
+      "the log goes back from position 16 after the rewind at 04:00:00Z to position 15 at 05:00:00Z",
+    ),
+  )
+  expect flaw(Entry { ..rows, rewinds: listed }).replace("2027-02-01T", "") == reason
+}
+
+test "a rewind may be a minute ahead of the clock, as a file may" {
+  late = Entry { ..entry(), rewinds: [rewind(601, 0, 0)] }
+  expect late.to_database(now: hour(601) - 1m).rewinds.all.size == 1
+  expect late.to_database(now: hour(601) - 1m - 1us) fails _
+}
+
+test "the other flaws are judged across eras" {
+  once = Entry { ..entry([full("f", 5, 0)]), rewinds: [rewind(4, 0, 0)] }
+  expect flaw(Entry { ..once, log: [segment("f", 2, 0, 6)] }) == "f is listed twice"
+  expect flaw(Entry { ..once, incremental: [increment("i", "f", 2, 6)] })
+    == "i isn't newer than its parent, f"
 }

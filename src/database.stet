@@ -1,6 +1,8 @@
 // What the catalog says about one database, once it's known not to contradict itself.
+import ./history { goes_forward }
 import ./positions { Range }
-import ./timeline { Mark, Position, Timeline }
+import ./rewinds { Rewinds }
+import ./timeline { Mark, Position }
 
 pub type ByteCount = Int where it >= 0
 
@@ -25,17 +27,10 @@ pub type Database {
   pub readonly created: Moment?,
   pub readonly backups: List<Backup>,  // oldest first
   pub readonly segments: List<Segment>,
-  pub readonly timeline: Timeline,
+  pub readonly rewinds: Rewinds,
 }
-  claim are_in_order(@backups)
-
-  // The timeline has every file's mark, and no other.
-  claim every backup in @backups { @timeline.marks.has(backup.mark) }
-  claim every segment in @segments { @timeline.marks.has(segment.mark) }
-  claim every mark in @timeline.marks {
-    (any backup in @backups { backup.mark == mark })
-      or any segment in @segments { segment.mark == mark }
-  }
+  claim are_sorted(@backups)
+  claim goes_forward(marks_of(@backups, @segments), @rewinds.all)
 
 // Each backup comes after its parent, and after any that's older or at an earlier position.
 pub spec fn are_in_order(backups: [Backup]) -> Bool {
@@ -70,24 +65,26 @@ pub fn Database.new(
   created: Moment?,
   take backups: List<Backup>,
   take segments: List<Segment>,
+  take rewinds: Rewinds,
 ) -> Database {
   proved require are_sorted(backups)
   claim if succeeds {
-    result.created == created and result.backups == old backups and result.segments == old segments
+    result.created == created
+      and result.backups == old backups
+      and result.segments == old segments
+      and result.rewinds == old rewinds
   }
 
-  claim if succeeds {
-    is_permutation(result.timeline.marks, old marks_of(backups, segments))
-  }
+  claim succeeds == old goes_forward(marks_of(backups, segments), rewinds.all)
 
-  claim fails == any earlier in old marks_of(backups, segments) {
-    any later in old marks_of(backups, segments) {
-      earlier.time < later.time and earlier.position > later.position
-    }
-  }
+  rewinds.check_log(backups.map(backup => backup.mark) + segments.map(segment => segment.mark))
+  Database { created, backups, segments, rewinds }
+}
 
-  marks = backups.map(backup => backup.mark) + segments.map(segment => segment.mark)
-  Database { created, backups, segments, timeline: Timeline.of(marks) }
+pub fn Database.marks(self) -> List<Mark> {
+  claim result == marks_of(@backups, @segments)
+
+  @backups.map(backup => backup.mark) + @segments.map(segment => segment.mark)
 }
 
 pub fn Database.files(self) -> List<File> {

@@ -70,3 +70,19 @@ pub fn eight_days() -> Entry {
     ],
   )
 }
+
+// On 6 December it returns to the 4th, which is halfway through l2, and so undoes i1 and l3.
+pub fn rewound_once() -> Entry {
+  rows = entry(
+    [full("f1", december(1), 0, size: 900)],
+    [increment("i1", "f1", december(5), 20, size: 5)],
+    [
+      segment("l1", december(3), 0, 10),
+      segment("l2", december(5), 10, 20),
+      segment("l3", december(6), 20, 30),
+      segment("m1", december(7), 15, 25),
+      segment("m2", december(9), 25, 40),
+    ],
+  )
+  Entry { ..rows, rewinds: [rewind(december(6), december(4), 15)] }
+}

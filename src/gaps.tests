@@ -17,7 +17,7 @@ fn label(cause: Cause) -> Text {
 fn blamed(of: Entry, lost: [Str] = [], window: Period = hours(0, 6)) -> Text {
   sound = checked(of)
   stored = storage(sound, lost)
-  era = Era(sound)
+  era = Era(sound, 0)
   found = Survey(era, stored)
   gaps = explain(found, window)
   causes = gaps.map(gap => gap.causes.map(cause => label(cause)).join(", "))
@@ -73,7 +73,7 @@ test "what a gap names is missing, and putting it back closes the gap" (events: 
   world = model.world(events)
   sound = checked(world.entry)
   stored = world.inventory()
-  era = Era(sound)
+  era = Era(sound, 0)
   found = Survey(era, stored)
   window = hours(each(-1, 2), each(3, 30))
   for gap in explain(found, window) {
@@ -114,7 +114,7 @@ test "while storage has the whole log, no gap blames an increment" (events: List
   world.sizes["whole log"] = 10
   sound = checked(world.entry)
   stored = world.inventory()
-  for gap in explain(Survey(Era(sound), stored), hours(each(-1, 2, 5), 30)) {
+  for gap in explain(Survey(Era(sound, 0), stored), hours(each(-1, 2, 5), 30)) {
     for row in world.entry.incremental {
       expect row.parent == "unlisted" or not is_named(row.file, gap)
     }
@@ -125,7 +125,7 @@ test "a file that would restore some of a gap by itself is named" (events: List<
   world = model.world(events)
   sound = checked(world.entry)
   stored = world.inventory()
-  era = Era(sound)
+  era = Era(sound, 0)
   found = Survey(era, stored)
   for gap in explain(found, hours(each(-1, 2, 5), 30)) {
     moments = world.moments().filter(moment => gap.period.first <= moment <= gap.period.last)

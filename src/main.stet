@@ -163,7 +163,7 @@ fn run_plan(file: cli.File, customer: Str, name: Str, moment: Moment) -> Answer 
             }
           })
             and storage.has_checked(stored, database)
-            and identical(era, Era(database))
+            and identical(era, Era.at(database, moment))
             and result.is_good == rules.is_restorable(era, stored, moment)
         })
         and if chosen is some(plan) {
@@ -189,7 +189,7 @@ fn run_plan(file: cli.File, customer: Str, name: Str, moment: Moment) -> Answer 
   database = entry.to_database(Clock.now()) catch e { fail bad_input("{title}: {e.reason}") }
 
   var stored = server.take_inventory(database.files()) catch e { fail no_storage(e) }
-  era = Era(database)
+  era = Era.at(database, moment)
   chosen = download.confirmed_plan(server, era, edit stored, moment) catch e { fail no_storage(e) }
 
   if chosen is some(plan) {

@@ -6,7 +6,9 @@ import server/scenarios {
   Behavior, CommandResult, FakeResponse, PeerRequest, Peers, checkpoint, peer_address, run_command,
   set_peer, set_peer_behavior, start_command, write_file,
 }
-import ./fixtures { december, eight_days, entry, full, hour, increment, segment, six_hours }
+import ./fixtures {
+  december, eight_days, entry, full, hour, increment, rewind, rewound_once, segment, six_hours,
+}
 import ./model { Event, World }
 import ./timeline { Period }
 
@@ -667,6 +669,50 @@ test "whatever fails, there's no plan for a moment that can't be restored" {
 
       """
     expect_right_or_nothing(plan_at_half_past_two, CommandResult { exit_code: 1, stdout })
+  })
+}
+
+// ## Rewinds
+
+fn plan_for(day: Int) -> CommandResult {
+  run_command("plan catalog.json acme orders {hour(december(day))}")
+}
+
+test "a database with a flawed rewind isn't checked, and has no plans" {
+  sound = rewind(december(6), december(4), 15)
+  var rows = rewound_once()
+  rows.rewinds = each(
+    [rewind(december(6), december(4), 25)],
+    [rewind(december(6), december(4), 5)],
+    [rewind(december(6), december(7), 15)],
+    [sound, sound],
+  )
+  with_catalog([rows], () => {
+    run = run_command(report_on_the_ninth)
+    lines = run.stdout.lines()
+    expect run.exit_code == 1 and lines[2] == "acme/orders: NOT CHECKED"
+    expect lines[3].contains("2026-12-06T00:00:00Z") and lines[4] == ""
+    expect plan_for(2).exit_code == 2
+  })
+}
+
+test "a rewind that isn't listed makes the log go backward" {
+  with_catalog([Entry { ..rewound_once(), rewinds: [] }], () => {
+    expected = """
+      acme/orders: NOT CHECKED
+        in the catalog, the log goes back from position 30 at 2026-12-06T00:00:00Z to position 25 at 2026-12-07T00:00:00Z
+      """
+    expect_section(run_command(report_on_the_ninth), 1, expected)
+  })
+}
+
+test "a rewind with no position refuses the whole catalog" {
+  rows = json.encode(rewound_once()).replace(`,"position":15`, "")
+  with_catalog([], () => {
+    write_file("catalog.json", `{"databases": [` + rows + "]}")
+    for run in [run_command(report_on_the_ninth), plan_for(2)] {
+      expect run.exit_code == 2 and run.stdout == "" and run.stderr.contains("rewinds[0]")
+    }
   })
 }
 

@@ -5,7 +5,7 @@ import ./model { Event }
 fn download(of: Entry, moment: Moment, lost: [Str] = []) -> Text {
   sound = checked(of)
   stored = storage(sound, lost)
-  era = Era(sound)
+  era = Era(sound, 0)
   chosen = smallest(Survey(era, stored), moment) else return "impossible"
   chosen.files(era).map(file => file.name).join(" ")
 }
@@ -42,7 +42,7 @@ test "the plan works, and the model finds none smaller" (events: List<Event>) {
   world = model.world(events)
   sound = checked(world.entry)
   stored = world.inventory()
-  era = Era(sound)
+  era = Era(sound, 0)
   found = Survey(era, stored)
   for moment in world.moments() {
     files = smallest(found, moment).map(chosen => chosen.files(era))

@@ -1,6 +1,6 @@
 // The service's promise: a customer can return to any moment in the past week.
 import ./blame
-import ./database { Database }
+import ./database { Database, marks_of }
 import ./era { Era }
 import ./gaps { Gap }
 import ./inventory { Inventory }
@@ -27,13 +27,13 @@ pub spec fn is_owed(of: Database, promised: Period, moment: Moment) -> Bool {
 
 pub spec fn is_kept(of: Database, stored: Inventory, promised: Period) -> Bool {
   every moment: Moment {
-    if is_owed(of, promised, moment) { is_restorable(Era(of), stored, moment) }
+    if is_owed(of, promised, moment) { is_restorable(Era(of, 0), stored, moment) }
   }
 }
 
 // Returns the gaps that break the promise.
 pub fn breaches(of: Database, found: Survey, promised: Period) -> List<Gap> {
-  proved require identical(found.era, Era(of))
+  proved require identical(found.era, Era(of, 0))
   claim result.is_empty() == is_kept(of, found.inventory, promised)
   claim survey.are_separate(result.map(gap => gap.period))
   claim every moment: Moment {
@@ -63,8 +63,8 @@ pub spec fn is_doubtful(date: DoubtfulDate, of: Database, promised: Period) -> B
   of.created == date.created
     and date.created > promised.first
     and date.created > date.oldest_file
-    and (any mark in of.timeline.marks { mark.time == date.oldest_file })
-    and every mark in of.timeline.marks { mark.time >= date.oldest_file }
+    and (any mark in marks_of(of.backups, of.segments) { mark.time == date.oldest_file })
+    and every mark in marks_of(of.backups, of.segments) { mark.time >= date.oldest_file }
 }
 
 pub fn doubtful_date(of: Database, promised: Period) -> DoubtfulDate? {
@@ -72,7 +72,7 @@ pub fn doubtful_date(of: Database, promised: Period) -> DoubtfulDate? {
 
   // Unless it's doubted, the date takes no moment off the week that's as late as one of the files.
   claim every moment: Moment {
-    every mark in of.timeline.marks {
+    every mark in marks_of(of.backups, of.segments) {
       if result is none and max(promised.first, mark.time) <= moment <= promised.last {
         is_owed(of, promised, moment)
       }
@@ -80,7 +80,7 @@ pub fn doubtful_date(of: Database, promised: Period) -> DoubtfulDate? {
   }
 
   created = try of.created
-  oldest_file = (try of.timeline.span()).first
+  oldest_file = (try of.marks().min_by(mark => mark.time)).time
   if created <= max(promised.first, oldest_file) { return none }
   DoubtfulDate { created, oldest_file }
 }

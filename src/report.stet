@@ -69,22 +69,23 @@ spec fn are_true(findings: [Finding], of: Database, stored: Inventory, promised:
   (every moment: Moment {
     (any finding in findings {
       finding is :restorable(period) and period.first <= moment <= period.last
-    }) == is_restorable(Era(of), stored, moment)
+    }) == is_restorable(Era(of, 0), stored, moment)
   })
     and (every moment: Moment {
       (any finding in findings {
         finding is :gap(gap) and gap.period.first <= moment <= gap.period.last
-      }) == (promise.is_owed(of, promised, moment) and not is_restorable(Era(of), stored, moment))
+      })
+        == (promise.is_owed(of, promised, moment) and not is_restorable(Era(of, 0), stored, moment))
     })
     and findings.has(:nothing_restorable)
-      == (every moment: Moment { not is_restorable(Era(of), stored, moment) })
+      == (every moment: Moment { not is_restorable(Era(of, 0), stored, moment) })
     and (every date: DoubtfulDate {
       findings.has(:doubtful_date(date)) == promise.is_doubtful(date, of, promised)
     })
     and (every finding in findings {
       match finding {
         :flaw(_) => false
-        :gap(gap) => blame.explain(gap.causes, gap.period, Era(of), stored)
+        :gap(gap) => blame.explain(gap.causes, gap.period, Era(of, 0), stored)
         :warning(file) =>
           database.files_of(of.backups, of.segments).has(file) and not is_stored(stored, file)
         :restorable(_) | :nothing_restorable | :doubtful_date(_) => true
@@ -151,7 +152,7 @@ fn section(subject: Subject, stored: Inventory, promised: Period) -> Section {
       findings: [:flaw(reason)],
     }
     :sound(database) => {
-      era = Era(database)
+      era = Era(database, 0)
       found = Survey(era, stored)
       breaches = promise.breaches(database, found, promised)
       verdict: Verdict = if breaches.is_empty() { :kept } else { :broken }

@@ -1,7 +1,7 @@
 // The times when a database returned to an earlier moment, which cut its life into eras.
 import json { Json }
 import ./history { era_of, goes_forward }
-import ./timeline { Mark, Position, Reversal }
+import ./timeline { Mark, Position }
 
 // The old log stopped at `time`. The database returned to `to`, and its log went on from
 // `position`.
@@ -14,6 +14,9 @@ pub fn Rewind.start(self) -> Mark { Mark { time: @time, position: @position } }
 pub fn Rewind.target(self) -> Mark { Mark { time: @to, position: @position } }
 
 pub type Flaw = goes_ahead(Rewind) | same_time(Moment)
+
+// Two marks that say that the log went backward.
+pub data Reversal { earlier: Mark, later: Mark }
 
 // The rewind at each index ends the era with that number.
 pub type Rewinds { pub readonly all: List<Rewind> }

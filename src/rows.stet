@@ -2,6 +2,8 @@
 // never run.
 import ./catalog { Entry }
 import ./database { Backup, Database, File, Segment }
+import ./history
+import ./rewinds { Rewind }
 import ./timeline { Mark }
 
 // The backups as they're written, with each parent still given by its name.
@@ -46,11 +48,12 @@ pub spec fn are_linked(rows: [Backup], all: [Backup]) -> Bool {
     }
 }
 
-// The database has a backup or a segment for each of the entry's rows, and no other.
+// The database has a backup, a segment or a rewind for each of the entry's rows, and no other.
 pub spec fn describe(entry: Entry, of: Database) -> Bool {
   of.created == entry.created
     and are_linked(backups(entry), of.backups)
     and of.segments == segments(entry)
+    and is_permutation(of.rewinds.all, entry.rewinds)
 }
 
 pub spec fn files(of: Entry) -> [File] { database.files_of(backups(of), segments(of)) }
@@ -65,16 +68,17 @@ pub spec fn follow_parents(rows: [Backup]) -> Bool {
   }
 }
 
+pub spec fn are_sound_rewinds(rows: [Rewind], now: Moment) -> Bool {
+  rows.all_distinct(row => row.time) and every row in rows { row.to <= row.time <= now + 1m }
+}
+
 // The entry has none of the flaws that NOTES.md lists.
 pub spec fn are_sound(of: Entry, now: Moment) -> Bool {
   files(of).all_distinct(file => file.name)
     and files(of).sum(file => file.size) < 1 << 63
     and follow_parents(backups(of))
-    and (every earlier in marks(of) {
-      every later in marks(of) {
-        if earlier.time < later.time { earlier.position <= later.position }
-      }
-    })
+    and are_sound_rewinds(of.rewinds, now)
+    and history.goes_forward(marks(of), of.rewinds)
     and (every mark in marks(of) { mark.time <= now + 1m })
     and if of.created is some(created) { created <= now + 1m }
 }

@@ -5,7 +5,7 @@ import ./model { Event }
 fn restorable(of: Entry, lost: [Str] = []) -> List<Period> {
   sound = checked(of)
   stored = storage(sound, lost)
-  Survey(Era(sound), stored).restorable_periods()
+  Survey(Era(sound, 0), stored).restorable_periods()
 }
 
 test "the log bridges a lost increment, but nothing replaces the full backup" {
@@ -24,7 +24,7 @@ test "a file of the wrong size counts as missing" {
   sound = checked(six_hours())
   var stored = storage(sound)
   stored.record("l3", each(0, 9, 11))
-  expect Survey(Era(sound), stored).gaps_within(hours(0, 6)) == [between(2, 4)]
+  expect Survey(Era(sound, 0), stored).gaps_within(hours(0, 6)) == [between(2, 4)]
 }
 
 test "a moment that two segments share needs both" {
@@ -41,14 +41,14 @@ test "an idle database needs no log" {
 test "a database with no files is one gap" {
   sound = checked(entry())
   stored = storage(sound)
-  expect Survey(Era(sound), stored).gaps_within(hours(0, 6)) == [hours(0, 6)]
+  expect Survey(Era(sound, 0), stored).gaps_within(hours(0, 6)) == [hours(0, 6)]
 }
 
 test "periods and gaps agree with the model" (events: List<Event>) {
   world = model.world(events)
   sound = checked(world.entry)
   stored = world.inventory()
-  era = Era(sound)
+  era = Era(sound, 0)
   found = Survey(era, stored)
   periods = found.restorable_periods()
   gaps = found.gaps_within(hours(-2, 30))

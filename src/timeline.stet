@@ -10,9 +10,6 @@ pub data Mark { time: Moment, position: Position }
 // The moments from `first` to `last`, including both. Moments are a microsecond apart.
 pub data Period { first: Moment, last: Moment }
 
-// Two marks that say that the log went backward.
-pub data Reversal { earlier: Mark, later: Mark }
-
 pub type Timeline { pub readonly marks: List<Mark> }
   claim is_in_order(@marks)
 
@@ -25,24 +22,15 @@ pub spec fn is_in_order(marks: [Mark]) -> Bool {
 }
 
 pub fn Timeline.of(take marks: List<Mark>) -> Timeline {
-  claim if succeeds { is_permutation(result.marks, old marks) }
-  claim fails == any earlier in old marks {
-    any later in old marks {
-      earlier.time < later.time and earlier.position > later.position
+  proved require every earlier in marks {
+    every later in marks {
+      if earlier.time < later.time { earlier.position <= later.position }
     }
   }
+
+  claim is_permutation(result.marks, old marks)
 
   marks.sort_by(mark => (mark.time, mark.position))
-  for i in 1..marks.size {
-    invariant every later in 0..min(i, marks.size) {
-      every earlier in 0..later { marks[earlier].position <= marks[later].position }
-    }
-
-    if marks[i].position < marks[i - 1].position {
-      fail Reversal { earlier: marks[i - 1], later: marks[i] }
-    }
-  }
-
   Timeline { marks }
 }
 
