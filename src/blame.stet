@@ -50,6 +50,9 @@ pub spec fn is_behind(cause: Cause, gap: Period, of: Era, stored: Inventory) -> 
         and backup.parent == :unlisted(name)
         and backup.mark.time <= gap.last
     }
+    :undone_parent(name, child) => any backup in of.backups {
+      backup.file.name == child and backup.parent == :undone(name) and backup.mark.time <= gap.last
+    }
     :missing_segment(segment) => of.segments.has(segment)
       and not is_stored(stored, segment.file)
       and any position in segment.start..segment.mark.position {
@@ -82,6 +85,7 @@ pub spec fn has_mended_chain(causes: [Cause], of: Era, stored: Inventory, index:
       :nothing => true
       :backup(parent) => parent < index and has_mended_chain(causes, of, stored, parent)
       :unlisted(name) => causes.has(:unlisted_parent(name, backup.file.name))
+      :undone(name) => causes.has(:undone_parent(name, backup.file.name))
     }
 }
 

@@ -13,11 +13,13 @@ pub type Parent =
   | nothing         // It's a full backup.
   | backup(Size)    // An earlier backup, by its index.
   | unlisted(Text)  // A file that the catalog doesn't have among this database's backups.
+  | undone(Text)    // A backup that the catalog has, but that this era may not use.
 
 pub data Backup { file: File, mark: Mark, parent: Parent }
 
-// Holds the log from `start` up to, but not including, the position of its mark.
-pub data Segment { file: File, start: Position, mark: Mark }
+// Holds the log from `start` up to, but not including, the position of its mark. If an era only
+// inherits the first part of it, it's cut: its mark is at the cut, and the file goes on past that.
+pub data Segment { file: File, start: Position, mark: Mark, is_cut: Bool = false }
 
 pub fn Segment.end(self) -> Position { @mark.position }
 

@@ -1,6 +1,6 @@
 // Answers a request for one moment: what to download, or why nothing will do.
 import ./blame
-import ./database { File, files_of }
+import ./database { Backup, File, Segment, files_of }
 import ./era { Era }
 import ./gaps
 import ./inventory { Inventory }
@@ -154,31 +154,33 @@ pub fn describe(title: Str, of: Era, moment: Moment, chosen: Plan) -> Text {
 
 fn file_lines(of: Era, chosen: Plan) -> List<Text> {
   proved require chosen.is_within(of)
-  claim result.size == chosen.backups.size + chosen.segments.size
-  claim every i, index in chosen.backups {
-    backup = of.backups[index]
-    kind = if backup.parent is :nothing { "full" } else { "incremental" }
-    result[i] == "  {kind} {backup.file.size} {backup.file.name}"
-  }
+  claim result
+    == chosen.backups.map(index => backup_line(of.backups[index]))
+      + chosen.segments.flat_map(index => segment_lines(of.segments[index]))
 
-  claim every i, index in chosen.segments {
-    file = of.segments[index].file
-    result[chosen.backups.size + i] == "  log {file.size} {file.name}"
-  }
+  chosen.backups.map(index => backup_line(of.backups[index]))
+    + chosen.segments.flat_map(index => segment_lines(of.segments[index]))
+}
 
-  var lines = List<Text>()
-  for index, file in chosen.files(of) {
-    kind = if index >= chosen.backups.size {
-      "log"
-    } else if of.backups[chosen.backups[index]].parent is :nothing {
-      "full"
+fn backup_line(of: Backup) -> Text {
+  claim result
+    == if of.parent is :nothing {
+      "  full {of.file.size} {of.file.name}"
     } else {
-      "incremental"
+      "  incremental {of.file.size} {of.file.name}"
     }
 
-    lines.push("  {kind} {file.size} {file.name}")
-  }
+  kind = if of.parent is :nothing { "full" } else { "incremental" }
+  "  {kind} {of.file.size} {of.file.name}"
+}
 
+fn segment_lines(of: Segment) -> List<Text> {
+  claim result.size == if of.is_cut { 2 } else { 1 }
+  claim result[0] == "  log {of.file.size} {of.file.name}"
+  claim if of.is_cut { result[1] == "  stop at position {of.mark.position}" }
+
+  var lines: List<Text> = ["  log {of.file.size} {of.file.name}"]
+  if of.is_cut { lines.push("  stop at position {of.end()}") }
   lines
 }
 

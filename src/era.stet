@@ -1,27 +1,35 @@
 // A stretch of a database's life between rewinds, with the files that it may use. Its log only goes
 // forward, so periods, gaps and plans are all worked out for one era at a time.
-import ./database { Backup, Database, Parent, Segment, are_in_order, marks_of }
-import ./timeline { Timeline }
+import ./database { Backup, Database, Parent, Segment, are_in_order }
+import ./timeline { Mark, Position, Timeline }
 
 pub type Era {
+  pub readonly start: Mark?,           // the time and position of the rewind that begins it
   pub readonly backups: List<Backup>,  // oldest first
   pub readonly segments: List<Segment>,
-  pub readonly timeline: Timeline,  // the marks of its own files
+  pub readonly timeline: Timeline,  // the marks of its own files, and not of those that it inherits
 }
   claim are_in_order(@backups)
-  claim every backup in @backups { @timeline.marks.has(backup.mark) }
+  claim every backup in @backups {
+    @timeline.marks.has(backup.mark) or (@start is some(start) and backup.mark.time <= start.time)
+  }
 
 pub fn Era.new(of: Database, number: Size) -> Era {
   proved require number <= of.rewinds.all.size
 
+  limits = of.rewinds.limits(number)
   var sources = List<Size>()
   for index, backup in of.backups {
-    if of.rewinds.era_at(backup.mark.time) == number { sources.push(index) }
+    limit = limits[of.rewinds.era_at(backup.mark.time)] else continue
+    if backup.mark.position <= limit { sources.push(index) }
   }
 
   Era {
+    start: of.rewinds.all.get(number - 1)?.start(),
     backups: sources.map(index => relinked(of.backups[index], of.backups, sources)),
-    segments: of.segments.filter(segment => of.rewinds.era_at(segment.mark.time) == number),
+    segments: of.segments.filter_map(
+      segment => cut(segment, try limits[of.rewinds.era_at(segment.mark.time)])
+    ),
     timeline: Timeline.of(of.marks().filter(mark => of.rewinds.era_at(mark.time) == number)),
   }
 }
@@ -35,8 +43,15 @@ fn relinked(backup: Backup, all: [Backup], sources: [Size]) -> Backup {
   parent: Parent = if sources.get(place) == index {
     :backup(place)
   } else {
-    :unlisted(all[index].file.name)
+    :undone(all[index].file.name)
   }
 
   Backup { ..backup, parent }
+}
+
+// Returns the part of a segment that's before `limit`, if it has any.
+fn cut(segment: Segment, limit: Position) -> Segment? {
+  if segment.end() <= limit { return segment }
+  if segment.start >= limit { return none }
+  Segment { ..segment, mark: Mark { time: segment.mark.time, position: limit }, is_cut: true }
 }

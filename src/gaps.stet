@@ -14,6 +14,7 @@ pub type Cause =
   | no_backup  // The catalog has none that's old enough for the gap's first moment.
   | missing_backup(File)
   | unlisted_parent(name: Text, child: Text)
+  | undone_parent(name: Text, child: Text)
   | missing_segment(Segment)
   | unlisted_log(Range)  // No segment in the catalog has these positions.
   | catalog_ends(Mark)   // The catalog says nothing of the time after this mark.
@@ -155,6 +156,7 @@ fn chain_faults(found: Survey, tips: [Int], gap: ProofOnly<Period>) -> List<Caus
 
     backup = backups[index]
     if backup.parent is :unlisted(name) { causes.push(:unlisted_parent(name, backup.file.name)) }
+    if backup.parent is :undone(name) { causes.push(:undone_parent(name, backup.file.name)) }
     if not found.inventory.holds(backup.file) { causes.push(:missing_backup(backup.file)) }
   }
 
@@ -300,7 +302,11 @@ pub fn other_missing_files(of: Database, stored: Inventory, gaps: [Gap]) -> List
       match cause {
         :missing_backup(file) => named.add(file.name)
         :missing_segment(segment) => named.add(segment.file.name)
-        :no_backup | :unlisted_parent(_, _) | :unlisted_log(_) | :catalog_ends(_) => {}
+        :no_backup
+          | :unlisted_parent(_, _)
+          | :undone_parent(_, _)
+          | :unlisted_log(_)
+          | :catalog_ends(_) => {}
       }
     }
   }

@@ -7,6 +7,7 @@ fn label(cause: Cause) -> Text {
     :no_backup => "no backup"
     :missing_backup(file) => file.name
     :unlisted_parent(name, child) => "{name} of {child}"
+    :undone_parent(name, child) => "undone {name} of {child}"
     :missing_segment(lost) => lost.file.name
     :unlisted_log(range) => "{range.start}..{range.end}"
     :catalog_ends(mark) => "{mark.position}.."
@@ -92,6 +93,7 @@ test "what a gap names is missing, and putting it back closes the gap" (events: 
           expect not world.entry.log.any(row => row.start <= position < row.end)
           repaired.unlisted_positions.push(position)
         }
+        :undone_parent(_, _) => panic("nothing was rewound")
         :no_backup | :catalog_ends(_) => {}
       }
     }

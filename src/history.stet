@@ -26,3 +26,16 @@ pub spec fn goes_forward(files: [Mark], rewinds: [Rewind]) -> Bool {
       }
   }
 }
+
+// An era may use what the era `origin` wrote, as far as `position`. That's all of its own, and of
+// all that the era which has its rewind's `to` may use, what goes no further than the rewind.
+pub spec fn may_use(rewinds: [Rewind], era: Int, origin: Int, position: Int) -> Bool {
+  decreases era
+
+  if origin == era { return true }
+  if not 1 <= era <= rewinds.size { return false }
+
+  rewind = rewinds[era - 1]
+  earlier = era_of(rewinds, rewind.to)
+  0 <= earlier < era and position <= rewind.position and may_use(rewinds, earlier, origin, position)
+}

@@ -716,6 +716,97 @@ test "a rewind with no position refuses the whole catalog" {
   })
 }
 
+// The plan for this day has this total and these lines.
+fn expect_plan(day: Int, total: Str, lines: [Str]) {
+  heading = "acme/orders can be restored to 2026-12-0{day}T00:00:00Z from {total}\n"
+  expect plan_for(day)
+    == CommandResult { stdout: heading + lines.map(line => "  {line}\n").join("") }
+}
+
+fn expect_plan_with_cut() {
+  lines: [Str] = ["full 900 f1", "log 10 l1", "log 10 l2", "stop at position 15", "log 10 m1"]
+  expect_plan(7, "4 files, 930 bytes", lines)
+}
+
+fn expect_refusal(day: Int, causes: [Str]) {
+  heading = "acme/orders can't be restored to 2026-12-0{day}T00:00:00Z\n"
+  stdout = heading + causes.map(cause => "  {cause}\n").join("")
+  expect plan_for(day) == CommandResult { exit_code: 1, stdout }
+}
+
+const m1_is_gone = "log positions [15, 25): m1 isn't in storage"
+const i1_is_undone = "backup i1, the parent of i2, was undone by a rewind"
+
+// On 7 December the customer takes the rewind of the 6th back.
+fn rewound_twice() -> Entry {
+  var rows = rewound_once()
+  rows.rewinds.insert(0, rewind(december(7), december(6), 30))
+  rows.log[4] = segment("n1", december(9), 30, 35)
+  rows
+}
+
+fn rewound_with_increment(parent: Str) -> Entry {
+  var rows = rewound_once()
+  rows.incremental.push(increment("i2", parent, december(7), 25, size: 5))
+  rows
+}
+
+test "a plan after a rewind stops the old log there, and one for an undone moment doesn't" {
+  with_catalog([rewound_once()], () => {
+    expect_plan(6, "3 files, 915 bytes", ["full 900 f1", "incremental 5 i1", "log 10 l3"])
+    expect_plan_with_cut()
+  })
+}
+
+test "a segment that ends just at the rewind's position isn't cut" {
+  var rows = rewound_once()
+  rows.log.push(segment("exact", december(4), 10, 15, size: 9))
+  with_catalog([rows], () => {
+    expect_plan(7, "4 files, 929 bytes", ["full 900 f1", "log 10 l1", "log 9 exact", "log 10 m1"])
+  })
+}
+
+test "undone log never stands in for the new log in a plan" {
+  with_catalog([rewound_once()], () => {
+    Peers.files.swap_remove("m1")
+    if each(true, false) { lose("m1") }
+    expect_refusal(7, [m1_is_gone])
+  })
+}
+
+test "a segment that starts before its rewind holds that log, but not for earlier eras" {
+  var rows = rewound_once()
+  rows.log[3] = segment("m1", december(7), 10, 25)
+  with_catalog([rows], () => {
+    lose("l2")
+    expect_plan(7, "3 files, 920 bytes", ["full 900 f1", "log 10 l1", "log 10 m1"])
+    expect_refusal(4, ["log positions [10, 20): l2 isn't in storage"])
+  })
+}
+
+test "a plan follows a rewind to a moment that had been undone" {
+  with_catalog([rewound_twice()], () => {
+    lines: [Str] = ["full 900 f1", "incremental 5 i1", "log 10 l3", "log 10 n1"]
+    expect_plan(8, "4 files, 925 bytes", lines)
+    expect_plan_with_cut()
+  })
+}
+
+test "a plan can use an increment whose parent is inherited" {
+  with_catalog([rewound_with_increment("f1")], () => {
+    lose("m1")
+    expect_plan(8, "3 files, 915 bytes", ["full 900 f1", "incremental 5 i2", "log 10 m2"])
+  })
+}
+
+test "a plan can't use an increment whose parent was undone" {
+  with_catalog([rewound_with_increment("i1")], () => {
+    expect_plan_with_cut()
+    lose("m1")
+    expect_refusal(8, [i1_is_undone, m1_is_gone])
+  })
+}
+
 // ## Trying again
 
 fn passing_failure() -> FakeResponse {

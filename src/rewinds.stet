@@ -1,6 +1,6 @@
 // The times when a database returned to an earlier moment, which cut its life into eras.
 import json { Json }
-import ./history { era_of, goes_forward }
+import ./history { era_of, goes_forward, may_use }
 import ./timeline { Mark, Position }
 
 // The old log stopped at `time`. The database returned to `to`, and its log went on from
@@ -44,6 +44,26 @@ pub fn Rewinds.era_at(self, moment: Moment) -> Size {
   claim result == era_of(@all, moment) and result <= @all.size
 
   @all.partition_point(rewind => rewind.time < moment)
+}
+
+// Returns how far into each era's log the era `number` may go, or none if it gets nothing from it.
+pub fn Rewinds.limits(self, number: Size) -> List<Position?> {
+  proved require number <= @all.size
+  claim result.size == @all.size + 1
+  claim every origin, limit in result {
+    every position: Int {
+      may_use(@all, number, origin, position) == (limit is some(furthest) and position <= furthest)
+    }
+  }
+
+  var limits: List<Position?> = List.filled(@all.size + 1, none)
+  var era: Size = number, limit: Position = Int.max_value()
+  loop {
+    limits[era] = limit
+    rewind = @all.get(era - 1) else return limits
+    era = @era_at(rewind.to)
+    limit = min(limit, rewind.position)
+  }
 }
 
 // Fails if, by the files' marks and the rewinds' positions, the log goes backward within an era.

@@ -35,6 +35,7 @@ pub spec fn is_linked(row: Backup, backup: Backup, all: [Backup]) -> Bool {
     :backup(index) => index < all.size and row.parent == :unlisted(all[index].file.name)
     :unlisted(name) => row.parent == :unlisted(name)
       and every other in all { other.file.name != name }
+    :undone(_) => false
   }
 }
 

@@ -19,7 +19,7 @@ pub spec fn has_chain(of: Era, stored: Inventory, index: Int) -> Bool {
   is_stored(stored, of.backups[index].file) and match of.backups[index].parent {
     :nothing => true
     :backup(parent) => parent < index and has_chain(of, stored, parent)
-    :unlisted(_) => false
+    :unlisted(_) | :undone(_) => false
   }
 }
 

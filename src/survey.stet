@@ -47,7 +47,7 @@ fn usable_backups(era: Era, inventory: Inventory) -> List<Bool> {
     has_parent = match backup.parent {
       :nothing => true
       :backup(parent) => is_usable[parent]
-      :unlisted(_) => false
+      :unlisted(_) | :undone(_) => false
     }
 
     is_usable.push(has_parent and inventory.holds(backup.file))

@@ -33,6 +33,7 @@ fn cause(of: Cause, stored: Inventory) -> Text {
     :unlisted_parent(name, child) => {
       "backup {name}, the parent of {child}, isn't among this database's backups"
     }
+    :undone_parent(name, child) => "backup {name}, the parent of {child}, was undone by a rewind"
     :missing_segment(segment) => {
       "log {positions(segment.range())}: {missing_file(segment.file, stored)}"
     }
