@@ -1,7 +1,9 @@
 // What SPEC.md means by the missing file or range behind a gap. Like the rules in rules.stet, these
 // are never run, and call none of the code that they judge.
+import ./database { Database }
 import ./era { Era }
 import ./gaps { Cause, Gap }
+import ./history { era_of, is_era }
 import ./inventory { Inventory }
 import ./rules { has_chain, is_far_enough, is_logged, is_stored }
 import ./timeline { Period }
@@ -135,6 +137,38 @@ pub spec fn explain(causes: [Cause], gap: Period, of: Era, stored: Inventory) ->
   are_behind(causes, gap, of, stored) and every moment: Moment {
     if gap.first <= moment <= gap.last { account_for(causes, of, stored, moment) }
   }
+}
+
+// The gap lies within one era, and its causes explain it by what that era may use.
+pub spec fn is_explained_by_era(gap: Gap, of: Database, stored: Inventory) -> Bool {
+  any era: Era {
+    is_era(era, of, era_of(of.rewinds.all, gap.period.first))
+      and era.has(gap.period.last)
+      and explain(gap.causes, gap.period, era, stored)
+  }
+}
+
+pub spec fn is_part(piece: Gap, gap: Gap) -> Bool {
+  gap.period.first <= piece.period.first <= piece.period.last <= gap.period.last
+    and every cause in piece.causes { gap.causes.has(cause) }
+}
+
+// Each of the gap's moments and causes belongs to a part of it that one era explains.
+pub spec fn is_explained(gap: Gap, of: Database, stored: Inventory) -> Bool {
+  (every moment: Moment {
+    if gap.period.first <= moment <= gap.period.last {
+      any piece: Gap {
+        is_explained_by_era(piece, of, stored)
+          and is_part(piece, gap)
+          and piece.period.first <= moment <= piece.period.last
+      }
+    }
+  })
+    and every cause in gap.causes {
+      any piece: Gap {
+        is_explained_by_era(piece, of, stored) and is_part(piece, gap) and piece.causes.has(cause)
+      }
+    }
 }
 
 pub spec fn names_file(causes: [Cause], name: Str) -> Bool {

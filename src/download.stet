@@ -185,7 +185,7 @@ fn segment_lines(of: Segment) -> List<Text> {
 }
 
 pub fn explain_refusal(title: Str, found: Survey, moment: Moment) -> Text {
-  proved require not is_restorable(found.era, found.inventory, moment)
+  proved require found.era.has(moment) and not is_restorable(found.era, found.inventory, moment)
   claim any wording.causes(gap, _, _) returned text {
     result.ends_with(text)
       and blame.explain(

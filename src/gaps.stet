@@ -22,12 +22,13 @@ pub type Cause =
 pub type Gap { pub readonly period: Period, pub readonly causes: List<Cause> }
   claim not @causes.is_empty()
 
-// Returns the gaps in `window`, oldest first.
+// Returns the era's gaps in `window`, oldest first.
 pub fn explain(found: Survey, window: Period) -> List<Gap> {
   claim survey.are_separate(result.map(gap => gap.period))
   claim every moment: Moment {
     (any gap in result { gap.period.first <= moment <= gap.period.last })
       == (window.first <= moment <= window.last
+        and found.era.has(moment)
         and not is_restorable(found.era, found.inventory, moment))
   }
 
@@ -35,8 +36,10 @@ pub fn explain(found: Survey, window: Period) -> List<Gap> {
     blame.explain(gap.causes, gap.period, found.era, found.inventory)
   }
 
-  log = LogFaults(found)
   periods = found.gaps_within(window)
+  if periods.is_empty() { return [] }
+
+  log = LogFaults(found)
   var gaps = List<Gap>()
   for done, period in periods {
     invariant gaps.size == done and every at, gap in gaps { gap.period == periods[at] }
@@ -47,6 +50,27 @@ pub fn explain(found: Survey, window: Period) -> List<Gap> {
   }
 
   gaps
+}
+
+// Adds a later gap, and joins it to the one before if they touch, as they may across a rewind.
+pub fn append(edit gaps: List<Gap>, take gap: Gap) {
+  if gaps.last() is some(previous) and previous.period.last + 1us == gap.period.first {
+    gaps[gaps.size - 1] = joined(previous, gap)
+  } else {
+    gaps.push(gap)
+  }
+}
+
+fn joined(earlier: Gap, later: Gap) -> Gap {
+  claim result.period == Period { first: earlier.period.first, last: later.period.last }
+  claim result.causes
+    == earlier.causes + later.causes.filter(cause => not earlier.causes.has(cause))
+
+  named = Set.of(earlier.causes)
+  Gap {
+    period: Period { first: earlier.period.first, last: later.period.last },
+    causes: earlier.causes + later.causes.filter(cause => not named.has(cause)),
+  }
 }
 
 fn causes_of(gap: Period, found: Survey, log: LogFaults) -> List<Cause> {

@@ -1,6 +1,10 @@
 // What rewinds mean. Like the rules in rules.stet, these are never run, and call none of the code
 // that they judge.
+import ./database { Backup, Database, Segment, marks_of }
+import ./era { Era }
+import ./inventory { Inventory }
 import ./rewinds { Rewind }
+import ./rules { is_far_enough, is_stored }
 import ./timeline { Mark }
 
 // Eras are numbered from 0. A rewind's own time falls in the era that it ends.
@@ -38,4 +42,122 @@ pub spec fn may_use(rewinds: [Rewind], era: Int, origin: Int, position: Int) -> 
   rewind = rewinds[era - 1]
   earlier = era_of(rewinds, rewind.to)
   0 <= earlier < era and position <= rewind.position and may_use(rewinds, earlier, origin, position)
+}
+
+// The era may use the backup with this mark, or the segment's log up to it.
+pub spec fn stands(of: Database, era: Int, mark: Mark) -> Bool {
+  may_use(of.rewinds.all, era, era_of(of.rewinds.all, mark.time), mark.position)
+}
+
+pub spec fn own_marks(of: Database, era: Int) -> [Mark] {
+  marks_of(of.backups, of.segments).filter(mark => era_of(of.rewinds.all, mark.time) == era)
+}
+
+// Storage holds this backup and all that it's built on, and the era may use them all.
+pub spec fn has_chain(of: Database, era: Int, stored: Inventory, index: Int) -> Bool {
+  decreases index
+
+  if not 0 <= index < of.backups.size { return false }
+
+  backup = of.backups[index]
+  is_stored(stored, backup.file) and stands(of, era, backup.mark) and match backup.parent {
+    :nothing => true
+    :backup(parent) => parent < index and has_chain(of, era, stored, parent)
+    :unlisted(_) | :undone(_) => false
+  }
+}
+
+pub spec fn is_logged(of: Database, era: Int, stored: Inventory, position: Int) -> Bool {
+  any segment in of.segments {
+    is_stored(stored, segment.file)
+      and segment.start <= position < segment.mark.position
+      and may_use(of.rewinds.all, era, era_of(of.rewinds.all, segment.mark.time), position + 1)
+  }
+}
+
+// This is `rules.restores`, in terms of all of a database's files.
+pub spec fn restores(
+  of: Database,
+  stored: Inventory,
+  index: Int,
+  end: Int,
+  moment: Moment,
+) -> Bool {
+  era = era_of(of.rewinds.all, moment)
+  0 <= index < of.backups.size
+    and has_chain(of, era, stored, index)
+    and of.backups[index].mark.time <= moment
+    and (every position in of.backups[index].mark.position..end {
+      is_logged(of, era, stored, position)
+    })
+    and is_far_enough(own_marks(of, era), end, moment)
+}
+
+pub spec fn is_restorable(of: Database, stored: Inventory, moment: Moment) -> Bool {
+  any index in 0..of.backups.size {
+    any end: Int { restores(of, stored, index, end, moment) }
+  }
+}
+
+// The era has the moments of the one with this number, all that it may use, and nothing else.
+pub spec fn is_era(era: Era, of: Database, number: Int) -> Bool {
+  (every moment: Moment {
+    era.has(moment) == (era_of(of.rewinds.all, moment) == number)
+  })
+    and era.start == of.rewinds.all.get(number - 1)
+      .map(rewind => Mark { time: rewind.time, position: rewind.position })
+    and era.until == of.rewinds.all.get(number)?.time
+    and is_permutation(era.timeline.marks, own_marks(of, number))
+    and are_backups(era.backups, era.sources, of, number)
+    and are_segments(era.segments, of, number)
+}
+
+// `sources` gives each backup's index in the database.
+pub spec fn are_backups(backups: [Backup], sources: [Size], of: Database, era: Int) -> Bool {
+  sources.size == backups.size
+    and (every index, backup in of.backups { sources.has(index) == stands(of, era, backup.mark) })
+    and every index, source in sources {
+      source < of.backups.size and is_copy(backups[index], of.backups[source], sources, of)
+    }
+}
+
+pub spec fn is_copy(backup: Backup, original: Backup, sources: [Size], of: Database) -> Bool {
+  backup.file == original.file
+    and backup.mark == original.mark
+    and match (original.parent, backup.parent) {
+      (:backup(parent), :backup(index)) => sources.get(index) == parent
+      (:backup(parent), :undone(name)) => not sources.has(parent)
+        and parent < of.backups.size
+        and name == of.backups[parent].file.name
+      (:backup(_), _) => false
+      else => backup.parent == original.parent
+    }
+}
+
+pub spec fn are_segments(segments: [Segment], of: Database, era: Int) -> Bool {
+  (every segment in segments {
+    any whole in of.segments { is_usable_part(segment, whole, of, era) }
+  })
+    and every whole in of.segments {
+      if may_use(of.rewinds.all, era, era_of(of.rewinds.all, whole.mark.time), whole.start + 1) {
+        any segment in segments { is_usable_part(segment, whole, of, era) }
+      }
+    }
+}
+
+// The segment is `whole`, or is cut from it at the furthest position that the era may use.
+pub spec fn is_usable_part(segment: Segment, whole: Segment, of: Database, era: Int) -> Bool {
+  stands(of, era, segment.mark)
+    and (segment == whole
+      or (segment.is_cut
+        and segment.file == whole.file
+        and segment.start == whole.start
+        and segment.mark.time == whole.mark.time
+        and segment.mark.position < whole.mark.position
+        and not may_use(
+          of.rewinds.all,
+          era,
+          era_of(of.rewinds.all, whole.mark.time),
+          segment.mark.position + 1,
+        )))
 }

@@ -9,11 +9,11 @@ import system
 import ./catalog { Entry }
 import ./download
 import ./era { Era }
+import ./history
 import ./inventory { Inventory }
 import ./promise
 import ./report { Subject }
 import ./rows
-import ./rules
 import ./storage
 import ./survey { Survey }
 
@@ -163,8 +163,8 @@ fn run_plan(file: cli.File, customer: Str, name: Str, moment: Moment) -> Answer 
             }
           })
             and storage.has_checked(stored, database)
-            and identical(era, Era.at(database, moment))
-            and result.is_good == rules.is_restorable(era, stored, moment)
+            and history.is_era(era, database, history.era_of(database.rewinds.all, moment))
+            and result.is_good == history.is_restorable(database, stored, moment)
         })
         and if chosen is some(plan) {
           any download.describe(_, of, reached, described) returned text {

@@ -807,6 +807,111 @@ test "a plan can't use an increment whose parent was undone" {
   })
 }
 
+const rewound_on_the_sixth = "rewound at 2026-12-06T00:00:00Z to 2026-12-04T00:00:00Z"
+
+test "periods are joined across a rewind, and each backup is looked up once" {
+  with_catalog([rewound_once()], () => {
+    expected = """
+      acme/orders: promise kept
+        {rewound_on_the_sixth}
+        restorable 2026-12-01T00:00:00Z to 2026-12-09T00:00:00Z
+      """
+    expect_section(run_command(report_on_the_ninth), 0, expected)
+    expect Peers.looked_up.sorted() == ["f1", "i1"]
+  })
+}
+
+test "rewinds are reported oldest first" {
+  with_catalog([rewound_twice()], () => {
+    expected = """
+      acme/orders: promise kept
+        {rewound_on_the_sixth}
+        rewound at 2026-12-07T00:00:00Z to 2026-12-06T00:00:00Z
+        restorable 2026-12-01T00:00:00Z to 2026-12-09T00:00:00Z
+      """
+    expect_section(run_command(report_on_the_ninth), 0, expected)
+  })
+}
+
+test "neither undone log nor an undone parent closes a gap after a rewind" {
+  (rows, causes): (Entry, Text) = each(
+    (rewound_once(), m1_is_gone),
+    (rewound_with_increment("i1"), "{i1_is_undone}\n    {m1_is_gone}"),
+  )
+  with_catalog([rows], () => {
+    lose("m1")
+    expected = """
+      acme/orders: PROMISE BROKEN
+        {rewound_on_the_sixth}
+        restorable 2026-12-01T00:00:00Z to 2026-12-06T00:00:00Z
+        gap 2026-12-06T00:00:00.000001Z to 2026-12-08T23:55:00Z
+          {causes}
+      """
+    expect_section(run_command(report_on_the_ninth), 1, expected)
+  })
+}
+
+test "an increment on an inherited parent ends a gap" {
+  with_catalog([rewound_with_increment("f1")], () => {
+    lose("m1")
+    expected = """
+      acme/orders: PROMISE BROKEN
+        {rewound_on_the_sixth}
+        restorable 2026-12-01T00:00:00Z to 2026-12-06T00:00:00Z
+        restorable 2026-12-07T00:00:00Z to 2026-12-09T00:00:00Z
+        gap 2026-12-06T00:00:00.000001Z to 2026-12-06T23:59:59.999999Z
+          {m1_is_gone}
+      """
+    expect_section(run_command(report_on_the_ninth), 1, expected)
+  })
+}
+
+test "a lost segment is blamed up to its cut by an era that inherits it" {
+  with_catalog([rewound_once()], () => {
+    lose("l2")
+    expected = """
+      acme/orders: PROMISE BROKEN
+        {rewound_on_the_sixth}
+        restorable 2026-12-01T00:00:00Z to 2026-12-03T00:00:00Z
+        restorable 2026-12-05T00:00:00Z to 2026-12-06T00:00:00Z
+        gap 2026-12-03T00:00:00.000001Z to 2026-12-04T23:59:59.999999Z
+          log positions [10, 20): l2 isn't in storage
+        gap 2026-12-06T00:00:00.000001Z to 2026-12-08T23:55:00Z
+          log positions [10, 15): l2 isn't in storage
+      """
+    expect_section(run_command(report_on_the_ninth), 1, expected)
+  })
+}
+
+test "a gap across rewinds has each era's causes in turn, and no line twice" {
+  with_catalog([rewound_twice()], () => {
+    for name in ["f1", "l2", "m1", "n1"] { lose(name) }
+    expected = """
+      acme/orders: PROMISE BROKEN
+        {rewound_on_the_sixth}
+        rewound at 2026-12-07T00:00:00Z to 2026-12-06T00:00:00Z
+        nothing is restorable
+        gap 2026-12-02T00:00:00Z to 2026-12-08T23:55:00Z
+          backup f1 isn't in storage
+          log positions [10, 20): l2 isn't in storage
+          log positions [10, 15): l2 isn't in storage
+          {m1_is_gone}
+          log positions [30, 35): n1 isn't in storage
+      """
+    expect_section(run_command(report_on_the_ninth), 1, expected)
+  })
+}
+
+test "warnings are about the files of all eras, once each" {
+  with_catalog([Entry { ..rewound_with_increment("f1"), created: hour(december(7)) }], () => {
+    for name in ["i1", "l1", "l3", "m1"] { lose(name) }
+    warnings = run_command(report_on_the_ninth).stdout
+      .lines()
+      .filter_map(line => line.strip_prefix("  warning: ")?.cut(' ').0)
+    expect warnings == ["promised", "i1", "l1", "l3", "m1"]
+  })
+}
+
 // ## Trying again
 
 fn passing_failure() -> FakeResponse {

@@ -1,11 +1,10 @@
 // The service's promise: a customer can return to any moment in the past week.
 import ./blame
+import ./coverage { Coverage }
 import ./database { Database, marks_of }
-import ./era { Era }
-import ./gaps { Gap }
+import ./history { is_restorable }
 import ./inventory { Inventory }
-import ./rules { is_restorable }
-import ./survey { Survey }
+import ./survey { are_separate, is_during }
 import ./timeline { Period }
 
 const week: Duration = 168h
@@ -27,32 +26,32 @@ pub spec fn is_owed(of: Database, promised: Period, moment: Moment) -> Bool {
 
 pub spec fn is_kept(of: Database, stored: Inventory, promised: Period) -> Bool {
   every moment: Moment {
-    if is_owed(of, promised, moment) { is_restorable(Era(of, 0), stored, moment) }
+    if is_owed(of, promised, moment) { is_restorable(of, stored, moment) }
   }
 }
 
-// Returns the gaps that break the promise.
-pub fn breaches(of: Database, found: Survey, promised: Period) -> List<Gap> {
-  proved require identical(found.era, Era(of, 0))
-  claim result.is_empty() == is_kept(of, found.inventory, promised)
-  claim survey.are_separate(result.map(gap => gap.period))
+// Returns the periods that can be restored, and the gaps that break the promise.
+pub fn assess(of: Database, stored: Inventory, promised: Period) -> Coverage {
+  claim result.gaps.is_empty() == is_kept(of, stored, promised)
+  claim are_separate(result.periods) and are_separate(result.gaps.map(gap => gap.period))
   claim every moment: Moment {
-    (any gap in result { gap.period.first <= moment <= gap.period.last })
-      == (is_owed(of, promised, moment) and not is_restorable(found.era, found.inventory, moment))
+    is_during(result.periods, moment) == is_restorable(of, stored, moment)
   }
 
-  claim every gap in result {
-    blame.explain(gap.causes, gap.period, found.era, found.inventory)
+  claim every moment: Moment {
+    (any gap in result.gaps { gap.period.first <= moment <= gap.period.last })
+      == (is_owed(of, promised, moment) and not is_restorable(of, stored, moment))
   }
+
+  claim every gap in result.gaps { blame.is_explained(gap, of, stored) }
 
   first = max(promised.first, of.created else promised.first)
-  found_gaps = gaps.explain(found, Period { first, last: promised.last })
-  prove if found_gaps.first() is some(gap) {
-    is_owed(of, promised, gap.period.first)
-      and not is_restorable(found.era, found.inventory, gap.period.first)
+  found = Coverage(of, stored, Period { first, last: promised.last })
+  prove if found.gaps.first() is some(gap) {
+    is_owed(of, promised, gap.period.first) and not is_restorable(of, stored, gap.period.first)
   }
 
-  found_gaps
+  found
 }
 
 // A `created` date that shortens the promise, though the database has an older file. A clone really

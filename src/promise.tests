@@ -4,7 +4,7 @@ import ./fixtures { checked, hour, hours, six_hours, storage }
 fn broken_periods(created: Moment?, promised: Period) -> List<Period> {
   sound = checked(Entry { ..six_hours(), created })
   stored = storage(sound)
-  breaches(sound, Survey(Era(sound, 0), stored), promised).map(gap => gap.period)
+  assess(sound, stored, promised).gaps.map(gap => gap.period)
 }
 
 test "the promise runs from a week ago up to the archive delay" {

@@ -2,13 +2,14 @@
 import ./blame
 import ./catalog { Entry }
 import ./database { Database, File }
-import ./era { Era }
 import ./gaps { Gap }
+import ./history { is_restorable }
 import ./inventory { Inventory }
 import ./promise { DoubtfulDate }
+import ./rewinds { Rewind }
 import ./rows
-import ./rules { is_restorable, is_stored }
-import ./survey { Survey }
+import ./rules { is_stored }
+import ./survey
 import ./timeline { Period }
 import ./wording { line }
 
@@ -59,7 +60,7 @@ type Finding =
   | doubtful_date(DoubtfulDate)
   | warning(File)
 
-data Section { title: Text, verdict: Verdict, findings: List<Finding> }
+data Section { title: Text, verdict: Verdict, rewinds: List<Rewind> = [], findings: List<Finding> }
 
 pub data Report { text: Text, is_all_kept: Bool }
 
@@ -69,23 +70,22 @@ spec fn are_true(findings: [Finding], of: Database, stored: Inventory, promised:
   (every moment: Moment {
     (any finding in findings {
       finding is :restorable(period) and period.first <= moment <= period.last
-    }) == is_restorable(Era(of, 0), stored, moment)
+    }) == is_restorable(of, stored, moment)
   })
     and (every moment: Moment {
       (any finding in findings {
         finding is :gap(gap) and gap.period.first <= moment <= gap.period.last
-      })
-        == (promise.is_owed(of, promised, moment) and not is_restorable(Era(of, 0), stored, moment))
+      }) == (promise.is_owed(of, promised, moment) and not is_restorable(of, stored, moment))
     })
     and findings.has(:nothing_restorable)
-      == (every moment: Moment { not is_restorable(Era(of, 0), stored, moment) })
+      == (every moment: Moment { not is_restorable(of, stored, moment) })
     and (every date: DoubtfulDate {
       findings.has(:doubtful_date(date)) == promise.is_doubtful(date, of, promised)
     })
     and (every finding in findings {
       match finding {
         :flaw(_) => false
-        :gap(gap) => blame.explain(gap.causes, gap.period, Era(of, 0), stored)
+        :gap(gap) => blame.is_explained(gap, of, stored)
         :warning(file) =>
           database.files_of(of.backups, of.segments).has(file) and not is_stored(stored, file)
         :restorable(_) | :nothing_restorable | :doubtful_date(_) => true
@@ -113,9 +113,11 @@ spec fn are_in_order(findings: [Finding]) -> Bool {
 
 spec fn Section.is_true(self, subject: Subject, stored: Inventory, promised: Period) -> Bool {
   @title == subject.title and match subject.contents {
-    :unsound(reason) => @verdict is :unchecked and @findings == [Finding.flaw(reason)]
+    :unsound(reason) =>
+      @verdict is :unchecked and @rewinds.is_empty() and @findings == [Finding.flaw(reason)]
     :sound(of) => @verdict
         == (if promise.is_kept(of, stored, promised) { Verdict.kept } else { Verdict.broken })
+      and @rewinds == of.rewinds.all
       and are_true(@findings, of, stored, promised)
       and are_in_order(@findings)
   }
@@ -152,20 +154,16 @@ fn section(subject: Subject, stored: Inventory, promised: Period) -> Section {
       findings: [:flaw(reason)],
     }
     :sound(database) => {
-      era = Era(database, 0)
-      found = Survey(era, stored)
-      breaches = promise.breaches(database, found, promised)
-      verdict: Verdict = if breaches.is_empty() { :kept } else { :broken }
-      periods = found.restorable_periods()
-      prove if periods.first() is some(period) { survey.is_during(periods, period.first) }
+      found = promise.assess(database, stored, promised)
+      verdict: Verdict = if found.gaps.is_empty() { :kept } else { :broken }
+      prove if found.periods.first() is some(period) {
+        survey.is_during(found.periods, period.first)
+      }
+
       doubt = promise.doubtful_date(database, promised)
-      findings = list_findings(
-        periods,
-        breaches,
-        doubt,
-        gaps.other_missing_files(database, stored, breaches),
-      )
-      Section { title: subject.title, verdict, findings }
+      missing = gaps.other_missing_files(database, stored, found.gaps)
+      findings = list_findings(found.periods, found.gaps, doubt, missing)
+      Section { title: subject.title, verdict, rewinds: database.rewinds.all, findings }
     }
   }
 }
@@ -207,6 +205,7 @@ fn page(sections: [Section], stored: Inventory, promised: Period) -> Text {
   var text = line("Promised: {wording.period(promised)}")
   for each in sections {
     text += "\n" + line("{each.title}: {each.verdict.heading}")
+    for rewind in each.rewinds { text += line("  {wording.rewind(rewind)}") }
     for finding in each.findings { text += words(finding, stored) }
   }
 

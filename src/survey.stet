@@ -117,11 +117,16 @@ pub spec fn are_separate(periods: [Period]) -> Bool {
 pub fn Survey.restorable_periods(self) -> List<Period> {
   claim are_separate(result)
   claim every moment: Moment {
-    is_during(result, moment) == is_restorable(@era, @inventory, moment)
+    is_during(result, moment) == (@era.has(moment) and is_restorable(@era, @inventory, moment))
   }
 
   span = @era.timeline.span() else return []
-  @periods_within(span, restorable: true)
+
+  // What an era inherits may restore the time before its first file.
+  @periods_within(
+    Period { first: @era.start?.time else span.first, last: span.last },
+    restorable: true,
+  )
 }
 
 // Returns the parts of `window` that can't be restored, oldest first.
@@ -129,7 +134,9 @@ pub fn Survey.gaps_within(self, window: Period) -> List<Period> {
   claim are_separate(result)
   claim every moment: Moment {
     is_during(result, moment)
-      == (window.first <= moment <= window.last and not is_restorable(@era, @inventory, moment))
+      == (window.first <= moment <= window.last
+        and @era.has(moment)
+        and not is_restorable(@era, @inventory, moment))
   }
 
   @periods_within(window, restorable: false)
@@ -140,14 +147,16 @@ fn Survey.periods_within(self, window: Period, restorable: Bool) -> List<Period>
   claim every moment: Moment {
     is_during(result, moment)
       == (window.first <= moment <= window.last
+        and @era.has(moment)
         and is_restorable(@era, @inventory, moment) == restorable)
   }
 
-  var periods = List<Period>(), first = window.first
-  while first <= window.last {
-    invariant window.first <= first
+  within_era = @era.part_of(window)
+  var periods = List<Period>(), first = within_era.first
+  while first <= within_era.last {
+    invariant within_era.first <= first
 
-    last = @era.timeline.steady_until(first, window.last)
+    last = @era.timeline.steady_until(first, within_era.last)
 
     // The stretch's first moment speaks for all of it.
     prove every moment: Moment {
@@ -159,7 +168,7 @@ fn Survey.periods_within(self, window: Period, restorable: Bool) -> List<Period>
     }
 
     if @can_restore(first) == restorable { append(edit periods, Period { first, last }) }
-    if last == window.last { break }
+    if last == within_era.last { break }
     first = last + 1us
   }
 
@@ -167,7 +176,7 @@ fn Survey.periods_within(self, window: Period, restorable: Bool) -> List<Period>
 }
 
 // Adds a later period, and joins it to the one before if they touch.
-fn append(edit periods: List<Period>, period: Period) {
+pub fn append(edit periods: List<Period>, period: Period) {
   proved require are_separate(periods) and period.first <= period.last
   proved require every each in periods { each.first <= each.last < period.first }
   claim are_separate(periods)

@@ -58,7 +58,7 @@ pub fn Timeline.steady_until(self, moment: Moment, limit: Moment) -> Moment {
   if next.time == moment { moment } else { min(next.time - 1us, limit) }
 }
 
-// Returns the period from the oldest mark to the newest. Nothing outside it can be restored.
+// Returns the period from the oldest mark to the newest. Nothing after it can be restored.
 pub fn Timeline.span(self) -> Period? {
   claim every mark in @marks {
     result is some(span) and span.first <= mark.time <= span.last

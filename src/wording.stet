@@ -5,6 +5,7 @@ import ./gaps { Cause, Gap }
 import ./inventory { Inventory }
 import ./positions { Range }
 import ./promise { DoubtfulDate }
+import ./rewinds { Rewind }
 import ./timeline { Period }
 
 // Customers choose some of the names, so none may start a line of its own or control a terminal.
@@ -20,6 +21,10 @@ pub fn lines(texts: [Text]) -> Text { texts.map(text => line(text)).join("") }
 pub fn period(of: Period) -> Text {
   first = timeline.format(of.first)
   if of.first == of.last { "{first} only" } else { "{first} to {timeline.format(of.last)}" }
+}
+
+pub fn rewind(of: Rewind) -> Text {
+  "rewound at {timeline.format(of.time)} to {timeline.format(of.to)}"
 }
 
 pub fn causes(of: Gap, stored: Inventory, indent: Str) -> Text {
