@@ -6,7 +6,7 @@ import ./gaps { Cause, Gap }
 import ./history { era_of, is_era }
 import ./inventory { Inventory }
 import ./rules { has_chain, is_far_enough, is_logged, is_stored }
-import ./timeline { Period }
+import ./timeline { Mark, Period }
 
 // Storage lacks this position, the gap's last moment needs it, and no usable backup from before the
 // gap has got past it.
@@ -63,8 +63,13 @@ pub spec fn is_behind(cause: Cause, gap: Period, of: Era, stored: Inventory) -> 
     :unlisted_log(range) => range.start < range.end and every position in range.start..range.end {
       is_hole(position, gap, of, stored) and not is_listed(of, position)
     }
-    :catalog_ends(newest) => of.timeline.marks.last() == newest and newest.time < gap.last
+    :catalog_ends(newest, until) =>
+      catalog_end(of) == newest and until == of.until and newest.time < gap.last
   }
+}
+
+pub spec fn catalog_end(of: Era) -> Mark? {
+  if of.timeline.marks.is_empty() { of.start } else { of.timeline.marks.last() }
 }
 
 pub spec fn is_listed(of: Era, position: Int) -> Bool {
@@ -123,8 +128,8 @@ pub spec fn would_restore(
 // backup or after the catalog's end, and then the causes say that.
 pub spec fn account_for(causes: [Cause], of: Era, stored: Inventory, moment: Moment) -> Bool {
   if every backup in of.backups { backup.mark.time > moment } { return causes.has(:no_backup) }
-  if of.timeline.marks.last() is some(newest) and newest.time < moment {
-    return causes.has(:catalog_ends(newest))
+  if catalog_end(of) is some(newest) and newest.time < moment {
+    return causes.has(:catalog_ends(newest, of.until))
   }
 
   any index in 0..of.backups.size {

@@ -62,6 +62,9 @@ pub fn Era.part_of(self, window: Period) -> Period {
   Period { first, last: min(window.last, @until else window.last) }
 }
 
+// Returns where the catalog ends for this era. If it has no files, that's where it starts.
+pub fn Era.newest_mark(self) -> Mark? { @timeline.marks.last() else @start }
+
 // Links a backup to its parent's place in an era, which has those of `all` that `sources` gives.
 fn relinked(backup: Backup, all: [Backup], sources: [Size]) -> Backup {
   :backup(index) = backup.parent else return backup

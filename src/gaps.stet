@@ -17,7 +17,8 @@ pub type Cause =
   | undone_parent(name: Text, child: Text)
   | missing_segment(Segment)
   | unlisted_log(Range)  // No segment in the catalog has these positions.
-  | catalog_ends(Mark)   // The catalog says nothing of the time after this mark.
+  // The catalog says nothing of the time from this mark until the next rewind, if there is one.
+  | catalog_ends(newest: Mark, until: Moment?)
 
 pub type Gap { pub readonly period: Period, pub readonly causes: List<Cause> }
   claim not @causes.is_empty()
@@ -100,8 +101,8 @@ fn causes_of(gap: Period, found: Survey, log: LogFaults) -> List<Cause> {
     causes += log.faults(found, backups[wanted].mark.position, gap)
   }
 
-  if found.era.timeline.marks.last() is some(newest) and newest.time < gap.last {
-    causes.push(:catalog_ends(newest))
+  if found.era.newest_mark() is some(newest) and newest.time < gap.last {
+    causes.push(:catalog_ends(newest, found.era.until))
   }
 
   prove every index, backup in backups {
@@ -273,8 +274,8 @@ fn LogFaults.faults(self, found: Survey, start: Position, gap: Period) -> List<C
   claim are_behind(result, gap, found.era, found.inventory)
   claim names_log(result, found.era, found.inventory, start, gap.last)
 
-  history = found.era.timeline
-  end = history.position_needed(gap.last) else history.marks[history.marks.size - 1].position
+  newest = found.era.newest_mark() else panic("an era's backup is its own, or comes by a rewind")
+  end = found.era.timeline.position_needed(gap.last) else newest.position
 
   var causes = List<Cause>()
   first = @furthest.partition_point(each => each <= start)
@@ -330,7 +331,7 @@ pub fn other_missing_files(of: Database, stored: Inventory, gaps: [Gap]) -> List
           | :unlisted_parent(_, _)
           | :undone_parent(_, _)
           | :unlisted_log(_)
-          | :catalog_ends(_) => {}
+          | :catalog_ends(_, _) => {}
       }
     }
   }

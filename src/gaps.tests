@@ -10,7 +10,7 @@ fn label(cause: Cause) -> Text {
     :undone_parent(name, child) => "undone {name} of {child}"
     :missing_segment(lost) => lost.file.name
     :unlisted_log(range) => "{range.start}..{range.end}"
-    :catalog_ends(mark) => "{mark.position}.."
+    :catalog_ends(mark, _) => "{mark.position}.."
   }
 }
 
@@ -94,13 +94,13 @@ test "what a gap names is missing, and putting it back closes the gap" (events: 
           repaired.unlisted_positions.push(position)
         }
         :undone_parent(_, _) => panic("nothing was rewound")
-        :no_backup | :catalog_ends(_) => {}
+        :no_backup | :catalog_ends(_, _) => {}
       }
     }
 
     // No file can bring back a moment before the first backup, or after the catalog's end.
     expect gap.causes.has(:no_backup) == not world.has_backup_by(gap.period.first)
-    expect gap.causes.any(cause => cause is :catalog_ends(_))
+    expect gap.causes.any(cause => cause is :catalog_ends(_, _))
       == (not events.is_empty() and gap.period.last > hour(world.last_hour))
     for moment in world.moments() {
       if gap.period.first <= moment <= min(gap.period.last, hour(world.last_hour)) {

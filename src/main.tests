@@ -902,6 +902,41 @@ test "a gap across rewinds has each era's causes in turn, and no line twice" {
   })
 }
 
+test "an era's catalog ends at its newest file, until the rewind" {
+  var rows = rewound_once()
+  rows.log.retain(row => row.file != "l3")
+  catalog_ends = "log from position 20 on: the catalog ends at 2026-12-05T00:00:00Z,"
+    + " until the rewind at 2026-12-06T00:00:00Z"
+  with_catalog([rows], () => {
+    lose("m1")
+    expected = """
+      acme/orders: PROMISE BROKEN
+        {rewound_on_the_sixth}
+        restorable 2026-12-01T00:00:00Z to 2026-12-05T00:00:00Z
+        gap 2026-12-05T00:00:00.000001Z to 2026-12-08T23:55:00Z
+          {catalog_ends}
+          {m1_is_gone}
+      """
+    expect_section(run_command(report_on_the_ninth), 1, expected)
+    expect_refusal(6, [catalog_ends])
+  })
+}
+
+test "in an era with no files, the catalog ends at its rewind" {
+  var rows = rewound_once()
+  rows.log.truncate(3)
+  catalog_ends = "log from position 15 on: the catalog ends at 2026-12-06T00:00:00Z"
+  rows.rewinds.push(rewind(december(8), december(3), 10))
+  until = "{catalog_ends}, until the rewind at 2026-12-08T00:00:00Z"
+  with_catalog([rows], () => {
+    expect_refusal(7, [until])
+
+    lose("l2")
+    expect_refusal(7, ["log positions [10, 15): l2 isn't in storage", until])
+    expect_refusal(9, ["log from position 10 on: the catalog ends at 2026-12-08T00:00:00Z"])
+  })
+}
+
 test "warnings are about the files of all eras, once each" {
   with_catalog([Entry { ..rewound_with_increment("f1"), created: hour(december(7)) }], () => {
     for name in ["i1", "l1", "l3", "m1"] { lose(name) }

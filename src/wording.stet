@@ -43,8 +43,10 @@ fn cause(of: Cause, stored: Inventory) -> Text {
       "log {positions(segment.range())}: {missing_file(segment.file, stored)}"
     }
     :unlisted_log(range) => "log {positions(range)}: not in the catalog"
-    :catalog_ends(mark) => {
-      "log from position {mark.position} on: the catalog ends at {timeline.format(mark.time)}"
+    :catalog_ends(mark, until) => {
+      text =
+        "log from position {mark.position} on: the catalog ends at {timeline.format(mark.time)}"
+      if until is some(time) { "{text}, until the rewind at {timeline.format(time)}" } else { text }
     }
   }
 }

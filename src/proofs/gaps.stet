@@ -92,8 +92,8 @@ spec fn is_start(causes: [Cause], of: Era, stored: Inventory, index: Int, gap: P
 
 proof fn gap_is_closed(causes: [Cause], of: Era, stored: Inventory, gap: Period) {
   require causes.has(:no_backup) or any backup in of.backups { backup.mark.time <= gap.first }
-  require if of.timeline.marks.last() is some(newest) and newest.time < gap.last {
-    causes.has(:catalog_ends(newest))
+  require if blame.catalog_end(of) is some(newest) and newest.time < gap.last {
+    causes.has(:catalog_ends(newest, of.until))
   }
 
   require if any backup in of.backups { backup.mark.time <= gap.last } {
