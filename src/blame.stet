@@ -80,7 +80,19 @@ pub spec fn are_behind(causes: [Cause], gap: Period, of: Era, stored: Inventory)
   every cause in causes { is_behind(cause, gap, of, stored) }
 }
 
-// The chain of the backup at `index` would be whole, if what the causes name were put back.
+// The backup at `index` is built on one that was undone, so no file can mend its chain.
+pub spec fn is_stranded(of: Era, index: Int) -> Bool {
+  decreases index
+
+  0 <= index < of.backups.size and match of.backups[index].parent {
+    :nothing | :unlisted(_) => false
+    :backup(parent) => parent < index and is_stranded(of, parent)
+    :undone(_) => true
+  }
+}
+
+// The causes name all that's wrong with the chain of the backup at `index`. Unless it's stranded,
+// it would be whole if what they name were put back.
 pub spec fn has_mended_chain(causes: [Cause], of: Era, stored: Inventory, index: Int) -> Bool {
   decreases index
 
@@ -117,6 +129,7 @@ pub spec fn would_restore(
 ) -> Bool {
   0 <= index < of.backups.size
     and has_mended_chain(causes, of, stored, index)
+    and not is_stranded(of, index)
     and of.backups[index].mark.time <= moment
     and (every position in of.backups[index].mark.position..end {
       is_logged(of, stored, position) or names_position(causes, position)
@@ -125,11 +138,15 @@ pub spec fn would_restore(
 }
 
 // Putting back what the causes name would restore the moment. No file can if it's before the oldest
-// backup or after the catalog's end, and then the causes say that.
+// backup or after the catalog's end, or its backups are all stranded, and then the causes say that.
 pub spec fn account_for(causes: [Cause], of: Era, stored: Inventory, moment: Moment) -> Bool {
   if every backup in of.backups { backup.mark.time > moment } { return causes.has(:no_backup) }
   if catalog_end(of) is some(newest) and newest.time < moment {
     return causes.has(:catalog_ends(newest, of.until))
+  }
+
+  if every index, backup in of.backups { backup.mark.time > moment or is_stranded(of, index) } {
+    return any cause in causes { cause is :undone_parent(_, _) }
   }
 
   any index in 0..of.backups.size {

@@ -1,7 +1,9 @@
 // Finds what's missing behind each gap.
 part proofs/gaps
 
-import ./blame { account_for, are_behind, has_mended_chain, is_hole, names_position, would_restore }
+import ./blame {
+  account_for, are_behind, has_mended_chain, is_hole, is_stranded, names_position, would_restore,
+}
 import ./database { Backup, Database, File, Segment }
 import ./era { Era }
 import ./inventory { Inventory }
@@ -94,7 +96,7 @@ fn causes_of(gap: Period, found: Survey, log: LogFaults) -> List<Cause> {
     causes += log.faults(found, base.position, gap)
   } else if taken_by_end > 0 {
     // No backup is usable, so blame the one that a restore would have begun with.
-    latest = max(taken_before - 1, 0)
+    latest = newest_mendable(found.era, taken_before) else max(taken_before - 1, 0)
     wanted = newest_irreplaceable(found, latest)
     tips = irreplaceable_backups(found, latest + 1, taken_by_end)
     causes += chain_faults(found, [wanted] + tips, proof_only(gap))
@@ -114,12 +116,34 @@ fn causes_of(gap: Period, found: Survey, log: LogFaults) -> List<Cause> {
   }
 
   prove if found.base(gap.first) is none and taken_by_end > 0 {
-    wanted = newest_irreplaceable(found, max(taken_before - 1, 0))
+    latest = newest_mendable(found.era, taken_before) else max(taken_before - 1, 0)
+    wanted = newest_irreplaceable(found, latest)
     is_start(causes, found.era, found.inventory, wanted, gap)
   }
 
   proof gap_is_closed(causes, found.era, found.inventory, gap)
   causes
+}
+
+// Returns the newest of the first `count` backups that files could make usable.
+fn newest_mendable(of: Era, count: Int) -> Int? {
+  proved require 0 <= count <= of.backups.size
+  claim if result is some(index) {
+    0 <= index < count and not is_stranded(of, index)
+  } else {
+    every index in 0..count { is_stranded(of, index) }
+  }
+
+  var is_mendable = List<Bool>()
+  for backup in of.backups[..count] {
+    is_mendable.push(match backup.parent {
+      :nothing | :unlisted(_) => true
+      :backup(parent) => is_mendable[parent]
+      :undone(_) => false
+    })
+  }
+
+  is_mendable.find_last_where(each => each)
 }
 
 // If the backup at `index` is an increment, and the stored log leads to it from its parent, returns

@@ -807,6 +807,24 @@ test "a plan can't use an increment whose parent was undone" {
   })
 }
 
+test "an undone parent doesn't hide the lost backup that would restore a moment" {
+  var rows = rewound_with_increment("i1")
+  if each(true, false) {
+    rows.incremental.push(increment("i3", "i2", december(8), 30))
+  }
+
+  with_catalog([rows], () => {
+    lose("f1")
+    expect_refusal(8, ["backup f1 isn't in storage", i1_is_undone])
+  })
+}
+
+test "if an era's only backup has an undone parent, that's the cause" {
+  var rows = rewound_with_increment("i1")
+  rows.full.clear()
+  with_catalog([rows], () => expect_refusal(8, [i1_is_undone]))
+}
+
 const rewound_on_the_sixth = "rewound at 2026-12-06T00:00:00Z to 2026-12-04T00:00:00Z"
 
 test "periods are joined across a rewind, and each backup is looked up once" {
