@@ -9,7 +9,7 @@ import server/scenarios {
 import ./fixtures {
   december, eight_days, entry, full, hour, increment, rewind, rewound_once, segment, six_hours,
 }
-import ./model { Event, World }
+import ./model { Event, FewHours, Return, World }
 import ./timeline { Period }
 
 with scenarios
@@ -1093,7 +1093,18 @@ fn is_in(periods: [Period], moment: Moment) -> Bool {
 }
 
 test "the printed report agrees with the model" (events: List<Event>, listings: List<Listing>) {
-  var world = model.world(events)
+  expect_report_of(model.world(events), listings)
+}
+
+test "the printed report agrees with the model across rewinds" (
+  events: List<Event>,
+  returns: List<Return>,
+  listings: List<Listing>,
+) {
+  expect_report_of(model.world(events, returns), listings)
+}
+
+fn expect_report_of(take world: World, listings: [Listing]) {
   world.entry.created = hour(0)
 
   // A report believes a listing that shows a segment as it's cataloged (NOTES.md).
@@ -1147,7 +1158,6 @@ test "with --confirm-log, any listing gives the report that a true one does" (
 
 // A moment at, or just beside, one of a generated database's first hours.
 data NearHour { hours: FewHours, nudge: model.Step }
-type FewHours = Int where 0 <= it <= 5
 
 fn NearHour.moment(self) -> Moment { hour(@hours) + 1us * (@nudge - 1) }
 

@@ -1,6 +1,6 @@
 // Small generated databases, and a slow model of SPEC.md that uses none of the program's logic.
 import ./catalog { Entry, LogRow }
-import ./fixtures { entry, full, hour, increment, segment }
+import ./fixtures { entry, full, hour, increment, rewind, segment }
 import ./inventory { Inventory }
 
 // With such small steps, files often tie, overlap, hold nothing or leave a hole.
@@ -10,10 +10,22 @@ pub type Kind = full | increment(skipped: Step) | next_segment | other_segment(S
 pub type Fate = stored | also_stored | stored_too | lost | resized
 pub data Event { hours: Step, positions: Step, kind: Kind, size: Bytes, fate: Fate }
 
+// A rewind that comes some `hours` after one of the events, and goes `back` some more.
+pub data Return { after: u8, hours: Step, back: FewHours }
+pub type FewHours = Int where 0 <= it <= 5
+
+// What the log holds at one position.
+pub data Change { time: Moment, id: Int }
+
 pub data World {
   entry: Entry,
   sizes: Map<Text, Int>,
   last_hour: Int,
+
+  // What really happened, which the catalog doesn't show: the changes that the database held from
+  // each time on, and those that it held when each file was written.
+  states: List<(Moment, List<Change>)> = [],
+  contents: Map<Text, List<Change>> = Map(),
 
   // A test sets these to suppose that what the catalog lacks has been found.
   has_unlisted_parents: Bool = false,
@@ -21,13 +33,22 @@ pub data World {
 }
 
 // Each event adds one file. Only the first ten count, since the model tries every set of segments.
-pub fn world(events: [Event]) -> World {
-  var rows = entry(), sizes = Map<Text, Int>(), backups = List<(Text, Int)>()
-  var at = 0, position = 0, logged = 0
-  for index, event in events.first_items(10) {
+pub fn world(events: [Event], returns: [Return] = []) -> World {
+  var made = World { entry: entry(), sizes: Map(), last_hour: 0 }, backups = List<(Text, Int)>()
+  var at = 0, era_start = 0, logged = 0
+  counted = events.first_items(10)
+  for index, event in counted {
     name = "file{index}"
-    at += event.hours
-    position += event.positions
+    at = max(at + event.hours, era_start)
+    for change in 0..event.positions {
+      made.add_change(
+        if change == 0 and event.hours > 0 { hour(at) - 1h * event.hours + 1m } else { hour(at) }
+      )
+    }
+
+    made.contents[name] = made.held_at(hour(at))
+    position = made.contents[name].size
+    edit rows = made.entry
     match event.kind {
       :full => rows.full.insert(0, full(name, at, position, event.size))
       :increment(skipped) => {
@@ -43,11 +64,51 @@ pub fn world(events: [Event]) -> World {
 
     if event.kind is :full | :increment(_) { backups.push((name, at)) } else { logged = position }
     if event.fate is not :lost {
-      sizes[name] = event.size + if event.fate is :resized { 1 } else { 0 }
+      made.sizes[name] = event.size + if event.fate is :resized { 1 } else { 0 }
+    }
+
+    for each in returns.first_items(3) {
+      if each.after % counted.size != index { continue }
+
+      at = max(at + each.hours, era_start)
+      kept = made.held_at(hour(at - each.back))
+      made.entry.rewinds.insert(0, rewind(at, at - each.back, kept.size))
+      (era_start, logged) = (at + 1, kept.size)
+      made.states.push((hour(at) + 1us, kept))
     }
   }
 
-  World { entry: rows, sizes, last_hour: at }
+  World { ..made, last_hour: at }
+}
+
+fn World.add_change(edit self, time: Moment) {
+  @states.push((time, @held_at(time) + [Change { time, id: @states.size }]))
+}
+
+pub fn World.held_at(self, moment: Moment) -> List<Change> {
+  @states.last_where(((since, _)) => since <= moment)?.1 else []
+}
+
+fn World.is_same_era(self, one: Moment, other: Moment) -> Bool {
+  @entry.rewinds.all(each => (one <= each.time) == (other <= each.time))
+}
+
+// Whether a moment's era may use a file from the time `written`, as far as `position`.
+fn World.may_use(self, moment: Moment, written: Moment, position: Int) -> Bool {
+  if @is_same_era(moment, written) { return true }
+
+  earlier = @entry.rewinds.filter(each => each.time < moment)
+  latest = earlier.max_by(each => each.time) else return false
+  position <= latest.position and @may_use(latest.to, written, position)
+}
+
+// The stored segments, each with just the positions that the moment may use.
+fn World.usable_log(self, moment: Moment) -> List<LogRow> {
+  @entry.log.filter_map(row => {
+    var end = Int(row.end)
+    while end >= row.start and not @may_use(moment, row.time, end) { end -= 1 }
+    if end >= row.start and @has(row.file, row.size) { LogRow { ..row, end } } else { none }
+  })
 }
 
 pub fn World.inventory(self) -> Inventory {
@@ -77,15 +138,19 @@ pub fn World.moments(self) -> List<Moment> {
 
 pub fn World.has(self, name: Str, size: Int) -> Bool { @sizes.get(name) == size }
 
-// Returns the size of a backup and all that it's built on, or none if any of that is missing.
-fn World.chain_size(self, name: Str) -> Int? {
+// Returns the size of a backup and all that it's built on, or none if any of that is missing,
+// or may not be used for the moment.
+fn World.chain_size(self, name: Str, moment: Moment) -> Int? {
   if name == "unlisted" and @has_unlisted_parents { return 0 }
+
+  (_, at, position) = try @backups().first_where(((file, _, _)) => file == name)
+  if not @may_use(moment, at, position) { return none }
   if @entry.full.first_where(row => row.file == name) is some(row) {
     return if @has(name, row.size) { row.size } else { none }
   }
 
   row = try @entry.incremental.first_where(each => each.file == name)
-  if @has(name, row.size) { row.size + try @chain_size(row.parent) } else { none }
+  if @has(name, row.size) { row.size + try @chain_size(row.parent, moment) } else { none }
 }
 
 fn World.backups(self) -> List<(Text, Moment, Int)> {
@@ -99,8 +164,9 @@ pub fn World.has_backup_by(self, moment: Moment) -> Bool {
 
 // Whether the catalog shows that every change up to `moment` comes before `position`.
 pub fn World.is_far_enough(self, position: Int, moment: Moment) -> Bool {
-  marks = @backups().map(((_, at, reached)) => (at, reached))
+  all = @backups().map(((_, at, reached)) => (at, reached))
     + @entry.log.map(row => (row.time, Int(row.end)))
+  marks = all.filter(((at, _)) => @is_same_era(at, moment))
   marks.any(((at, reached)) => at >= moment and reached <= position)
     and marks.all(((at, reached)) => at > moment or reached <= position)
 }
@@ -115,20 +181,20 @@ fn World.replayed(self, start: Int, segments: [LogRow]) -> Int {
 }
 
 pub fn World.can_restore(self, moment: Moment) -> Bool {
-  stored = @entry.log.filter(row => @has(row.file, row.size))
+  stored = @usable_log(moment)
   @backups().any(((name, at, position)) => {
     at <= moment
-      and @chain_size(name) is not none
+      and @chain_size(name, moment) is not none
       and @is_far_enough(@replayed(position, stored), moment)
   })
 }
 
 // Tries every backup with every set of segments.
 pub fn World.fewest_bytes(self, moment: Moment) -> Int? {
-  stored = @entry.log.filter(row => @has(row.file, row.size))
+  stored = @usable_log(moment)
   var totals = List<Int>()
   for (name, at, position) in @backups() {
-    chain = @chain_size(name) else continue
+    chain = @chain_size(name, moment) else continue
     if at > moment { continue }
 
     for mask in 0..1 << stored.size {
