@@ -31,7 +31,12 @@ test "a plan is the smallest, and has just the changes that the database held at
   returns: List<Return>,
 ) {
   var world = model.world(events, returns)
+
+  // Few drawn databases can replay much of their log, so each is also tried in good health.
   if each(false, true) {
+    first = Event { hours: 0, positions: 0, kind: :full, size: 1, fate: :stored }
+    log = events.map(event => Event { ..event, positions: 2, kind: :next_segment })
+    world = model.world([first] + each(copy events, log), returns)
     for (name, size) in world.files() { world.sizes[name] = size }
   }
 

@@ -9,7 +9,7 @@ import server/scenarios {
 import ./fixtures {
   december, eight_days, entry, full, hour, increment, rewind, rewound_once, segment, six_hours,
 }
-import ./model { Event, FewHours, Return, World }
+import ./model { Event, Return, World }
 import ./timeline { Period }
 
 with scenarios
@@ -1158,6 +1158,7 @@ test "with --confirm-log, any listing gives the report that a true one does" (
 
 // A moment at, or just beside, one of a generated database's first hours.
 data NearHour { hours: FewHours, nudge: model.Step }
+type FewHours = Int where 0 <= it <= 5
 
 fn NearHour.moment(self) -> Moment { hour(@hours) + 1us * (@nudge - 1) }
 

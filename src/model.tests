@@ -1,7 +1,8 @@
 // Small generated databases, and a slow model of SPEC.md that uses none of the program's logic.
 import ./catalog { Entry, LogRow }
-import ./fixtures { entry, full, hour, increment, rewind, segment }
+import ./fixtures { entry, full, hour, increment, segment }
 import ./inventory { Inventory }
+import ./rewinds { Rewind }
 
 // With such small steps, files often tie, overlap, hold nothing or leave a hole.
 pub type Step = Int where 0 <= it <= 2
@@ -10,9 +11,9 @@ pub type Kind = full | increment(skipped: Step) | next_segment | other_segment(S
 pub type Fate = stored | also_stored | stored_too | lost | resized
 pub data Event { hours: Step, positions: Step, kind: Kind, size: Bytes, fate: Fate }
 
-// A rewind that comes some `hours` after one of the events, and goes `back` some more.
-pub data Return { after: u8, hours: Step, back: FewHours }
-pub type FewHours = Int where 0 <= it <= 5
+// A rewind that comes some `hours` after one of the events, and goes `back` some half hours.
+pub data Return { after: u8, hours: Step, back: HalfHours }
+pub type HalfHours = Int where 0 <= it <= 10
 
 // What the log holds at one position.
 pub data Change { time: Moment, id: Int }
@@ -71,8 +72,9 @@ pub fn world(events: [Event], returns: [Return] = []) -> World {
       if each.after % counted.size != index { continue }
 
       at = max(at + each.hours, era_start)
-      kept = made.held_at(hour(at - each.back))
-      made.entry.rewinds.insert(0, rewind(at, at - each.back, kept.size))
+      to = hour(at) - 30m * each.back
+      kept = made.held_at(to)
+      made.entry.rewinds.insert(0, Rewind { time: hour(at), to, position: kept.size })
       (era_start, logged) = (at + 1, kept.size)
       made.states.push((hour(at) + 1us, kept))
     }
