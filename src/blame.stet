@@ -163,6 +163,8 @@ pub spec fn explain(causes: [Cause], gap: Period, of: Era, stored: Inventory) ->
 
 // The gap lies within one era, and its causes explain it by what that era may use.
 pub spec fn is_explained_by_era(gap: Gap, of: Database, stored: Inventory) -> Bool {
+  opaque
+
   any era: Era {
     is_era(era, of, era_of(of.rewinds.all, gap.period.first))
       and era.has(gap.period.last)
@@ -177,6 +179,8 @@ pub spec fn is_part(piece: Gap, gap: Gap) -> Bool {
 
 // Each of the gap's moments and causes belongs to a part of it that one era explains.
 pub spec fn is_explained(gap: Gap, of: Database, stored: Inventory) -> Bool {
+  opaque
+
   (every moment: Moment {
     if gap.period.first <= moment <= gap.period.last {
       any piece: Gap {
@@ -191,6 +195,10 @@ pub spec fn is_explained(gap: Gap, of: Database, stored: Inventory) -> Bool {
         is_explained_by_era(piece, of, stored) and is_part(piece, gap) and piece.causes.has(cause)
       }
     }
+}
+
+pub spec fn are_explained(gaps: [Gap], of: Database, stored: Inventory) -> Bool {
+  every gap in gaps { is_explained(gap, of, stored) }
 }
 
 pub spec fn names_file(causes: [Cause], name: Str) -> Bool {

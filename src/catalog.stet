@@ -114,12 +114,14 @@ pub fn Entry.to_database(self, now: Moment) -> Database {
   proof files_are_kept(self, listed, backups)
   proof marks_are_kept(self, listed, backups)
 
-  checked = Database(
-    @created,
-    backups,
-    segments,
-    checked_rewinds(@rewinds, now),
-  ) catch Reversal(e) {
+  in_order = checked_rewinds(@rewinds, now)
+  proof rewinds.order_is_ignored(
+    database.marks_of(backups, segments),
+    in_order.all,
+    rows.marks(self),
+    @rewinds,
+  )
+  checked = Database(@created, backups, segments, in_order) catch Reversal(e) {
     fail Unsound { reason: describe_reversal(e, @rewinds) }
   }
 
@@ -170,7 +172,8 @@ fn place(mark: Mark, listed: [Rewind]) -> Text {
 // Returns the backups, oldest first, with each parent still given by its name.
 fn Entry.sorted_backups(self) -> List<Backup> {
   claim is_permutation(result, rows.backups(self))
-  claim database.are_sorted(result) and every backup in result { backup.parent is not :backup(_) }
+  claim database.are_sorted(result)
+    and every backup in result { backup.parent is :nothing | :unlisted(_) }
 
   var backups = @full.map(row => Backup {
     file: File { name: row.file, size: row.size },
@@ -191,7 +194,7 @@ fn Entry.sorted_backups(self) -> List<Backup> {
 // Replaces each parent's name by its index.
 fn linked(take backups: List<Backup>) -> List<Backup> {
   proved require database.are_sorted(backups)
-  proved require every backup in backups { backup.parent is not :backup(_) }
+  proved require every backup in backups { backup.parent is :nothing | :unlisted(_) }
   claim if succeeds {
     database.are_sorted(result) and are_linked_in_order(old backups, result)
   }

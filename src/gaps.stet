@@ -25,6 +25,18 @@ pub type Cause =
 pub type Gap { pub readonly period: Period, pub readonly causes: List<Cause> }
   claim not @causes.is_empty()
 
+pub spec fn is_during(gaps: [Gap], moment: Moment) -> Bool {
+  any gap in gaps { gap.period.first <= moment <= gap.period.last }
+}
+
+// This is `survey.are_separate`, of the gaps' periods.
+pub spec fn are_separate(gaps: [Gap]) -> Bool {
+  every later, gap in gaps {
+    gap.period.first <= gap.period.last
+      and every earlier in 0..later { gaps[earlier].period.last + 1us < gap.period.first }
+  }
+}
+
 // Returns the era's gaps in `window`, oldest first.
 pub fn explain(found: Survey, window: Period) -> List<Gap> {
   claim survey.are_separate(result.map(gap => gap.period))
@@ -47,6 +59,7 @@ pub fn explain(found: Survey, window: Period) -> List<Gap> {
   for done, period in periods {
     invariant gaps.size == done and every at, gap in gaps { gap.period == periods[at] }
 
+    prove survey.is_during(periods, period.first) and survey.is_during(periods, period.last)
     causes = causes_of(period, found, log)
     proof has_a_cause(causes, found.era, found.inventory, period.first)
     gaps.push(Gap { period, causes })
@@ -57,6 +70,22 @@ pub fn explain(found: Survey, window: Period) -> List<Gap> {
 
 // Adds a later gap, and joins it to the one before if they touch, as they may across a rewind.
 pub fn append(edit gaps: List<Gap>, take gap: Gap) {
+  proved require are_separate(gaps) and gap.period.first <= gap.period.last
+  proved require every each in gaps { each.period.last < gap.period.first }
+  claim are_separate(gaps) and every each in gaps { each.period.last <= old gap.period.last }
+  claim every moment: Moment {
+    is_during(gaps, moment)
+      == (is_during(old gaps, moment) or old gap.period.first <= moment <= old gap.period.last)
+  }
+
+  claim every of: Database {
+    every stored: Inventory {
+      if blame.are_explained(old gaps, of, stored) and blame.is_explained(old gap, of, stored) {
+        blame.are_explained(gaps, of, stored)
+      }
+    }
+  }
+
   if gaps.last() is some(previous) and previous.period.last + 1us == gap.period.first {
     gaps[gaps.size - 1] = joined(previous, gap)
   } else {
@@ -65,9 +94,19 @@ pub fn append(edit gaps: List<Gap>, take gap: Gap) {
 }
 
 fn joined(earlier: Gap, later: Gap) -> Gap {
+  proved require touch(earlier.period, later.period)
   claim result.period == Period { first: earlier.period.first, last: later.period.last }
   claim result.causes
     == earlier.causes + later.causes.filter(cause => not earlier.causes.has(cause))
+  claim every of: Database {
+    every stored: Inventory {
+      if blame.is_explained(earlier, of, stored) and blame.is_explained(later, of, stored) {
+        blame.is_explained(result, of, stored)
+      }
+    }
+  } by {
+    parts_are_kept(earlier, later, result, of, stored)
+  }
 
   named = Set.of(earlier.causes)
   Gap {
@@ -78,6 +117,7 @@ fn joined(earlier: Gap, later: Gap) -> Gap {
 
 fn causes_of(gap: Period, found: Survey, log: LogFaults) -> List<Cause> {
   proved require log.is_of(found.era, found.inventory) and gap.first <= gap.last
+  proved require found.era.has(gap.first) and found.era.has(gap.last)
   claim blame.explain(result, gap, found.era, found.inventory)
 
   backups = found.era.backups[..]
@@ -135,7 +175,10 @@ fn newest_mendable(of: Era, count: Int) -> Int? {
   }
 
   var is_mendable = List<Bool>()
-  for backup in of.backups[..count] {
+  for done, backup in of.backups[..count] {
+    invariant is_mendable.size == done
+      and every at, each in is_mendable { each != is_stranded(of, at) }
+
     is_mendable.push(match backup.parent {
       :nothing | :unlisted(_) => true
       :backup(parent) => is_mendable[parent]
@@ -162,6 +205,9 @@ fn replacement(found: Survey, index: Int) -> Size? {
 fn irreplaceable_backups(found: Survey, start: Int, end: Int) -> List<Int> {
   proved require 0 <= start and end <= found.era.backups.size
   claim every index in result { start <= index < end and replacement(found, index) is none }
+  claim every index in start..end {
+    found.era.backups[index].parent is :backup(_) or result.has(index)
+  }
 
   var indexes = List<Int>()
   for index in start..end {
@@ -175,6 +221,7 @@ fn irreplaceable_backups(found: Survey, start: Int, end: Int) -> List<Int> {
 fn newest_irreplaceable(found: Survey, tip: Int) -> Int {
   proved require 0 <= tip < found.era.backups.size
   claim 0 <= result <= tip and replacement(found, result) is none
+  claim is_stranded(found.era, result) == is_stranded(found.era, tip)
 
   var index = tip
   while replacement(found, index) is some(parent) { index = parent }

@@ -9,13 +9,23 @@ import ./timeline { Mark }
 
 // Eras are numbered from 0. A rewind's own time falls in the era that it ends.
 pub spec fn era_of(rewinds: [Rewind], moment: Moment) -> Int {
+  opaque
+
+  claim 0 <= result <= rewinds.size
+
   rewinds.count(rewind => rewind.time < moment)
+}
+
+pub spec fn with_targets(marks: [Mark], rewinds: [Rewind]) -> [Mark] {
+  marks + rewinds.map(rewind => Mark { time: rewind.to, position: rewind.position })
 }
 
 // The log never goes backward within an era. A rewind's position counts both at its `to` and at the
 // start of the era that it begins.
 pub spec fn goes_forward(files: [Mark], rewinds: [Rewind]) -> Bool {
-  marks = files + rewinds.map(rewind => Mark { time: rewind.to, position: rewind.position })
+  opaque
+
+  marks = with_targets(files, rewinds)
   every later in marks {
     (every earlier in marks {
       if earlier.time < later.time
@@ -34,6 +44,7 @@ pub spec fn goes_forward(files: [Mark], rewinds: [Rewind]) -> Bool {
 // An era may use what the era `origin` wrote, as far as `position`. That's all of its own, and of
 // all that the era which has its rewind's `to` may use, what goes no further than the rewind.
 pub spec fn may_use(rewinds: [Rewind], era: Int, origin: Int, position: Int) -> Bool {
+  claim if result { origin <= era }
   decreases era
 
   if origin == era { return true }
@@ -94,6 +105,8 @@ pub spec fn restores(
 }
 
 pub spec fn is_restorable(of: Database, stored: Inventory, moment: Moment) -> Bool {
+  opaque
+
   any index in 0..of.backups.size {
     any end: Int { restores(of, stored, index, end, moment) }
   }
@@ -101,6 +114,8 @@ pub spec fn is_restorable(of: Database, stored: Inventory, moment: Moment) -> Bo
 
 // The era has the moments of the one with this number, all that it may use, and nothing else.
 pub spec fn is_era(era: Era, of: Database, number: Int) -> Bool {
+  opaque
+
   (every moment: Moment {
     era.has(moment) == (era_of(of.rewinds.all, moment) == number)
   })
@@ -137,12 +152,14 @@ pub spec fn is_copy(backup: Backup, original: Backup, sources: [Size], of: Datab
 pub spec fn are_segments(segments: [Segment], of: Database, era: Int) -> Bool {
   (every segment in segments {
     any whole in of.segments { is_usable_part(segment, whole, of, era) }
-  })
-    and every whole in of.segments {
-      if may_use(of.rewinds.all, era, era_of(of.rewinds.all, whole.mark.time), whole.start + 1) {
-        any segment in segments { is_usable_part(segment, whole, of, era) }
-      }
-    }
+  }) and every whole in of.segments { has_usable_part(segments, whole, of, era) }
+}
+
+pub spec fn has_usable_part(segments: [Segment], whole: Segment, of: Database, era: Int) -> Bool {
+  if whole.start < whole.mark.position
+      and may_use(of.rewinds.all, era, era_of(of.rewinds.all, whole.mark.time), whole.start + 1) {
+    any segment in segments { is_usable_part(segment, whole, of, era) }
+  }
 }
 
 // The segment is `whole`, or is cut from it at the furthest position that the era may use.

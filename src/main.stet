@@ -8,7 +8,7 @@ import io
 import system
 import ./catalog { Entry }
 import ./download
-import ./era { Era }
+import ./era { Era, speaks_for }
 import ./history
 import ./inventory { Inventory }
 import ./promise
@@ -83,6 +83,21 @@ fn check_storage(server: storage.Storage, subjects: [Subject], confirm_log: Bool
   server.take_inventory(files, to_confirm: subjects.flat_map(subject => subject.backup_files()))
 }
 
+fn judge(take entries: List<Entry>) -> List<Subject> {
+  claim result.size == (old entries).size
+    and every index, entry in old entries { result[index].is_of(entry) }
+
+  var subjects = List<Subject>()
+  for done, entry in take entries {
+    invariant subjects.size == done
+      and every index, subject in subjects { subject.is_of((old entries)[index]) }
+
+    subjects.push(Subject.of(entry, Clock.now()))
+  }
+
+  subjects
+}
+
 fn run_report(file: cli.File, options: ReportOptions) -> Answer {
   // The answer is the report on all of the catalog, by what storage said of all of its files.
   claim if succeeds {
@@ -133,8 +148,7 @@ fn run_report(file: cli.File, options: ReportOptions) -> Answer {
 
   // The week is fixed first, so that a slow run doesn't ask more of the catalog than it could know.
   promised = promise.promised_week(options.as_of else Clock.now(), options.archive_delay)
-  var subjects = List<Subject>()
-  for entry in take read_catalog(file) { subjects.push(Subject.of(entry, Clock.now())) }
+  subjects = judge(read_catalog(file))
 
   stored = check_storage(server, subjects, options.confirm_log) catch e { fail no_storage(e) }
   prove every subject in subjects {
@@ -192,6 +206,8 @@ fn run_plan(file: cli.File, customer: Str, name: Str, moment: Moment) -> Answer 
   era = Era.at(database, moment)
   chosen = download.confirmed_plan(server, era, edit stored, moment) catch e { fail no_storage(e) }
 
+  proof speaks_for(era, database, stored, moment)
+  prove storage.has_checked(stored, database)
   if chosen is some(plan) {
     Answer { text: download.describe(title, era, moment, plan), is_good: true }
   } else {

@@ -1,4 +1,6 @@
 // The times when a database returned to an earlier moment, which cut its life into eras.
+part proofs/rewinds
+
 import json { Json }
 import ./history { era_of, goes_forward, may_use }
 import ./timeline { Mark, Position }
@@ -43,6 +45,7 @@ pub fn Rewinds.of(listed: [Rewind]) -> Rewinds {
 pub fn Rewinds.era_at(self, moment: Moment) -> Size {
   claim result == era_of(@all, moment) and result <= @all.size
 
+  proof count_splits(@all, moment)
   @all.partition_point(rewind => rewind.time < moment)
 }
 
@@ -58,7 +61,21 @@ pub fn Rewinds.limits(self, number: Size) -> List<Position?> {
 
   var limits: List<Position?> = List.filled(@all.size + 1, none)
   var era: Size = number, limit: Position = Int.max_value()
+  proof eras_are_in_order(self)
   loop {
+    invariant era <= @all.size and limits.size == @all.size + 1
+    invariant every origin in 0..era { limits[origin] is none }
+    invariant every origin, found in limits {
+      every position: Int {
+        may_use(@all, number, origin, position)
+          == if origin <= era {
+            position <= limit and may_use(@all, era, origin, position)
+          } else {
+            found is some(furthest) and position <= furthest
+          }
+      }
+    }
+
     limits[era] = limit
     rewind = @all.get(era - 1) else return limits
     era = @era_at(rewind.to)
@@ -72,7 +89,14 @@ pub fn Rewinds.check_log(self, take marks: List<Mark>) {
 
   marks += @all.map(rewind => rewind.target())
   marks.sort_by(mark => (mark.time, mark.position))
+  proof eras_are_in_order(self)
+  prove every mark: Mark {
+    marks.has(mark) == history.with_targets(old marks, @all).has(mark)
+  }
+
   for index, later in marks {
+    invariant every done in 0..index { is_forward(marks, done, @all) }
+
     era = @era_at(later.time)
     earlier = if index > 0 and @era_at(marks[index - 1].time) == era {
       marks[index - 1]

@@ -151,7 +151,7 @@ fn Survey.periods_within(self, window: Period, restorable: Bool) -> List<Period>
         and is_restorable(@era, @inventory, moment) == restorable)
   }
 
-  within_era = @era.part_of(window)
+  within_era = @era.part_of(window) else return []
   var periods = List<Period>(), first = within_era.first
   while first <= within_era.last {
     invariant within_era.first <= first
@@ -195,6 +195,7 @@ pub fn append(edit periods: List<Period>, period: Period) {
 
 // What restores one moment restores another, if no mark is at either or between them.
 proof fn same_between_marks(of: Era, stored: Inventory, one: Moment, other: Moment) {
+  require of.has(other)
   require one == other or every mark in of.timeline.marks {
     mark.time < min(one, other) or mark.time > max(one, other)
   }

@@ -40,6 +40,7 @@ spec fn are_closed(broken: [Int], found: Survey) -> Bool {
 
 spec fn names_faults_of(causes: [Cause], backup: Backup, stored: Inventory) -> Bool {
   (is_stored(stored, backup.file) or causes.has(:missing_backup(backup.file)))
+    and (if backup.parent is :undone(name) { causes.has(:undone_parent(name, backup.file.name)) })
     and if backup.parent is :unlisted(name) { causes.has(:unlisted_parent(name, backup.file.name)) }
 }
 
@@ -58,7 +59,10 @@ proof fn chain_is_mended(causes: [Cause], broken: [Int], found: Survey, index: I
 }
 
 proof fn needs_no_mending(causes: [Cause], of: Era, stored: Inventory, index: Int) {
-  claim if has_chain(of, stored, index) { has_mended_chain(causes, of, stored, index) }
+  claim if has_chain(of, stored, index) {
+    has_mended_chain(causes, of, stored, index) and not is_stranded(of, index)
+  }
+
   claim if causes.is_empty() and has_mended_chain(causes, of, stored, index) {
     has_chain(of, stored, index)
   }
@@ -82,15 +86,72 @@ spec fn names_log(causes: [Cause], of: Era, stored: Inventory, start: Int, last:
 }
 
 // Once the causes are put back, the backup at `index` serves every moment of the gap that any
-// could.
+// could. If it's stranded, so is every chain that begins before it, and each later one is mended.
 spec fn is_start(causes: [Cause], of: Era, stored: Inventory, index: Int, gap: Period) -> Bool {
   0 <= index < of.backups.size
     and (index == 0 or of.backups[index].mark.time <= gap.first)
     and has_mended_chain(causes, of, stored, index)
     and names_log(causes, of, stored, of.backups[index].mark.position, gap.last)
+    and if is_stranded(of, index) {
+      every root, backup in of.backups {
+        if backup.parent is :nothing | :unlisted(_) and backup.mark.time <= gap.last {
+          root > index and has_mended_chain(causes, of, stored, root)
+        }
+      }
+    }
+}
+
+// Where a chain begins decides whether it's stranded.
+proof fn chain_has_root(causes: [Cause], of: Era, stored: Inventory, index: Int) {
+  require 0 <= index < of.backups.size
+  claim is_stranded(of, index)
+    or any root in 0..=index { of.backups[root].parent is :nothing | :unlisted(_) }
+  claim if is_stranded(of, index) and has_mended_chain(causes, of, stored, index) {
+    any cause in causes { cause is :undone_parent(_, _) }
+  }
+
+  decreases index
+
+  if of.backups[index].parent is :backup(parent) { chain_has_root(causes, of, stored, parent) }
+}
+
+proof fn moment_is_closed(
+  causes: [Cause],
+  of: Era,
+  stored: Inventory,
+  index: Int,
+  gap: Period,
+  moment: Moment,
+) {
+  require is_start(causes, of, stored, index, gap),
+    of.backups[index].mark.time <= moment <= gap.last
+  require of.has(moment)
+  require if blame.catalog_end(of) is some(newest) and newest.time < moment {
+    causes.has(:catalog_ends(newest, of.until))
+  }
+
+  claim account_for(causes, of, stored, moment)
+
+  if of.timeline.position_needed(moment) is some(end) {
+    if not is_stranded(of, index) {
+      prove would_restore(causes, of, stored, index, end, moment)
+    } else if of.backups.find_where(
+      each => each.parent is :nothing | :unlisted(_) and each.mark.time <= moment
+    ) is some(root) {
+      prove would_restore(causes, of, stored, root, end, moment)
+    } else {
+      chain_has_root(causes, of, stored, index)
+      prove every other, backup in of.backups {
+        backup.mark.time > moment or is_stranded(of, other)
+      } by {
+        chain_has_root(causes, of, stored, other)
+      }
+    }
+  }
 }
 
 proof fn gap_is_closed(causes: [Cause], of: Era, stored: Inventory, gap: Period) {
+  require of.has(gap.first), of.has(gap.last)
   require causes.has(:no_backup) or any backup in of.backups { backup.mark.time <= gap.first }
   require if blame.catalog_end(of) is some(newest) and newest.time < gap.last {
     causes.has(:catalog_ends(newest, of.until))
@@ -106,14 +167,13 @@ proof fn gap_is_closed(causes: [Cause], of: Era, stored: Inventory, gap: Period)
 
   prove every moment: Moment {
     every index, backup in of.backups {
-      if backup.mark.time <= moment <= gap.last and is_start(causes, of, stored, index, gap) {
+      if max(backup.mark.time, gap.first) <= moment <= gap.last
+          and is_start(causes, of, stored, index, gap) {
         account_for(causes, of, stored, moment)
       }
     }
   } by {
-    if of.timeline.position_needed(moment) is some(end) {
-      prove would_restore(causes, of, stored, index, end, moment)
-    }
+    moment_is_closed(causes, of, stored, index, gap, moment)
   }
 }
 
@@ -130,5 +190,24 @@ proof fn has_a_cause(causes: [Cause], of: Era, stored: Inventory, moment: Moment
     }
   } by {
     needs_no_mending(causes, of, stored, index)
+  }
+}
+
+spec fn touch(earlier: Period, later: Period) -> Bool {
+  earlier.first <= earlier.last < later.first <= later.last and earlier.last + 1us == later.first
+}
+
+proof fn parts_are_kept(earlier: Gap, later: Gap, whole: Gap, of: Database, stored: Inventory) {
+  require touch(earlier.period, later.period)
+  require whole.period.first == earlier.period.first, whole.period.last == later.period.last
+  require every cause: Cause {
+    whole.causes.has(cause) == (earlier.causes.has(cause) or later.causes.has(cause))
+  }
+
+  require blame.is_explained(earlier, of, stored), blame.is_explained(later, of, stored)
+  claim blame.is_explained(whole, of, stored)
+
+  prove every piece: Gap {
+    if blame.is_part(piece, earlier) or blame.is_part(piece, later) { blame.is_part(piece, whole) }
   }
 }
