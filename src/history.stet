@@ -1,5 +1,7 @@
 // What rewinds mean. Like the rules in rules.stet, these are never run, and call none of the code
 // that they judge.
+part proofs/history
+
 import ./database { Backup, Database, Segment, marks_of }
 import ./era { Era }
 import ./inventory { Inventory }
@@ -109,6 +111,43 @@ pub spec fn is_restorable(of: Database, stored: Inventory, moment: Moment) -> Bo
 
   any index in 0..of.backups.size {
     any end: Int { restores(of, stored, index, end, moment) }
+  }
+}
+
+// `later` has all that `earlier` does, and then a rewind at `time`, and any files and rewinds after
+// it.
+pub spec fn goes_on_from(later: Database, earlier: Database, time: Moment) -> Bool {
+  earlier.rewinds.all.is_prefix_of(later.rewinds.all)
+    and later.rewinds.all.get(earlier.rewinds.all.size)?.time == time
+    and earlier.backups.is_prefix_of(later.backups)
+    and (every index, backup in later.backups {
+      (backup.mark.time <= time) == (index < earlier.backups.size)
+    })
+    and (every segment in earlier.segments {
+      segment.mark.time <= time and later.segments.has(segment)
+    })
+    and every segment in later.segments {
+      segment.mark.time > time or earlier.segments.has(segment)
+    }
+}
+
+// A rewind and the files after it don't change which earlier moments can be restored.
+pub proof fn past_is_unchanged(
+  earlier: Database,
+  later: Database,
+  time: Moment,
+  stored: Inventory,
+  moment: Moment,
+) {
+  require goes_on_from(later, earlier, time), moment <= time
+  claim is_restorable(later, stored, moment) == is_restorable(earlier, stored, moment)
+
+  prove every index in 0..later.backups.size {
+    every end: Int {
+      restores(later, stored, index, end, moment) == restores(earlier, stored, index, end, moment)
+    }
+  } by {
+    same_restores(earlier, later, time, stored, index, end, moment)
   }
 }
 

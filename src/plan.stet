@@ -2,11 +2,13 @@
 part proofs/plan
 
 import ./cover { Piece }
-import ./database { File }
+import ./database { Database, File }
 import ./era { Era }
+import ./history { era_of, is_era, stands }
 import ./inventory { Inventory }
 import ./rules { has_chain, is_far_enough, is_logged, is_restorable, is_stored, restores }
 import ./survey { Survey }
+import ./timeline { Mark }
 
 // A chain of backups, from the full one on, and then log segments in the order to replay them. Each
 // is given by its index in the era.
@@ -35,6 +37,34 @@ pub spec fn Plan.works(self, of: Era, stored: Inventory, moment: Moment) -> Bool
       previous = if i == 0 { tip } else { of.segments[@segments[i - 1]].mark }
       is_stored(stored, of.segments[index].file) and of.segments[index].start <= previous.position
     }
+}
+
+// A plan brings back nothing that stood undone at its moment. Its era may use each of its backups,
+// and all of each segment that it doesn't stop short.
+pub proof fn nothing_undone_returns(
+  chosen: Plan,
+  era: Era,
+  of: Database,
+  stored: Inventory,
+  moment: Moment,
+) {
+  spec number = era_of(of.rewinds.all, moment)
+
+  require is_era(era, of, number), chosen.works(era, stored, moment)
+
+  claim every index in chosen.backups {
+    any backup in of.backups {
+      backup.file == era.backups[index].file and stands(of, number, backup.mark)
+    }
+  }
+
+  claim every index in chosen.segments {
+    used = era.segments[index]
+    any whole in of.segments {
+      end = if used.is_cut { used.mark.position } else { whole.mark.position }
+      whole.file == used.file and stands(of, number, Mark { time: whole.mark.time, position: end })
+    }
+  }
 }
 
 pub spec fn Plan.is_within(self, of: Era) -> Bool {
