@@ -54,8 +54,9 @@ name, in the order to apply them.
 
 ## The catalog
 It's one JSON file, like [demo/catalog.json](demo/catalog.json). It has one or more `databases`.
-Each has a `customer`, a `name`, an optional `created` time and up to three lists, in any order.
-Every row has its `file`'s name in storage, a `size` in bytes and an RFC 3339 `time`.
+Each has a `customer`, a `name`, an optional `created` time, any [`rewinds`](#rewinds) and up to
+three lists of files, in any order. Every file's row has its `file`'s name in storage, a `size` in
+bytes and an RFC 3339 `time`.
 
 | List | Other fields | Meaning |
 |-|-|-|
@@ -76,6 +77,50 @@ report says so, after any gaps and before other warnings. That changes no verdic
 
     warning: promised only from 2026-12-06T00:00:00Z, when it was created, but it has a file from 2026-12-01T00:00:00Z
 
+## Rewinds
+When a customer returns to an earlier moment, the log goes back too, and reuses its positions. List
+each such return in the database's `rewinds`, in any order. `time` is when the old log stopped, `to`
+is the moment that the database returned to, and `position` is where the new log goes on from.
+
+    "rewinds": [{"time": "2026-12-06T00:00:00Z", "to": "2026-12-04T00:00:00Z", "position": 15}]
+
+**A rewind that isn't listed can go unnoticed.** If the files show the log going backward, the
+database is NOT CHECKED. But if the new log soon overtakes the old, nothing shows it. The promise
+may then be called kept when it isn't, and a plan can bring back undone changes.
+
+Rewinds cut a database's life into eras. A file belongs to the era that its time falls in, and a
+rewind's own `time` falls in the era that it ends. The promise covers undone moments too, and a
+later rewind may return to one.
+
+- The position that a moment needs is judged by its own era's files alone. It's restored from those
+  files and the ones that its era inherits.
+- An era inherits from the era that has its rewind's `to`. Of all that this earlier era may use, it
+  gets the backups whose position is at most the rewind's, and the log before that position. A
+  segment that runs past that position is cut there.
+- An era's own segment may start before its rewind's position, and then holds that log too.
+- An increment is unusable if its parent is a backup that its era may not use.
+
+The report has a line such as `rewound at 2026-12-06T00:00:00Z to 2026-12-04T00:00:00Z` for each
+rewind, right under the verdict. Periods and gaps that touch across a rewind are joined, and such a
+gap lists each era's causes in turn, with no line twice. No file mends either of these two:
+
+    backup i1, the parent of i2, was undone by a rewind
+    log from position 20 on: the catalog ends at 2026-12-05T00:00:00Z, until the rewind at 2026-12-06T00:00:00Z
+
+In a plan, a cut segment costs its whole size, and is followed by a line that isn't a file. Replay
+that segment only up to that position, since the rest of it was undone.
+
+    acme/orders can be restored to 2026-12-07T00:00:00Z from 4 files, 930 bytes
+      full 900 f1
+      log 10 l1
+      log 10 l2
+      stop at position 15
+      log 10 m1
+
+A database is NOT CHECKED, and has no plans, if a rewind's `to` is after its `time`, its `time` is
+in the future or is another rewind's, or the log goes backward within an era. For that last check, a
+rewind's position counts both at its `to` and at the start of the era that it begins.
+
 ## The storage server
 | Call | Answer |
 |-|-|
@@ -93,8 +138,9 @@ A call is tried up to five times if it gets no answer in 30 seconds, loses its c
 as an hour, or if an answer that doesn't give its length is cut short.
 
 ## What's proved, and what's tested
-Three files define the claims' main terms: [src/rules.stet](src/rules.stet) says when a moment is
-restorable, [src/blame.stet](src/blame.stet) what's behind a gap, and
+Four files define the claims' main terms: [src/rules.stet](src/rules.stet) says when a moment is
+restorable within an era, [src/history.stet](src/history.stet) what each era may use and so when a
+moment is restorable across rewinds, [src/blame.stet](src/blame.stet) what's behind a gap, and
 [src/rows.stet](src/rows.stet) what the catalog's rows mean. "Stored" always means that storage said
 so, and without `--confirm-log` a report believes a listing that still shows a lost segment. The
 proofs cover runs that end without a panic, and take Stet's JSON reader and HTTP client as given.
@@ -102,8 +148,12 @@ proofs cover runs that end without a panic, and take Stet's JSON reader and HTTP
 These are **proved**:
 
 - **The catalog.** The report has one section for each database in the catalog. A database has the
-  files, sizes, times, positions and parents that its rows give, and no others. Given the time now,
-  it's left unchecked exactly when it has one of the flaws in NOTES.md. An empty catalog is refused.
+  files, sizes, times, positions, parents and rewinds that its rows give, and no others. Given the
+  time now, it's left unchecked exactly when it has one of the flaws in NOTES.md. An empty catalog
+  is refused.
+- **Rewinds.** Each era has the backups and the log that it may use, and no more. A checked
+  database's section has all of its rewinds, oldest first. If a database is checked both with and
+  without a rewind and all that follows it, the same earlier moments are restorable.
 - **Storage.** A file only counts as missing if a lookup of it got a 404 or another size. It only
   counts as stored if the listing or a lookup showed its name and size. A report goes by a lookup
   for every backup of every checked database. With `--confirm-log` it does for every segment too,
@@ -113,34 +163,40 @@ These are **proved**:
   its periods overlap or touch. A database is found to have nothing restorable exactly when it has
   no such moment.
 - **Causes.** Every gap has a cause, and what a cause names is really missing, from storage or from
-  that database's rows. Putting back all that a gap names would restore each of its moments, except
-  those before the oldest backup or after the catalog's end, and the gap says if it has any of
-  those. A parent that the database's rows lack has to come back with its own chain. An increment is
-  only blamed if the stored log can't take its place, or that of one built on it. Every missing file
-  of a checked database is named by a gap or a warning.
+  what one of the gap's eras may use. Putting back all that a gap names would restore each of its
+  moments, except those before their era's oldest backup or after its catalog's end, or whose
+  backups are all built on undone ones, and the gap says if it has any of those. A parent that the
+  database's rows lack has to come back with its own chain. An increment is only blamed if the
+  stored log can't take its place, or that of one built on it. Every missing file of a checked
+  database is named by a gap or a warning.
 - **The promise.** It's called kept exactly when the database was checked, and every moment that
   it's owed is restorable. The week begins 168 hours before `--as-of`, and stops the archive delay
   short of it. A checked database gets the warning about `created` exactly when that date is later
   than both the week's start and its oldest file. Without the warning, the date takes nothing off
   the week from that file's time on.
 - **The plan.** A moment has a plan exactly when it's restorable. The plan reaches the moment, a
-  lookup has confirmed each of its files, and no other plan that works has fewer bytes. Its lines
-  have each file's kind, size and name, in the order to apply them. A refusal has causes as a gap
-  does. However many listed files turn out to be gone, a plan is worked out at most 60 times.
+  lookup has confirmed each of its files, and no other plan that works has fewer bytes. It has no
+  backup or log that the listed rewinds had left undone by then. Its lines have each file's kind,
+  size and name, in the order to apply them, and a stop after just the cut segments. A refusal has
+  causes as a gap does. However many listed files turn out to be gone, a plan is worked out at most
+  60 times.
 - **The exit code.** A run that has printed its answer exits with 0 if every promise is kept or
   there's a plan, and otherwise with 1. One that fails to get or print an answer exits with 2 or
   more. A report never exits with 0 unless it has checked at least one database.
 
 The proofs stop short of these, which are **only tested**:
 
-- **The wording.** A report is proved up to each database's verdict and list of findings, and a plan
-  up to its lines. Turning those into text is tested: the headings, dates, causes and totals, where
-  the warnings go, and replacing control characters. The tests read back what's printed for
+- **The wording.** A report is proved up to each database's verdict, rewinds and findings, and a
+  plan up to its lines. Turning those into text is tested: the headings, dates, causes and totals,
+  where the warnings go, and replacing control characters. The tests read back what's printed for
   generated databases, and compare it with a slow model.
 - **That a gap blames no more than it should.** It's proved that a backup it names was taken by the
   gap's end, and that a log range has a position which the gap needs and no usable earlier backup
-  gets past. Which of those it picks, and their order, are tested. A gap can name more than one way
-  to close it, so not all that it names has to come back.
+  gets past. Which of those it picks, their order, and that no line is there twice are tested. A gap
+  can name more than one way to close it, so not all that it names has to come back.
+- **That the rules for eras give the right changes.** Plans for generated databases are carried out
+  on what their files would really hold, and compared with what the database held at that moment.
+  It's also only tested that a later rewind leaves the size of a download as it was.
 - **The calls themselves:** their addresses, the token, reading every page, trying again, and that a
   report makes no more lookups than it should. These run against a fake server that lags and fails.
   If a call fails four times and then works, the answer is right. Whatever else fails, the answer is
@@ -152,3 +208,6 @@ Files are compared by name and size, and their contents are never read. The cata
 memory: a report on half a million files takes about 140 MB. With 25,000 backups among them, it
 takes about 1.5 seconds of processor time, or 8 with `--confirm-log`. Lookups are made eight at a
 time, so a slow server can make either take much longer.
+
+Each era goes through its database's files again, so a report's time grows with rewinds times files,
+though its memory doesn't. On a database of 300,000 files, each rewind adds about 0.07 seconds.
