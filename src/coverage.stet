@@ -31,8 +31,9 @@ pub fn Coverage.new(of: Database, stored: Inventory, window: Period) -> Coverage
   // Each era may inherit most of the files, so only one is held at a time.
   var periods = List<Period>(), all_gaps = List<Gap>()
   for number in 0..of.rewinds.all.size + 1 {
+    // The lists are right for the eras so far, and have nothing of the later ones.
     invariant are_periods_before(number, periods, of, stored)
-    invariant are_gaps_before(number, all_gaps, of, stored, window)
+      and are_gaps_before(number, all_gaps, of, stored, window)
 
     current = Era(of, number)
     found = Survey(current, stored)
@@ -58,11 +59,6 @@ fn add_periods(
   prove every period in all { is_during(all, period.last) }
   prove every period in periods { is_during(periods, period.first) }
   for done, period in periods {
-    invariant are_separate(all)
-    invariant every each in all {
-      every later in done..periods.size { each.last < periods[later].first }
-    }
-
     invariant every moment: Moment {
       is_during(all, moment) == (is_during(old all, moment) or is_during(periods[..done], moment))
     }
@@ -86,17 +82,7 @@ fn add_gaps(
   proof era_comes_next(found.era, of, number, found.inventory)
   prove gaps.are_separate(parts)
   prove every gap in all { gaps.is_during(all, gap.period.last) }
-  prove every gap in parts {
-    gaps.is_during(parts, gap.period.first) and gaps.is_during(parts, gap.period.last)
-  }
-
-  prove every gap in parts {
-    found.era.has(gap.period.first) and found.era.has(gap.period.last)
-  }
-
-  prove every gap in parts { blame.is_explained(gap, of, found.inventory) } by {
-    is_its_own_part(gap, found.era, of, found.inventory)
-  }
+  prove every gap in parts { blame.is_explained(gap, of, found.inventory) }
 
   for done, gap in parts {
     invariant gaps.are_separate(all) and blame.are_explained(all, of, found.inventory)

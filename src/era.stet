@@ -29,7 +29,6 @@ pub fn Era.new(of: Database, number: Size) -> Era {
   limits = of.rewinds.limits(number)
   sources = backups_within(of, limits, proof_only(number))
   backups = sources.map(index => relinked(of.backups[index], of, sources))
-  prove history.are_backups(backups, sources, of, number)
   proof backups_are_in_order(backups, sources, of, number)
   proof rewinds.eras_are_in_order(of.rewinds)
   Era {
@@ -76,11 +75,6 @@ fn backups_within(of: Database, limits: [Position?], number: ProofOnly<Size>) ->
 
   var sources = List<Size>()
   for index, backup in of.backups {
-    invariant are_rising(sources) and every source in sources { source < index }
-    invariant every done in 0..index {
-      sources.has(done) == stands(of, number, of.backups[done].mark)
-    }
-
     limit = limits[of.rewinds.era_at(backup.mark.time)] else continue
     if backup.mark.position <= limit { sources.push(index) }
   }
@@ -104,18 +98,9 @@ fn segments_within(of: Database, limits: [Position?], number: ProofOnly<Size>) -
   claim history.are_segments(result, of, number)
 
   var segments = List<Segment>()
-  for done, whole in of.segments {
-    invariant every segment in segments {
-      any each in of.segments { history.is_usable_part(segment, each, of, number) }
-    }
-
-    invariant every at in 0..done {
-      history.has_usable_part(segments, of.segments[at], of, number)
-    }
-
+  for whole in of.segments {
     limit = limits[of.rewinds.era_at(whole.mark.time)] else continue
     segment = cut(whole, limit) else continue
-    prove history.is_usable_part(segment, whole, of, number)
     segments.push(segment)
   }
 
@@ -135,16 +120,5 @@ fn own_timeline(of: Database, number: Size) -> Timeline {
     if era_of(of.rewinds.all, backup.mark.time) == number { result.marks.has(backup.mark) }
   }
 
-  marks = of.marks().filter(mark => of.rewinds.era_at(mark.time) == number)
-  prove marks == history.own_marks(of, number)
-  prove every backup in of.backups { marks_of(of.backups, of.segments).has(backup.mark) }
-  prove every earlier in marks {
-    every later in marks {
-      if earlier.time < later.time { earlier.position <= later.position }
-    }
-  } by {
-    what_stands_goes_forward(of, number, earlier, later)
-  }
-
-  Timeline.of(marks)
+  Timeline.of(of.marks().filter(mark => of.rewinds.era_at(mark.time) == number))
 }

@@ -59,7 +59,6 @@ pub fn explain(found: Survey, window: Period) -> List<Gap> {
   for done, period in periods {
     invariant gaps.size == done and every at, gap in gaps { gap.period == periods[at] }
 
-    prove survey.is_during(periods, period.first) and survey.is_during(periods, period.last)
     causes = causes_of(period, found, log)
     proof has_a_cause(causes, found.era, found.inventory, period.first)
     gaps.push(Gap { period, causes })
@@ -369,12 +368,6 @@ fn LogFaults.faults(self, found: Survey, start: Position, gap: Period) -> List<C
   unlisted = @listed.holes(Range { start, end })
   prove every range in unlisted {
     every position in range.start..range.end { positions.is_in(unlisted, position) }
-  }
-
-  prove every position in start..end {
-    if @listed.has(position) {
-      found.stored_log.has(position) or names_position(causes, position)
-    }
   }
 
   causes + unlisted.map(range => Cause.unlisted_log(range))

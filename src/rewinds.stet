@@ -61,9 +61,7 @@ pub fn Rewinds.limits(self, number: Size) -> List<Position?> {
 
   var limits: List<Position?> = List.filled(@all.size + 1, none)
   var era: Size = number, limit: Position = Int.max_value()
-  proof eras_are_in_order(self)
   loop {
-    invariant era <= @all.size and limits.size == @all.size + 1
     invariant every origin in 0..era { limits[origin] is none }
     invariant every origin, found in limits {
       every position: Int {
@@ -90,9 +88,6 @@ pub fn Rewinds.check_log(self, take marks: List<Mark>) {
   marks += @all.map(rewind => rewind.target())
   marks.sort_by(mark => (mark.time, mark.position))
   proof eras_are_in_order(self)
-  prove every mark: Mark {
-    marks.has(mark) == history.with_targets(old marks, @all).has(mark)
-  }
 
   for index, later in marks {
     invariant every done in 0..index { is_forward(marks, done, @all) }

@@ -47,16 +47,4 @@ proof fn era_comes_next(current: Era, of: Database, number: Int, stored: Invento
   } by {
     era.speaks_for(current, of, stored, moment)
   }
-
-  rewinds.eras_are_in_order(of.rewinds)
-}
-
-proof fn is_its_own_part(gap: Gap, current: Era, of: Database, stored: Inventory) {
-  require is_era(current, of, era_of(of.rewinds.all, gap.period.first)),
-    current.has(gap.period.last)
-  require gap.period.first <= gap.period.last,
-    blame.explain(gap.causes, gap.period, current, stored)
-  claim blame.is_explained(gap, of, stored)
-
-  prove blame.is_explained_by_era(gap, of, stored) and blame.is_part(gap, gap)
 }

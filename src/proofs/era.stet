@@ -49,24 +49,15 @@ proof fn what_stands_goes_forward(of: Database, number: Int, earlier: Mark, late
 
   all = of.rewinds.all
   rewinds.eras_are_in_order(of.rewinds)
-  marks = history.with_targets(marks_of(of.backups, of.segments), all)
-  prove marks.has(earlier) and marks.has(later)
   (older, newer) = (era_of(all, earlier.time), era_of(all, later.time))
   if older < newer {
     passes_through(all, number, older, earlier.position, newer, later.position)
-    prove era_of(all, all[newer - 1].time) + 1 == newer
-    prove all[newer - 1].position <= later.position
   }
 }
 
 proof fn backups_are_in_order(backups: [Backup], sources: [Size], of: Database, number: Int) {
   require are_sources(sources, of, number), history.are_backups(backups, sources, of, number)
   claim are_in_order(backups)
-
-  prove every backup in of.backups { marks_of(of.backups, of.segments).has(backup.mark) }
-  prove every index, backup in backups {
-    backup.mark == of.backups[sources[index]].mark and stands(of, number, backup.mark)
-  }
 
   prove every later in backups {
     every earlier in backups {
@@ -113,16 +104,6 @@ proof fn same_log(era: Era, of: Database, number: Int, stored: Inventory, positi
     }
   } by {
     may_use_less(all, number, era_of(all, whole.mark.time), segment.mark.position, position + 1)
-    may_use_less(all, number, era_of(all, whole.mark.time), position + 1, segment.mark.position + 1)
-  }
-
-  prove every whole in of.segments {
-    if whole.start <= position < whole.mark.position
-        and may_use(all, number, era_of(all, whole.mark.time), position + 1) {
-      any segment in era.segments { history.is_usable_part(segment, whole, of, number) }
-    }
-  } by {
-    may_use_less(all, number, era_of(all, whole.mark.time), position + 1, whole.start + 1)
   }
 }
 
@@ -136,15 +117,6 @@ pub proof fn speaks_for(era: Era, of: Database, stored: Inventory, moment: Momen
     rules.is_logged(era, stored, position) == history.is_logged(of, number, stored, position)
   } by {
     same_log(era, of, number, stored, position)
-  }
-
-  prove every mark: Mark {
-    era.timeline.marks.has(mark) == history.own_marks(of, number).has(mark)
-  }
-
-  prove every end: Int {
-    rules.is_far_enough(era.timeline.marks, end, moment)
-      == rules.is_far_enough(history.own_marks(of, number), end, moment)
   }
 
   prove every index in 0..era.backups.size {

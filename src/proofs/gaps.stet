@@ -134,6 +134,7 @@ proof fn moment_is_closed(
 
   if of.timeline.position_needed(moment) is some(end) {
     if not is_stranded(of, index) {
+      // This backup serves the moment. A stranded one needs a later chain to do that.
       prove would_restore(causes, of, stored, index, end, moment)
     } else if of.backups.find_where(
       each => each.parent is :nothing | :unlisted(_) and each.mark.time <= moment
@@ -143,8 +144,6 @@ proof fn moment_is_closed(
       chain_has_root(causes, of, stored, index)
       prove every other, backup in of.backups {
         backup.mark.time > moment or is_stranded(of, other)
-      } by {
-        chain_has_root(causes, of, stored, other)
       }
     }
   }

@@ -10,11 +10,6 @@ proof fn same_eras(earlier: Database, later: Database, time: Moment, moment: Mom
   claim if moment > time { era_of(later.rewinds.all, moment) > earlier.rewinds.all.size }
 
   rewinds.eras_are_in_order(earlier.rewinds)
-  rewinds.eras_are_in_order(later.rewinds)
-  prove every index in 0..earlier.rewinds.all.size {
-    (index < era_of(later.rewinds.all, moment)) == (index < era_of(earlier.rewinds.all, moment))
-      and later.rewinds.all[index] == earlier.rewinds.all[index]
-  }
 }
 
 proof fn same_use(
@@ -33,7 +28,6 @@ proof fn same_use(
   if era >= 1 {
     to = earlier.rewinds.all[era - 1].to
     prove later.rewinds.all[era - 1].to == to and to <= time
-    same_eras(earlier, later, time, to)
     if era_of(earlier.rewinds.all, to) < era {
       same_use(earlier, later, time, era_of(earlier.rewinds.all, to), origin, position)
     }
@@ -49,7 +43,6 @@ proof fn same_files(earlier: Database, later: Database, time: Moment, era: Int) 
           and may_use(earlier.rewinds.all, era, era_of(earlier.rewinds.all, written), position))
     }
   } by {
-    same_eras(earlier, later, time, written)
     same_use(earlier, later, time, era, era_of(earlier.rewinds.all, written), position)
   }
 }
@@ -77,10 +70,6 @@ proof fn same_marks(earlier: Database, later: Database, time: Moment, era: Int, 
   claim own_marks(later, era).has(mark) == own_marks(earlier, era).has(mark)
 
   same_eras(earlier, later, time, mark.time)
-  prove (any backup in earlier.backups { backup.mark == mark })
-    == (mark.time <= time and any backup in later.backups { backup.mark == mark })
-  prove (any segment in earlier.segments { segment.mark == mark })
-    == (mark.time <= time and any segment in later.segments { segment.mark == mark })
   prove marks_of(earlier.backups, earlier.segments).has(mark)
     == (mark.time <= time and marks_of(later.backups, later.segments).has(mark))
 }

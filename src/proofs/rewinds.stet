@@ -21,12 +21,6 @@ pub proof fn eras_are_in_order(of: Rewinds) {
   } by {
     count_splits(of.all, moment)
   }
-
-  prove every earlier: Moment {
-    every later: Moment {
-      if earlier <= later { era_of(of.all, earlier) <= era_of(of.all, later) }
-    }
-  }
 }
 
 proof fn count_splits(all: [Rewind], moment: Moment) {
@@ -55,8 +49,6 @@ pub proof fn order_is_ignored(marks: [Mark], all: [Rewind], same_marks: [Mark], 
   claim goes_forward(marks, all) == goes_forward(same_marks, same)
 
   prove every moment: Moment { era_of(all, moment) == era_of(same, moment) }
-  prove every rewind: Rewind { all.has(rewind) == same.has(rewind) }
-  prove every mark: Mark { marks.has(mark) == same_marks.has(mark) }
   prove every mark: Mark {
     history.with_targets(marks, all).has(mark) == history.with_targets(same_marks, same).has(mark)
   }
