@@ -1,12 +1,9 @@
 # Notes
 
 ## Open questions
-- Should a gap look past an increment whose parent was undone? If no backup is usable, "blamed as
-  now" would blame only the newest. If no file can mend that one, the lost backup that would close
-  the gap goes unnamed, against rule 3. So the blame begins at the newest that files can mend.
-- Is it a flaw if a rewind returns to a moment before an era's first file, at a position below the
-  one that began that era? The ticket only puts that one "before every file". It's taken to count
-  from the era's start, so the log goes backward and the database is not checked.
+- Should a refusal's causes take in a lost file that's only found while confirming the nearest
+  moments? The ticket says that it "still has its causes". They do take it in, since putting back
+  the others wouldn't close the gap (rule 3). It only matters if the listing still shows a lost file.
 
 ## Rules that must always hold
 1. I'm told that I can return to a moment only if storage holds a full backup, every increment that
@@ -22,6 +19,9 @@
 10. My plan has every change that the database held at my moment, and none that stood undone then.
 11. Unless they bring a flaw, a rewind and the files after it change neither which earlier moments I
     can restore nor the size of their downloads.
+12. If my plan is refused, no moment that I could restore is nearer than the one I'm offered on that
+    side. Rule 1 holds for an offered moment too, whatever the listing shows.
+13. I'm never given a plan for another moment than the one I asked for.
 
 All of these hold across rewinds, where a moment only has the files that its era may use.
 
@@ -47,7 +47,7 @@ call moments restorable that aren't, leave it out of a gap's causes, or call a b
 - The promise begins at `created`, if that's within the week. The time from then until the first
   backup is a gap. If `created` is after the week, nothing is owed and the promise is kept.
 - Restorable periods cover the catalog's whole history, but gaps only the promised week. A plan may
-  be for any moment.
+  be for any moment, and a refusal may offer any, even one before `created`.
 - An increment whose parent isn't among its database's backups is unusable, even if storage has a
   file of that name, or another database lists it.
 - Where a gap speaks of "the catalog", as in "not in the catalog", it means the rows of its own
@@ -62,6 +62,8 @@ call moments restorable that aren't, leave it out of a gap's causes, or call a b
   one before, and doesn't say that one is enough.
 - A refused plan believes the listing for the files that it didn't look up, so it may not name all
   that's missing.
+- If storage doesn't answer while the nearest moments are being confirmed, the run exits with 3 and
+  prints no part of the refusal.
 - A missing file that no gap names is a warning, and doesn't change the exit code.
 - A database is not checked if its log goes backward within an era, it lists a file twice, an
   increment isn't newer than its parent, its sizes add up to 8 EiB, a rewind's `to` is after its
