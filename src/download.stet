@@ -12,8 +12,15 @@ import ./timeline { Period }
 import ./wording { line }
 
 // Returns the smallest plan whose every file a lookup has confirmed. A listing that lags may still
-// show a file that's gone, so a plan that loses one is made again without it.
-pub fn confirmed_plan(server: Storage, of: Era, edit stored: Inventory, moment: Moment) -> Plan? {
+// show a file that's gone, so a plan that loses one is made again without it. The names in
+// `looked_up` aren't asked about again, and it gains those that are.
+pub fn confirmed_plan(
+  server: Storage,
+  of: Era,
+  edit stored: Inventory,
+  edit looked_up: Set<Text>,
+  moment: Moment,
+) -> Plan? {
   claim if succeeds { (result is not none) == is_restorable(of, stored, moment) }
   claim if succeeds and result is some(chosen) { chosen.is_smallest(of, stored, moment) }
   claim if succeeds and result is some(chosen) {
@@ -29,7 +36,7 @@ pub fn confirmed_plan(server: Storage, of: Era, edit stored: Inventory, moment: 
   // However many files are gone, it doesn't start again for each.
   claim plan.smallest.calls.size <= 60
 
-  var looked_up = Set<Text>(), reach = 1
+  var reach = 1
   loop {
     invariant plan.smallest.calls.size <= 58 and reach == 1 << plan.smallest.calls.size
 
@@ -42,37 +49,34 @@ pub fn confirmed_plan(server: Storage, of: Era, edit stored: Inventory, moment: 
 
     spec planned_for = stored
     chosen = try plan.smallest(Survey(of, stored), moment)
-    files = chosen.files(of)
-    prove every file in files { is_stored(stored, file) }
-    prove every file in files { files_of(of.backups, of.segments).has(file) }
-    prove reach < 1 << 57 or every file in files { looked_up.has(file.name) }
-    if confirm(server, files, edit stored, edit looked_up) {
-      prove every name in looked_up { is_looked_up(stored, name) }
-      prove every file in files { looked_up.has(file.name) }
-      prove every file in files { is_looked_up(stored, file.name) }
+    if confirm_plan(server, of, chosen, moment, reach, edit stored, edit looked_up) {
       proof same_sizes(of, planned_for, stored, moment)
-      prove every i, index in chosen.backups {
-        is_looked_up(stored, files[i].name) and files[i] == of.backups[index].file
-      }
-
-      prove every i, index in chosen.segments {
-        is_looked_up(stored, files[chosen.backups.size + i].name)
-          and files[chosen.backups.size + i] == of.segments[index].file
-      }
-
       return chosen
     }
 
-    prove reach < 1 << 57
-    prove every name in looked_up { is_looked_up(stored, name) }
-
-    // Files are often deleted in batches, so the next best may be gone too. Looking twice as far
-    // each time finds a large batch in a few rounds, and a small one in a few lookups.
-    nearby = nearest_files(of, moment, reach).filter(file => stored.holds(file))
-    _ = confirm(server, nearby, edit stored, edit looked_up)
-    prove every name in looked_up { is_looked_up(stored, name) }
     reach *= 2
   }
+}
+
+// Says whether storage still holds all of a plan's files. Files are often deleted in batches, so if
+// one is gone, those within `reach` of the moment are looked up too. A caller that reaches twice as
+// far each time finds a large batch in a few rounds, and a small one in a few lookups.
+pub fn confirm_plan(
+  server: Storage,
+  of: Era,
+  chosen: Plan,
+  moment: Moment,
+  reach: Int,
+  edit stored: Inventory,
+  edit looked_up: Set<Text>,
+) -> Bool {
+  proved require chosen.works(of, stored, moment) and reach >= 0
+
+  if confirm(server, chosen.files(of), edit stored, edit looked_up) { return true }
+
+  nearby = nearest_files(of, moment, reach).filter(file => stored.holds(file))
+  _ = confirm(server, nearby, edit stored, edit looked_up)
+  false
 }
 
 spec fn has_all_stored(names: Set<Text>, of: Era, stored: Inventory) -> Bool {

@@ -168,7 +168,7 @@ fn run_report(file: cli.File, options: ReportOptions) -> Answer {
 fn run_plan(file: cli.File, customer: Str, name: Str, moment: Moment) -> Answer {
   // The answer is about the database that was asked for, by what storage said of all of its files.
   claim if succeeds {
-    any download.confirmed_plan(_, era, stored, at) returned chosen {
+    any download.confirmed_plan(_, era, stored, _, at) returned chosen {
       at == moment
         and (any Entry.to_database(_, _) returned database {
           (any read_catalog(_) returned entries {
@@ -203,8 +203,11 @@ fn run_plan(file: cli.File, customer: Str, name: Str, moment: Moment) -> Answer 
   database = entry.to_database(Clock.now()) catch e { fail bad_input("{title}: {e.reason}") }
 
   var stored = server.take_inventory(database.files()) catch e { fail no_storage(e) }
+  var looked_up = Set<Text>()
   era = Era.at(database, moment)
-  chosen = download.confirmed_plan(server, era, edit stored, moment) catch e { fail no_storage(e) }
+  chosen = download.confirmed_plan(server, era, edit stored, edit looked_up, moment) catch e {
+    fail no_storage(e)
+  }
 
   proof speaks_for(era, database, stored, moment)
   prove storage.has_checked(stored, database)
