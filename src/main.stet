@@ -11,6 +11,7 @@ import ./download
 import ./era { Era, speaks_for }
 import ./history
 import ./inventory { Inventory }
+import ./offers
 import ./promise
 import ./report { Subject }
 import ./rows
@@ -212,10 +213,16 @@ fn run_plan(file: cli.File, customer: Str, name: Str, moment: Moment) -> Answer 
   proof speaks_for(era, database, stored, moment)
   prove storage.has_checked(stored, database)
   if chosen is some(plan) {
-    Answer { text: download.describe(title, era, moment, plan), is_good: true }
-  } else {
-    Answer { text: download.explain_refusal(title, Survey(era, stored), moment), is_good: false }
+    return Answer { text: download.describe(title, era, moment, plan), is_good: true }
   }
+
+  offered = offers.find(server, database, edit stored, edit looked_up, moment) catch e {
+    fail no_storage(e)
+  }
+
+  // The causes come after the search, which may find that more of the moment's files are gone.
+  refusal = download.explain_refusal(title, Survey(era, stored), moment)
+  Answer { text: refusal + offered.describe(moment, database.rewinds), is_good: false }
 }
 
 // The answer is all that was printed, and the exit code says whether it's good news.

@@ -136,6 +136,16 @@ fn expect_section(run: CommandResult, exit_code: Int, section: Str) {
   expect run.exit_code == exit_code and run.stderr == ""
 }
 
+const no_earlier = "no earlier moment can be restored\n"
+const no_later = "no later moment can be restored\n"
+const no_offers = no_earlier + no_later
+
+// The line that offers the start of this day of December.
+fn offer(side: Str, day: Int, is_across: Bool = false) -> Text {
+  suffix = if is_across { ", across a rewind" } else { "" }
+  "nearest {side} moment that can be restored: 2026-12-0{day}T00:00:00Z{suffix}\n"
+}
+
 // ## The report
 
 test "a promise is kept when every file is stored, and then only backups are looked up" {
@@ -268,7 +278,7 @@ test "a parent that only another database lists isn't among a clone's backups" {
     expect_section(run_command(report_on_the_ninth), 1, expected)
     expect run_command("plan catalog.json acme clone 2026-12-07T00:00:00Z") == CommandResult {
       exit_code: 1,
-      stdout: "acme/clone can't be restored to 2026-12-07T00:00:00Z\n  {cause}\n",
+      stdout: "acme/clone can't be restored to 2026-12-07T00:00:00Z\n  {cause}\n{no_offers}",
     }
   })
 }
@@ -578,6 +588,8 @@ test "a plan never has a file that's gone, even if the listing still shows it" {
       acme/orders can't be restored to 2027-02-01T02:30:00Z
         backup i2 has 1 byte in storage, and should have 100
         log positions [0, 10): l1 isn't in storage
+      nearest earlier moment that can be restored: 2027-02-01T00:00:00Z
+      no later moment can be restored
 
       """
     expect run_command(plan_at_half_past_two) == CommandResult { exit_code: 1, stdout: expected }
@@ -666,6 +678,8 @@ test "whatever fails, there's no plan for a moment that can't be restored" {
     stdout = """
       acme/orders can't be restored to 2027-02-01T02:30:00Z
         log positions [20, 30): l3 isn't in storage
+      nearest earlier moment that can be restored: 2027-02-01T02:00:00Z
+      nearest later moment that can be restored: 2027-02-01T04:00:00Z
 
       """
     expect_right_or_nothing(plan_at_half_past_two, CommandResult { exit_code: 1, stdout })
@@ -692,7 +706,7 @@ test "a database with a flawed rewind isn't checked, and has no plans" {
     lines = run.stdout.lines()
     expect run.exit_code == 1 and lines[2] == "acme/orders: NOT CHECKED"
     expect lines[3].contains("2026-12-06T00:00:00Z") and lines[4] == ""
-    expect plan_for(2).exit_code == 2
+    for plan in [plan_for(2), plan_for(7)] { expect plan.exit_code == 2 and plan.stdout == "" }
   })
 }
 
@@ -728,12 +742,13 @@ fn expect_plan_with_cut() {
   expect_plan(7, "4 files, 930 bytes", lines)
 }
 
-fn expect_refusal(day: Int, causes: [Str]) {
-  heading = "acme/orders can't be restored to 2026-12-0{day}T00:00:00Z\n"
-  stdout = heading + causes.map(cause => "  {cause}\n").join("")
+fn expect_refusal(day: Int, causes: [Str], offered: Str) {
+  heading = "acme/orders can't be restored to 2026-12-{day.zero_pad(2)}T00:00:00Z\n"
+  stdout = heading + causes.map(cause => "  {cause}\n").join("") + offered
   expect plan_for(day) == CommandResult { exit_code: 1, stdout }
 }
 
+const l2_is_gone = "log positions [10, 20): l2 isn't in storage"
 const m1_is_gone = "log positions [15, 25): m1 isn't in storage"
 const i1_is_undone = "backup i1, the parent of i2, was undone by a rewind"
 
@@ -770,7 +785,7 @@ test "undone log never stands in for the new log in a plan" {
   with_catalog([rewound_once()], () => {
     Peers.files.swap_remove("m1")
     if each(true, false) { lose("m1") }
-    expect_refusal(7, [m1_is_gone])
+    expect_refusal(7, [m1_is_gone], offer("earlier", 6, is_across: true) + no_later)
   })
 }
 
@@ -780,7 +795,7 @@ test "a segment that starts before its rewind holds that log, but not for earlie
   with_catalog([rows], () => {
     lose("l2")
     expect_plan(7, "3 files, 920 bytes", ["full 900 f1", "log 10 l1", "log 10 m1"])
-    expect_refusal(4, ["log positions [10, 20): l2 isn't in storage"])
+    expect_refusal(4, [l2_is_gone], offer("earlier", 3) + offer("later", 5))
   })
 }
 
@@ -803,7 +818,7 @@ test "a plan can't use an increment whose parent was undone" {
   with_catalog([rewound_with_increment("i1")], () => {
     expect_plan_with_cut()
     lose("m1")
-    expect_refusal(8, [i1_is_undone, m1_is_gone])
+    expect_refusal(8, [i1_is_undone, m1_is_gone], offer("earlier", 6, is_across: true) + no_later)
   })
 }
 
@@ -815,14 +830,14 @@ test "an undone parent doesn't hide the lost backup that would restore a moment"
 
   with_catalog([rows], () => {
     lose("f1")
-    expect_refusal(8, ["backup f1 isn't in storage", i1_is_undone])
+    expect_refusal(8, ["backup f1 isn't in storage", i1_is_undone], no_offers)
   })
 }
 
 test "if an era's only backup has an undone parent, that's the cause" {
   var rows = rewound_with_increment("i1")
   rows.full.clear()
-  with_catalog([rows], () => expect_refusal(8, [i1_is_undone]))
+  with_catalog([rows], () => expect_refusal(8, [i1_is_undone], no_offers))
 }
 
 const rewound_on_the_sixth = "rewound at 2026-12-06T00:00:00Z to 2026-12-04T00:00:00Z"
@@ -936,7 +951,7 @@ test "an era's catalog ends at its newest file, until the rewind" {
           {m1_is_gone}
       """
     expect_section(run_command(report_on_the_ninth), 1, expected)
-    expect_refusal(6, [catalog_ends])
+    expect_refusal(6, [catalog_ends], offer("earlier", 5) + no_later)
   })
 }
 
@@ -946,12 +961,17 @@ test "in an era with no files, the catalog ends at its rewind" {
   catalog_ends = "log from position 15 on: the catalog ends at 2026-12-06T00:00:00Z"
   rows.rewinds.push(rewind(december(8), december(3), 10))
   until = "{catalog_ends}, until the rewind at 2026-12-08T00:00:00Z"
+  offered = offer("earlier", 6, is_across: true) + no_later
   with_catalog([rows], () => {
-    expect_refusal(7, [until])
+    expect_refusal(7, [until], offered)
 
     lose("l2")
-    expect_refusal(7, ["log positions [10, 15): l2 isn't in storage", until])
-    expect_refusal(9, ["log from position 10 on: the catalog ends at 2026-12-08T00:00:00Z"])
+    expect_refusal(7, ["log positions [10, 15): l2 isn't in storage", until], offered)
+    expect_refusal(
+      9,
+      ["log from position 10 on: the catalog ends at 2026-12-08T00:00:00Z"],
+      offered,
+    )
   })
 }
 
@@ -962,6 +982,61 @@ test "warnings are about the files of all eras, once each" {
       .lines()
       .filter_map(line => line.strip_prefix("  warning: ")?.cut(' ').0)
     expect warnings == ["promised", "i1", "l1", "l3", "m1"]
+  })
+}
+
+// ## The nearest moments
+
+test "a refusal offers the nearest moment on each side, and says if it's across a rewind" {
+  with_catalog([rewound_once()], () => {
+    lose("l2")
+    expect_refusal(4, [l2_is_gone], offer("earlier", 3) + offer("later", 5))
+
+    cause = "log positions [10, 15): l2 isn't in storage"
+    expect_refusal(7, [cause], offer("earlier", 6, is_across: true) + no_later)
+  })
+}
+
+test "a moment outside the catalog is offered its nearer end, whenever the database was created" {
+  with_catalog([Entry { ..rewound_once(), created: each(none, hour(december(3))) }], () => {
+    stdout = """
+      acme/orders can't be restored to 2026-11-30T00:00:00Z
+        the catalog has no full backup that's old enough
+      no earlier moment can be restored
+      nearest later moment that can be restored: 2026-12-01T00:00:00Z
+
+      """
+    expect plan_for(0) == CommandResult { exit_code: 1, stdout }
+
+    cause = "log from position 40 on: the catalog ends at 2026-12-09T00:00:00Z"
+    expect_refusal(10, [cause], offer("earlier", 9) + no_later)
+
+    expect run_command("plan catalog.json acme orders 0001-01-01T00:00:00Z").stdout
+      .ends_with(no_earlier + offer("later", 1))
+    expect run_command("plan catalog.json acme orders 9999-12-31T23:59:59.999999Z").stdout
+      .ends_with(offer("earlier", 9) + no_later)
+  })
+}
+
+test "an offer is exact to the microsecond" {
+  with_catalog([rewound_once()], () => {
+    store("l3", 9)
+    stdout = """
+      acme/orders can't be restored to 2026-12-06T00:00:00Z
+        log positions [20, 30): l3 has 9 bytes in storage, and should have 10
+      nearest earlier moment that can be restored: 2026-12-05T00:00:00Z
+      nearest later moment that can be restored: 2026-12-06T00:00:00.000001Z, across a rewind
+
+      """
+    expect plan_for(6) == CommandResult { exit_code: 1, stdout }
+  })
+}
+
+test "nothing is offered if the only full backup is gone, even if it's still listed" {
+  with_catalog([rewound_once()], () => {
+    Peers.files.swap_remove("f1")
+    if each(true, false) { lose("f1") }
+    expect_refusal(4, ["backup f1 isn't in storage"], no_offers)
   })
 }
 
@@ -1230,7 +1305,7 @@ test "the printed plan agrees with the model, whatever the listing shows" (
         expect lines[0].ends_with(" from {names.size.with_noun("file")}, {bytes.with_noun("byte")}")
       } else {
         expect run.exit_code == 1 and lines[0].starts_with("acme/orders can't be restored to ")
-        expect lines.size > 1
+        expect lines.size > 3
       }
     }
   })
