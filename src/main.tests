@@ -1040,6 +1040,70 @@ test "nothing is offered if the only full backup is gone, even if it's still lis
   })
 }
 
+test "no moment is offered on the word of a listing that lags, and no file is looked up twice" {
+  with_catalog([rewound_once()], () => {
+    for name in ["i1", "l3"] { Peers.files.swap_remove(name) }
+    cause = "log positions [20, 30): l3 isn't in storage"
+    Peers.files["m1"] = 9
+    expect_refusal(6, [cause], offer("earlier", 5) + no_later)
+    expect Set.of(Peers.looked_up).size == Peers.looked_up.size
+  })
+}
+
+test "a file that isn't listed yet still brings an offer nearer" {
+  with_catalog([rewound_once()], () => {
+    lose("l2")
+    Peers.listed.clear()
+    expect_refusal(4, [l2_is_gone], offer("earlier", 3) + offer("later", 5))
+  })
+}
+
+test "a refusal names a lost file that was only found by confirming an offer" {
+  with_catalog([rewound_once()], () => {
+    lose("l2")
+    Peers.files.swap_remove("l1")
+    causes: [Str] = ["log positions [0, 10): l1 isn't in storage", l2_is_gone]
+    expect_refusal(4, causes, offer("earlier", 1) + offer("later", 5))
+  })
+}
+
+test "if an offer can't be confirmed, nothing is printed" {
+  path = each("/file?name=l1", "/file?name=i1")
+  with_catalog([rewound_once()], () => {
+    lose("l2")
+    set_peer_behavior("storage", Behavior { path, response: :status(503) })
+    run = plan_for(4)
+    expect run.exit_code == 3 and run.stdout == ""
+  })
+}
+
+// Each of these backups restores its own moment, and no other.
+fn hourly_backups() -> Entry { entry(List.filled_by(401, i => full("f{i}", i, i))) }
+
+test "a refusal only looks up the files behind its offers" {
+  with_catalog([hourly_backups()], () => {
+    expect run_command("plan catalog.json acme orders {hour(200) + 30m}").exit_code == 1
+    expect Peers.looked_up == ["f200", "f201"]
+  })
+}
+
+test "a refusal doesn't wait for hundreds of deleted files, one after another" {
+  with_catalog([hourly_backups()], () => {
+    Peers.files.retain((name, _) => name == "f0" or name == "f400")  // They're all still listed.
+    set_peer_behavior("storage", Behavior { path: "/file?", response: :slow(1s) })
+    started = Clock.now()
+    offered = """
+      nearest earlier moment that can be restored: 2027-02-01T00:00:00Z
+      nearest later moment that can be restored: 2027-02-17T16:00:00Z
+
+      """
+    expect run_command("plan catalog.json acme orders {hour(200)}").stdout.ends_with(offered)
+
+    // Eight at a time, the lookups take 50 seconds.
+    expect Clock.now() - started < 90s
+  })
+}
+
 // ## Trying again
 
 fn passing_failure() -> FakeResponse {
@@ -1322,4 +1386,25 @@ fn file_line(world: World, name: Str) -> Text {
 
   expect world.files().has((name, world.sizes[name]))
   "  {kind} {world.sizes[name]} {name}"
+}
+
+test "the offered moments agree with the model, whatever the listing shows" (
+  events: List<Event>,
+  returns: List<Return>,
+  listings: List<Listing>,
+  choice: u8,
+) {
+  // Few drawn databases can restore much, so each is also tried with a full backup to begin with.
+  first = Event { hours: 0, positions: 0, kind: :full, size: 1, fate: :stored }
+  world = model.world(each(copy events, [first] + events), returns)
+  refused = world.moments().filter(moment => not world.can_restore(moment))
+  asked = refused[choice % refused.size]
+  with_world(world, listings, () => {
+    run = run_command("plan catalog.json acme orders {timeline.format(asked)}")
+    lines = run.stdout.lines()
+    expect run.exit_code == 1
+    expect lines[0] == "acme/orders can't be restored to {timeline.format(asked)}"
+    expect lines.size > 3 and lines[1..lines.size - 2].all(line => line.starts_with("  "))
+    expect lines.last_items(2).join("\n") == world.offer_lines(asked).join("\n")
+  })
 }

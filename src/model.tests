@@ -1,4 +1,5 @@
 // Small generated databases, and a slow model of SPEC.md that uses none of the program's logic.
+import time
 import ./catalog { Entry, LogRow }
 import ./fixtures { entry, full, hour, increment, segment }
 import ./inventory { Inventory }
@@ -189,6 +190,22 @@ pub fn World.can_restore(self, moment: Moment) -> Bool {
       and @chain_size(name, moment) is not none
       and @is_far_enough(@replayed(position, stored), moment)
   })
+}
+
+// What a refusal ends with. Files and rewinds are on the hour, so `moments` has both ends of every
+// period.
+pub fn World.offer_lines(self, asked: Moment) -> List<Text> {
+  possible = @moments().filter(moment => @can_restore(moment))
+  [
+    @offer_line("earlier", possible.filter(moment => moment < asked).max(), asked),
+    @offer_line("later", possible.filter(moment => moment > asked).min(), asked),
+  ]
+}
+
+fn World.offer_line(self, side: Str, offer: Moment?, asked: Moment) -> Text {
+  moment = offer else return "no {side} moment can be restored"
+  suffix = if @is_same_era(moment, asked) { "" } else { ", across a rewind" }
+  "nearest {side} moment that can be restored: {time.Timestamp.of(moment)}{suffix}"
 }
 
 // Tries every backup with every set of segments.
