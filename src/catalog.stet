@@ -97,7 +97,7 @@ pub fn Entry.title(self) -> Text { "{@customer}/{@name}" }
 
 pub fn Entry.to_database(self, now: Moment) -> Database {
   claim succeeds == rows.are_sound(self, now)
-  claim if succeeds { rows.describe(self, result) }
+  claim if succeeds { rows.describe(self, result) and result.has_distinct_names() }
 
   segments = @log.map(row => Segment {
     file: File { name: row.file, size: row.size },

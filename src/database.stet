@@ -63,6 +63,10 @@ pub spec fn marks_of(backups: [Backup], segments: [Segment]) -> [Mark] {
   backups.map(backup => backup.mark) + segments.map(segment => segment.mark)
 }
 
+pub spec fn Database.has_distinct_names(self) -> Bool {
+  files_of(@backups, @segments).all_distinct(file => file.name)
+}
+
 pub fn Database.new(
   created: Moment?,
   take backups: List<Backup>,

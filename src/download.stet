@@ -11,9 +11,34 @@ import ./survey { Survey }
 import ./timeline { Period }
 import ./wording { line }
 
+// What's known of a name has only changed if it's new in `looked_up`, and then a lookup said so.
+pub spec fn is_learned(
+  was: Inventory,
+  had: Set<Text>,
+  stored: Inventory,
+  looked_up: Set<Text>,
+) -> Bool {
+  (every name in had { looked_up.has(name) }) and every name: Text {
+    if looked_up.has(name) and not had.has(name) {
+      is_looked_up(stored, name)
+    } else {
+      stored.sizes.get(name) == was.sizes.get(name)
+    }
+  }
+}
+
+// What's known has only changed for files of this era that counted as stored.
+pub spec fn only_stored_changed(of: Era, was: Inventory, now: Inventory) -> Bool {
+  every name: Text {
+    now.sizes.get(name) == was.sizes.get(name) or any file in files_of(of.backups, of.segments) {
+      file.name == name and is_stored(was, file)
+    }
+  }
+}
+
 // Returns the smallest plan whose every file a lookup has confirmed. A listing that lags may still
-// show a file that's gone, so a plan that loses one is made again without it. The names in
-// `looked_up` aren't asked about again, and it gains those that are.
+// show a file that's gone, so a plan that loses one is made again without it. The names that it
+// asks about go in `looked_up`, so that a later search needn't ask again.
 pub fn confirmed_plan(
   server: Storage,
   of: Era,
@@ -21,6 +46,11 @@ pub fn confirmed_plan(
   edit looked_up: Set<Text>,
   moment: Moment,
 ) -> Plan? {
+  proved require looked_up.is_empty()
+  claim if succeeds {
+    every name in looked_up { is_looked_up(stored, name) }
+  }
+
   claim if succeeds { (result is not none) == is_restorable(of, stored, moment) }
   claim if succeeds and result is some(chosen) { chosen.is_smallest(of, stored, moment) }
   claim if succeeds and result is some(chosen) {
@@ -71,9 +101,48 @@ pub fn confirm_plan(
   edit looked_up: Set<Text>,
 ) -> Bool {
   proved require chosen.works(of, stored, moment) and reach >= 0
+  claim if succeeds {
+    is_learned(old stored, old looked_up, stored, looked_up)
+      and only_stored_changed(of, old stored, stored)
+  }
 
-  if confirm(server, chosen.files(of), edit stored, edit looked_up) { return true }
+  claim every name: Text {
+    stored.sizes.get(name) == (old stored).sizes.get(name) or is_looked_up(stored, name)
+  }
 
+  claim if succeeds and result {
+    (every name: Text { stored.sizes.get(name) == (old stored).sizes.get(name) })
+      and (every index in chosen.backups { looked_up.has(of.backups[index].file.name) })
+      and every index in chosen.segments { looked_up.has(of.segments[index].file.name) }
+  }
+
+  // With enough reach it looks up every file, and after that no plan loses one.
+  claim if succeeds and not result {
+    not has_all_stored(old looked_up, of, old stored)
+      and (reach < max(of.backups.size, of.segments.size) or has_all_stored(looked_up, of, stored))
+  }
+
+  files = chosen.files(of)
+  prove every file in files { is_stored(stored, file) }
+  prove every file in files { files_of(of.backups, of.segments).has(file) }
+  prove if has_all_stored(looked_up, of, stored) {
+    every file in files { looked_up.has(file.name) }
+  }
+
+  if confirm(server, files, edit stored, edit looked_up) {
+    prove every i, index in chosen.backups {
+      looked_up.has(files[i].name) and files[i] == of.backups[index].file
+    }
+
+    prove every i, index in chosen.segments {
+      looked_up.has(files[chosen.backups.size + i].name)
+        and files[chosen.backups.size + i] == of.segments[index].file
+    }
+
+    return true
+  }
+
+  prove only_stored_changed(of, old stored, stored)
   nearby = nearest_files(of, moment, reach).filter(file => stored.holds(file))
   _ = confirm(server, nearby, edit stored, edit looked_up)
   false
@@ -88,6 +157,7 @@ spec fn has_all_stored(names: Set<Text>, of: Era, stored: Inventory) -> Bool {
 // Returns the `count` backups and the `count` segments that are nearest in time to the moment.
 fn nearest_files(of: Era, moment: Moment, count: Int) -> List<File> {
   proved require count >= 0
+  claim every file in result { files_of(of.backups, of.segments).has(file) }
   claim if count >= max(of.backups.size, of.segments.size) {
     every file in files_of(of.backups, of.segments) { result.has(file) }
   }
@@ -106,11 +176,10 @@ fn confirm(
   edit looked_up: Set<Text>,
 ) -> Bool {
   proved require every file in files { is_stored(stored, file) }
-  claim if succeeds {
-    every name in looked_up {
-      is_looked_up(stored, name)
-        or ((old looked_up).has(name) and stored.sizes.get(name) == (old stored).sizes.get(name))
-    }
+  claim if succeeds { is_learned(old stored, old looked_up, stored, looked_up) }
+  claim every name: Text {
+    stored.sizes.get(name) == (old stored).sizes.get(name)
+      or any file in files { file.name == name }
   }
 
   claim if succeeds {
@@ -207,7 +276,7 @@ pub fn explain_refusal(title: Str, found: Survey, moment: Moment) -> Text {
 }
 
 // The rules only ask an inventory for sizes, so the order in which it learned them doesn't matter.
-proof fn same_sizes(of: Era, one: Inventory, other: Inventory, moment: Moment) {
+pub proof fn same_sizes(of: Era, one: Inventory, other: Inventory, moment: Moment) {
   require every name: Text { one.sizes.get(name) == other.sizes.get(name) }
   claim if is_restorable(of, one, moment) { is_restorable(of, other, moment) }
   claim every any_plan: Plan {

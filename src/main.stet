@@ -187,12 +187,27 @@ fn run_plan(file: cli.File, customer: Str, name: Str, moment: Moment) -> Answer 
           }
         } else {
           any download.explain_refusal(_, found, refused) returned text {
-            text == result.text
-              and identical(found.era, era)
-              and identical(found.inventory, stored)
+            identical(found.era, era)
               and refused == moment
+              and any offers.Offers.describe(_, _, _) returned lines { result.text == text + lines }
           }
         }
+    }
+  }
+
+  // A refusal's causes and offers both go by all that storage said of that database.
+  claim before offers.Offers.describe(offered, asked, rewinds) {
+    any Entry.to_database(_, _) returned database {
+      any offers.find(_, _, stored, looked_up, _) returned _ {
+        asked == moment
+          and rewinds == database.rewinds
+          and offered.are_right(moment, database, stored, looked_up)
+          and storage.has_checked(stored, database)
+          and (every each in looked_up { storage.is_looked_up(stored, each) })
+          and any download.explain_refusal(_, found, _) returned _ {
+            identical(found.inventory, stored)
+          }
+      }
     }
   }
 
@@ -219,6 +234,10 @@ fn run_plan(file: cli.File, customer: Str, name: Str, moment: Moment) -> Answer 
   offered = offers.find(server, database, edit stored, edit looked_up, moment) catch e {
     fail no_storage(e)
   }
+
+  proof speaks_for(era, database, stored, moment)
+  prove storage.has_checked(stored, database)
+  prove every each in looked_up { storage.is_looked_up(stored, each) }
 
   // The causes come after the search, which may find that more of the moment's files are gone.
   refusal = download.explain_refusal(title, Survey(era, stored), moment)

@@ -1,10 +1,14 @@
 // Finds the nearest moments that can be restored, to offer when a plan is refused.
-import ./database { Database }
-import ./download
+part proofs/offers
+
+import ./database { Database, files_of }
+import ./download { is_learned }
 import ./era { Era }
+import ./history { era_of, is_era, is_restorable }
 import ./inventory { Inventory }
 import ./plan
 import ./rewinds { Rewinds }
+import ./rules { is_stored }
 import ./storage { Storage }
 import ./survey { Survey }
 import ./timeline { Period }
@@ -17,6 +21,61 @@ pub table Side | step: Int {
 
 pub data Offers { earlier: Moment?, later: Moment? }
 
+pub spec fn is_on(side: Side, of: Moment, moment: Moment) -> Bool {
+  if side is :earlier { moment < of } else { moment > of }
+}
+
+// The offer is the nearest restorable moment on that side of `asked`, or none if there isn't one.
+pub spec fn is_nearest(
+  offer: Moment?,
+  side: Side,
+  asked: Moment,
+  of: Database,
+  stored: Inventory,
+) -> Bool {
+  (if offer is some(offered) {
+    is_on(side, asked, offered) and is_restorable(of, stored, offered)
+  })
+    and every moment: Moment {
+      if is_on(side, asked, moment) and is_restorable(of, stored, moment) {
+        offer is some(offered) and not is_on(side, moment, offered)
+      }
+    }
+}
+
+pub spec fn agree_on(names: Set<Text>, one: Inventory, other: Inventory) -> Bool {
+  every name in names { one.sizes.get(name) == other.sizes.get(name) }
+}
+
+// An offered moment is restorable whatever has become of the files that weren't looked up.
+pub spec fn is_confirmed(
+  offer: Moment?,
+  of: Database,
+  stored: Inventory,
+  looked_up: Set<Text>,
+) -> Bool {
+  every real: Inventory {
+    if offer is some(offered) and agree_on(looked_up, stored, real) {
+      is_restorable(of, real, offered)
+    }
+  }
+}
+
+pub spec fn Offers.are_right(
+  self,
+  asked: Moment,
+  of: Database,
+  stored: Inventory,
+  looked_up: Set<Text>,
+) -> Bool {
+  opaque
+
+  is_nearest(@earlier, :earlier, asked, of, stored)
+    and is_nearest(@later, :later, asked, of, stored)
+    and is_confirmed(@earlier, of, stored, looked_up)
+    and is_confirmed(@later, of, stored, looked_up)
+}
+
 // Returns the nearest moment on each side of `asked` that has a plan whose every file a lookup has
 // confirmed. The listing's word isn't enough, since it may still show a file that's gone.
 pub fn find(
@@ -26,8 +85,24 @@ pub fn find(
   edit looked_up: Set<Text>,
   asked: Moment,
 ) -> Offers {
+  proved require of.has_distinct_names()
+  claim if succeeds { result.are_right(asked, of, stored, looked_up) }
+  claim if succeeds { is_learned(old stored, old looked_up, stored, looked_up) }
+
+  // A refusal still stands.
+  claim if succeeds and is_restorable(of, stored, asked) { is_restorable(of, old stored, asked) }
+
   earlier = nearest(server, of, edit stored, edit looked_up, asked, :earlier)
+  spec midway = stored
+  spec had = looked_up
   later = nearest(server, of, edit stored, edit looked_up, asked, :later)
+  proof no_moment_is_gained(of, midway, stored)
+  proof no_moment_is_gained(of, old stored, stored)
+  prove agree_on(had, midway, stored)
+  prove every real: Inventory {
+    if agree_on(looked_up, stored, real) { agree_on(had, midway, real) }
+  }
+
   Offers { earlier, later }
 }
 
@@ -40,9 +115,38 @@ fn nearest(
   asked: Moment,
   side: Side,
 ) -> Moment? {
+  proved require of.has_distinct_names()
+  claim if succeeds {
+    is_nearest(result, side, asked, of, stored) and is_confirmed(result, of, stored, looked_up)
+  }
+
+  claim if succeeds {
+    is_learned(old stored, old looked_up, stored, looked_up) and has_no_more(stored, old stored, of)
+  }
+
+  proof rewinds.eras_are_in_order(of.rewinds)
   var number: Int = of.rewinds.era_at(asked)
   while 0 <= number <= of.rewinds.all.size {
-    found = nearest_in_era(server, Era(of, number), edit stored, edit looked_up, asked, side)
+    invariant is_learned(old stored, old looked_up, stored, looked_up)
+    invariant has_no_more(stored, old stored, of)
+
+    // The eras that it has passed have nothing to offer.
+    invariant every moment: Moment {
+      if is_on(side, asked, moment) and is_restorable(of, stored, moment) {
+        if side is :earlier {
+          era_of(of.rewinds.all, moment) <= number
+        } else {
+          era_of(of.rewinds.all, moment) >= number
+        }
+      }
+    }
+
+    spec was = stored
+    current = Era(of, number)
+    found = nearest_in_era(server, current, edit stored, edit looked_up, asked, side)
+    proof no_file_is_gained(of, current, number, was, stored)
+    proof no_moment_is_gained(of, was, stored)
+    proof era_speaks_for_all(current, of, number)
     if found is not none { return found }
     number += side.step
   }
@@ -58,12 +162,52 @@ fn nearest_in_era(
   asked: Moment,
   side: Side,
 ) -> Moment? {
+  claim if succeeds and result is some(offered) {
+    of.has(offered)
+      and is_on(side, asked, offered)
+      and rules.is_restorable(of, stored, offered)
+      and every real: Inventory {
+        if agree_on(looked_up, stored, real) { rules.is_restorable(of, real, offered) }
+      }
+  }
+
+  claim every moment: Moment {
+    if succeeds
+        and of.has(moment)
+        and is_on(side, asked, moment)
+        and rules.is_restorable(of, stored, moment) {
+      result is some(offered) and not is_on(side, moment, offered)
+    }
+  }
+
+  claim if succeeds {
+    is_learned(old stored, old looked_up, stored, looked_up)
+      and download.only_stored_changed(of, old stored, stored)
+  }
+
   var reach = 1
   loop {
+    invariant is_learned(old stored, old looked_up, stored, looked_up)
+    invariant download.only_stored_changed(of, old stored, stored)
+
+    spec planned_for = stored
     found = Survey(of, stored)
     moment = try nearest_during(found.restorable_periods(), asked, side)
     chosen = plan.smallest(found, moment) else panic("a restorable moment has a plan")
     if download.confirm_plan(server, of, chosen, moment, reach, edit stored, edit looked_up) {
+      prove every other: Moment {
+        if rules.is_restorable(of, stored, other) { rules.is_restorable(of, planned_for, other) }
+      } by {
+        download.same_sizes(of, stored, planned_for, other)
+      }
+
+      prove every real: Inventory {
+        if agree_on(looked_up, stored, real) { rules.is_restorable(of, real, moment) }
+      } by {
+        plan.plan_is_enough(chosen, of, real, moment)
+      }
+
+      prove agree_on(looked_up, stored, stored)
       return moment
     }
 
@@ -72,6 +216,17 @@ fn nearest_in_era(
 }
 
 fn nearest_during(periods: [Period], asked: Moment, side: Side) -> Moment? {
+  proved require survey.are_separate(periods)
+  claim if result is some(found) {
+    is_on(side, asked, found) and survey.is_during(periods, found)
+  }
+
+  claim every moment: Moment {
+    if is_on(side, asked, moment) and survey.is_during(periods, moment) {
+      result is some(found) and not is_on(side, moment, found)
+    }
+  }
+
   match side {
     :earlier => min((try periods.last_where(period => period.first < asked)).last, asked - 1us)
     :later => max((try periods.first_where(period => period.last > asked)).first, asked + 1us)

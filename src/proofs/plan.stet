@@ -198,3 +198,18 @@ proof fn run_exists(example: cover.Run, pieces: [Piece], end: Int) {
   require cover.leads(example.pieces, pieces, origin, end)
   claim any run: cover.Run { cover.leads(run.pieces, pieces, origin, end) }
 }
+
+proof fn log_is_unbroken(chosen: Plan, of: Era, stored: Inventory, moment: Moment, count: Int) {
+  require chosen.works(of, stored, moment), 0 <= count <= chosen.segments.size
+
+  spec start = of.backups[chosen.backups[chosen.backups.size - 1]].mark.position
+  claim if count > 0 {
+    every position in start..of.segments[chosen.segments[count - 1]].mark.position {
+      is_logged(of, stored, position)
+    }
+  }
+
+  decreases count
+
+  if count > 0 { log_is_unbroken(chosen, of, stored, moment, count - 1) }
+}
