@@ -74,6 +74,10 @@ assert lines[0].endswith(f" {10**12 + 5 * increments + 10 * 15:,} bytes"), lines
 
 code, lines = run("plan", "catalog.json", "acme", "busy", moment(WEEK - 29))
 assert code == 1 and lines[1].endswith(f"busy/log-{WEEK - 30} isn't in storage"), (code, lines)
+assert lines[2:] == [
+    f"nearest earlier moment that can be restored: {moment(WEEK - 30)}",
+    f"nearest later moment that can be restored: {moment(WEEK)}",
+], lines
 
 # Ten calm databases take 22,000 lookups, and only those find a lost segment that's still listed.
 Path("calm.json").write_text(json.dumps({"databases": databases[1:11]}))

@@ -25,12 +25,12 @@ def position(second):
     return second - second // ERA * UNDONE
 
 
-def run(*arguments):
+def run(*arguments, exit_code=0):
     variables = {**os.environ, "STORAGE_URL": os.environ["URL"]}
     done = subprocess.run(
         [os.environ["PROGRAM"], *arguments], env=variables, capture_output=True, text=True, timeout=240
     )
-    assert (done.returncode, done.stderr) == (0, ""), (done.returncode, done.stderr)
+    assert (done.returncode, done.stderr) == (exit_code, ""), (done.returncode, done.stderr)
     return done.stdout.splitlines()
 
 
@@ -44,7 +44,8 @@ rewinds = [
 ]
 database = {"customer": "acme", "name": "orders", "full": full, "log": log, "rewinds": rewinds}
 Path("catalog.json").write_text(json.dumps({"databases": [database]}))
-storage_server.start({row["file"]: row["size"] for row in full + log}, int(os.environ["PORT"]))
+sizes = {row["file"]: row["size"] for row in full + log}
+storage_server.start(sizes, int(os.environ["PORT"]), unlisted={"log-200"})
 
 lines = run("report", "catalog.json", "--as-of", moment(WEEK))
 assert lines[2:-2] == [
@@ -61,3 +62,13 @@ assert [lines[index - 1:index + 2] for index, line in enumerate(lines) if "stop"
     [f"  log 10 log-{at - UNDONE - 1}", f"  stop at position {position(at)}", f"  log 10 log-{at}"]
     for at in (ERA, 2 * ERA)
 ]
+
+# Two early segments are lost, and one is still listed. The nearest moment is then 27 rewinds back.
+del sizes["log-100"], sizes["log-200"]
+lines = run("plan", "catalog.json", "acme", "orders", moment(WEEK), exit_code=1)
+assert lines[1:] == [
+    "  log positions [100, 102): log-100 isn't in storage",
+    "  log positions [200, 202): log-200 isn't in storage",
+    f"nearest earlier moment that can be restored: {moment(100)}, across a rewind",
+    "no later moment can be restored",
+], lines
