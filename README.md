@@ -48,9 +48,22 @@ up every segment too, at one call each.
       log 16000 acme/log-1
       log 16000 acme/log-2
       log 16000 acme/log-3
+    $ tmp/main plan demo/catalog.json birch shop 2026-12-07T12:00:00Z
+    birch/shop can't be restored to 2026-12-07T12:00:00Z
+      log positions [40, 80): birch/log-2 has 512 bytes in storage, and should have 2,000
+    nearest earlier moment that can be restored: 2026-12-07T00:00:00Z
+    nearest later moment that can be restored: 2026-12-08T00:00:00Z
 
 A period includes both of its ends, to the microsecond. A plan lists each file's kind, size and
 name, in the order to apply them.
+
+A refused plan ends with the nearest moment on each side that can be restored, to the microsecond.
+They may be anywhere in the database's history, even outside the promised week. To get a plan for
+one, ask for that moment. A line says if its moment is across a [rewind](#rewinds) from yours, since
+the data there may be very different, or if that side has none:
+
+    nearest earlier moment that can be restored: 2026-12-06T00:00:00Z, across a rewind
+    no later moment can be restored
 
 ## The catalog
 It's one JSON file, like [demo/catalog.json](demo/catalog.json). It has one or more `databases`.
@@ -131,7 +144,8 @@ The listing may lag, so each file that it lacks or shows with the wrong size is 
 and a lookup is always believed over the listing. A report also looks up every full and incremental
 backup of each database that it checks. With `--confirm-log` it looks up all of their files, and
 doesn't read the listing. A plan looks up each of its own files, and if one of those has gone, some
-files near the plan's moment.
+files near the plan's moment. A refusal does the same for the smallest plan of each moment that it
+offers, so it can take as long as those plans would.
 
 A call is tried up to five times if it gets no answer in 30 seconds, loses its connection, or gets a
 408, 429, 500, 502, 503 or 504. It isn't tried again if Retry-After asks for a very long wait, such
@@ -178,18 +192,22 @@ These are **proved**:
   lookup has confirmed each of its files, and no other plan that works has fewer bytes. It has no
   backup or log that the listed rewinds had left undone by then. Its lines have each file's kind,
   size and name, in the order to apply them, and a stop after just the cut segments. A refusal has
-  causes as a gap does. However many listed files turn out to be gone, a plan is worked out at most
-  60 times.
+  causes as a gap does. However many listed files turn out to be gone, the plan for the moment that
+  you asked for is worked out at most 60 times.
+- **The nearest moments.** On each side, a refusal offers the nearest restorable moment of any era,
+  and offers none only if there's none. An offered moment is restorable from just the files that
+  lookups have confirmed, whatever the listing shows.
 - **The exit code.** A run that has printed its answer exits with 0 if every promise is kept or
   there's a plan, and otherwise with 1. One that fails to get or print an answer exits with 2 or
   more. A report never exits with 0 unless it has checked at least one database.
 
 The proofs stop short of these, which are **only tested**:
 
-- **The wording.** A report is proved up to each database's verdict, rewinds and findings, and a
-  plan up to its lines. Turning those into text is tested: the headings, dates, causes and totals,
-  where the warnings go, and replacing control characters. The tests read back what's printed for
-  generated databases, and compare it with a slow model.
+- **The wording.** A report is proved up to each database's verdict, rewinds and findings, a plan up
+  to its lines, and a refusal up to its causes and moments. Turning those into text is tested: the
+  headings, dates, causes and totals, where the warnings go, which offers are "across a rewind", and
+  replacing control characters. The tests read back what's printed for generated databases, and
+  compare it with a slow model.
 - **That a gap blames no more than it should.** It's proved that a backup it names was taken by the
   gap's end, and that a log range has a position which the gap needs and no usable earlier backup
   gets past. Which of those it picks, their order, and that no line is there twice are tested. A gap
@@ -198,9 +216,9 @@ The proofs stop short of these, which are **only tested**:
   on what their files would really hold, and compared with what the database held at that moment.
   It's also only tested that a later rewind leaves the size of a download as it was.
 - **The calls themselves:** their addresses, the token, reading every page, trying again, and that a
-  report makes no more lookups than it should. These run against a fake server that lags and fails.
-  If a call fails four times and then works, the answer is right. Whatever else fails, the answer is
-  right or there's none, whether the promise is kept or broken.
+  report or a refusal makes no more lookups than it should. These run against a fake server that
+  lags and fails. If a call fails four times and then works, the answer is right. Whatever else
+  fails, the answer is right or there's none, whether the promise is kept or broken.
 - **The command line, the settings and the clock,** the JSON field names, and which of 2, 3 and 4 a
   failure exits with.
 
@@ -210,4 +228,5 @@ takes about 1.5 seconds of processor time, or 8 with `--confirm-log`. Lookups ar
 time, so a slow server can make either take much longer.
 
 Each era goes through its database's files again, so a report's time grows with rewinds times files,
-though its memory doesn't. On a database of 300,000 files, each rewind adds about 0.07 seconds.
+though its memory doesn't. On a database of 300,000 files, each rewind adds about 0.07 seconds. A
+refusal does the same for each era that it has to search for its nearest moments.
