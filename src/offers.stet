@@ -21,6 +21,7 @@ pub table Side | step: Int {
 
 pub data Offers { earlier: Moment?, later: Moment? }
 
+// `moment` is on that side of `of`.
 pub spec fn is_on(side: Side, of: Moment, moment: Moment) -> Bool {
   if side is :earlier { moment < of } else { moment > of }
 }
@@ -96,12 +97,11 @@ pub fn find(
   spec midway = stored
   spec had = looked_up
   later = nearest(server, of, edit stored, edit looked_up, asked, :later)
+
+  // The second search can't spoil the first's answer, whose files aren't looked up again.
   proof no_moment_is_gained(of, midway, stored)
   proof no_moment_is_gained(of, old stored, stored)
   prove agree_on(had, midway, stored)
-  prove every real: Inventory {
-    if agree_on(looked_up, stored, real) { agree_on(had, midway, real) }
-  }
 
   Offers { earlier, later }
 }
@@ -187,9 +187,6 @@ fn nearest_in_era(
 
   var reach = 1
   loop {
-    invariant is_learned(old stored, old looked_up, stored, looked_up)
-    invariant download.only_stored_changed(of, old stored, stored)
-
     spec planned_for = stored
     found = Survey(of, stored)
     moment = try nearest_during(found.restorable_periods(), asked, side)

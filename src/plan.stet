@@ -44,12 +44,8 @@ pub proof fn plan_is_enough(chosen: Plan, of: Era, stored: Inventory, moment: Mo
   require chosen.works(of, stored, moment)
   claim is_restorable(of, stored, moment)
 
-  tip = chosen.backups[chosen.backups.size - 1]
-  start = of.backups[tip].mark.position
-  end = if chosen.segments.last() is some(last) { of.segments[last].mark.position } else { start }
   chain_adds_up(chosen.backups, of, stored)
   log_is_unbroken(chosen, of, stored, moment, chosen.segments.size)
-  prove restores(of, stored, tip, end, moment)
 }
 
 // A plan brings back nothing that stood undone at its moment. Its era may use each of its backups,

@@ -33,18 +33,7 @@ proof fn no_file_is_gained(
   claim has_no_more(now, was, of)
 
   all = files_of(of.backups, of.segments)
-  prove every backup in current.backups {
-    any whole in of.backups { whole.file == backup.file }
-  }
-
-  prove every segment in current.segments {
-    any whole in of.segments { whole.file == segment.file }
-  }
-
   prove every file in files_of(current.backups, current.segments) { all.has(file) }
-  prove every file in all {
-    if is_stored(now, file) { is_stored(was, file) }
-  }
 }
 
 proof fn no_moment_is_gained(of: Database, was: Inventory, now: Inventory) {
