@@ -152,22 +152,25 @@ A call is tried up to five times if it gets no answer in 30 seconds, loses its c
 as an hour, or if an answer that doesn't give its length is cut short.
 
 ## What's proved, and what's tested
-Four files define the claims' main terms: [src/rules.stet](src/rules.stet) says when a moment is
-restorable within an era, [src/history.stet](src/history.stet) what each era may use and so when a
-moment is restorable across rewinds, [src/blame.stet](src/blame.stet) what's behind a gap, and
-[src/rows.stet](src/rows.stet) what the catalog's rows mean. "Stored" always means that storage said
-so, and without `--confirm-log` a report believes a listing that still shows a lost segment. The
-proofs cover runs that end without a panic, and take Stet's JSON reader and HTTP client as given.
+The proofs go by what storage said, and **a listing may still show a file that's been lost.** That
+limits the rules below in two ways:
+
+- Without `--confirm-log`, a report counts such a segment as stored.
+- A refused plan counts such a segment or backup as stored, unless it has looked that file up. So
+  you may put back all that it names, and be refused again. Its nearest moments aren't affected.
+
+A database is *checked* if its rows have none of the flaws in [NOTES.md](NOTES.md). Only then does
+it have periods, gaps, warnings and plans. It's *owed* every moment from 168 hours before `--as-of`
+until the archive delay before it, except those before its `created` date.
 
 These are **proved**:
 
 - **The catalog.** The report has one section for each database in the catalog. A database has the
-  files, sizes, times, positions, parents and rewinds that its rows give, and no others. Given the
-  time now, it's left unchecked exactly when it has one of the flaws in NOTES.md. An empty catalog
-  is refused.
-- **Rewinds.** Each era has the backups and the log that it may use, and no more. A checked
-  database's section has all of its rewinds, oldest first. If a database is checked both with and
-  without a rewind and all that follows it, the same earlier moments are restorable.
+  files, sizes, times, positions, parents and rewinds that its rows give, and no others. It's NOT
+  CHECKED exactly when it has a flaw. An empty catalog is refused.
+- **Rewinds.** Each era has the backups and the log that it may use, and no more. The report has all
+  of a checked database's rewinds, oldest first. Adding a rewind and the files after it doesn't
+  change which earlier moments are restorable, unless it brings a flaw.
 - **Storage.** A file only counts as missing if a lookup of it got a 404 or another size. It only
   counts as stored if the listing or a lookup showed its name and size. A report goes by a lookup
   for every backup of every checked database. With `--confirm-log` it does for every segment too,
@@ -177,23 +180,24 @@ These are **proved**:
   its periods overlap or touch. A database is found to have nothing restorable exactly when it has
   no such moment.
 - **Causes.** Every gap has a cause, and what a cause names is really missing, from storage or from
-  what one of the gap's eras may use. Putting back all that a gap names would restore each of its
-  moments, except those before their era's oldest backup or after its catalog's end, or whose
-  backups are all built on undone ones, and the gap says if it has any of those. A parent that the
-  database's rows lack has to come back with its own chain. An increment is only blamed if the
-  stored log can't take its place, or that of one built on it. Every missing file of a checked
-  database is named by a gap or a warning.
-- **The promise.** It's called kept exactly when the database was checked, and every moment that
-  it's owed is restorable. The week begins 168 hours before `--as-of`, and stops the archive delay
-  short of it. A checked database gets the warning about `created` exactly when that date is later
-  than both the week's start and its oldest file. Without the warning, the date takes nothing off
-  the week from that file's time on.
-- **The plan.** A moment has a plan exactly when it's restorable. The plan reaches the moment, a
-  lookup has confirmed each of its files, and no other plan that works has fewer bytes. It has no
-  backup or log that the listed rewinds had left undone by then. Its lines have each file's kind,
-  size and name, in the order to apply them, and a stop after just the cut segments. A refusal has
-  causes as a gap does. However many listed files turn out to be gone, the plan for the moment that
-  you asked for is worked out at most 60 times.
+  what one of the gap's eras may use. A missing increment is only blamed if the stored log can't
+  stand in for it, or for an increment that's built on it. Every missing file is named by a gap or a
+  warning.
+- **Closing a gap.** Putting back all that a gap names would restore each of its moments. A parent
+  that the database's rows lack has to come back with its own chain. But no file restores these
+  moments, and a gap says if it has any:
+  - one that's before the oldest backup that its era may use
+  - one that's after its era's catalog ends
+  - one whose backups are all built on undone ones
+- **The promise.** It's called kept exactly when the database is checked, and every moment that it's
+  owed is restorable. The warning about `created` is given exactly when that date is later than both
+  the week's start and the oldest file. So without the warning, the date hides no gap from that
+  file's time on.
+- **The plan.** A moment has a plan exactly when it's restorable. The plan reaches the moment that
+  you asked for, a lookup has confirmed each of its files, and no other plan that works has fewer
+  bytes. It has no backup or log that the listed rewinds had left undone by then. Its lines have
+  each file's kind, size and name, in the order to apply them. A stop follows each cut segment, and
+  no other. A refusal has causes as a gap does, within the limit above.
 - **The nearest moments.** On each side, a refusal offers the nearest restorable moment of any era,
   and offers none only if there's none. An offered moment is restorable from just the files that
   lookups have confirmed, whatever the listing shows.
@@ -203,24 +207,34 @@ These are **proved**:
 
 The proofs stop short of these, which are **only tested**:
 
-- **The wording.** A report is proved up to each database's verdict, rewinds and findings, a plan up
-  to its lines, and a refusal up to its causes and moments. Turning those into text is tested: the
-  headings, dates, causes and totals, where the warnings go, which offers are "across a rewind", and
-  replacing control characters. The tests read back what's printed for generated databases, and
-  compare it with a slow model.
-- **That a gap blames no more than it should.** It's proved that a backup it names was taken by the
-  gap's end, and that a log range has a position which the gap needs and no usable earlier backup
-  gets past. Which of those it picks, their order, and that no line is there twice are tested. A gap
-  can name more than one way to close it, so not all that it names has to come back.
+- **That you get an answer, and how soon.** The proofs say that an answer is right, and don't rule
+  out an error or a panic in its place. It's proved that the plan for your moment is worked out at
+  most 60 times, however many listed files are gone. That doesn't limit the calls to storage, or the
+  search for the nearest moments.
+- **The wording.** The proofs cover what goes into a report or a refusal, and a plan's lines. The
+  rest of the text is tested: the headings, dates, causes and totals, where the warnings go, which
+  offers are "across a rewind", and replacing control characters. The tests read back what's printed
+  for generated databases, and compare it with a slow model.
+- **That a gap blames no more than it should.** It's proved that a gap names no backup taken after
+  its end. Each log range that it names has a position which the gap needs, and which no usable
+  earlier backup gets past. Which of those it picks, their order, and that no line is there twice
+  are tested. A gap can name more than one way to close it, so not all that it names has to come
+  back.
 - **That the rules for eras give the right changes.** Plans for generated databases are carried out
   on what their files would really hold, and compared with what the database held at that moment.
   It's also only tested that a later rewind leaves the size of a download as it was.
-- **The calls themselves:** their addresses, the token, reading every page, trying again, and that a
-  report or a refusal makes no more lookups than it should. These run against a fake server that
-  lags and fails. If a call fails four times and then works, the answer is right. Whatever else
-  fails, the answer is right or there's none, whether the promise is kept or broken.
+- **The calls themselves:** their addresses, the token, reading every page, trying again, and how
+  many lookups a run makes. These run against a fake server that lags and fails. If a call fails
+  four times and then works, the answer is right. Whatever else fails, the answer is right or
+  there's none, whether the promise is kept or broken.
 - **The command line, the settings and the clock,** the JSON field names, and which of 2, 3 and 4 a
   failure exits with.
+
+The proofs take Stet's JSON reader and HTTP client as given. Four files define their main terms:
+[src/rules.stet](src/rules.stet) says when a moment is restorable within an era,
+[src/history.stet](src/history.stet) what each era may use and so when a moment is restorable across
+rewinds, [src/blame.stet](src/blame.stet) what's behind a gap, and [src/rows.stet](src/rows.stet)
+what the catalog's rows mean.
 
 Files are compared by name and size, and their contents are never read. The catalog is held in
 memory: a report on half a million files takes about 140 MB. With 25,000 backups among them, it
