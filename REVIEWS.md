@@ -68,3 +68,63 @@ README.md or NOTES.md allows each of these, and I saw each one. Earlier tickets 
   pages in a circle. A page with `"files": null`, or one of 500,000 names, exits with 3.
 - 50,000 databases, and 300,000 files with 10,000 gaps or 167 rewinds. None took more than 18 s of
   processor time.
+
+## 2027-01-08, a second review, at 64f3f92
+I looked where the review above didn't, and use its file names and its kind of server. I found one
+slow report, no panic, and no answer that the documents rule out. The two bugs above are still open.
+
+### Bug
+1. **A report looks up a shared backup again for every clone that lists it.**
+   - Input: 300 clones, created on 8 December. As README.md requires, each lists the same chain: a
+     full backup on 1 December and 168 hourly increments. Each also has one segment of its own, up
+     to 9 December. Storage has all 469 files, and a call takes 20 ms. Run `report` with
+     `--as-of 2026-12-09T00:00:00Z`.
+   - Right: the report in a second or two, since one lookup confirms a backup for every clone. With
+     one clone, the same 169 backups are confirmed in 170 calls and 0.5 s.
+   - Seen: "300 kept" after 50,701 calls and **131 s**. Only 170 of those calls differed.
+
+### For the owner to decide
+The documents allow each of these, and I saw each one.
+
+1. **Should a run slow down when storage limits its rate?** Let a healthy server allow 100 calls a
+   second, at 20 ms each, and answer the rest with a 429 and no Retry-After. A plan of one full
+   backup and 10,080 one-minute segments exited with 3 in seven runs of eight, after 4 to 75 s,
+   though nine calls in ten succeeded. With 2,880 segments, seven runs of ten did. No setting slows
+   the program down. With `Retry-After: 1`, all twelve runs gave a plan. An earlier ticket kept the
+   retries as they are, but didn't speak of rate limits.
+2. **Should README.md warn that a file's time must be on the right side of a rewind?** Leave out i1
+   and l3, and date l2, now the old log's last segment, one second after the rewind, as a clock
+   that's a little ahead would. The plan for 7 December exits with 0 and loses its "stop at position
+   15", so it replays the undone [15, 20). The report has a gap before the rewind, but calls all
+   that follows restorable. README.md only warns of a rewind that isn't listed.
+3. **Should an empty backup count?** Add a full backup f2 (7 December, position 25) that has 0 bytes
+   in both the catalog and storage, as a failed job might leave. The plan for 8 December prefers it
+   to the good f1, as "2 files, 10 bytes". With f1 and every segment at 0 bytes, the promise is
+   kept, with no warning.
+4. **Should two databases that disagree about one file get a warning?** acme/orders lists `wal/1` as
+   [0, 10), and birch/shop lists it as [500, 900), both with 16 MiB. One of them must be wrong, but
+   both promises are kept even with `--confirm-log`, and both customers' plans have that file.
+5. **Should one customer's bad row stop everyone's plans?** If a segment of birch/shop ends before
+   it starts, the report and the plan for acme/orders exit with 2, though a log that goes backward
+   between rows only stops its own database. Likewise, a listing's row that no database names, such
+   as `{"name": "other/", "size": null}`, makes both exit with 3.
+6. **Should an unusable increment be a warning?** With i1's parent mistyped, the report doesn't
+   mention it, since the log covers for it. A missing file would get a warning.
+7. Customer `acme/eu` with `orders`, and customer `acme` with `eu/orders`, have the same heading, so
+   one report says both "acme/eu/orders: PROMISE BROKEN" and "acme/eu/orders: promise kept".
+
+### What else I tried
+- 3,000 random databases with rewinds, to check causes and flaws. I put back just the files that
+  each of 6,000 gaps named. That closed it, or left only ranges that it had named as not in the
+  catalog, or what no file would mend. All 8,200 offered moments had a plan when I asked for them.
+  With one time or position changed, NOT CHECKED agreed with a separate model. Another database in
+  the catalog changed nothing, and the rows' order only changed which of two tied backups is blamed.
+- HTTPS with a trusted, an untrusted and a misnamed certificate; a `STORAGE_URL` with a path, a
+  query or a password; odd tokens; and proxy settings. No error showed the token or the query.
+- Lookups that get a 204, 400, 401, 403 or 410, a 404 with a huge or damaged body, a file deleted
+  during a plan, and 60,000 lookups on a server that closes each connection.
+- Odd options, delays and moments, names that look like options, and a catalog with a byte-order
+  mark, a repeated field or a null list.
+- A 316 MB catalog of 3 million files, which took 8 s for a report and 0.6 s for a plan. A database
+  that's rewound every ten minutes, with ten-second segments, took 1.3 s with a week's history, and
+  41 s with a month's.
