@@ -28,7 +28,7 @@ test "putting back what a gap names does as much as putting back everything" (
   world = model.world(events, returns)
   stored = world.inventory()
   var whole = copy world
-  for (name, size) in world.files() { whole.sizes[name] = size }
+  for (name, size) in world.files() { whole.put_back(name, size) }
   whole.has_unlisted_parents = true
   whole.unlisted_positions = List.filled_by(20, position => position)
 
@@ -41,7 +41,7 @@ test "putting back what a gap names does as much as putting back everything" (
       match cause {
         :missing_backup(file) | :missing_segment(Segment { file, .. }) => {
           expect not world.has(file.name, file.size)
-          repaired.sizes[file.name] = file.size
+          repaired.put_back(file.name, file.size)
         }
         :unlisted_parent(_, _) => repaired.has_unlisted_parents = true
         :unlisted_log(range) => for position in range.start..range.end {

@@ -37,7 +37,7 @@ test "a plan is the smallest, and has just the changes that the database held at
     first = Event { hours: 0, positions: 0, kind: :full, size: 1, fate: :stored }
     log = events.map(event => Event { ..event, positions: 2, kind: :next_segment })
     world = model.world([first] + each(copy events, log), returns)
-    for (name, size) in world.files() { world.sizes[name] = size }
+    for (name, size) in world.files() { world.put_back(name, size) }
   }
 
   sound = checked(world.entry)

@@ -83,7 +83,7 @@ test "what a gap names is missing, and putting it back closes the gap" (events: 
       match cause {
         :missing_backup(file) | :missing_segment(Segment { file, .. }) => {
           expect not world.has(file.name, file.size)
-          repaired.sizes[file.name] = file.size
+          repaired.put_back(file.name, file.size)
         }
         :unlisted_parent(name, _) => {
           expect name == "unlisted"
@@ -140,7 +140,7 @@ test "a file that would restore some of a gap by itself is named" (events: List<
       if is_older and found.base(gap.period.first) is none { continue }
 
       var repaired = copy world
-      repaired.sizes[name] = size
+      repaired.put_back(name, size)
       if moments.any(moment => repaired.can_restore(moment)) { expect is_named(name, gap) }
     }
   }

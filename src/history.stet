@@ -114,6 +114,21 @@ pub spec fn is_restorable(of: Database, stored: Inventory, moment: Moment) -> Bo
   }
 }
 
+// No moment is restored from an empty backup, or gets a change from an empty segment.
+pub proof fn empty_files_give_nothing(of: Database, era: Int, stored: Inventory) {
+  claim every index, backup in of.backups {
+    if has_chain(of, era, stored, index) { backup.file.size > 0 }
+  }
+
+  claim every position: Int {
+    if is_logged(of, era, stored, position) {
+      any segment in of.segments {
+        segment.file.size > 0 and segment.start <= position < segment.mark.position
+      }
+    }
+  }
+}
+
 // `later` has all that `earlier` does, and then a rewind at `time`, and any files and rewinds after
 // it.
 pub spec fn goes_on_from(later: Database, earlier: Database, time: Moment) -> Bool {

@@ -1354,9 +1354,11 @@ fn expect_report_of(take world: World, listings: [Listing]) {
     expect run.stdout.ends_with("\n1 database: {counts}, 0 not checked\n")
 
     for (name, size) in world.files() {
-      expect run.stdout.contains(" {name} isn't in storage\n") == not believed.sizes.has(name)
-      expect run.stdout.contains(" {name} has ")
-        == (believed.sizes.has(name) and not believed.has(name, size))
+      is_empty = world.is_wrongly_empty(name, size)
+      is_absent = not is_empty and not believed.sizes.has(name)
+      expect run.stdout.contains(" {name} has 0 bytes in the catalog\n") == is_empty
+      expect run.stdout.contains(" {name} isn't in storage\n") == is_absent
+      expect run.stdout.contains(" {name} has ") == (not is_absent and not believed.has(name, size))
     }
   })
 }

@@ -139,7 +139,23 @@ pub fn World.moments(self) -> List<Moment> {
   moments
 }
 
-pub fn World.has(self, name: Str, size: Int) -> Bool { @sizes.get(name) == size }
+// Only an idle segment's row may say 0 bytes.
+pub fn World.is_wrongly_empty(self, name: Str, size: Int) -> Bool {
+  size == 0 and not @entry.log.any(row => row.file == name and row.start == row.end)
+}
+
+pub fn World.has(self, name: Str, size: Int) -> Bool {
+  @sizes.get(name) == size and not @is_wrongly_empty(name, size)
+}
+
+// Stores a real file, and corrects its row if that wrongly says 0 bytes.
+pub fn World.put_back(edit self, name: Str, size: Int) {
+  real = if @is_wrongly_empty(name, size) { 1 } else { size }
+  @sizes[name] = real
+  if edit @entry.full.first_where(each => each.file == name) is some(row) { row.size = real }
+  if edit @entry.incremental.first_where(each => each.file == name) is some(row) { row.size = real }
+  if edit @entry.log.first_where(each => each.file == name) is some(row) { row.size = real }
+}
 
 // Returns the size of a backup and all that it's built on, or none if any of that is missing,
 // or may not be used for the moment.

@@ -113,6 +113,15 @@ pub fn smallest(found: Survey, moment: Moment) -> Plan? {
     }
   }
 
+  // It has no empty backup, and gets no change from an empty segment.
+  claim if result is some(chosen) {
+    (every index in chosen.backups { found.era.backups[index].file.size > 0 })
+      and every index in chosen.segments {
+        segment = found.era.segments[index]
+        segment.file.size > 0 or segment.mark.position <= segment.start
+      }
+  }
+
   needed = try found.era.timeline.position_needed(moment)
   pieces = chain_pieces(found, moment) + log_pieces(found)
   spec available = pieces
