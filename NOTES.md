@@ -22,6 +22,7 @@
 12. If my plan is refused, no moment that I could restore is nearer than the one I'm offered on that
     side. Rule 1 holds for an offered moment too, whatever the listing shows.
 13. I'm never given a plan for another moment than the one I asked for.
+14. I'm never told that I can restore from an empty backup, or get changes from an empty segment.
 
 All of these hold across rewinds, where a moment only has the files that its era may use.
 

@@ -80,6 +80,10 @@ bytes and an RFC 3339 `time`.
 Segments may overlap. An idle database shows that time has passed by a segment whose `start` is its
 `end`.
 
+Only such an idle segment may be empty. **Any other file whose row says 0 bytes counts as missing,**
+whatever storage has, and a cause or a warning says `f2 has 0 bytes in the catalog`. Its database is
+still checked. To put the file back, store a real one and correct its row.
+
 Each database is judged by its own rows alone. So a clone must list a shared backup among its own
 rows, with all that it's built on, even if another database lists it too.
 
@@ -171,10 +175,12 @@ These are **proved**:
 - **Rewinds.** Each era has the backups and the log that it may use, and no more. The report has all
   of a checked database's rewinds, oldest first. Adding a rewind and the files after it doesn't
   change which earlier moments are restorable, unless it brings a flaw.
-- **Storage.** A file only counts as missing if a lookup of it got a 404 or another size. It only
-  counts as stored if the listing or a lookup showed its name and size. A report goes by a lookup
-  for every backup of every checked database. With `--confirm-log` it does for every segment too,
-  and never reads the listing.
+- **Storage.** A file only counts as missing if it's empty, or a lookup of it got a 404 or another
+  size. An answer only counts on it if the listing or a lookup showed its name and size. A report
+  goes by a lookup for every backup of every checked database. With `--confirm-log` it does for
+  every segment too, and never reads the listing.
+- **Empty files.** No period, plan or offer counts on an empty backup, or gets a change from an
+  empty segment.
 - **Periods and gaps.** The restorable periods have every moment that's restorable, and no other.
   The gaps have every owed moment that isn't, and no other. Each list is oldest first, and no two of
   its periods overlap or touch. A database is found to have nothing restorable exactly when it has

@@ -100,7 +100,7 @@ pub fn Entry.to_database(self, now: Moment) -> Database {
   claim if succeeds { rows.describe(self, result) and result.has_distinct_names() }
 
   segments = @log.map(row => Segment {
-    file: File { name: row.file, size: row.size },
+    file: File { name: row.file, size: row.size, is_idle: row.start == row.end },
     start: row.start,
     mark: Mark { time: row.time, position: row.end },
   })

@@ -6,7 +6,11 @@ import ./timeline { Mark, Position }
 
 pub type ByteCount = Int where it >= 0
 
-pub data File { name: Text, size: ByteCount }
+// An idle file is a segment whose start is its end, so it has nothing to hold.
+pub data File { name: Text, size: ByteCount, is_idle: Bool = false }
+
+// A failed job may leave such a row. Its file counts as missing, whatever storage has.
+pub fn File.is_wrongly_empty(self) -> Bool { @size == 0 and not @is_idle }
 
 // What a backup is applied to.
 pub type Parent =
@@ -15,11 +19,12 @@ pub type Parent =
   | unlisted(Text)  // A file that the catalog doesn't have among this database's backups.
   | undone(Text)    // A backup that the catalog has, but that this era may not use.
 
-pub data Backup { file: File, mark: Mark, parent: Parent }
+pub data Backup { file: File, mark: Mark, parent: Parent } where not file.is_idle
 
 // Holds the log from `start` up to, but not including, the position of its mark. If an era only
 // inherits the first part of it, it's cut: its mark is at the cut, and the file goes on past that.
 pub data Segment { file: File, start: Position, mark: Mark, is_cut: Bool = false }
+  where not file.is_idle or start == mark.position
 
 pub fn Segment.end(self) -> Position { @mark.position }
 

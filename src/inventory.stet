@@ -15,4 +15,9 @@ pub fn Inventory.record(edit self, name: Str, size: ByteCount?) {
   if size is some(bytes) { @sizes[name] = bytes } else { @sizes.swap_remove(name) }
 }
 
-pub fn Inventory.holds(self, file: File) -> Bool { @sizes.get(file.name) == file.size }
+pub fn Inventory.has_size_of(self, file: File) -> Bool { @sizes.get(file.name) == file.size }
+
+// Says whether a restore can count on this file.
+pub fn Inventory.holds(self, file: File) -> Bool {
+  @has_size_of(file) and not file.is_wrongly_empty()
+}

@@ -1184,6 +1184,14 @@ test "an idle segment may be empty, and is then judged by what storage has" {
   })
 }
 
+test "empty segments that the listing shows cost no lookups" {
+  log = List.filled_by(100, i => segment("l{i}", 6, i, i + 1, size: 0))
+  with_catalog([entry([full("f", 0, 0)], log: log)], () => {
+    expect run_command(each(report_at_six, plan_at_half_past_two)).exit_code == 1
+    expect Peers.looked_up == ["f"]
+  })
+}
+
 // ## Trying again
 
 fn passing_failure() -> FakeResponse {

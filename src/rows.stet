@@ -22,7 +22,7 @@ pub spec fn backups(of: Entry) -> [Backup] {
 
 pub spec fn segments(of: Entry) -> [Segment] {
   of.log.map(row => Segment {
-    file: File { name: row.file, size: row.size },
+    file: File { name: row.file, size: row.size, is_idle: row.start == row.end },
     start: row.start,
     mark: Mark { time: row.time, position: row.end },
   })

@@ -5,9 +5,9 @@ import ./era { Era }
 import ./inventory { Inventory }
 import ./timeline { Mark }
 
-// A file of the wrong size counts as missing.
+// A file of the wrong size counts as missing. So does an empty one, unless it's an idle segment.
 pub spec fn is_stored(stored: Inventory, file: File) -> Bool {
-  stored.sizes.get(file.name) is some(size) and size == file.size
+  stored.sizes.get(file.name) is some(size) and size == file.size and (size > 0 or file.is_idle)
 }
 
 // Storage holds this backup, and all that it's built on, down to a full backup.

@@ -7,7 +7,6 @@ import tasks
 import web
 import ./database { ByteCount, Database, File }
 import ./inventory { Inventory }
-import ./rules { is_stored }
 
 const lookups_at_once = 8
 
@@ -51,10 +50,10 @@ spec fn is_listed(name: Str, size: Int) -> Bool {
   }
 }
 
-// Only a lookup can make a file count as missing, and only storage's word can make it count as
-// stored.
+// Only a lookup can show that storage lacks a file, and only storage's word that it has it.
 spec fn is_checked(stored: Inventory, file: File) -> Bool {
-  is_looked_up(stored, file.name) or (is_stored(stored, file) and is_listed(file.name, file.size))
+  is_looked_up(stored, file.name)
+    or (stored.sizes.get(file.name) == file.size and is_listed(file.name, file.size))
 }
 
 pub spec fn has_checked(stored: Inventory, of: Database) -> Bool {
@@ -82,8 +81,8 @@ pub fn Storage.take_inventory(self, files: [File], to_confirm: [File] = []) -> I
   }
 
   var stored = @list(files)
-  missing = files.filter(file => not stored.holds(file))
-  @recheck(edit stored, missing + to_confirm.filter(file => stored.holds(file)))
+  missing = files.filter(file => not stored.has_size_of(file))
+  @recheck(edit stored, missing + to_confirm.filter(file => stored.has_size_of(file)))
   stored
 }
 

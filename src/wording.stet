@@ -52,6 +52,8 @@ fn cause(of: Cause, stored: Inventory) -> Text {
 }
 
 pub fn missing_file(file: File, stored: Inventory) -> Text {
+  if file.is_wrongly_empty() { return "{file.name} has 0 bytes in the catalog" }
+
   size = stored.sizes.get(file.name) else return "{file.name} isn't in storage"
   "{file.name} has {size.with_noun("byte", "bytes")} in storage, and should have {file.size.with_commas()}"
 }
