@@ -1,6 +1,7 @@
 // These tests run the real main against a fake storage server, on a simulated network and clock.
 // Each begins on 2027-03-01 at 09:00 UTC.
 import json
+import rate_limit
 import time
 import server/scenarios {
   Behavior, CommandResult, FakeResponse, PeerRequest, Peers, checkpoint, peer_address, run_command,
@@ -16,9 +17,37 @@ with scenarios
 
 // ## The fake storage server
 
+// How a server counts the calls that it allows.
+type Allowance =
+  | unlimited
+  | by_seconds(calls: Int, used: Map<Int, Int>)
+  | refilled(rate_limit.BucketLimit, rate_limit.Bucket)
+
+fn by_seconds(calls: Int) -> Allowance { :by_seconds(calls, Map()) }
+
+fn refilled(calls: Int, burst: Int) -> Allowance {
+  limit = rate_limit.BucketLimit { n: calls, per: 1s, burst }
+  :refilled(limit, rate_limit.Bucket.full(limit, Clock.monotonic()))
+}
+
+fn Allowance.allows_call(edit self) -> Bool {
+  match edit self {
+    :unlimited => true
+    :by_seconds(calls, used) => {
+      second = Clock.now().seconds()
+      used.increment(second)
+      used[second] <= calls
+    }
+    :refilled(limit, bucket) => bucket.try_take(limit, Clock.monotonic()) is :allowed
+  }
+}
+
 shared type FakeStorage {
   files: Map<Text, Int> = Map(),
   listed: Map<Text, Int> = Map(),  // what the listing shows, which may lag behind `files`
+  page_size: Size = 4,
+  delay_ms: Int = 0,
+  allowance: Allowance = :unlimited,
 
   // The first tries of each call get these responses, and only a later one is answered.
   failures: List<FakeResponse> = [],
@@ -36,15 +65,18 @@ FakeStorage is Peers {
     call = "{request.route} {request.query}"
     @tries.increment(call)
     if @failures.get(@tries[call] - 1) is some(failure) { return failure }
+    if not @allowance.allows_call() { return FakeResponse { status: 429, delay_ms: @delay_ms } }
 
     if request.query.get("name") is some(name) { @looked_up.push(name) }
-    match request.route[1..] {
-      ["files"] => page_of(@listed, request.query["prefix"], request.query.get("page") else "")
+    response = match request.route[1..] {
+      ["files"] => @page(request.query["prefix"], request.query.get("page") else "")
       ["file"] if @files.get(request.query["name"]) is some(size) => {
         FakeResponse { body: file_json(request.query["name"], size) }
       }
       else => FakeResponse { status: 404 }
     }
+
+    FakeResponse { ..response, delay_ms: @delay_ms }
   }
 }
 
@@ -52,11 +84,11 @@ fn file_json(name: Str, size: Int) -> Text {
   json.object().put("name", name).put("size", size).finish()
 }
 
-// A page has up to four files, and its last name is the token for the next.
-fn page_of(listed: Map<Text, Int>, prefix: Str, after: Str) -> FakeResponse {
-  names = listed.keys().filter(name => name.starts_with(prefix) and name > after).sorted()
-  rows = names.first_items(4).map(name => file_json(name, listed[name]))
-  next = if names.size > 4 { names[3][..] } else { "" }
+// A page's last name is the token for the next.
+fn FakeStorage.page(self, prefix: Str, after: Str) -> FakeResponse {
+  names = @listed.keys().filter(name => name.starts_with(prefix) and name > after).sorted()
+  rows = names.first_items(@page_size).map(name => file_json(name, @listed[name]))
+  next = if names.size > @page_size { names[@page_size - 1][..] } else { "" }
   FakeResponse { body: json.object().raw_list("files", rows).put("next_page", next).finish() }
 }
 
@@ -1272,6 +1304,53 @@ test "the tries are far enough apart to outlast a short outage" {
     scenarios.wait(3s)
     set_peer("storage", :ok)
     expect process.wait_for_exit(1m) == 0
+  })
+}
+
+// ## A busy server
+
+// A full backup on 1 December, and an unbroken run of segments that each take `step`.
+fn long_log(count: Int, step: Duration) -> Entry {
+  log = List.filled_by(count, i => catalog.LogRow {
+    ..segment("acme/orders/l{i}", 0, i, i + 1),
+    time: hour(december(1)) + step * (i + 1),
+  })
+
+  entry([full("acme/orders/f1", december(1), 0, size: 900)], log: log)
+}
+
+test "a server that allows 100 calls a second only makes a plan slower" {
+  Peers.allowance = each(by_seconds(100), refilled(100, burst: 100), refilled(100, burst: 1))
+  Peers.page_size = 1000
+  Peers.delay_ms = 20
+  with_catalog([long_log(2880, 1m)], () => {
+    started = Clock.now()
+    run = plan_for(3)
+    expect run.exit_code == 0 and run.stdout.contains(" from 2,881 files, 29,700 bytes\n")
+
+    // At the server's full rate, the lookups take 29 seconds.
+    expect Clock.now() - started < 1m
+  })
+}
+
+test "a server that gives a call nothing but 429s ends the run within two minutes" {
+  path = each("/", "/file?name=acme%2Forders%2Ff1")
+  with_catalog([long_log(48, 1h)], () => {
+    set_peer_behavior("storage", Behavior { path, response: :status(429), delay: each(20ms, 29s) })
+    started = Clock.now()
+    run = if each(true, false) { plan_for(3) } else { run_command(report_on_the_ninth) }
+    expect run.exit_code == 3 and run.stdout == "" and run.stderr.contains("429")
+    expect Clock.now() - started < 2m
+  })
+}
+
+test "Retry-After is waited for, unless it asks for very long" {
+  (seconds, exit_code) = each(("20", 0), ("3600", 3))
+  Peers.failures = [FakeResponse { status: 429, headers: [("retry-after", seconds)] }]
+  with_catalog([entry([full("f", december(1), 0)])], () => {
+    started = Clock.now()
+    expect plan_for(1).exit_code == exit_code
+    expect (Clock.now() - started >= 20s) == (exit_code == 0)
   })
 }
 
