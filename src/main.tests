@@ -1354,6 +1354,48 @@ test "Retry-After is waited for, unless it asks for very long" {
   })
 }
 
+type CallsPerSecond = Int where 1 <= it <= 20
+
+test "no rate limit changes an answer" (calls: CallsPerSecond, delay_ms: u8) {
+  Peers.delay_ms = delay_ms
+  with_catalog([long_log(24, 2h)], () => {
+    lose("acme/orders/l20")
+    command = each(
+      "{report_on_the_ninth} --confirm-log",
+      "plan catalog.json acme orders {hour(december(2))}",
+      "plan catalog.json acme orders {hour(december(3))}",
+    )
+    answer = run_command(command)
+    for allowance in [by_seconds(calls), refilled(calls, burst: calls), refilled(calls, burst: 1)] {
+      Peers.allowance = allowance
+      expect run_command(command) == answer
+    }
+  })
+}
+
+type RunOf429s = Int where 0 <= it <= 12
+
+test "a call has five tries for its other failures, whatever 429s come among them" (
+  runs: [RunOf429s; 5],
+  has_fifth_failure: Bool,
+) {
+  for count in runs {
+    Peers.failures += List.filled(count, FakeResponse { status: 429 })
+    Peers.failures.push(FakeResponse { status: 503 })
+  }
+
+  if not has_fifth_failure { _ = Peers.failures.pop() }
+  with_catalog([orders()], () => {
+    run = run_command(report_at_six)
+    if has_fifth_failure {
+      expect run.exit_code == 3 and run.stdout == ""
+      expect Peers.tries.values() == [Peers.failures.size]
+    } else {
+      expect run == CommandResult { stdout: kept_report }
+    }
+  })
+}
+
 // ## What's printed, against the model
 
 // What the listing shows of a file. Only `as_cataloged` can make a missing file look stored.
