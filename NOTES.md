@@ -23,6 +23,7 @@
     side. Rule 1 holds for an offered moment too, whatever the listing shows.
 13. I'm never given a plan for another moment than the one I asked for.
 14. I'm never told that I can restore from an empty backup, or get changes from an empty segment.
+15. A busy server never makes a file count as missing, and never keeps me waiting for ever.
 
 All of these hold across rewinds, where a moment only has the files that its era may use.
 

@@ -155,6 +155,10 @@ A call is tried up to five times if it gets no answer in 30 seconds, loses its c
 408, 429, 500, 502, 503 or 504. It isn't tried again if Retry-After asks for a very long wait, such
 as an hour, or if an answer that doesn't give its length is cut short.
 
+A 429 with no Retry-After uses up none of those tries. The call pauses for up to a second and is
+sent again, so a rate limit only makes a run slower. Once one call has been turned away like that
+for 80 seconds, the run ends with 3.
+
 ## What's proved, and what's tested
 The proofs go by what storage said, and **a listing may still show a file that's been lost.** That
 limits the rules below in two ways:

@@ -1229,7 +1229,7 @@ test "empty segments that the listing shows cost no lookups" {
 fn passing_failure() -> FakeResponse {
   each(
     FakeResponse { status: 408 },
-    FakeResponse { status: 429 },
+    FakeResponse { status: 429, headers: [("retry-after", "1")] },
     FakeResponse { status: 500 },
     FakeResponse { status: 502 },
     FakeResponse { status: 503 },

@@ -1,10 +1,13 @@
 // Asks the storage server what it holds. Every failure to get an answer is passed on, so that it's
 // never mistaken for a missing file.
+part patience
+
+import backoff
 import error
 import json { Json }
 import settings
 import tasks
-import web
+import web { Http }
 import ./database { ByteCount, Database, File }
 import ./inventory { Inventory }
 
@@ -32,6 +35,10 @@ pub fn configured() -> Storage {
   }
 
   Storage { api: web.Client { site: web.site(url), auth, timeout: 30s, retry } }
+}
+
+fn Storage.get<T: Json + Owned>(self, path: Url) -> T {
+  with Http = Patient {} { @api.get_json<T>(path) }
 }
 
 data FileRow is Json { name: Text, size: ByteCount }
@@ -135,9 +142,7 @@ fn Storage.look_up(self, name: Str) -> ByteCount? {
     any web.Client.get_json<FileRow>(_, _) failed e { e.code == "404" }
   }
 
-  row = @api.get_json<FileRow>("/file?name={name}") catch error.Error { code: "404", .. } {
-    return none
-  }
+  row = @get<FileRow>("/file?name={name}") catch error.Error { code: "404", .. } { return none }
 
   if row.name != name { fail error.new(502, "a lookup answered for another file") }
   row.size
@@ -157,7 +162,7 @@ fn Storage.list(self, files: [File]) -> Inventory {
   first_page: Url = "/files?prefix={prefix}"
   var token: Text? = none, used_tokens = Set<Text>()
   loop {
-    page = @api.get_json<Page>(first_page.add_query_param("page", token))
+    page = @get<Page>(first_page.add_query_param("page", token))
     for row in page.files {
       if wanted.has(row.name) { stored.record(row.name, row.size) }
     }
