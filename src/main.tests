@@ -1396,6 +1396,35 @@ test "a call has five tries for its other failures, whatever 429s come among the
   })
 }
 
+// ## A large fleet
+
+// Names each file by a pattern such as "KIND/OWNER/FILE".
+fn name_by(pattern: Str, owner: Str, kind: Str, file: Str) -> Text {
+  pattern.replace("OWNER", owner).replace("KIND", kind).replace("FILE", file)
+}
+
+fn renamed(take rows: Entry, pattern: Str) -> Entry {
+  for edit row in rows.full { row.file = name_by(pattern, "acme", "full", row.file) }
+  for edit row in rows.log { row.file = name_by(pattern, "acme", "log", row.file) }
+  for edit row in rows.incremental {
+    row.file = name_by(pattern, "acme", "incremental", row.file)
+    row.parent = name_by(pattern, "acme", "full", row.parent)
+  }
+
+  rows
+}
+
+fn call_count() -> Int { Peers.tries.values().sum() }
+
+test "a plan of four files doesn't read the fleet's listing" {
+  for i in 0..400 { store("log/c{i / 10}/orders/{i % 10}", 10) }
+  pattern = each("KIND/OWNER/orders/FILE", "OWNER-orders-FILE", "FILE")
+  with_catalog([renamed(rewound_once(), pattern)], () => {
+    expect plan_for(7).stdout.contains(" from 4 files, 930 bytes\n")
+    expect call_count() <= 30
+  })
+}
+
 // ## What's printed, against the model
 
 // What the listing shows of a file. Only `as_cataloged` can make a missing file look stored.
