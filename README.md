@@ -147,9 +147,14 @@ rewind's position counts both at its `to` and at the start of the era that it be
 The listing may lag, so each file that it lacks or shows with the wrong size is looked up by name,
 and a lookup is always believed over the listing. A report also looks up every full and incremental
 backup of each database that it checks. With `--confirm-log` it looks up all of their files, and
-doesn't read the listing. A plan looks up each of its own files, and if one of those has gone, some
-files near the plan's moment. A refusal does the same for the smallest plan of each moment that it
-offers, so it can take as long as those plans would.
+doesn't read the listing.
+
+A plan looks up each of its own files, and if one of those has gone, some files near the plan's
+moment. If 128 lookups settle it, it doesn't read the listing, however the files are named. A larger
+plan or a refusal checks all of its database's files. It reads the listing under the prefixes that
+their names share, which needn't end at a slash, and looks them up where they're scattered among
+other files. A refusal also confirms the smallest plan of each moment that it offers, so it can take
+as long as those plans would.
 
 A call is tried up to five times if it gets no answer in 30 seconds, loses its connection, or gets a
 408, 429, 500, 502, 503 or 504. It isn't tried again if Retry-After asks for a very long wait, such

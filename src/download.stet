@@ -6,10 +6,13 @@ import ./gaps
 import ./inventory { Inventory }
 import ./plan { Plan }
 import ./rules { has_chain, is_restorable, is_stored }
-import ./storage { Storage, is_looked_up }
+import ./storage { Storage, is_checked, is_looked_up }
 import ./survey { Survey }
 import ./timeline { Period }
 import ./wording { line }
+
+// This many lookups take less than a second, which the listing may not.
+const few_lookups = 128
 
 // What's known of a name has only changed if it's new in `looked_up`, and then a lookup said so.
 pub spec fn is_learned(
@@ -36,26 +39,35 @@ pub spec fn only_stored_changed(of: Era, was: Inventory, now: Inventory) -> Bool
   }
 }
 
-// Returns the smallest plan whose every file a lookup has confirmed. A listing that lags may still
-// show a file that's gone, so a plan that loses one is made again without it. The names that it
-// asks about go in `looked_up`, so that a later search needn't ask again.
+pub spec fn is_confirmed(chosen: Plan, of: Era, stored: Inventory) -> Bool {
+  chosen.is_within(of)
+    and (every index in chosen.backups { is_looked_up(stored, of.backups[index].file.name) })
+    and every index in chosen.segments { is_looked_up(stored, of.segments[index].file.name) }
+}
+
+// Returns the smallest plan whose every file a lookup has confirmed. It starts from the catalog's
+// word, and a plan that loses a file is made again without it. The rest of the database's `files`
+// are only checked if that would take more than a few lookups, or there's no plan. The names that
+// it asks about go in `looked_up`, so that a later search needn't ask again.
 pub fn confirmed_plan(
   server: Storage,
   of: Era,
+  files: [File],
   edit stored: Inventory,
   edit looked_up: Set<Text>,
   moment: Moment,
 ) -> Plan? {
-  proved require looked_up.is_empty()
+  proved require looked_up.is_empty() and files.all_distinct(file => file.name)
+  proved require every file in files { stored.has_size_of(file) }
   claim if succeeds {
     every name in looked_up { is_looked_up(stored, name) }
   }
 
   claim if succeeds { (result is not none) == is_restorable(of, stored, moment) }
   claim if succeeds and result is some(chosen) { chosen.is_smallest(of, stored, moment) }
-  claim if succeeds and result is some(chosen) {
-    (every index in chosen.backups { is_looked_up(stored, of.backups[index].file.name) })
-      and every index in chosen.segments { is_looked_up(stored, of.segments[index].file.name) }
+  claim if succeeds and result is some(chosen) { is_confirmed(chosen, of, stored) }
+  claim if succeeds and result is none {
+    every file in files { is_checked(stored, file) }
   }
 
   // Only a lookup changes what's known.
@@ -66,9 +78,16 @@ pub fn confirmed_plan(
   // However many files are gone, it doesn't start again for each.
   claim plan.smallest.calls.size <= 60
 
-  var reach = 1
+  var reach = 1, has_checked_all = false
+  spec var losses = 0
   loop {
-    invariant plan.smallest.calls.size <= 58 and reach == 1 << plan.smallest.calls.size
+    invariant 0 <= losses <= 58 and reach == 1 << losses
+    invariant plan.smallest.calls.size == losses + if has_checked_all { 1 } else { 0 }
+    invariant if has_checked_all {
+      every file in files { is_checked(stored, file) }
+    }
+
+    invariant every file in files { looked_up.has(file.name) or stored.has_size_of(file) }
 
     // No list is that long, so by then every file has been looked up, and this round is the last.
     invariant reach < 1 << 57 or has_all_stored(looked_up, of, stored)
@@ -78,14 +97,45 @@ pub fn confirmed_plan(
     }
 
     spec planned_for = stored
-    chosen = try plan.smallest(Survey(of, stored), moment)
+    best = plan.smallest(Survey(of, stored), moment)
+    is_quick = best is some(hoped) and looked_up.size + hoped.files(of).size <= few_lookups
+    if not is_quick and not has_checked_all {
+      check_all(server, files, edit stored, edit looked_up)
+      has_checked_all = true
+      continue
+    }
+
+    chosen = try best
     if confirm_plan(server, of, chosen, moment, reach, edit stored, edit looked_up) {
       proof same_sizes(of, planned_for, stored, moment)
       return chosen
     }
 
     reach *= 2
+    spec losses += 1
   }
+}
+
+// Looks up each of these files that a skim of the listing doesn't show with its size.
+fn check_all(server: Storage, files: [File], edit stored: Inventory, edit looked_up: Set<Text>) {
+  proved require files.all_distinct(file => file.name)
+  proved require every file in files { looked_up.has(file.name) or stored.has_size_of(file) }
+  claim if succeeds {
+    is_learned(old stored, old looked_up, stored, looked_up)
+      and every file in files { looked_up.has(file.name) or is_checked(stored, file) }
+  }
+
+  claim every name: Text {
+    stored.sizes.get(name) == (old stored).sizes.get(name) or is_looked_up(stored, name)
+  }
+
+  listed = server.skim(files)
+  look_up_new(
+    server,
+    files.filter(file => not listed.has_size_of(file)),
+    edit stored,
+    edit looked_up,
+  )
 }
 
 // Says whether storage still holds all of a plan's files. Files are often deleted in batches, so if
@@ -200,6 +250,22 @@ fn confirm(
 
   claim if succeeds and every file in files { (old looked_up).has(file.name) } { result }
 
+  look_up_new(server, files, edit stored, edit looked_up)
+  files.all(file => stored.holds(file))
+}
+
+// Looks up each of these files that hasn't been yet.
+fn look_up_new(server: Storage, files: [File], edit stored: Inventory, edit looked_up: Set<Text>) {
+  claim if succeeds {
+    is_learned(old stored, old looked_up, stored, looked_up)
+      and every file in files { looked_up.has(file.name) }
+  }
+
+  claim every name: Text {
+    stored.sizes.get(name) == (old stored).sizes.get(name)
+      or (is_looked_up(stored, name) and any file in files { file.name == name })
+  }
+
   unconfirmed = files.filter(file => not looked_up.has(file.name))
   server.recheck(edit stored, unconfirmed)
   for done, file in unconfirmed {
@@ -210,8 +276,6 @@ fn confirm(
 
     looked_up.add(file.name)
   }
-
-  files.all(file => stored.holds(file))
 }
 
 pub fn describe(title: Str, of: Era, moment: Moment, chosen: Plan) -> Text {

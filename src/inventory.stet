@@ -1,9 +1,24 @@
-// What storage is known to hold.
+// What storage is believed to hold.
 import ./database { ByteCount, File }
 
 pub type Inventory { pub readonly sizes: Map<Text, ByteCount> = Map() }
 
 pub fn Inventory.new() -> Inventory { Inventory {} }
+
+// What storage would hold if nothing had been lost.
+pub fn Inventory.as_cataloged(files: [File]) -> Inventory {
+  proved require files.all_distinct(file => file.name)
+  claim every file in files { result.has_size_of(file) }
+
+  var stored = Inventory()
+  for done, file in files {
+    invariant every at in 0..done { stored.has_size_of(files[at]) }
+
+    stored.record(file.name, file.size)
+  }
+
+  stored
+}
 
 // Notes the size that storage has for a file, or that it has no such file.
 pub fn Inventory.record(edit self, name: Str, size: ByteCount?) {

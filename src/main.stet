@@ -167,9 +167,10 @@ fn run_report(file: cli.File, options: ReportOptions) -> Answer {
 }
 
 fn run_plan(file: cli.File, customer: Str, name: Str, moment: Moment) -> Answer {
-  // The answer is about the database that was asked for, by what storage said of all of its files.
+  // The answer is about the database that was asked for. A plan goes by a lookup of each of its own
+  // files and of each that's lost, and a refusal by what storage said of them all.
   claim if succeeds {
-    any download.confirmed_plan(_, era, stored, _, at) returned chosen {
+    any download.confirmed_plan(_, era, _, stored, _, at) returned chosen {
       at == moment
         and (any Entry.to_database(_, _) returned database {
           (any read_catalog(_) returned entries {
@@ -177,14 +178,16 @@ fn run_plan(file: cli.File, customer: Str, name: Str, moment: Moment) -> Answer 
               entry.customer == customer and entry.name == name and rows.describe(entry, database)
             }
           })
-            and storage.has_checked(stored, database)
+            and (chosen is not none or storage.has_checked(stored, database))
+            and storage.has_confirmed_losses(stored, database)
             and history.is_era(era, database, history.era_of(database.rewinds.all, moment))
             and result.is_good == history.is_restorable(database, stored, moment)
         })
         and if chosen is some(plan) {
-          any download.describe(_, of, reached, described) returned text {
-            text == result.text and identical(of, era) and reached == moment and described == plan
-          }
+          download.is_confirmed(plan, era, stored)
+            and any download.describe(_, of, reached, described) returned text {
+              text == result.text and identical(of, era) and reached == moment and described == plan
+            }
         } else {
           any download.explain_refusal(_, found, refused) returned text {
             identical(found.era, era)
@@ -218,15 +221,23 @@ fn run_plan(file: cli.File, customer: Str, name: Str, moment: Moment) -> Answer 
   title = entry.title()
   database = entry.to_database(Clock.now()) catch e { fail bad_input("{title}: {e.reason}") }
 
-  var stored = server.take_inventory(database.files()) catch e { fail no_storage(e) }
-  var looked_up = Set<Text>()
+  files = database.files()
+  var stored = Inventory.as_cataloged(files), looked_up = Set<Text>()
   era = Era.at(database, moment)
-  chosen = download.confirmed_plan(server, era, edit stored, edit looked_up, moment) catch e {
+  chosen = download.confirmed_plan(
+    server,
+    era,
+    files,
+    edit stored,
+    edit looked_up,
+    moment,
+  ) catch e {
     fail no_storage(e)
   }
 
   proof speaks_for(era, database, stored, moment)
-  prove storage.has_checked(stored, database)
+  prove storage.has_confirmed_losses(stored, database)
+  prove chosen is not none or storage.has_checked(stored, database)
   if chosen is some(plan) {
     return Answer { text: download.describe(title, era, moment, plan), is_good: true }
   }

@@ -680,8 +680,11 @@ test "a plan asks only about its own database" {
   with_catalog([orders(), other], () => {
     since = checkpoint()
     expect run_command("plan catalog.json zed orders 2027-02-01T00:00:00Z").exit_code == 0
-    expect since.outgoing_calls("GET /files?prefix=zed%2F").size == 1
-    expect since.outgoing_calls("GET").size == 2
+    expect since.outgoing_calls("GET").size == 1
+
+    expect run_command("plan catalog.json zed orders 2027-02-01T01:00:00Z").exit_code == 1
+    expect since.outgoing_calls("GET /files?prefix=zed%2Ff").size == 1
+    expect since.outgoing_calls("GET").size == 3 and Peers.looked_up == ["zed/f", "zed/f"]
   })
 }
 
@@ -1271,7 +1274,7 @@ test "calls are still tried again after half a minute of passing failures" {
 test "a call isn't tried a sixth time" {
   Peers.failures = List.filled(5, passing_failure())
   with_catalog([orders()], () => {
-    run = run_command(each(report_at_six, plan_at_half_past_two))
+    run = run_command(each(report_at_six, "plan catalog.json acme orders 2027-02-01T00:00:00Z"))
     expect run.exit_code == 3 and run.stdout == ""
     expect Peers.tries.values() == [5]
   })

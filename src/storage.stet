@@ -57,14 +57,25 @@ spec fn is_listed(name: Str, size: Int) -> Bool {
   }
 }
 
+pub spec fn is_from_listing(listed: Inventory) -> Bool {
+  every name, size in listed.sizes { is_listed(name, size) }
+}
+
 // Only a lookup can show that storage lacks a file, and only storage's word that it has it.
-spec fn is_checked(stored: Inventory, file: File) -> Bool {
+pub spec fn is_checked(stored: Inventory, file: File) -> Bool {
   is_looked_up(stored, file.name)
     or (stored.sizes.get(file.name) == file.size and is_listed(file.name, file.size))
 }
 
 pub spec fn has_checked(stored: Inventory, of: Database) -> Bool {
   every file in database.files_of(of.backups, of.segments) { is_checked(stored, file) }
+}
+
+// Each file has its row's size, unless a lookup said otherwise.
+pub spec fn has_confirmed_losses(stored: Inventory, of: Database) -> Bool {
+  every file in database.files_of(of.backups, of.segments) {
+    stored.sizes.get(file.name) == file.size or is_looked_up(stored, file.name)
+  }
 }
 
 // Each backup is known by its lookup, and `with_log`, so is each segment.
@@ -75,12 +86,12 @@ pub spec fn has_confirmed(stored: Inventory, of: Database, with_log: Bool) -> Bo
     }
 }
 
-pub spec fn is_listing_unread() -> Bool { Storage.list never called }
+pub spec fn is_listing_unread() -> Bool { Storage.read_pages never called }
 
 // Finds out which of these files storage holds. The listing may lag, so any file that it leaves
 // out, or shows with another size, is then looked up by name. Those in `to_confirm` are looked up
 // whatever it shows.
-pub fn Storage.take_inventory(self, files: [File], to_confirm: [File] = []) -> Inventory {
+pub fn Storage.take_inventory(self, files: [File], to_confirm: [File]) -> Inventory {
   proved require every file in to_confirm { files.has(file) }
   claim if succeeds {
     (every file in files { is_checked(result, file) })
@@ -150,12 +161,48 @@ fn Storage.look_up(self, name: Str) -> ByteCount? {
 
 // Reads every page of the listing, and keeps what it says about these files.
 fn Storage.list(self, files: [File]) -> Inventory {
-  claim if succeeds {
-    every name, size in result.sizes { is_listed(name, size) }
+  claim if succeeds { is_from_listing(result) }
+
+  var listed = Inventory()
+  folder = common_folder(files) else return listed
+  _ = @read_pages(folder, files, edit listed, may_give_up: false)
+  listed
+}
+
+// Reads only as much of the listing as is quicker than looking these files up. Where they're among
+// too many others, it parts them by their names' next character, and tries each longer prefix.
+pub fn Storage.skim(self, files: [File]) -> Inventory {
+  proved require files.all_distinct(file => file.name)
+  claim if succeeds { is_from_listing(result) }
+
+  var listed = Inventory(), groups: List<List<File>> = [files]
+  while groups.pop() is some(group) {
+    invariant is_from_listing(listed)
+
+    prefix = common_prefix(group) else continue
+    if @read_pages(prefix, group, edit listed, may_give_up: true) { continue }
+
+    unseen = group.filter(file => not listed.sizes.has(file.name))
+    for _, smaller in unseen.group_by(file => file.name[prefix.size..].chars.first()) {
+      if smaller.size > lookups_at_once { groups.push(smaller) }
+    }
   }
 
-  var stored = Inventory()
-  prefix = common_folder(files) else return stored
+  listed
+}
+
+// Notes what the listing under `prefix` says about these files, and says whether it read it all.
+fn Storage.read_pages(
+  self,
+  prefix: Str,
+  files: [File],
+  edit listed: Inventory,
+  may_give_up: Bool,
+) -> Bool {
+  claim every name, size in listed.sizes {
+    (old listed).sizes.get(name) == size or is_listed(name, size)
+  }
+
   var wanted = Set<Str>()
   for file in files { wanted.add(file.name) }
 
@@ -164,28 +211,33 @@ fn Storage.list(self, files: [File]) -> Inventory {
   loop {
     page = @get<Page>(first_page.add_query_param("page", token))
     for row in page.files {
-      if wanted.has(row.name) { stored.record(row.name, row.size) }
+      if wanted.has(row.name) { listed.record(row.name, row.size) }
     }
 
     // A page may be empty without being the last.
-    next = page.next_page else return stored
-    if next.is_empty() { return stored }
+    next = page.next_page else return true
+    if next.is_empty() { return true }
     if not used_tokens.add(next) { fail error.new(502, "the listing goes round in a circle") }
+    if may_give_up and page.is_crowded(wanted) { return false }
     token = next
   }
 }
 
-// Returns the deepest folder that has all these files, such as "acme/orders/", or "" for the top.
-// Returns none if there are no files.
-fn common_folder(files: [File]) -> Str? {
-  var folder = folder_of((try files.first()).name)
-  for file in files {
-    while not file.name.starts_with(folder) { folder = folder_of(folder[..folder.size - 1]) }
-  }
-
-  folder
+// The page has mostly other files, and tells less than one round of lookups would.
+fn Page.is_crowded(self, wanted: Set<Str>) -> Bool {
+  found = @files.count(row => wanted.has(row.name))
+  found < lookups_at_once and found < @files.size - found
 }
 
-fn folder_of(name: Str) -> Str {
-  if name.find_last('/') is some(slash) { name[..slash + 1] } else { "" }
+// Returns what all these files' names begin with, or none if there are no files.
+fn common_prefix(files: [File]) -> Str? {
+  var prefix = (try files.first()).name[..]
+  for file in files { prefix = prefix.common_prefix(file.name) }
+  prefix
+}
+
+// Returns the deepest folder that has all these files, such as "acme/orders/", or "" for the top.
+fn common_folder(files: [File]) -> Str? {
+  prefix = try common_prefix(files)
+  if prefix.find_last('/') is some(slash) { prefix[..slash + 1] } else { "" }
 }

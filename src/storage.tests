@@ -8,7 +8,7 @@ fn ask(names: [Str], replies: [(u16, Str)]) -> (List<Text>, List<Text>) {
   var http = web.FakeHttp { replies: replies.map(((status, body)) => web.reply(status, body)) }
   server = Storage { api: web.Client { site: web.site("https://s.example") } }
   files = files_named(names)
-  stored = with Http = edit http { server.take_inventory(files) }
+  stored = with Http = edit http { server.take_inventory(files, to_confirm: []) }
   held = files.filter(file => stored.holds(file)).map(file => file.name)
   (held, http.sent.map(request => "{request.url}".trim_prefix("https://s.example")))
 }
@@ -66,4 +66,26 @@ test "any name can be looked up" (generated: Text) {
   name = each(generated[..], "a/../b", "a\\b#c?d&e", "a\u{0}", "%00", "a b+é")
   asked = ask([name], [(200, empty_page), (404, "")]).1
   expect asked[1].trim_prefix("/file?name=").percent_decode() == name
+}
+
+// Skims a server that gives these pages, and returns the addresses that were asked for.
+fn skimmed(names: [Text], pages: [Str]) -> List<Text> {
+  var http = web.FakeHttp { replies: pages.map(body => web.reply(200, body)) }
+  server = Storage { api: web.Client { site: web.site("https://s.example") } }
+  files = Set.of(names).map(name => File { name, size: 5 })
+  _ = with Http = edit http { server.skim(files) }
+  http.sent.map(request => "{request.url}".trim_prefix("https://s.example/files?"))
+}
+
+test "a skim goes on past an empty page or its own files, and narrows at a page of others" {
+  names: List<Text> = List.filled_by(9, i => "d/log/{i}") + ["d/full/1", "d/full/2"]
+  pages: [Str] = [
+    `{"files": [], "next_page": "1"}`,
+    `{"files": [{"name": "d/full/1", "size": 5}], "next_page": "2"}`,
+    `{"files": [{"name": "d/full/1x", "size": 5}], "next_page": "3"}`,
+    empty_page,
+  ]
+  expect skimmed(names, pages)
+    == ["prefix=d%2F", "prefix=d%2F&page=1", "prefix=d%2F&page=2", "prefix=d%2Flog%2F"]
+  expect skimmed([], []).is_empty()
 }
