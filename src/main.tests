@@ -1485,6 +1485,17 @@ test "however files are named, a refusal uses the listing where that saves calls
   })
 }
 
+// ## A large plan that loses a file
+
+test "a refusal doesn't look up the log after it finds that the only backup is lost" {
+  Peers.page_size = 1000
+  with_catalog([long_log(1008, 10m)], () => {
+    Peers.files.swap_remove("acme/orders/f1")
+    expect_refusal(8, ["backup acme/orders/f1 isn't in storage"], no_offers)
+    expect call_count() <= 20
+  })
+}
+
 // ## What's printed, against the model
 
 // What the listing shows of a file. Only `as_cataloged` can make a missing file look stored.
