@@ -1496,6 +1496,50 @@ test "a refusal doesn't look up the log after it finds that the only backup is l
   })
 }
 
+type Place = Int where 0 <= it <= 60
+
+test "a refusal's lookups depend on where its plan breaks, and not on how long it is" (
+  increments: Place,
+  broken: Place,
+  size: Place?,
+) {
+  var rows = entry([full("0", 0, 0)])
+  for i in 1..=300 {
+    if i <= increments {
+      rows.incremental.push(increment("{i}", "{i - 1}", i, i))
+    } else {
+      rows.log.push(segment("{i}", i, i - 1, i, size: 100))
+    }
+  }
+
+  Peers.page_size = 1000
+  with_catalog([rows], () => {
+    Peers.files.swap_remove("{broken}")
+    if size is some(wrong) { Peers.files["{broken}"] = wrong }
+    earlier: Text = if broken == 0 {
+      no_earlier
+    } else {
+      "nearest earlier moment that can be restored: {timeline.format(hour(broken - 1))}\n"
+    }
+
+    expect run_command("plan catalog.json acme orders {hour(each(300, 301))}").stdout
+      .ends_with(earlier + no_later)
+    expect Peers.looked_up.size <= 2 * broken + 20
+  })
+}
+
+test "scattered losses that have copies don't make a plan look up the whole log" {
+  var rows = long_log(2000, 10m)
+  copies = List.filled_by(20, i => rows.log[i * 7])
+  rows.log += copies.map(row => catalog.LogRow { ..row, file: "{row.file}-copy", size: 11 })
+  Peers.page_size = 1000
+  with_catalog([rows], () => {
+    for row in copies { Peers.files.swap_remove(row.file) }
+    expect plan_for(2).stdout.contains(" from 145 files, 2,360 bytes\n")
+    expect call_count() <= 2 * 145
+  })
+}
+
 // ## What's printed, against the model
 
 // What the listing shows of a file. Only `as_cataloged` can make a missing file look stored.
