@@ -149,12 +149,12 @@ and a lookup is always believed over the listing. A report also looks up every f
 backup of each database that it checks. With `--confirm-log` it looks up all of their files, and
 doesn't read the listing.
 
-A plan looks up each of its own files, and if one of those has gone, some files near the plan's
-moment. If 128 lookups settle it, it doesn't read the listing, however the files are named. A larger
-plan or a refusal checks all of its database's files. It reads the listing under the prefixes that
-their names share, which needn't end at a slash, and looks them up where they're scattered among
-other files. A refusal also confirms the smallest plan of each moment that it offers, so it can take
-as long as those plans would.
+A plan looks up each of its own files, in order. If one has gone, it stops soon after, looks up some
+files near the plan's moment, and plans again. If 128 lookups settle it, it doesn't read the
+listing, however the files are named. A larger plan or a refusal checks all of its database's files.
+It reads the listing under the prefixes that their names share, which needn't end at a slash, and
+looks them up where they're scattered among other files. A refusal also confirms the smallest plan
+of each moment that it offers, so it can take as long as those plans would.
 
 A call is tried up to five times if it gets no answer in 30 seconds, loses its connection, or gets a
 408, 429, 500, 502, 503 or 504. It isn't tried again if Retry-After asks for a very long wait, such

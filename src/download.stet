@@ -179,7 +179,8 @@ pub fn confirm_plan(
     every file in files { looked_up.has(file.name) }
   }
 
-  if confirm(server, files, edit stored, edit looked_up) {
+  // The batches grow with the reach, so that scattered losses don't take a round each.
+  if confirm(server, files, max(reach, storage.lookups_at_once), edit stored, edit looked_up) {
     prove every i, index in chosen.backups {
       looked_up.has(files[i].name) and files[i] == of.backups[index].file
     }
@@ -194,7 +195,7 @@ pub fn confirm_plan(
 
   prove only_stored_changed(of, old stored, stored)
   nearby = nearest_files(of, moment, reach).filter(file => stored.holds(file))
-  _ = confirm(server, nearby, edit stored, edit looked_up)
+  look_up_new(server, nearby, edit stored, edit looked_up)
   false
 }
 
@@ -218,21 +219,23 @@ fn nearest_files(of: Era, moment: Moment, count: Int) -> List<File> {
     + segments.first_items(count).map(segment => segment.file)
 }
 
-// Looks up each of these files that hasn't been yet, and says whether storage still holds them all.
+// Says whether storage still holds all these files. Those after a lost one may be of no use, so it
+// looks them up in order, in batches that double, and stops at the first that has a loss.
 fn confirm(
   server: Storage,
   files: [File],
+  first_batch: Int,
   edit stored: Inventory,
   edit looked_up: Set<Text>,
 ) -> Bool {
-  proved require every file in files { is_stored(stored, file) }
+  proved require first_batch > 0 and every file in files { is_stored(stored, file) }
   claim if succeeds { is_learned(old stored, old looked_up, stored, looked_up) }
   claim every name: Text {
     stored.sizes.get(name) == (old stored).sizes.get(name)
       or any file in files { file.name == name }
   }
 
-  claim if succeeds {
+  claim if succeeds and result {
     every file in files { looked_up.has(file.name) }
   }
 
@@ -250,8 +253,21 @@ fn confirm(
 
   claim if succeeds and every file in files { (old looked_up).has(file.name) } { result }
 
-  look_up_new(server, files, edit stored, edit looked_up)
-  files.all(file => stored.holds(file))
+  unconfirmed = files.filter(file => not looked_up.has(file.name))
+  var done = 0
+  while done < unconfirmed.size {
+    invariant is_learned(old stored, old looked_up, stored, looked_up)
+    invariant every name: Text { stored.sizes.get(name) == (old stored).sizes.get(name) }
+    invariant done <= unconfirmed.size
+      and every at in 0..done { looked_up.has(unconfirmed[at].name) }
+
+    batch = unconfirmed[done..].first_items(max(first_batch, done))
+    look_up_new(server, batch, edit stored, edit looked_up)
+    if not batch.all(file => stored.holds(file)) { return false }
+    done += batch.size
+  }
+
+  true
 }
 
 // Looks up each of these files that hasn't been yet.

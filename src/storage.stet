@@ -11,7 +11,7 @@ import web { Http }
 import ./database { ByteCount, Database, File }
 import ./inventory { Inventory }
 
-const lookups_at_once = 8
+pub const lookups_at_once = 8
 
 pub type Storage { api: web.Client }
 
