@@ -1540,6 +1540,38 @@ test "scattered losses that have copies don't make a plan look up the whole log"
   })
 }
 
+// ## Files that databases share
+
+// Each lists b0 and the same week of hourly increments, and has a segment of its own.
+fn clones(count: Int) -> List<Entry> {
+  chain = List.filled_by(168, i => increment("b{i + 1}", "b{i}", december(1) + i + 1, i + 1))
+  List.filled_by(count, i => {
+    own = segment("c{i}/l", december(9), 168, 170)
+    rows = entry([full("b0", december(1), 0, size: 900)], chain, [own])
+    Entry { ..rows, name: "c{i}", created: hour(december(8)) }
+  })
+}
+
+test "a report looks up the backups that clones share once" {
+  with_catalog(clones(3), () => {
+    run = run_command("{report_on_the_ninth}{each("", " --confirm-log")}")
+    expect run.stdout.ends_with("\n3 databases: 3 kept, 0 broken, 0 not checked\n")
+    expect Peers.tries.values().max() == 1
+  })
+}
+
+test "a shared backup is judged by each clone's own row" {
+  var entries = clones(3)
+  entries[0].full[0].size = 901
+  with_catalog(entries, () => {
+    stdout = run_command(report_on_the_ninth).stdout
+    expect stdout.contains("\nacme/c0: PROMISE BROKEN\n")
+    expect stdout.lines().filter(line => line.starts_with("    "))
+      == ["    backup b0 has 900 bytes in storage, and should have 901"]
+    expect stdout.ends_with("\n3 databases: 2 kept, 1 broken, 0 not checked\n")
+  })
+}
+
 // ## What's printed, against the model
 
 // What the listing shows of a file. Only `as_cataloged` can make a missing file look stored.
