@@ -106,6 +106,10 @@ fn lose(name: Str) {
 
 // ## Running the tool
 
+fn catalog_of(entries: [Entry]) -> Text {
+  json.object().raw_list("databases", entries.map(each => json.encode(each))).finish()
+}
+
 // Runs a scene that starts with these entries in catalog.json, and all their files in storage.
 fn with_catalog(entries: [Entry], scene: fn()) {
   for each in entries {
@@ -114,7 +118,7 @@ fn with_catalog(entries: [Entry], scene: fn()) {
     for row in each.log { store(row.file, row.size) }
   }
 
-  source = json.object().raw_list("databases", entries.map(each => json.encode(each))).finish()
+  source = catalog_of(entries)
   variables: [Str] = ["STORAGE_URL={peer_address("storage")}", "STORAGE_TOKEN=placeholder-token"]
   scenarios.run(
     main,
@@ -1569,6 +1573,31 @@ test "a shared backup is judged by each clone's own row" {
     expect stdout.lines().filter(line => line.starts_with("    "))
       == ["    backup b0 has 900 bytes in storage, and should have 901"]
     expect stdout.ends_with("\n3 databases: 2 kept, 1 broken, 0 not checked\n")
+  })
+}
+
+// Drawn databases all use the same names, often for another kind or size of file.
+test "a report makes no call twice, and says of each database what it would of it alone" (
+  events: List<Event>,
+  others: [List<Event>; 2],
+  listings: List<Listing>,
+  confirms_log: Bool,
+) {
+  world = model.world(events)
+  entries: List<Entry> = [world.entry, Entry { ..world.entry, name: "twin" }]
+    + List.filled_by(2, i => Entry { ..model.world(others[i]).entry, name: "other{i}" })
+  command = "{report_at_six}{if confirms_log { " --confirm-log" } else { "" }}"
+  with_world(world, listings, () => {
+    write_file("catalog.json", catalog_of(entries))
+    expect run_command(command).exit_code == 1 and Peers.tries.values().all(count => count == 1)
+
+    // While the listing lags, one database's lookup may find a loss that another wouldn't alone.
+    Peers.listed = Peers.files
+    together = run_command(command)
+    for each in entries {
+      write_file("catalog.json", catalog_of([each]))
+      expect_section(together, 1, run_command(command).stdout.split_text("\n\n").list()[1])
+    }
   })
 }
 
