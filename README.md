@@ -147,7 +147,8 @@ rewind's position counts both at its `to` and at the start of the era that it be
 The listing may lag, so each file that it lacks or shows with the wrong size is looked up by name,
 and a lookup is always believed over the listing. A report also looks up every full and incremental
 backup of each database that it checks. With `--confirm-log` it looks up all of their files, and
-doesn't read the listing.
+doesn't read the listing. It looks up a name once, however many databases list it, and judges the
+file by each one's own row.
 
 A plan looks up each of its own files, in order. If one has gone, it stops soon after, looks up some
 files near the plan's moment, and plans again. If 128 lookups settle it, it doesn't read the

@@ -130,15 +130,17 @@ pub fn Storage.recheck(self, edit stored: Inventory, files: [File]) {
       or any file in files { file.name == name }
   }
 
-  sizes = tasks.map(files, max_tasks: lookups_at_once, file => @look_up(file.name))
-  prove every index, file in files {
-    any Storage.look_up(_, asked) returned size { asked == file.name and size == sizes[index] }
+  // Databases may share a file, and one lookup serves them all.
+  names = Set.of(files.map(file => file.name[..])).keys()
+  sizes = tasks.map(names, max_tasks: lookups_at_once, name => @look_up(name))
+  prove every index, name in names {
+    any Storage.look_up(_, asked) returned size { asked == name and size == sizes[index] }
   }
 
-  for index, file in files {
-    invariant every at in 0..index { is_looked_up(stored, files[at].name) }
+  for index, name in names {
+    invariant every at in 0..index { is_looked_up(stored, names[at]) }
 
-    stored.record(file.name, sizes[index])
+    stored.record(name, sizes[index])
   }
 }
 
