@@ -15,10 +15,11 @@ from urllib.parse import parse_qsl, urlsplit
 PAGE_SIZE = 1000
 
 
-def start(sizes, port, unlisted=frozenset()):
-    """Serves in the background until this process ends.
+def start(sizes, port, unlisted=frozenset(), allows=lambda call: True):
+    """Serves in the background until this process ends, and returns its port.
 
-    The listing leaves out `unlisted`, and only lookups see a later change to `sizes`.
+    The listing leaves out `unlisted`, and only lookups see a later change to `sizes`. `allows`
+    is given each call's path and query, and the call gets a 429 if it says no.
     """
     listed = sorted(sizes.keys() - unlisted)
     listed_sizes = dict(sizes)
@@ -30,7 +31,9 @@ def start(sizes, port, unlisted=frozenset()):
         def do_GET(self):
             url = urlsplit(self.path)
             query = dict(parse_qsl(url.query, keep_blank_values=True))
-            if url.path == "/files":
+            if not allows(self.path):
+                self.reply(429, {})
+            elif url.path == "/files":
                 first = bisect.bisect_left(listed, query.get("page", query["prefix"]))
                 names = [n for n in listed[first:first + PAGE_SIZE + 1] if n.startswith(query["prefix"])]
                 next_page = names.pop() if len(names) > PAGE_SIZE else None
@@ -56,6 +59,7 @@ def start(sizes, port, unlisted=frozenset()):
 
     server = Server(("127.0.0.1", port), Handler)
     threading.Thread(target=server.serve_forever, daemon=True).start()
+    return server.server_port
 
 
 if __name__ == "__main__":
