@@ -150,7 +150,7 @@ backup of each database that it checks. With `--confirm-log` it looks up all of 
 doesn't read the listing. It looks up a name once, however many databases list it, and judges the
 file by each one's own row.
 
-A plan looks up each of its own files, in order. If one has gone, it stops soon after, looks up some
+A plan looks up each of its own files. If one has gone, it stops soon after, looks up some
 files near the plan's moment, and plans again. If 128 lookups settle it, it doesn't read the
 listing, however the files are named. A larger plan or a refusal checks all of its database's files.
 It reads the listing under the prefixes that their names share, which needn't end at a slash, and

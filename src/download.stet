@@ -219,8 +219,10 @@ fn nearest_files(of: Era, moment: Moment, count: Int) -> List<File> {
     + segments.first_items(count).map(segment => segment.file)
 }
 
-// Says whether storage still holds all these files. Those after a lost one may be of no use, so it
-// looks them up in order, in batches that double, and stops at the first that has a loss.
+// Says whether storage still holds all these files of a plan. One loss may make the rest useless,
+// so it looks them up in batches that double, and stops at the first that has one. It works mostly
+// from the start, which an earlier offer would need anyway. But the last files are shared with
+// other plans for the moment, and a loss there shouldn't wait behind a long log.
 fn confirm(
   server: Storage,
   files: [File],
@@ -254,20 +256,17 @@ fn confirm(
   claim if succeeds and every file in files { (old looked_up).has(file.name) } { result }
 
   unconfirmed = files.filter(file => not looked_up.has(file.name))
-  var done = 0
-  while done < unconfirmed.size {
-    invariant is_learned(old stored, old looked_up, stored, looked_up)
+  var count = first_batch
+  loop {
+    invariant count > 0 and is_learned(old stored, old looked_up, stored, looked_up)
     invariant every name: Text { stored.sizes.get(name) == (old stored).sizes.get(name) }
-    invariant done <= unconfirmed.size
-      and every at in 0..done { looked_up.has(unconfirmed[at].name) }
 
-    batch = unconfirmed[done..].first_items(max(first_batch, done))
+    batch = unconfirmed.first_items(count) + unconfirmed.last_items(count / 4)
     look_up_new(server, batch, edit stored, edit looked_up)
     if not batch.all(file => stored.holds(file)) { return false }
-    done += batch.size
+    if count >= unconfirmed.size { return true }
+    count *= 2
   }
-
-  true
 }
 
 // Looks up each of these files that hasn't been yet.

@@ -1544,6 +1544,22 @@ test "scattered losses that have copies don't make a plan look up the whole log"
   })
 }
 
+test "a loss near the moment is found without looking up all the log that leads to it" {
+  var rows = long_log(1008, 10m)
+  rows.full.push(full("f2", december(8), 1008, size: 99_999))
+  for i in 1..=20 {
+    parent = if i == 1 { "acme/orders/f1" } else { "i{i - 1}" }
+    rows.incremental.push(increment("i{i}", parent, december(1) + 8 * i, 48 * i))
+  }
+
+  Peers.page_size = 1000
+  with_catalog([rows], () => {
+    for name in ["i1", "acme/orders/l1000"] { Peers.files.swap_remove(name) }
+    expect_plan(8, "1 file, 99,999 bytes", ["full 99999 f2"])
+    expect call_count() <= 75
+  })
+}
+
 // ## Files that databases share
 
 // Each lists b0 and the same week of hourly increments, and has a segment of its own.
