@@ -1346,7 +1346,7 @@ test "a server that gives a call nothing but 429s ends the run within two minute
     set_peer_behavior("storage", Behavior { path, response: :status(429), delay: each(20ms, 29s) })
     started = Clock.now()
     run = if each(true, false) { plan_for(3) } else { run_command(report_on_the_ninth) }
-    expect run.exit_code == 3 and run.stdout == "" and run.stderr.contains("429")
+    expect run.exit_code == 3 and run.stdout == "" and run.stderr.ends_with(" is busy: 429\n")
     expect Clock.now() - started < 2m
   })
 }

@@ -18,10 +18,11 @@ Patient is Http {
       :ok(:response(response)) = sent else return sent
       if response.status != 429 or response.header("retry-after") is not none { return sent }
 
-      // Giving up with the 429 itself would have the client try again.
       @waited = Clock.monotonic() - started
       if @waited >= patience {
-        return :ok(:invalid("storage has answered 429 for {patience}"))
+        // Without this header, the client would go on to its other tries.
+        headers = web.Headers.of([("x-should-retry", "false")])
+        return :ok(:response(web.Response { status: 429, headers }))
       }
 
       if not pauses.wait() { return :canceled }
