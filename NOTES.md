@@ -1,9 +1,7 @@
 # Notes
 
 ## Open questions
-- Should a refusal's causes take in a lost file that's only found while confirming the nearest
-  moments? The ticket says that it "still has its causes". They do take it in, since putting back
-  the others wouldn't close the gap (rule 3). It only matters if the listing still shows a lost file.
+There are none.
 
 ## Rules that must always hold
 1. I'm told that I can return to a moment only if storage holds a full backup, every increment that
@@ -13,7 +11,8 @@
 4. No file is called missing because the listing lagged, or because storage didn't answer.
 5. The download that I'm given reaches my moment, and no smaller one does.
 6. A promise is never called kept while any moment of it can't be restored, or wasn't checked.
-7. A report never counts on a backup that a lookup hasn't confirmed.
+7. Saving calls never makes an answer less sure. Lookups confirm every file of a plan or an offer,
+   and every backup that a report counts on.
 8. With `--confirm-log`, my report is the same whatever files and sizes the listing shows.
 9. A report never exits with 0 unless it has checked at least one database.
 10. My plan has every change that the database held at my moment, and none that stood undone then.
@@ -25,11 +24,16 @@
 14. I'm never told that I can restore from an empty backup, or get changes from an empty segment.
 15. A busy server never makes a file count as missing, and never keeps me waiting for ever.
 
-All of these hold across rewinds, where a moment only has the files that its era may use.
+All of these hold across rewinds, where a moment only has the files that its era may use. A file
+whose row says 0 bytes counts as missing in all of them, unless it's an idle segment.
 
 Without `--confirm-log`, a report keeps rules 1, 2, 3 and 6 with one limit: a segment that's listed
 with the right size is believed, with no lookup. If storage has lost or changed it, the report may
 call moments restorable that aren't, leave it out of a gap's causes, or call a broken promise kept.
+
+A refusal keeps rule 3 with one limit: it believes the listing for the files that it didn't look up,
+backups included. So it may not name a file that's lost but still listed, and I may put back all
+that it names and be refused again.
 
 ## Other rules
 - The promised week stops five minutes short of its end, since the log always reaches storage a
@@ -62,8 +66,8 @@ call moments restorable that aren't, leave it out of a gap's causes, or call a b
   it blames is built on that increment.
 - A gap may name several ways to close it, such as a lost full backup and the expired log since the
   one before, and doesn't say that one is enough.
-- A refused plan believes the listing for the files that it didn't look up, so it may not name all
-  that's missing.
+- A refusal's causes take in a lost file that's only found while confirming an offer.
+- A plan that doesn't need the listing is given even if the listing is down.
 - If storage doesn't answer while the nearest moments are being confirmed, the run exits with 3 and
   prints no part of the refusal.
 - A missing file that no gap names is a warning, and doesn't change the exit code.

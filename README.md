@@ -105,6 +105,9 @@ is the moment that the database returned to, and `position` is where the new log
 database is NOT CHECKED. But if the new log soon overtakes the old, nothing shows it. The promise
 may then be called kept when it isn't, and a plan can bring back undone changes.
 
+**A file's time must be on the right side of each rewind.** An old segment that's dated just after
+one, as by a clock that's a little ahead, can lose its stop line, so a plan replays undone changes.
+
 Rewinds cut a database's life into eras. A file belongs to the era that its time falls in, and a
 rewind's own `time` falls in the era that it ends. The promise covers undone moments too, and a
 later rewind may return to one.
@@ -150,12 +153,15 @@ backup of each database that it checks. With `--confirm-log` it looks up all of 
 doesn't read the listing. It looks up a name once, however many databases list it, and judges the
 file by each one's own row.
 
-A plan looks up each of its own files. If one has gone, it stops soon after, looks up some
-files near the plan's moment, and plans again. If 128 lookups settle it, it doesn't read the
-listing, however the files are named. A larger plan or a refusal checks all of its database's files.
-It reads the listing under the prefixes that their names share, which needn't end at a slash, and
-looks them up where they're scattered among other files. A refusal also confirms the smallest plan
-of each moment that it offers, so it can take as long as those plans would.
+A plan looks up each of its own files. If one has gone, it stops soon after, looks up some files
+near the plan's moment, and plans again. If 128 lookups settle it, it doesn't read the listing,
+however the files are named. A larger plan or a refusal checks all of its database's files. It reads
+the listing under the prefixes that their names share, which needn't end at a slash, and looks them
+up where they're scattered among other files. A refusal also confirms the smallest plan of each
+moment that it offers, so it can take as long as those plans would.
+
+**Each expired file that's still in the catalog can cost a lookup,** even in a plan, since nothing
+else tells it from a file that isn't listed yet.
 
 A call is tried up to five times if it gets no answer in 30 seconds, loses its connection, or gets a
 408, 429, 500, 502, 503 or 504. It isn't tried again if Retry-After asks for a very long wait, such
@@ -239,10 +245,11 @@ The proofs stop short of these, which are **only tested**:
 - **That the rules for eras give the right changes.** Plans for generated databases are carried out
   on what their files would really hold, and compared with what the database held at that moment.
   It's also only tested that a later rewind leaves the size of a download as it was.
-- **The calls themselves:** their addresses, the token, reading every page, trying again, and how
-  many lookups a run makes. These run against a fake server that lags and fails. If a call fails
-  four times and then works, the answer is right. Whatever else fails, the answer is right or
-  there's none, whether the promise is kept or broken.
+- **The calls themselves:** their addresses, the token, reading every page, trying again, waiting
+  out a rate limit, and how many calls a run makes, such as one lookup a name in a report. These run
+  against a fake server that lags, fails and limits its rate. If a call fails four times and then
+  works, the answer is right. Whatever else fails, the answer is right or there's none, whether the
+  promise is kept or broken.
 - **The command line, the settings and the clock,** the JSON field names, and which of 2, 3 and 4 a
   failure exits with.
 
