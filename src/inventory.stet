@@ -11,11 +11,7 @@ pub fn Inventory.as_cataloged(files: [File]) -> Inventory {
   claim every file in files { result.has_size_of(file) }
 
   var stored = Inventory()
-  for done, file in files {
-    invariant every at in 0..done { stored.has_size_of(files[at]) }
-
-    stored.record(file.name, file.size)
-  }
+  for file in files { stored.record(file.name, file.size) }
 
   stored
 }

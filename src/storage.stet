@@ -179,8 +179,6 @@ pub fn Storage.skim(self, files: [File]) -> Inventory {
 
   var listed = Inventory(), groups: List<List<File>> = [files]
   while groups.pop() is some(group) {
-    invariant is_from_listing(listed)
-
     prefix = common_prefix(group) else continue
     if @read_pages(prefix, group, edit listed, may_give_up: true) { continue }
 
