@@ -123,7 +123,9 @@ pub proof fn empty_files_give_nothing(of: Database, era: Int, stored: Inventory)
   claim every position: Int {
     if is_logged(of, era, stored, position) {
       any segment in of.segments {
-        segment.file.size > 0 and segment.start <= position < segment.mark.position
+        segment.file.size > 0
+          and stored.sizes.get(segment.file.name) == segment.file.size
+          and segment.start <= position < segment.mark.position
       }
     }
   }
