@@ -1364,6 +1364,7 @@ test "Retry-After is waited for, unless it asks for very long" {
 type CallsPerSecond = Int where 1 <= it <= 20
 
 test "no rate limit changes an answer" (calls: CallsPerSecond, delay_ms: u8) {
+  set_time_limit(120s)
   Peers.delay_ms = delay_ms
   with_catalog([long_log(24, 2h)], () => {
     lose("acme/orders/l20")
