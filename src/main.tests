@@ -10,11 +10,15 @@ import ./fixtures {
   december, eight_days, entry, full, hour, increment, rewind, rewound_once, segment, six_hours,
 }
 import ./model { Event, Return, World }
-import ./scenes/fake_storage { FakeStorage, by_seconds, call_count, lose, refilled, store }
+import ./scenes/fake_storage {
+  FakeStorage, by_seconds, call_count, leave_all_unlisted, leave_unlisted, lose,
+  lose_but_keep_listed, lose_but_keep_listed_where, refilled, resize_behind_listing,
+  show_in_listing, store, update_listing,
+}
 import ./timeline { Period }
 
 with scenarios
-with Peers = FakeStorage {}
+with Peers = FakeStorage()
 
 // ## Running the tool
 
@@ -300,8 +304,8 @@ test "a slow answer is waited for" {
 
 test "a listing that lags makes no gap" {
   with_catalog([orders()], () => {
-    Peers.listed.swap_remove("f0")
-    Peers.listed["l6"] = 3
+    leave_unlisted("f0")
+    show_in_listing("l6", 3)
     expect run_command(report_at_six) == CommandResult { stdout: kept_report }
     expect Peers.looked_up.sorted() == ["f0", "i2", "i4", "l6"]
   })
@@ -309,7 +313,7 @@ test "a listing that lags makes no gap" {
 
 test "a lost backup is missing, even if the listing still shows it" {
   with_catalog([eight_days()], () => {
-    Peers.files.clear()
+    lose_but_keep_listed_where(_ => true)
     expected = """
       acme/orders: PROMISE BROKEN
         nothing is restorable
@@ -324,7 +328,7 @@ test "a lost backup is missing, even if the listing still shows it" {
 
 test "a backup has the size that its lookup gives, whatever the listing says" {
   with_catalog([eight_days()], () => {
-    Peers.files["f1"] = 899
+    resize_behind_listing("f1", 899)
     expected = """
       acme/orders: PROMISE BROKEN
         nothing is restorable
@@ -345,7 +349,7 @@ test "if a listed backup can't be confirmed, there's no report" {
 
 test "a lost segment that's still listed is only found with --confirm-log" {
   with_catalog([eight_days()], () => {
-    Peers.files.swap_remove("l2")
+    lose_but_keep_listed("l2")
     expect_section(run_command(report_on_the_ninth), 0, eight_days_kept)
 
     expected = """
@@ -385,7 +389,7 @@ test "if storage doesn't answer, there's no report" {
   path = each("/files?", "/file?")
   response = each<scenarios.PeerResponse>(:status(500), :status(403), :stall, :drop)
   with_catalog([orders()], () => {
-    Peers.listed.swap_remove("l6")
+    leave_unlisted("l6")
     set_peer_behavior("storage", Behavior { path, response })
     run = run_command(report_at_six)
     expect run.exit_code == 3 and run.stdout == ""
@@ -396,7 +400,7 @@ test "if storage doesn't answer, there's no report" {
 
 test "whatever fails, the report is right or there's none" {
   with_catalog([orders()], () => {
-    for name in ["f0", "l3", "l6"] { Peers.listed.swap_remove(name) }
+    for name in ["f0", "l3", "l6"] { leave_unlisted(name) }
     expect_right_or_nothing(report_at_six, CommandResult { stdout: kept_report })
   })
 }
@@ -417,14 +421,14 @@ const broken_report = """
 test "whatever fails, a broken promise is never called kept" {
   with_catalog([orders()], () => {
     lose("l6")
-    Peers.listed.swap_remove("l3")
+    leave_unlisted("l3")
     expect_right_or_nothing(report_at_six, CommandResult { exit_code: 1, stdout: broken_report })
   })
 }
 
 test "whatever fails, --confirm-log never falls back on the listing" {
   with_catalog([orders()], () => {
-    Peers.files.swap_remove("l6")
+    lose_but_keep_listed("l6")
     answer = CommandResult { exit_code: 1, stdout: broken_report }
     expect_right_or_nothing("{report_at_six} --confirm-log", answer)
   })
@@ -433,7 +437,7 @@ test "whatever fails, --confirm-log never falls back on the listing" {
 test "a call or a reply that's lost doesn't change the report" {
   with_catalog([orders()], () => {
     lose("l6")
-    Peers.listed.swap_remove("l3")
+    leave_unlisted("l3")
     run = simulate(only: [:lost_request, :lost_reply, :cut_short], () => run_command(report_at_six))
     expect run.exit_code == 1 and run.stdout == broken_report
   })
@@ -521,17 +525,17 @@ test "the plan is the smallest, even if the listing doesn't show all of it yet" 
   with_catalog([orders()], () => {
     expect run_command(plan_at_half_past_two) == CommandResult { stdout: plan_by_log }
 
-    Peers.listed.swap_remove("l1")
+    leave_unlisted("l1")
     expect run_command(plan_at_half_past_two) == CommandResult { stdout: plan_by_log }
   })
 }
 
 test "a plan never has a file that's gone, even if the listing still shows it" {
   with_catalog([orders()], () => {
-    Peers.files.swap_remove("l1")
+    lose_but_keep_listed("l1")
     expect run_command(plan_at_half_past_two) == CommandResult { stdout: plan_by_increment }
 
-    Peers.files["i2"] = 1
+    resize_behind_listing("i2", 1)
     expected = """
       acme/orders can't be restored to 2027-02-01T02:30:00Z
         backup i2 has 1 byte in storage, and should have 100
@@ -553,7 +557,7 @@ test "a plan doesn't wait for hundreds of deleted files, one after another" {
   rows.full.push(full("f", 0, 0))
   rows.log.push(segment("l", 6, 0, 60, size: 500))
   with_catalog([rows], () => {
-    Peers.files.retain((name, _) => not name.starts_with("gone"))  // They're still listed.
+    lose_but_keep_listed_where(name => name.starts_with("gone"))
     set_peer_behavior("storage", Behavior { path: "/file?", response: :slow(1s) })
     started = Clock.now()
     run = run_command("plan catalog.json acme orders {hour(6)}")
@@ -568,7 +572,7 @@ test "one deleted file doesn't make a plan look up all the others" {
   log = List.filled_by(100, i => segment("l{i}", 6, i, i + 1))
   backups = [full("old", 0, 0), full("gone", 6, 100, size: 1), full("f", 6, 100)]
   with_catalog([entry(backups, log: log)], () => {
-    Peers.files.swap_remove("gone")
+    lose_but_keep_listed("gone")
     since = checkpoint()
     expect run_command("plan catalog.json acme orders {hour(6)}").stdout.ends_with(" 1000 f\n")
     expect since.outgoing_calls("GET /file?").size <= 4
@@ -617,15 +621,15 @@ test "a plan needs a sound database and a moment" {
 
 test "whatever fails, the plan is right or there's none" {
   with_catalog([orders()], () => {
-    Peers.files.swap_remove("l1")
-    Peers.listed.swap_remove("i2")
+    lose_but_keep_listed("l1")
+    leave_unlisted("i2")
     expect_right_or_nothing(plan_at_half_past_two, CommandResult { stdout: plan_by_increment })
   })
 }
 
 test "whatever fails, there's no plan for a moment that can't be restored" {
   with_catalog([orders()], () => {
-    Peers.files.swap_remove("l3")  // The listing still shows it, so only a lookup can tell.
+    lose_but_keep_listed("l3")
     stdout = """
       acme/orders can't be restored to 2027-02-01T02:30:00Z
         log positions [20, 30): l3 isn't in storage
@@ -734,7 +738,7 @@ test "a segment that ends just at the rewind's position isn't cut" {
 
 test "undone log never stands in for the new log in a plan" {
   with_catalog([rewound_once()], () => {
-    Peers.files.swap_remove("m1")
+    lose_but_keep_listed("m1")
     if each(true, false) { lose("m1") }
     expect_refusal(7, [m1_is_gone], offer("earlier", 6, is_across: true) + no_later)
   })
@@ -985,7 +989,7 @@ test "an offer is exact to the microsecond" {
 
 test "nothing is offered if the only full backup is gone, even if it's still listed" {
   with_catalog([rewound_once()], () => {
-    Peers.files.swap_remove("f1")
+    lose_but_keep_listed("f1")
     if each(true, false) { lose("f1") }
     expect_refusal(4, ["backup f1 isn't in storage"], no_offers)
   })
@@ -993,9 +997,9 @@ test "nothing is offered if the only full backup is gone, even if it's still lis
 
 test "no moment is offered on the word of a listing that lags, and no file is looked up twice" {
   with_catalog([rewound_once()], () => {
-    for name in ["i1", "l3"] { Peers.files.swap_remove(name) }
+    for name in ["i1", "l3"] { lose_but_keep_listed(name) }
     cause = "log positions [20, 30): l3 isn't in storage"
-    Peers.files["m1"] = 9
+    resize_behind_listing("m1", 9)
     expect_refusal(6, [cause], offer("earlier", 5) + no_later)
     expect Set.of(Peers.looked_up).size == Peers.looked_up.size
   })
@@ -1004,7 +1008,7 @@ test "no moment is offered on the word of a listing that lags, and no file is lo
 test "a file that isn't listed yet still brings an offer nearer" {
   with_catalog([rewound_once()], () => {
     lose("l2")
-    Peers.listed.clear()
+    leave_all_unlisted()
     expect_refusal(4, [l2_is_gone], offer("earlier", 3) + offer("later", 5))
   })
 }
@@ -1012,7 +1016,7 @@ test "a file that isn't listed yet still brings an offer nearer" {
 test "a refusal names a lost file that was only found by confirming an offer" {
   with_catalog([rewound_once()], () => {
     lose("l2")
-    Peers.files.swap_remove("l1")
+    lose_but_keep_listed("l1")
     causes: [Str] = ["log positions [0, 10): l1 isn't in storage", l2_is_gone]
     expect_refusal(4, causes, offer("earlier", 1) + offer("later", 5))
   })
@@ -1040,7 +1044,7 @@ test "a refusal only looks up the files behind its offers" {
 
 test "a refusal doesn't wait for hundreds of deleted files, one after another" {
   with_catalog([hourly_backups()], () => {
-    Peers.files.retain((name, _) => name == "f0" or name == "f400")  // They're all still listed.
+    lose_but_keep_listed_where(name => name != "f0" and name != "f400")
     set_peer_behavior("storage", Behavior { path: "/file?", response: :slow(1s) })
     started = Clock.now()
     offered = """
@@ -1161,7 +1165,7 @@ fn passing_failure() -> FakeResponse {
 test "the report is right if every page and lookup takes five tries" {
   Peers.failures = List.filled(4, passing_failure())
   with_catalog([orders()], () => {
-    Peers.listed.swap_remove("l6")
+    leave_unlisted("l6")
     run = run_command(report_at_six)
     expect run.exit_code == 0 and run.stdout == kept_report
     expect Peers.tries.values() == [5, 5, 5, 5, 5, 5]  // two pages, three backups and l6
@@ -1171,7 +1175,7 @@ test "the report is right if every page and lookup takes five tries" {
 test "the plan is right if every page and lookup takes five tries" {
   Peers.failures = List.filled(4, passing_failure())
   with_catalog([orders()], () => {
-    Peers.files.swap_remove("l1")
+    lose_but_keep_listed("l1")
     run = run_command(plan_at_half_past_two)
     expect run.exit_code == 0 and run.stdout == plan_by_increment
   })
@@ -1181,7 +1185,7 @@ test "calls are still tried again after half a minute of passing failures" {
   Peers.failures = [FakeResponse { status: 503 }]
   log = List.filled_by(600, i => segment("l{i}", 6, i, i + 1))
   with_catalog([Entry { ..entry([full("f", 0, 0)], log: log), created: hour(0) }], () => {
-    Peers.listed.clear()
+    leave_all_unlisted()
     run = run_command(report_at_six)
     expect run.exit_code == 0 and run.stdout == kept_report
   })
@@ -1199,7 +1203,7 @@ test "a call isn't tried a sixth time" {
 test "a server that fails every lookup only gets the tries of the first few" {
   log = List.filled_by(600, i => segment("l{i}", 6, i, i + 1))
   with_catalog([entry(log: log)], () => {
-    Peers.listed.clear()
+    leave_all_unlisted()
     set_peer_behavior("storage", Behavior { path: "/file?", response: :status(503) })
     since = checkpoint()
     expect run_command(report_at_six).exit_code == 3
@@ -1405,7 +1409,7 @@ test "however files are named, a refusal uses the listing where that saves calls
 test "a refusal doesn't look up the log after it finds that the only backup is lost" {
   Peers.page_size = 1000
   with_catalog([long_log(1008, 10m)], () => {
-    Peers.files.swap_remove("acme/orders/f1")
+    lose_but_keep_listed("acme/orders/f1")
     expect_refusal(8, ["backup acme/orders/f1 isn't in storage"], no_offers)
     expect call_count() <= 20
   })
@@ -1429,8 +1433,8 @@ test "a refusal's lookups depend on where its plan breaks, and not on how long i
 
   Peers.page_size = 1000
   with_catalog([rows], () => {
-    Peers.files.swap_remove("{broken}")
-    if size is some(wrong) { Peers.files["{broken}"] = wrong }
+    lose_but_keep_listed("{broken}")
+    if size is some(wrong) { resize_behind_listing("{broken}", wrong) }
     earlier: Text = if broken == 0 {
       no_earlier
     } else {
@@ -1449,7 +1453,7 @@ test "scattered losses that have copies don't make a plan look up the whole log"
   rows.log += copies.map(row => catalog.LogRow { ..row, file: "{row.file}-copy", size: 11 })
   Peers.page_size = 1000
   with_catalog([rows], () => {
-    for row in copies { Peers.files.swap_remove(row.file) }
+    for row in copies { lose_but_keep_listed(row.file) }
     expect plan_for(2).stdout.contains(" from 145 files, 2,360 bytes\n")
     expect call_count() <= 2 * 145
   })
@@ -1465,7 +1469,7 @@ test "a loss near the moment is found without looking up all the log that leads 
 
   Peers.page_size = 1000
   with_catalog([rows], () => {
-    for name in ["i1", "acme/orders/l1000"] { Peers.files.swap_remove(name) }
+    for name in ["i1", "acme/orders/l1000"] { lose_but_keep_listed(name) }
     expect_plan(8, "1 file, 99,999 bytes", ["full 99999 f2"])
     expect call_count() <= 75
   })
@@ -1519,7 +1523,7 @@ test "a report makes no call twice, and says of each database what it would of i
     expect run_command(command).exit_code == 1 and Peers.tries.values().all(count => count == 1)
 
     // While the listing lags, one database's lookup may find a loss that another wouldn't alone.
-    Peers.listed = Peers.files
+    update_listing()
     together = run_command(command)
     for each in entries {
       write_file("catalog.json", catalog_of([each]))
@@ -1541,9 +1545,9 @@ fn with_world(world: World, listings: [Listing], scene: fn()) {
       if world.sizes.get(name) is some(real) { store(name, real) }
       match listings.get(index) else :truly {
         :truly => {}
-        :not_at_all => Peers.listed.swap_remove(name)
-        :too_small => if size > 0 { Peers.listed[name] = size - 1 }
-        :as_cataloged => Peers.listed[name] = size
+        :not_at_all => leave_unlisted(name)
+        :too_small => if size > 0 { show_in_listing(name, size - 1) }
+        :as_cataloged => show_in_listing(name, size)
       }
     }
 
@@ -1633,7 +1637,7 @@ test "with --confirm-log, any listing gives the report that a true one does" (
   with_world(world, listings, () => {
     command = "report catalog.json --as-of {hour(world.last_hour)} --archive-delay 0s"
     confirmed = run_command("{command} --confirm-log")
-    Peers.listed = Peers.files
+    update_listing()
     expect confirmed == run_command(command)
   })
 }

@@ -29,8 +29,8 @@ fn Allowance.allows_call(edit self) -> Bool {
 }
 
 pub shared type FakeStorage {
-  pub files: Map<Text, Int> = Map(),
-  pub listed: Map<Text, Int> = Map(),  // what the listing shows, which may lag behind `files`
+  files: Map<Text, Int> = Map(),
+  listed: Map<Text, Int> = Map(),  // what the listing shows, which may lag behind `files`
   pub page_size: Size = 4,
   pub delay_ms: Int = 0,
   pub allowance: Allowance = :unlimited,
@@ -40,6 +40,8 @@ pub shared type FakeStorage {
   pub tries: Map<Text, Int> = Map(),  // how often each call has been made
   pub looked_up: List<Text> = [],     // the name in each lookup that was answered
 }
+
+pub fn FakeStorage.new() -> FakeStorage { FakeStorage {} }
 
 pub FakeStorage is Peers {
   fn respond(edit self, request: PeerRequest) -> FakeResponse {
@@ -80,14 +82,40 @@ fn FakeStorage.page(self, prefix: Str, after: Str) -> FakeResponse {
 
 with Peers = FakeStorage {}
 
+pub fn call_count() -> Int { Peers.tries.values().sum() }
+
+// ## What it holds, and what it lists
+
 pub fn store(name: Str, size: Int) {
   Peers.files[name] = size
   Peers.listed[name] = size
 }
 
+// The file is gone from both storage and the listing.
 pub fn lose(name: Str) {
   Peers.files.swap_remove(name)
   Peers.listed.swap_remove(name)
 }
 
-pub fn call_count() -> Int { Peers.tries.values().sum() }
+// The file is lost but still listed, so only a lookup shows that it's gone.
+pub fn lose_but_keep_listed(name: Str) { Peers.files.swap_remove(name) }
+
+pub fn lose_but_keep_listed_where(is_lost: fn(Str) -> Bool) {
+  for name in Peers.files.keys() {
+    if is_lost(name) { lose_but_keep_listed(name) }
+  }
+}
+
+// The file is stored but not yet listed, so only a lookup shows that it's there.
+pub fn leave_unlisted(name: Str) { Peers.listed.swap_remove(name) }
+
+pub fn leave_all_unlisted() { Peers.listed.clear() }
+
+// A lookup gives this size, and the listing still gives the old one.
+pub fn resize_behind_listing(name: Str, size: Int) { Peers.files[name] = size }
+
+// The listing gives this size, whatever a lookup says.
+pub fn show_in_listing(name: Str, size: Int) { Peers.listed[name] = size }
+
+// The listing catches up with what's stored.
+pub fn update_listing() { Peers.listed = Peers.files }
