@@ -18,11 +18,11 @@ test "every kind of row is read" {
   source = """
     \{"databases": [\{
       "customer": "acme", "name": "orders",
-      "full": [\{"file": "f", "size": 1000, "time": "2027-02-01T01:00:00Z", "position": 5}],
+      "full": [\{"file": "f", "size": 1000, "time": "2026-12-01T01:00:00Z", "position": 5}],
       "incremental": [
-        \{"file": "i", "size": 100, "time": "2027-02-01T03:00:00+01:00", "position": 7, "parent": "f"}
+        \{"file": "i", "size": 100, "time": "2026-12-01T03:00:00+01:00", "position": 7, "parent": "f"}
       ],
-      "log": [\{"file": "l", "size": 10, "time": "2027-02-01T03:00:00Z", "start": 5, "end": 9}]
+      "log": [\{"file": "l", "size": 10, "time": "2026-12-01T03:00:00Z", "start": 5, "end": 9}]
     }]}
     """
   expect parse(source)
@@ -37,7 +37,7 @@ test "entries are sorted, and none may be listed twice" {
 }
 
 test "a malformed row is refused, with its place" {
-  common = `"file": "f", "time": "2027-02-01T01:00:00Z"`
+  common = `"file": "f", "time": "2026-12-01T01:00:00Z"`
   (list, fields) = each(
     ("full", `"size": -1, "position": 0`),
     ("full", `"size": 1, "position": -1`),
@@ -58,8 +58,8 @@ test "backups are put in order, and linked to their parents" {
 
 test "an entry that contradicts itself is unsound" {
   expect flaw(entry([full("f", 1, 5)], log: [segment("l", 2, 0, 4)]))
-    == "the log goes back from position 5 at 2027-02-01T01:00:00Z"
-      + " to position 4 at 2027-02-01T02:00:00Z"
+    == "the log goes back from position 5 at 2026-12-01T01:00:00Z"
+      + " to position 4 at 2026-12-01T02:00:00Z"
   expect flaw(entry([full("f", 1, 5)], log: [segment("f", 2, 5, 6)])) == "f is listed twice"
   expect flaw(entry([], [increment("i", "i", 1, 5)])) == "i isn't newer than its parent, i"
   expect flaw(entry([], [increment("i", "j", 1, 5), increment("j", "i", 2, 5)]))
@@ -70,20 +70,20 @@ test "an entry that contradicts itself is unsound" {
 
 test "nothing may be dated in the future" {
   late = entry(log: [segment("l", 601, 0, 4)])
-  expect flaw(late) == "2027-02-26T01:00:00Z is in the future"
-  expect flaw(Entry { ..entry(), created: hour(601) }) == "2027-02-26T01:00:00Z is in the future"
+  expect flaw(late) == "2026-12-26T01:00:00Z is in the future"
+  expect flaw(Entry { ..entry(), created: hour(601) }) == "2026-12-26T01:00:00Z is in the future"
   expect late.to_database(now: hour(601) - 1m).segments.size == 1
 }
 
 test "a malformed rewind is refused, with its place" {
   fields = each(
-    `"to": "2027-02-01T00:00:00Z"`,
+    `"to": "2026-12-01T00:00:00Z"`,
     `"position": 0`,
     `"to": "yesterday", "position": 0`,
-    `"to": "2027-02-01T00:00:00Z", "position": -1`,
-    `"to": "2027-02-01T00:00:00Z", "position": 0, "file": "f"`,
+    `"to": "2026-12-01T00:00:00Z", "position": -1`,
+    `"to": "2026-12-01T00:00:00Z", "position": 0, "file": "f"`,
   )
-  expect refusal(with_rows(`"rewinds": [{"time": "2027-02-01T01:00:00Z", ` + fields + "}]"))
+  expect refusal(with_rows(`"rewinds": [{"time": "2026-12-01T01:00:00Z", ` + fields + "}]"))
     .contains("databases[0].rewinds[0]")
 }
 
@@ -92,7 +92,7 @@ test "a flaw that's about a rewind gives its time" {
   (listed, reason): (List<Rewind>, Text) = each(
     ([rewind(4, 2, 15)], "sound"),
     ([rewind(4, 5, 15)], "the rewind at 04:00:00Z returns to a later moment, 05:00:00Z"),
-    ([rewind(601, 2, 15)], "the rewind at 2027-02-26T01:00:00Z is in the future"),
+    ([rewind(601, 2, 15)], "the rewind at 2026-12-26T01:00:00Z is in the future"),
     ([rewind(4, 2, 15), rewind(4, 1, 10)], "there are two rewinds at 04:00:00Z"),
     (
       [rewind(4, 2, 9)],
@@ -109,7 +109,7 @@ test "a flaw that's about a rewind gives its time" {
       "the log goes back from position 16 after the rewind at 04:00:00Z to position 15 at 05:00:00Z",
     ),
   )
-  expect flaw(Entry { ..rows, rewinds: listed }).replace("2027-02-01T", "") == reason
+  expect flaw(Entry { ..rows, rewinds: listed }).replace("2026-12-01T", "") == reason
 }
 
 test "a rewind may be a minute ahead of the clock, as a file may" {

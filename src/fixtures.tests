@@ -1,11 +1,17 @@
-// Short ways to write a database in a test. A time is a number of hours into February 2027.
+// Short ways to write a database in a test. A time is a number of hours into December 2026.
 import ./catalog { Entry, FullRow, IncrementRow, LogRow }
 import ./database { Database }
 import ./inventory { Inventory }
 import ./rewinds { Rewind }
 import ./timeline { Period }
 
-pub fn hour(count: Int) -> Moment { Moment.from_seconds(1_801_440_000) + 1h * count }
+pub fn hour(count: Int) -> Moment { Moment.from_seconds(1_796_083_200) + 1h * count }
+
+// The hour at which this day begins.
+pub fn december(day: Int) -> Int { (day - 1) * 24 }
+
+// The hour that a test's clock starts at, which is 2027-03-01T09:00:00Z.
+pub const clock_start = 2169
 
 pub fn full(file: Str, at: Int, position: Int, size: Int = 1000) -> FullRow {
   FullRow { file, size, time: hour(at), position }
@@ -54,9 +60,6 @@ pub fn six_hours() -> Entry {
     List.filled_by(6, i => segment("l{i + 1}", i + 1, i * 10, i * 10 + 10)),
   )
 }
-
-// The hour at which this day of December 2026 begins.
-pub fn december(day: Int) -> Int { (day - 63) * 24 }
 
 // A full backup, an increment and three segments, which restore 1 to 9 December.
 pub fn eight_days() -> Entry {

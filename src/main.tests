@@ -7,7 +7,8 @@ import server/scenarios {
   set_peer_behavior, start_command, write_file,
 }
 import ./fixtures {
-  december, eight_days, entry, full, hour, increment, rewind, rewound_once, segment, six_hours,
+  clock_start, december, eight_days, entry, full, hour, increment, rewind, rewound_once, segment,
+  six_hours,
 }
 import ./model { Event, Return, World }
 import ./scenes/fake_storage {
@@ -63,13 +64,13 @@ fn expect_right_or_nothing(command: Str, answer: CommandResult) {
 
 fn orders() -> Entry { Entry { ..six_hours(), created: hour(0) } }
 
-const report_at_six = "report catalog.json --as-of 2027-02-01T06:05:00Z"
+const report_at_six = "report catalog.json --as-of 2026-12-01T06:05:00Z"
 
 const kept_report = """
-  Promised: 2027-01-25T06:05:00Z to 2027-02-01T06:00:00Z
+  Promised: 2026-11-24T06:05:00Z to 2026-12-01T06:00:00Z
 
   acme/orders: promise kept
-    restorable 2027-02-01T00:00:00Z to 2027-02-01T06:00:00Z
+    restorable 2026-12-01T00:00:00Z to 2026-12-01T06:00:00Z
 
   1 database: 1 kept, 0 broken, 0 not checked
 
@@ -122,28 +123,28 @@ test "the report has every kind of finding" {
     store("l5", 7)
     lose("i4")
     expected = """
-      Promised: 2027-01-25T06:05:00Z to 2027-02-01T06:00:00Z
+      Promised: 2026-11-24T06:05:00Z to 2026-12-01T06:00:00Z
 
       acme/holed: PROMISE BROKEN
-        restorable 2027-02-01T01:00:00Z to 2027-02-01T02:00:00Z
-        gap 2027-01-25T06:05:00Z to 2027-02-01T00:59:59.999999Z
+        restorable 2026-12-01T01:00:00Z to 2026-12-01T02:00:00Z
+        gap 2026-11-24T06:05:00Z to 2026-12-01T00:59:59.999999Z
           the catalog has no full backup that's old enough
-        gap 2027-02-01T02:00:00.000001Z to 2027-02-01T06:00:00Z
+        gap 2026-12-01T02:00:00.000001Z to 2026-12-01T06:00:00Z
           backup h/gone, the parent of h/i, isn't among this database's backups
           log positions [10, 25): not in the catalog
-          log from position 30 on: the catalog ends at 2027-02-01T05:00:00Z
+          log from position 30 on: the catalog ends at 2026-12-01T05:00:00Z
 
       acme/orders: PROMISE BROKEN
-        restorable 2027-02-01T00:00:00Z only
-        restorable 2027-02-01T02:00:00Z to 2027-02-01T04:00:00Z
-        gap 2027-02-01T00:00:00.000001Z to 2027-02-01T01:59:59.999999Z
+        restorable 2026-12-01T00:00:00Z only
+        restorable 2026-12-01T02:00:00Z to 2026-12-01T04:00:00Z
+        gap 2026-12-01T00:00:00.000001Z to 2026-12-01T01:59:59.999999Z
           log positions [0, 10): l1 isn't in storage
-        gap 2027-02-01T04:00:00.000001Z to 2027-02-01T06:00:00Z
+        gap 2026-12-01T04:00:00.000001Z to 2026-12-01T06:00:00Z
           log positions [40, 50): l5 has 7 bytes in storage, and should have 10
         warning: i4 isn't in storage
 
       zed/orders: NOT CHECKED
-        in the catalog, the log goes back from position 5 at 2027-02-01T01:00:00Z to position 4 at 2027-02-01T02:00:00Z
+        in the catalog, the log goes back from position 5 at 2026-12-01T01:00:00Z to position 4 at 2026-12-01T02:00:00Z
 
       3 databases: 0 kept, 2 broken, 1 not checked
 
@@ -156,11 +157,11 @@ test "a database that has lost its only full backup has nothing restorable" {
   with_catalog([orders()], () => {
     lose("f0")
     expected = """
-      Promised: 2027-01-25T06:05:00Z to 2027-02-01T06:00:00Z
+      Promised: 2026-11-24T06:05:00Z to 2026-12-01T06:00:00Z
 
       acme/orders: PROMISE BROKEN
         nothing is restorable
-        gap 2027-02-01T00:00:00Z to 2027-02-01T06:00:00Z
+        gap 2026-12-01T00:00:00Z to 2026-12-01T06:00:00Z
           backup f0 isn't in storage
 
       1 database: 0 kept, 1 broken, 0 not checked
@@ -179,7 +180,7 @@ test "a file of the wrong size is shown with both sizes" {
 }
 
 test "the week ends now, less the archive delay" {
-  last_week = entry([full("f", 513, 0)], log: [segment("l", 680, 0, 10)])
+  last_week = entry([full("f", clock_start - 168, 0)], log: [segment("l", clock_start - 1, 0, 10)])
   with_catalog([last_week], () => {
     expect run_command("report catalog.json").exit_code == 1
     expect run_command("report catalog.json --archive-delay 61m").exit_code == 0
@@ -248,7 +249,8 @@ test "a clone can use a shared backup that's among its own rows" {
 }
 
 test "a database that wasn't checked fails the run, and its name can't forge a line" {
-  with_catalog([Entry { ..entry([full("f", 999, 0)]), name: "x: promise kept\nacme/y" }], () => {
+  future = entry([full("f", clock_start + 318, 0)])
+  with_catalog([Entry { ..future, name: "x: promise kept\nacme/y" }], () => {
     run = run_command(report_at_six)
     expect run.exit_code == 1
     expect run.stdout.contains("\nacme/x: promise kept\u{fffd}acme/y: NOT CHECKED\n")
@@ -269,8 +271,8 @@ test "no name can start a line or control a terminal, wherever it's printed" {
   twice = entry([full("t{evil}", 0, 0), full("t{evil}", 0, 0)])
   (command, names) = each(
     (report_at_six, "parent i l spare t"),
-    ("plan catalog.json acme odd\u{1b} 2027-02-01T00:00:00Z", "f"),
-    ("plan catalog.json acme odd\u{1b} 2027-02-01T02:00:00Z", "parent i l"),
+    ("plan catalog.json acme odd\u{1b} 2026-12-01T00:00:00Z", "f"),
+    ("plan catalog.json acme odd\u{1b} 2026-12-01T02:00:00Z", "parent i l"),
   )
   with_catalog([odd, twice], () => {
     lose("spare{evil}")
@@ -282,13 +284,14 @@ test "no name can start a line or control a terminal, wherever it's printed" {
 }
 
 test "a date is judged by the real clock, whatever moment is asked about" {
-  with_catalog([orders(), Entry { ..entry([full("f", 682, 0)]), name: "early" }], () => {
-    for as_of in [hour(0), hour(999)] {
+  future = entry([full("f", clock_start + 1, 0)])
+  with_catalog([orders(), Entry { ..future, name: "early" }], () => {
+    for as_of in [hour(0), hour(clock_start + 318)] {
       stdout = run_command("report catalog.json --as-of {as_of}").stdout
       expect stdout.contains("acme/early: NOT CHECKED") and stdout.ends_with(", 1 not checked\n")
     }
 
-    expect run_command("plan catalog.json acme early {hour(682)}") == CommandResult {
+    expect run_command("plan catalog.json acme early {hour(clock_start + 1)}") == CommandResult {
       exit_code: 2,
       stderr: "restorable: acme/early: 2027-03-01T10:00:00Z is in the future\n",
     }
@@ -406,11 +409,11 @@ test "whatever fails, the report is right or there's none" {
 }
 
 const broken_report = """
-  Promised: 2027-01-25T06:05:00Z to 2027-02-01T06:00:00Z
+  Promised: 2026-11-24T06:05:00Z to 2026-12-01T06:00:00Z
 
   acme/orders: PROMISE BROKEN
-    restorable 2027-02-01T00:00:00Z to 2027-02-01T05:00:00Z
-    gap 2027-02-01T05:00:00.000001Z to 2027-02-01T06:00:00Z
+    restorable 2026-12-01T00:00:00Z to 2026-12-01T05:00:00Z
+    gap 2026-12-01T05:00:00.000001Z to 2026-12-01T06:00:00Z
       log positions [50, 60): l6 isn't in storage
 
   1 database: 0 kept, 1 broken, 0 not checked
@@ -502,10 +505,10 @@ test "a report that can't be written ends the run with 4" {
 
 // ## The plan
 
-const plan_at_half_past_two = "plan catalog.json acme orders 2027-02-01T02:30:00Z"
+const plan_at_half_past_two = "plan catalog.json acme orders 2026-12-01T02:30:00Z"
 
 const plan_by_log = """
-  acme/orders can be restored to 2027-02-01T02:30:00Z from 4 files, 1,030 bytes
+  acme/orders can be restored to 2026-12-01T02:30:00Z from 4 files, 1,030 bytes
     full 1000 f0
     log 10 l1
     log 10 l2
@@ -514,7 +517,7 @@ const plan_by_log = """
   """
 
 const plan_by_increment = """
-  acme/orders can be restored to 2027-02-01T02:30:00Z from 3 files, 1,110 bytes
+  acme/orders can be restored to 2026-12-01T02:30:00Z from 3 files, 1,110 bytes
     full 1000 f0
     incremental 100 i2
     log 10 l3
@@ -537,10 +540,10 @@ test "a plan never has a file that's gone, even if the listing still shows it" {
 
     resize_behind_listing("i2", 1)
     expected = """
-      acme/orders can't be restored to 2027-02-01T02:30:00Z
+      acme/orders can't be restored to 2026-12-01T02:30:00Z
         backup i2 has 1 byte in storage, and should have 100
         log positions [0, 10): l1 isn't in storage
-      nearest earlier moment that can be restored: 2027-02-01T00:00:00Z
+      nearest earlier moment that can be restored: 2026-12-01T00:00:00Z
       no later moment can be restored
 
       """
@@ -599,10 +602,10 @@ test "a plan asks only about its own database" {
   other = Entry { ..entry([full("zed/f", 0, 0)]), customer: "zed" }
   with_catalog([orders(), other], () => {
     since = checkpoint()
-    expect run_command("plan catalog.json zed orders 2027-02-01T00:00:00Z").exit_code == 0
+    expect run_command("plan catalog.json zed orders 2026-12-01T00:00:00Z").exit_code == 0
     expect since.outgoing_calls("GET").size == 1
 
-    expect run_command("plan catalog.json zed orders 2027-02-01T01:00:00Z").exit_code == 1
+    expect run_command("plan catalog.json zed orders 2026-12-01T01:00:00Z").exit_code == 1
     expect since.outgoing_calls("GET /files?prefix=zed%2Ff").size == 1
     expect since.outgoing_calls("GET").size == 3 and Peers.looked_up == ["zed/f", "zed/f"]
   })
@@ -610,7 +613,7 @@ test "a plan asks only about its own database" {
 
 test "a plan needs a sound database and a moment" {
   with_catalog([entry([full("f", 1, 5), full("g", 2, 4)])], () => {
-    expect run_command("plan catalog.json acme x 2027-02-01T00:00:00Z")
+    expect run_command("plan catalog.json acme x 2026-12-01T00:00:00Z")
       == CommandResult { exit_code: 2, stderr: "restorable: acme/x isn't in the catalog\n" }
     expect run_command("plan catalog.json acme orders yesterday").exit_code == 2
 
@@ -631,10 +634,10 @@ test "whatever fails, there's no plan for a moment that can't be restored" {
   with_catalog([orders()], () => {
     lose_but_keep_listed("l3")
     stdout = """
-      acme/orders can't be restored to 2027-02-01T02:30:00Z
+      acme/orders can't be restored to 2026-12-01T02:30:00Z
         log positions [20, 30): l3 isn't in storage
-      nearest earlier moment that can be restored: 2027-02-01T02:00:00Z
-      nearest later moment that can be restored: 2027-02-01T04:00:00Z
+      nearest earlier moment that can be restored: 2026-12-01T02:00:00Z
+      nearest later moment that can be restored: 2026-12-01T04:00:00Z
 
       """
     expect_right_or_nothing(plan_at_half_past_two, CommandResult { exit_code: 1, stdout })
@@ -1048,8 +1051,8 @@ test "a refusal doesn't wait for hundreds of deleted files, one after another" {
     set_peer_behavior("storage", Behavior { path: "/file?", response: :slow(1s) })
     started = Clock.now()
     offered = """
-      nearest earlier moment that can be restored: 2027-02-01T00:00:00Z
-      nearest later moment that can be restored: 2027-02-17T16:00:00Z
+      nearest earlier moment that can be restored: 2026-12-01T00:00:00Z
+      nearest later moment that can be restored: 2026-12-17T16:00:00Z
 
       """
     expect run_command("plan catalog.json acme orders {hour(200)}").stdout.ends_with(offered)
@@ -1194,7 +1197,7 @@ test "calls are still tried again after half a minute of passing failures" {
 test "a call isn't tried a sixth time" {
   Peers.failures = List.filled(5, passing_failure())
   with_catalog([orders()], () => {
-    run = run_command(each(report_at_six, "plan catalog.json acme orders 2027-02-01T00:00:00Z"))
+    run = run_command(each(report_at_six, "plan catalog.json acme orders 2026-12-01T00:00:00Z"))
     expect run.exit_code == 3 and run.stdout == ""
     expect Peers.tries.values() == [5]
   })
