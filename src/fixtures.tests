@@ -61,6 +61,9 @@ pub fn six_hours() -> Entry {
   )
 }
 
+// It was created at hour 0, so those six hours keep its promise.
+pub fn orders() -> Entry { Entry { ..six_hours(), created: hour(0) } }
+
 // A full backup, an increment and three segments, which restore 1 to 9 December.
 pub fn eight_days() -> Entry {
   entry(
@@ -88,4 +91,14 @@ pub fn rewound_once() -> Entry {
     ],
   )
   Entry { ..rows, rewinds: [rewind(december(6), december(4), 15)] }
+}
+
+// A full backup on 1 December, and an unbroken run of segments that each take `step`.
+pub fn long_log(count: Int, step: Duration) -> Entry {
+  log = List.filled_by(count, i => LogRow {
+    ..segment("acme/orders/l{i}", 0, i, i + 1),
+    time: hour(december(1)) + step * (i + 1),
+  })
+
+  entry([full("acme/orders/f1", december(1), 0, size: 900)], log: log)
 }

@@ -7,10 +7,16 @@ import server/scenarios {
   set_peer_behavior, start_command, write_file,
 }
 import ./fixtures {
-  clock_start, december, eight_days, entry, full, hour, increment, rewind, rewound_once, segment,
-  six_hours,
+  clock_start, december, eight_days, entry, full, hour, increment, long_log, orders, rewind,
+  rewound_once, segment,
 }
 import ./model { Event, Return, World }
+import ./scenes/commands {
+  broken_report, created_on_the_sixth, eight_days_kept, expect_plan, expect_refusal, expect_section,
+  kept_report, l2_is_gone, m1_is_gone, no_earlier, no_later, no_offers, offer,
+  plan_at_half_past_two, plan_by_increment, plan_by_log, plan_for, report_at_six,
+  report_on_the_ninth, rewound_on_the_sixth,
+}
 import ./scenes/fake_storage {
   FakeStorage, by_seconds, call_count, leave_all_unlisted, leave_unlisted, lose,
   lose_but_keep_listed, lose_but_keep_listed_where, refilled, resize_behind_listing,
@@ -60,43 +66,6 @@ fn expect_right_or_nothing(command: Str, answer: CommandResult) {
 
   set_peer("storage", :ok)
   expect run_command(command) == answer
-}
-
-fn orders() -> Entry { Entry { ..six_hours(), created: hour(0) } }
-
-const report_at_six = "report catalog.json --as-of 2026-12-01T06:05:00Z"
-
-const kept_report = """
-  Promised: 2026-11-24T06:05:00Z to 2026-12-01T06:00:00Z
-
-  acme/orders: promise kept
-    restorable 2026-12-01T00:00:00Z to 2026-12-01T06:00:00Z
-
-  1 database: 1 kept, 0 broken, 0 not checked
-
-  """
-
-const report_on_the_ninth = "report catalog.json --as-of 2026-12-09T00:00:00Z"
-
-const eight_days_kept = """
-  acme/orders: promise kept
-    restorable 2026-12-01T00:00:00Z to 2026-12-09T00:00:00Z
-  """
-
-// Expects this exit code, and this as the whole of one database's part of the report.
-fn expect_section(run: CommandResult, exit_code: Int, section: Str) {
-  expect run.stdout.contains("\n\n{section}\n\n")
-  expect run.exit_code == exit_code and run.stderr == ""
-}
-
-const no_earlier = "no earlier moment can be restored\n"
-const no_later = "no later moment can be restored\n"
-const no_offers = no_earlier + no_later
-
-// The line that offers the start of this day of December.
-fn offer(side: Str, day: Int, is_across: Bool = false) -> Text {
-  suffix = if is_across { ", across a rewind" } else { "" }
-  "nearest {side} moment that can be restored: 2026-12-0{day}T00:00:00Z{suffix}\n"
 }
 
 // ## The report
@@ -187,9 +156,6 @@ test "the week ends now, less the archive delay" {
     expect run_command("report catalog.json --archive-delay 168h").exit_code == 2
   })
 }
-
-const created_on_the_sixth = "warning: promised only from 2026-12-06T00:00:00Z,"
-  + " when it was created, but it has a file from 2026-12-01T00:00:00Z"
 
 test "a created date that may hide a gap is believed, with a warning" {
   with_catalog([Entry { ..eight_days(), created: hour(december(6)) }], () => {
@@ -408,18 +374,6 @@ test "whatever fails, the report is right or there's none" {
   })
 }
 
-const broken_report = """
-  Promised: 2026-11-24T06:05:00Z to 2026-12-01T06:00:00Z
-
-  acme/orders: PROMISE BROKEN
-    restorable 2026-12-01T00:00:00Z to 2026-12-01T05:00:00Z
-    gap 2026-12-01T05:00:00.000001Z to 2026-12-01T06:00:00Z
-      log positions [50, 60): l6 isn't in storage
-
-  1 database: 0 kept, 1 broken, 0 not checked
-
-  """
-
 // One file breaks the promise, so a failed call that passed for a stored file would hide it.
 test "whatever fails, a broken promise is never called kept" {
   with_catalog([orders()], () => {
@@ -504,25 +458,6 @@ test "a report that can't be written ends the run with 4" {
 }
 
 // ## The plan
-
-const plan_at_half_past_two = "plan catalog.json acme orders 2026-12-01T02:30:00Z"
-
-const plan_by_log = """
-  acme/orders can be restored to 2026-12-01T02:30:00Z from 4 files, 1,030 bytes
-    full 1000 f0
-    log 10 l1
-    log 10 l2
-    log 10 l3
-
-  """
-
-const plan_by_increment = """
-  acme/orders can be restored to 2026-12-01T02:30:00Z from 3 files, 1,110 bytes
-    full 1000 f0
-    incremental 100 i2
-    log 10 l3
-
-  """
 
 test "the plan is the smallest, even if the listing doesn't show all of it yet" {
   with_catalog([orders()], () => {
@@ -646,10 +581,6 @@ test "whatever fails, there's no plan for a moment that can't be restored" {
 
 // ## Rewinds
 
-fn plan_for(day: Int) -> CommandResult {
-  run_command("plan catalog.json acme orders {hour(december(day))}")
-}
-
 test "a database with a flawed rewind isn't checked, and has no plans" {
   sound = rewind(december(6), december(4), 15)
   var rows = rewound_once()
@@ -688,26 +619,11 @@ test "a rewind with no position refuses the whole catalog" {
   })
 }
 
-// The plan for this day has this total and these lines.
-fn expect_plan(day: Int, total: Str, lines: [Str]) {
-  heading = "acme/orders can be restored to 2026-12-0{day}T00:00:00Z from {total}\n"
-  expect plan_for(day)
-    == CommandResult { stdout: heading + lines.map(line => "  {line}\n").join("") }
-}
-
 fn expect_plan_with_cut() {
   lines: [Str] = ["full 900 f1", "log 10 l1", "log 10 l2", "stop at position 15", "log 10 m1"]
   expect_plan(7, "4 files, 930 bytes", lines)
 }
 
-fn expect_refusal(day: Int, causes: [Str], offered: Str) {
-  heading = "acme/orders can't be restored to 2026-12-{day.zero_pad(2)}T00:00:00Z\n"
-  stdout = heading + causes.map(cause => "  {cause}\n").join("") + offered
-  expect plan_for(day) == CommandResult { exit_code: 1, stdout }
-}
-
-const l2_is_gone = "log positions [10, 20): l2 isn't in storage"
-const m1_is_gone = "log positions [15, 25): m1 isn't in storage"
 const i1_is_undone = "backup i1, the parent of i2, was undone by a rewind"
 
 // On 7 December the customer takes the rewind of the 6th back.
@@ -797,8 +713,6 @@ test "if an era's only backup has an undone parent, that's the cause" {
   rows.full.clear()
   with_catalog([rows], () => expect_refusal(8, [i1_is_undone], no_offers))
 }
-
-const rewound_on_the_sixth = "rewound at 2026-12-06T00:00:00Z to 2026-12-04T00:00:00Z"
 
 test "periods are joined across a rewind, and each backup is looked up once" {
   with_catalog([rewound_once()], () => {
@@ -1234,16 +1148,6 @@ test "the tries are far enough apart to outlast a short outage" {
 }
 
 // ## A busy server
-
-// A full backup on 1 December, and an unbroken run of segments that each take `step`.
-fn long_log(count: Int, step: Duration) -> Entry {
-  log = List.filled_by(count, i => catalog.LogRow {
-    ..segment("acme/orders/l{i}", 0, i, i + 1),
-    time: hour(december(1)) + step * (i + 1),
-  })
-
-  entry([full("acme/orders/f1", december(1), 0, size: 900)], log: log)
-}
 
 test "a server that allows 100 calls a second only makes a plan slower" {
   Peers.allowance = each(by_seconds(100), refilled(100, burst: 100), refilled(100, burst: 1))
