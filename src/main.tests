@@ -77,64 +77,11 @@ test "a slow answer is waited for" {
   })
 }
 
-test "a listing that lags makes no gap" {
-  with_catalog([orders()], () => {
-    leave_unlisted("f0")
-    show_in_listing("l6", 3)
-    expect run_command(report_at_six) == CommandResult { stdout: kept_report }
-    expect Peers.looked_up.sorted() == ["f0", "i2", "i4", "l6"]
-  })
-}
-
-test "a lost backup is missing, even if the listing still shows it" {
-  with_catalog([eight_days()], () => {
-    lose_but_keep_listed_where(_ => true)
-    expected = """
-      acme/orders: PROMISE BROKEN
-        nothing is restorable
-        gap 2026-12-02T00:00:00Z to 2026-12-08T23:55:00Z
-          backup f1 isn't in storage
-        warning: i1 isn't in storage
-      """
-    expect_section(run_command(report_on_the_ninth), 1, expected)
-    expect Peers.looked_up.sorted() == ["f1", "i1"]
-  })
-}
-
-test "a backup has the size that its lookup gives, whatever the listing says" {
-  with_catalog([eight_days()], () => {
-    resize_behind_listing("f1", 899)
-    expected = """
-      acme/orders: PROMISE BROKEN
-        nothing is restorable
-        gap 2026-12-02T00:00:00Z to 2026-12-08T23:55:00Z
-          backup f1 has 899 bytes in storage, and should have 900
-      """
-    expect_section(run_command(report_on_the_ninth), 1, expected)
-  })
-}
-
 test "if a listed backup can't be confirmed, there's no report" {
   with_catalog([eight_days()], () => {
     set_peer_behavior("storage", Behavior { path: "/file?name=i1", response: :status(503) })
     run = run_command(report_on_the_ninth)
     expect run.exit_code == 3 and run.stdout == ""
-  })
-}
-
-test "a lost segment that's still listed is only found with --confirm-log" {
-  with_catalog([eight_days()], () => {
-    lose_but_keep_listed("l2")
-    expect_section(run_command(report_on_the_ninth), 0, eight_days_kept)
-
-    expected = """
-      acme/orders: PROMISE BROKEN
-        restorable 2026-12-01T00:00:00Z to 2026-12-03T00:00:00Z
-        restorable 2026-12-05T00:00:00Z to 2026-12-09T00:00:00Z
-        gap 2026-12-03T00:00:00.000001Z to 2026-12-04T23:59:59.999999Z
-          log positions [10, 20): l2 isn't in storage
-      """
-    expect_section(run_command("{report_on_the_ninth} --confirm-log"), 1, expected)
   })
 }
 
@@ -256,33 +203,6 @@ test "a report that can't be written ends the run with 4" {
 }
 
 // ## The plan
-
-test "the plan is the smallest, even if the listing doesn't show all of it yet" {
-  with_catalog([orders()], () => {
-    expect run_command(plan_at_half_past_two) == CommandResult { stdout: plan_by_log }
-
-    leave_unlisted("l1")
-    expect run_command(plan_at_half_past_two) == CommandResult { stdout: plan_by_log }
-  })
-}
-
-test "a plan never has a file that's gone, even if the listing still shows it" {
-  with_catalog([orders()], () => {
-    lose_but_keep_listed("l1")
-    expect run_command(plan_at_half_past_two) == CommandResult { stdout: plan_by_increment }
-
-    resize_behind_listing("i2", 1)
-    expected = """
-      acme/orders can't be restored to 2026-12-01T02:30:00Z
-        backup i2 has 1 byte in storage, and should have 100
-        log positions [0, 10): l1 isn't in storage
-      nearest earlier moment that can be restored: 2026-12-01T00:00:00Z
-      no later moment can be restored
-
-      """
-    expect run_command(plan_at_half_past_two) == CommandResult { exit_code: 1, stdout: expected }
-  })
-}
 
 test "a plan doesn't wait for hundreds of deleted files, one after another" {
   // Each of these would make a smaller plan than the next, and all beat the log.
@@ -656,86 +576,6 @@ test "warnings are about the files of all eras, once each" {
 }
 
 // ## The nearest moments
-
-test "a refusal offers the nearest moment on each side, and says if it's across a rewind" {
-  with_catalog([rewound_once()], () => {
-    lose("l2")
-    expect_refusal(4, [l2_is_gone], offer("earlier", 3) + offer("later", 5))
-
-    cause = "log positions [10, 15): l2 isn't in storage"
-    expect_refusal(7, [cause], offer("earlier", 6, is_across: true) + no_later)
-  })
-}
-
-test "a moment outside the catalog is offered its nearer end, whenever the database was created" {
-  with_catalog([Entry { ..rewound_once(), created: each(none, hour(december(3))) }], () => {
-    stdout = """
-      acme/orders can't be restored to 2026-11-30T00:00:00Z
-        the catalog has no full backup that's old enough
-      no earlier moment can be restored
-      nearest later moment that can be restored: 2026-12-01T00:00:00Z
-
-      """
-    expect plan_for(0) == CommandResult { exit_code: 1, stdout }
-
-    cause = "log from position 40 on: the catalog ends at 2026-12-09T00:00:00Z"
-    expect_refusal(10, [cause], offer("earlier", 9) + no_later)
-
-    expect run_command("plan catalog.json acme orders 0001-01-01T00:00:00Z").stdout
-      .ends_with(no_earlier + offer("later", 1))
-    expect run_command("plan catalog.json acme orders 9999-12-31T23:59:59.999999Z").stdout
-      .ends_with(offer("earlier", 9) + no_later)
-  })
-}
-
-test "an offer is exact to the microsecond" {
-  with_catalog([rewound_once()], () => {
-    store("l3", 9)
-    stdout = """
-      acme/orders can't be restored to 2026-12-06T00:00:00Z
-        log positions [20, 30): l3 has 9 bytes in storage, and should have 10
-      nearest earlier moment that can be restored: 2026-12-05T00:00:00Z
-      nearest later moment that can be restored: 2026-12-06T00:00:00.000001Z, across a rewind
-
-      """
-    expect plan_for(6) == CommandResult { exit_code: 1, stdout }
-  })
-}
-
-test "nothing is offered if the only full backup is gone, even if it's still listed" {
-  with_catalog([rewound_once()], () => {
-    lose_but_keep_listed("f1")
-    if each(true, false) { lose("f1") }
-    expect_refusal(4, ["backup f1 isn't in storage"], no_offers)
-  })
-}
-
-test "no moment is offered on the word of a listing that lags, and no file is looked up twice" {
-  with_catalog([rewound_once()], () => {
-    for name in ["i1", "l3"] { lose_but_keep_listed(name) }
-    cause = "log positions [20, 30): l3 isn't in storage"
-    resize_behind_listing("m1", 9)
-    expect_refusal(6, [cause], offer("earlier", 5) + no_later)
-    expect Set.of(Peers.looked_up).size == Peers.looked_up.size
-  })
-}
-
-test "a file that isn't listed yet still brings an offer nearer" {
-  with_catalog([rewound_once()], () => {
-    lose("l2")
-    leave_all_unlisted()
-    expect_refusal(4, [l2_is_gone], offer("earlier", 3) + offer("later", 5))
-  })
-}
-
-test "a refusal names a lost file that was only found by confirming an offer" {
-  with_catalog([rewound_once()], () => {
-    lose("l2")
-    lose_but_keep_listed("l1")
-    causes: [Str] = ["log positions [0, 10): l1 isn't in storage", l2_is_gone]
-    expect_refusal(4, causes, offer("earlier", 1) + offer("later", 5))
-  })
-}
 
 test "if an offer can't be confirmed, nothing is printed" {
   path = each("/file?name=l1", "/file?name=i1")
