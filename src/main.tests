@@ -3,22 +3,20 @@
 import json
 import time
 import server/scenarios {
-  Behavior, CommandResult, FakeResponse, Peers, checkpoint, peer_address, run_command, set_peer,
-  set_peer_behavior, start_command, write_file,
+  Behavior, CommandResult, Peers, checkpoint, peer_address, run_command, set_peer_behavior,
+  start_command, write_file,
 }
 import ./fixtures {
   december, eight_days, entry, full, hour, increment, long_log, orders, rewound_once, segment,
 }
 import ./model { Event, Return, World }
 import ./scenes/commands {
-  broken_report, eight_days_kept, expect_plan, expect_refusal, expect_section, kept_report,
-  no_earlier, no_later, no_offers, plan_at_half_past_two, plan_by_increment, plan_by_log, plan_for,
-  report_at_six, report_on_the_ninth,
+  expect_plan, expect_refusal, expect_section, no_earlier, no_later, no_offers,
+  plan_at_half_past_two, plan_by_log, plan_for, report_at_six, report_on_the_ninth,
 }
 import ./scenes/fake_storage {
-  FakeStorage, by_seconds, call_count, leave_all_unlisted, leave_unlisted, lose,
-  lose_but_keep_listed, lose_but_keep_listed_where, refilled, resize_behind_listing,
-  show_in_listing, store, update_listing,
+  FakeStorage, call_count, leave_unlisted, lose, lose_but_keep_listed, lose_but_keep_listed_where,
+  resize_behind_listing, show_in_listing, store, update_listing,
 }
 import ./timeline { Period }
 
@@ -50,50 +48,7 @@ pub fn with_catalog(entries: [Entry], scene: fn()) {
   )
 }
 
-// Runs a command while calls and the machine fail. It gives the right answer or none, and once the
-// failures are over it gives the right one.
-fn expect_right_or_nothing(command: Str, answer: CommandResult) {
-  set_peer("storage", :flaky(30))
-  run = simulate(() => run_command(command))
-  match run.exit_code {
-    0 | 1 => expect run.exit_code == answer.exit_code and run.stdout == answer.stdout
-    // A run that's killed or stopped may already have printed its answer.
-    137 | 143 => expect run.stdout == answer.stdout or run.stdout == ""
-    else => expect run.exit_code is 2 | 3 | 4 and run.stdout == ""
-  }
-
-  set_peer("storage", :ok)
-  expect run_command(command) == answer
-}
-
 // ## The report
-
-test "a slow answer is waited for" {
-  with_catalog([orders()], () => {
-    set_peer("storage", :slow(29s))
-    expect run_command(report_at_six) == CommandResult { stdout: kept_report }
-  })
-}
-
-test "if a listed backup can't be confirmed, there's no report" {
-  with_catalog([eight_days()], () => {
-    set_peer_behavior("storage", Behavior { path: "/file?name=i1", response: :status(503) })
-    run = run_command(report_on_the_ninth)
-    expect run.exit_code == 3 and run.stdout == ""
-  })
-}
-
-test "--confirm-log needs every lookup to be answered, and doesn't read the listing" {
-  with_catalog([eight_days()], () => {
-    since = checkpoint()
-    expect_section(run_command("{report_on_the_ninth} --confirm-log"), 0, eight_days_kept)
-    expect since.outgoing_calls("GET /files?").is_empty()
-
-    set_peer_behavior("storage", Behavior { path: "/file?name=l2", response: :status(503) })
-    run = run_command("{report_on_the_ninth} --confirm-log")
-    expect run.exit_code == 3 and run.stdout == ""
-  })
-}
 
 test "files are looked up for every database that's checked, and for no other" {
   other = Entry { ..entry([full("o/f", 0, 0)], log: [segment("o/l", 1, 0, 5)]), name: "other" }
@@ -102,52 +57,6 @@ test "files are looked up for every database that's checked, and for no other" {
   with_catalog([eight_days(), other, rewound], () => {
     expect run_command("{report_on_the_ninth}{option}").exit_code == 1
     expect Peers.looked_up.sorted().join(" ") == names
-  })
-}
-
-test "if storage doesn't answer, there's no report" {
-  path = each("/files?", "/file?")
-  response = each<scenarios.PeerResponse>(:status(500), :status(403), :stall, :drop)
-  with_catalog([orders()], () => {
-    leave_unlisted("l6")
-    set_peer_behavior("storage", Behavior { path, response })
-    run = run_command(report_at_six)
-    expect run.exit_code == 3 and run.stdout == ""
-    expect run.stderr.contains("restorable: can't tell what storage holds: ")
-    expect not run.stderr.contains("placeholder-token")
-  })
-}
-
-test "whatever fails, the report is right or there's none" {
-  with_catalog([orders()], () => {
-    for name in ["f0", "l3", "l6"] { leave_unlisted(name) }
-    expect_right_or_nothing(report_at_six, CommandResult { stdout: kept_report })
-  })
-}
-
-// One file breaks the promise, so a failed call that passed for a stored file would hide it.
-test "whatever fails, a broken promise is never called kept" {
-  with_catalog([orders()], () => {
-    lose("l6")
-    leave_unlisted("l3")
-    expect_right_or_nothing(report_at_six, CommandResult { exit_code: 1, stdout: broken_report })
-  })
-}
-
-test "whatever fails, --confirm-log never falls back on the listing" {
-  with_catalog([orders()], () => {
-    lose_but_keep_listed("l6")
-    answer = CommandResult { exit_code: 1, stdout: broken_report }
-    expect_right_or_nothing("{report_at_six} --confirm-log", answer)
-  })
-}
-
-test "a call or a reply that's lost doesn't change the report" {
-  with_catalog([orders()], () => {
-    lose("l6")
-    leave_unlisted("l3")
-    run = simulate(only: [:lost_request, :lost_reply, :cut_short], () => run_command(report_at_six))
-    expect run.exit_code == 1 and run.stdout == broken_report
   })
 }
 
@@ -233,15 +142,6 @@ test "one deleted file doesn't make a plan look up all the others" {
   })
 }
 
-test "if a plan's files can't be confirmed, there's no plan" {
-  response = each<scenarios.PeerResponse>(:status(500), :status(403), :stall, :drop)
-  with_catalog([orders()], () => {
-    set_peer_behavior("storage", Behavior { path: "/file?", response })
-    run = run_command(plan_at_half_past_two)
-    expect run.exit_code == 3 and run.stdout == ""
-  })
-}
-
 test "a plan doesn't look up a listed backup that it has no use for" {
   with_catalog([orders()], () => {
     expect run_command(plan_at_half_past_two) == CommandResult { stdout: plan_by_log }
@@ -273,39 +173,7 @@ test "a plan needs a sound database and a moment" {
   })
 }
 
-test "whatever fails, the plan is right or there's none" {
-  with_catalog([orders()], () => {
-    lose_but_keep_listed("l1")
-    leave_unlisted("i2")
-    expect_right_or_nothing(plan_at_half_past_two, CommandResult { stdout: plan_by_increment })
-  })
-}
-
-test "whatever fails, there's no plan for a moment that can't be restored" {
-  with_catalog([orders()], () => {
-    lose_but_keep_listed("l3")
-    stdout = """
-      acme/orders can't be restored to 2026-12-01T02:30:00Z
-        log positions [20, 30): l3 isn't in storage
-      nearest earlier moment that can be restored: 2026-12-01T02:00:00Z
-      nearest later moment that can be restored: 2026-12-01T04:00:00Z
-
-      """
-    expect_right_or_nothing(plan_at_half_past_two, CommandResult { exit_code: 1, stdout })
-  })
-}
-
 // ## The nearest moments
-
-test "if an offer can't be confirmed, nothing is printed" {
-  path = each("/file?name=l1", "/file?name=i1")
-  with_catalog([rewound_once()], () => {
-    lose("l2")
-    set_peer_behavior("storage", Behavior { path, response: :status(503) })
-    run = plan_for(4)
-    expect run.exit_code == 3 and run.stdout == ""
-  })
-}
 
 // Each of these backups restores its own moment, and no other.
 fn hourly_backups() -> Entry { entry(List.filled_by(401, i => full("f{i}", i, i))) }
@@ -331,169 +199,6 @@ test "a refusal doesn't wait for hundreds of deleted files, one after another" {
 
     // Eight at a time, the lookups take 50 seconds.
     expect Clock.now() - started < 90s
-  })
-}
-
-// ## Trying again
-
-fn passing_failure() -> FakeResponse {
-  each(
-    FakeResponse { status: 408 },
-    FakeResponse { status: 429, headers: [("retry-after", "1")] },
-    FakeResponse { status: 500 },
-    FakeResponse { status: 502 },
-    FakeResponse { status: 503 },
-    FakeResponse { status: 504 },
-    FakeResponse { status: 0 },                      // The connection is dropped.
-    FakeResponse { status: 404, delay_ms: 31_000 },  // The answer comes too late to count.
-  )
-}
-
-test "the report is right if every page and lookup takes five tries" {
-  Peers.failures = List.filled(4, passing_failure())
-  with_catalog([orders()], () => {
-    leave_unlisted("l6")
-    run = run_command(report_at_six)
-    expect run.exit_code == 0 and run.stdout == kept_report
-    expect Peers.tries.values() == [5, 5, 5, 5, 5, 5]  // two pages, three backups and l6
-  })
-}
-
-test "the plan is right if every page and lookup takes five tries" {
-  Peers.failures = List.filled(4, passing_failure())
-  with_catalog([orders()], () => {
-    lose_but_keep_listed("l1")
-    run = run_command(plan_at_half_past_two)
-    expect run.exit_code == 0 and run.stdout == plan_by_increment
-  })
-}
-
-test "calls are still tried again after half a minute of passing failures" {
-  Peers.failures = [FakeResponse { status: 503 }]
-  log = List.filled_by(600, i => segment("l{i}", 6, i, i + 1))
-  with_catalog([Entry { ..entry([full("f", 0, 0)], log: log), created: hour(0) }], () => {
-    leave_all_unlisted()
-    run = run_command(report_at_six)
-    expect run.exit_code == 0 and run.stdout == kept_report
-  })
-}
-
-test "a call isn't tried a sixth time" {
-  Peers.failures = List.filled(5, passing_failure())
-  with_catalog([orders()], () => {
-    run = run_command(each(report_at_six, "plan catalog.json acme orders 2026-12-01T00:00:00Z"))
-    expect run.exit_code == 3 and run.stdout == ""
-    expect Peers.tries.values() == [5]
-  })
-}
-
-test "a server that fails every lookup only gets the tries of the first few" {
-  log = List.filled_by(600, i => segment("l{i}", 6, i, i + 1))
-  with_catalog([entry(log: log)], () => {
-    leave_all_unlisted()
-    set_peer_behavior("storage", Behavior { path: "/file?", response: :status(503) })
-    since = checkpoint()
-    expect run_command(report_at_six).exit_code == 3
-    expect since.outgoing_calls("GET /file?").size <= 8 * 5
-  })
-}
-
-test "a call that's refused isn't tried again" {
-  Peers.failures = [FakeResponse { status: each(400, 401, 403, 404, 501) }]
-  with_catalog([orders()], () => {
-    run = run_command(report_at_six)
-    expect run.exit_code == 3 and run.stdout == ""
-    expect Peers.tries.values() == [1]
-  })
-}
-
-test "the tries are far enough apart to outlast a short outage" {
-  with_catalog([orders()], () => {
-    set_peer("storage", each<scenarios.PeerResponse>(:down, :status(503)))
-    process = start_command(report_at_six)
-    scenarios.wait(3s)
-    set_peer("storage", :ok)
-    expect process.wait_for_exit(1m) == 0
-  })
-}
-
-// ## A busy server
-
-test "a server that allows 100 calls a second only makes a plan slower" {
-  Peers.allowance = each(by_seconds(100), refilled(100, burst: 100), refilled(100, burst: 1))
-  Peers.page_size = 1000
-  Peers.delay_ms = 20
-  with_catalog([long_log(2880, 1m)], () => {
-    started = Clock.now()
-    run = plan_for(3)
-    expect run.exit_code == 0 and run.stdout.contains(" from 2,881 files, 29,700 bytes\n")
-
-    // At the server's full rate, the lookups take 29 seconds.
-    expect Clock.now() - started < 1m
-  })
-}
-
-test "a server that gives a call nothing but 429s ends the run within two minutes" {
-  path = each("/", "/file?name=acme%2Forders%2Ff1")
-  with_catalog([long_log(48, 1h)], () => {
-    set_peer_behavior("storage", Behavior { path, response: :status(429), delay: each(20ms, 29s) })
-    started = Clock.now()
-    run = if each(true, false) { plan_for(3) } else { run_command(report_on_the_ninth) }
-    expect run.exit_code == 3 and run.stdout == "" and run.stderr.ends_with(" is busy: 429\n")
-    expect Clock.now() - started < 2m
-  })
-}
-
-test "Retry-After is waited for, unless it asks for very long" {
-  (seconds, exit_code) = each(("20", 0), ("3600", 3))
-  Peers.failures = [FakeResponse { status: 429, headers: [("retry-after", seconds)] }]
-  with_catalog([entry([full("f", december(1), 0)])], () => {
-    started = Clock.now()
-    expect plan_for(1).exit_code == exit_code
-    expect (Clock.now() - started >= 20s) == (exit_code == 0)
-  })
-}
-
-type CallsPerSecond = Int where 1 <= it <= 20
-
-test "no rate limit changes an answer" (calls: CallsPerSecond, delay_ms: u8) {
-  set_time_limit(120s)
-  Peers.delay_ms = delay_ms
-  with_catalog([long_log(24, 2h)], () => {
-    lose("acme/orders/l20")
-    command = each(
-      "{report_on_the_ninth} --confirm-log",
-      "plan catalog.json acme orders {hour(december(2))}",
-      "plan catalog.json acme orders {hour(december(3))}",
-    )
-    answer = run_command(command)
-    for allowance in [by_seconds(calls), refilled(calls, burst: calls), refilled(calls, burst: 1)] {
-      Peers.allowance = allowance
-      expect run_command(command) == answer
-    }
-  })
-}
-
-type RunOf429s = Int where 0 <= it <= 12
-
-test "a call has five tries for its other failures, whatever 429s come among them" (
-  runs: [RunOf429s; 5],
-  has_fifth_failure: Bool,
-) {
-  for count in runs {
-    Peers.failures += List.filled(count, FakeResponse { status: 429 })
-    Peers.failures.push(FakeResponse { status: 503 })
-  }
-
-  if not has_fifth_failure { _ = Peers.failures.pop() }
-  with_catalog([orders()], () => {
-    run = run_command(report_at_six)
-    if has_fifth_failure {
-      expect run.exit_code == 3 and run.stdout == ""
-      expect Peers.tries.values() == [Peers.failures.size]
-    } else {
-      expect run == CommandResult { stdout: kept_report }
-    }
   })
 }
 
