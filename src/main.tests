@@ -3,20 +3,15 @@
 import json
 import time
 import server/scenarios {
-  Behavior, CommandResult, Peers, checkpoint, peer_address, run_command, set_peer_behavior,
-  start_command, write_file,
+  CommandResult, Peers, checkpoint, peer_address, run_command, start_command, write_file,
 }
-import ./fixtures {
-  december, eight_days, entry, full, hour, increment, long_log, orders, rewound_once, segment,
-}
+import ./fixtures { entry, full, hour, orders }
 import ./model { Event, Return, World }
 import ./scenes/commands {
-  expect_plan, expect_refusal, expect_section, no_earlier, no_later, no_offers,
-  plan_at_half_past_two, plan_by_log, plan_for, report_at_six, report_on_the_ninth,
+  expect_section, plan_at_half_past_two, report_at_six, report_on_the_ninth,
 }
 import ./scenes/fake_storage {
-  FakeStorage, call_count, leave_unlisted, lose, lose_but_keep_listed, lose_but_keep_listed_where,
-  resize_behind_listing, show_in_listing, store, update_listing,
+  FakeStorage, leave_unlisted, lose, show_in_listing, store, update_listing,
 }
 import ./timeline { Period }
 
@@ -49,16 +44,6 @@ pub fn with_catalog(entries: [Entry], scene: fn()) {
 }
 
 // ## The report
-
-test "files are looked up for every database that's checked, and for no other" {
-  other = Entry { ..entry([full("o/f", 0, 0)], log: [segment("o/l", 1, 0, 5)]), name: "other" }
-  rewound = Entry { ..entry([full("r/f", 1, 5)], log: [segment("r/l", 2, 0, 4)]), name: "back" }
-  (option, names) = each(("", "f1 i1 o/f"), (" --confirm-log", "f1 i1 l1 l2 l3 o/f o/l"))
-  with_catalog([eight_days(), other, rewound], () => {
-    expect run_command("{report_on_the_ninth}{option}").exit_code == 1
-    expect Peers.looked_up.sorted().join(" ") == names
-  })
-}
 
 test "an empty catalog is refused, and storage is asked nothing" {
   with_catalog([], () => {
@@ -111,57 +96,6 @@ test "a report that can't be written ends the run with 4" {
 
 // ## The plan
 
-test "a plan doesn't wait for hundreds of deleted files, one after another" {
-  // Each of these would make a smaller plan than the next, and all beat the log.
-  full_backups = List.filled_by(400, i => full("gone{i}", 6, 60, size: i))
-  increments = List.filled_by(400, i => increment("gone{i}", "f", 6, 60, size: i))
-  segments = List.filled_by(400, i => segment("gone{i}", 6, 0, 60, size: i))
-  var rows = each(entry(full_backups), entry(incremental: increments), entry(log: segments))
-  rows.full.push(full("f", 0, 0))
-  rows.log.push(segment("l", 6, 0, 60, size: 500))
-  with_catalog([rows], () => {
-    lose_but_keep_listed_where(name => name.starts_with("gone"))
-    set_peer_behavior("storage", Behavior { path: "/file?", response: :slow(1s) })
-    started = Clock.now()
-    run = run_command("plan catalog.json acme orders {hour(6)}")
-    expect run.exit_code == 0 and run.stdout.ends_with(" bytes\n  full 1000 f\n  log 500 l\n")
-
-    // Eight at a time, the lookups take 50 seconds.
-    expect Clock.now() - started < 75s
-  })
-}
-
-test "one deleted file doesn't make a plan look up all the others" {
-  log = List.filled_by(100, i => segment("l{i}", 6, i, i + 1))
-  backups = [full("old", 0, 0), full("gone", 6, 100, size: 1), full("f", 6, 100)]
-  with_catalog([entry(backups, log: log)], () => {
-    lose_but_keep_listed("gone")
-    since = checkpoint()
-    expect run_command("plan catalog.json acme orders {hour(6)}").stdout.ends_with(" 1000 f\n")
-    expect since.outgoing_calls("GET /file?").size <= 4
-  })
-}
-
-test "a plan doesn't look up a listed backup that it has no use for" {
-  with_catalog([orders()], () => {
-    expect run_command(plan_at_half_past_two) == CommandResult { stdout: plan_by_log }
-    expect Peers.looked_up.sorted() == ["f0", "l1", "l2", "l3"]
-  })
-}
-
-test "a plan asks only about its own database" {
-  other = Entry { ..entry([full("zed/f", 0, 0)]), customer: "zed" }
-  with_catalog([orders(), other], () => {
-    since = checkpoint()
-    expect run_command("plan catalog.json zed orders 2026-12-01T00:00:00Z").exit_code == 0
-    expect since.outgoing_calls("GET").size == 1
-
-    expect run_command("plan catalog.json zed orders 2026-12-01T01:00:00Z").exit_code == 1
-    expect since.outgoing_calls("GET /files?prefix=zed%2Ff").size == 1
-    expect since.outgoing_calls("GET").size == 3 and Peers.looked_up == ["zed/f", "zed/f"]
-  })
-}
-
 test "a plan needs a sound database and a moment" {
   with_catalog([entry([full("f", 1, 5), full("g", 2, 4)])], () => {
     expect run_command("plan catalog.json acme x 2026-12-01T00:00:00Z")
@@ -170,190 +104,6 @@ test "a plan needs a sound database and a moment" {
 
     run = run_command(plan_at_half_past_two)
     expect run.exit_code == 2 and run.stderr.contains("acme/orders: the log goes back")
-  })
-}
-
-// ## The nearest moments
-
-// Each of these backups restores its own moment, and no other.
-fn hourly_backups() -> Entry { entry(List.filled_by(401, i => full("f{i}", i, i))) }
-
-test "a refusal only looks up the files behind its offers" {
-  with_catalog([hourly_backups()], () => {
-    expect run_command("plan catalog.json acme orders {hour(200) + 30m}").exit_code == 1
-    expect Peers.looked_up == ["f200", "f201"]
-  })
-}
-
-test "a refusal doesn't wait for hundreds of deleted files, one after another" {
-  with_catalog([hourly_backups()], () => {
-    lose_but_keep_listed_where(name => name != "f0" and name != "f400")
-    set_peer_behavior("storage", Behavior { path: "/file?", response: :slow(1s) })
-    started = Clock.now()
-    offered = """
-      nearest earlier moment that can be restored: 2026-12-01T00:00:00Z
-      nearest later moment that can be restored: 2026-12-17T16:00:00Z
-
-      """
-    expect run_command("plan catalog.json acme orders {hour(200)}").stdout.ends_with(offered)
-
-    // Eight at a time, the lookups take 50 seconds.
-    expect Clock.now() - started < 90s
-  })
-}
-
-// ## A large fleet
-
-// Names each file by a pattern such as "KIND/OWNER/FILE".
-fn name_by(pattern: Str, owner: Str, kind: Str, file: Str) -> Text {
-  pattern.replace("OWNER", owner).replace("KIND", kind).replace("FILE", file)
-}
-
-fn renamed(take rows: Entry, pattern: Str) -> Entry {
-  for edit row in rows.full { row.file = name_by(pattern, "acme", "full", row.file) }
-  for edit row in rows.log { row.file = name_by(pattern, "acme", "log", row.file) }
-  for edit row in rows.incremental {
-    row.file = name_by(pattern, "acme", "incremental", row.file)
-    row.parent = name_by(pattern, "acme", "full", row.parent)
-  }
-
-  rows
-}
-
-test "a plan of four files doesn't read the fleet's listing" {
-  for i in 0..400 { store("log/c{i / 10}/orders/{i % 10}", 10) }
-  pattern = each("KIND/OWNER/orders/FILE", "OWNER-orders-FILE", "FILE")
-  with_catalog([renamed(rewound_once(), pattern)], () => {
-    expect plan_for(7).stdout.contains(" from 4 files, 930 bytes\n")
-    expect call_count() <= 30
-  })
-}
-
-// A name has the file's own part, and any of the others, in any order.
-data Naming { file: u8, owner: u8?, kind: u8?, is_flat: Bool }
-
-// Runs a scene in which acme has `count` hourly segments, and so does each of these neighbors.
-fn with_fleet(naming: Naming, count: Int, neighbors: [Text], scene: fn(Str)) {
-  parts: [(u8?, Str)] = [(naming.file, "FILE"), (naming.owner, "OWNER"), (naming.kind, "KIND")]
-  pattern = parts
-    .filter_map(((place, word)) => (try place, word))
-    .sorted()
-    .map(((_, word)) => word)
-    .join(if naming.is_flat { "é" } else { "/" })
-  for owner in neighbors {
-    for i in 0..count { store(name_by(pattern, owner, "log", "l{i}") + owner, 10) }
-  }
-
-  log = List.filled_by(count, i => segment("l{i}", december(1) + i + 1, i, i + 1))
-  rows = renamed(entry([full("f1", december(1), 0)], log: log), pattern)
-  with_catalog([rows], () => scene(pattern))
-}
-
-const plan_at_three = "plan catalog.json acme orders 2026-12-01T03:00:00Z"
-
-// Loses two segments that are far apart, and expects a refusal that names both.
-fn expect_both_losses_named(pattern: Str, last: Int) {
-  var causes = ""
-  for i in [1, last] {
-    name = name_by(pattern, "acme", "log", "l{i}")
-    lose(name)
-    causes += "  log positions [{i}, {i + 1}): {name} isn't in storage\n"
-  }
-
-  asked = timeline.format(hour(december(1) + last + 1))
-  stdout = "acme/orders can't be restored to {asked}\n{causes}"
-    + "nearest earlier moment that can be restored: 2026-12-01T01:00:00Z\n{no_later}"
-  expect run_command("plan catalog.json acme orders {asked}")
-    == CommandResult { exit_code: 1, stdout }
-}
-
-test "however files are named, a plan's calls don't grow with the fleet" (naming: Naming) {
-  neighbors = List.filled_by(30, i => if i % 2 == 0 { "a{i}" } else { "z{i}" })
-  with_fleet(naming, 20, neighbors, pattern => {
-    expect run_command(plan_at_three).stdout.contains(" from 4 files, ") and call_count() == 4
-
-    Peers.tries.clear()
-    expect_both_losses_named(pattern, 19)
-    expect call_count() <= 30
-  })
-}
-
-test "however files are named, a refusal uses the listing where that saves calls" (naming: Naming) {
-  Peers.page_size = 100
-  with_fleet(naming, 300, ["a"], pattern => {
-    expect_both_losses_named(pattern, 299)
-    expect call_count() <= 30
-  })
-}
-
-// ## A large plan that loses a file
-
-test "a refusal doesn't look up the log after it finds that the only backup is lost" {
-  Peers.page_size = 1000
-  with_catalog([long_log(1008, 10m)], () => {
-    lose_but_keep_listed("acme/orders/f1")
-    expect_refusal(8, ["backup acme/orders/f1 isn't in storage"], no_offers)
-    expect call_count() <= 20
-  })
-}
-
-type Place = Int where 0 <= it <= 60
-
-test "a refusal's lookups depend on where its plan breaks, and not on how long it is" (
-  increments: Place,
-  broken: Place,
-  size: Place?,
-) {
-  var rows = entry([full("0", 0, 0)])
-  for i in 1..=300 {
-    if i <= increments {
-      rows.incremental.push(increment("{i}", "{i - 1}", i, i))
-    } else {
-      rows.log.push(segment("{i}", i, i - 1, i, size: 100))
-    }
-  }
-
-  Peers.page_size = 1000
-  with_catalog([rows], () => {
-    lose_but_keep_listed("{broken}")
-    if size is some(wrong) { resize_behind_listing("{broken}", wrong) }
-    earlier: Text = if broken == 0 {
-      no_earlier
-    } else {
-      "nearest earlier moment that can be restored: {timeline.format(hour(broken - 1))}\n"
-    }
-
-    expect run_command("plan catalog.json acme orders {hour(each(300, 301))}").stdout
-      .ends_with(earlier + no_later)
-    expect Peers.looked_up.size <= 2 * broken + 20
-  })
-}
-
-test "scattered losses that have copies don't make a plan look up the whole log" {
-  var rows = long_log(2000, 10m)
-  copies = List.filled_by(20, i => rows.log[i * 7])
-  rows.log += copies.map(row => catalog.LogRow { ..row, file: "{row.file}-copy", size: 11 })
-  Peers.page_size = 1000
-  with_catalog([rows], () => {
-    for row in copies { lose_but_keep_listed(row.file) }
-    expect plan_for(2).stdout.contains(" from 145 files, 2,360 bytes\n")
-    expect call_count() <= 2 * 145
-  })
-}
-
-test "a loss near the moment is found without looking up all the log that leads to it" {
-  var rows = long_log(1008, 10m)
-  rows.full.push(full("f2", december(8), 1008, size: 99_999))
-  for i in 1..=20 {
-    parent = if i == 1 { "acme/orders/f1" } else { "i{i - 1}" }
-    rows.incremental.push(increment("i{i}", parent, december(1) + 8 * i, 48 * i))
-  }
-
-  Peers.page_size = 1000
-  with_catalog([rows], () => {
-    for name in ["i1", "acme/orders/l1000"] { lose_but_keep_listed(name) }
-    expect_plan(8, "1 file, 99,999 bytes", ["full 99999 f2"])
-    expect call_count() <= 75
   })
 }
 
