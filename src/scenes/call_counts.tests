@@ -41,6 +41,18 @@ test "a plan doesn't look up a listed backup that it has no use for" {
   })
 }
 
+test "a plan of 128 files doesn't read the listing, and one of 129 does" {
+  (time, files, bytes, pages) = each(("02:07", 128, "2,170", 0), ("02:08", 129, "2,180", 1))
+  Peers.page_size = 1000
+  with_catalog([long_log(200, 1m)], () => {
+    since = checkpoint()
+    run = run_command("plan catalog.json acme orders 2026-12-01T{time}:00Z")
+    expect run.exit_code == 0 and run.stdout.contains(" from {files} files, {bytes} bytes\n")
+    expect since.outgoing_calls("GET /file?").size == files
+    expect since.outgoing_calls("GET /files?").size == pages
+  })
+}
+
 test "a plan asks only about its own database" {
   other = Entry { ..entry([full("zed/f", 0, 0)]), customer: "zed" }
   with_catalog([orders(), other], () => {

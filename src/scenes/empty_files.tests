@@ -1,6 +1,6 @@
 // Files that have 0 bytes, in the catalog or in storage.
 import server/scenarios { Peers, run_command }
-import /src/fixtures { december, entry, full, rewound_once, segment }
+import /src/fixtures { december, entry, full, increment, rewound_once, segment }
 import /src/main { with_catalog }
 import ./commands {
   expect_plan, expect_refusal, expect_section, no_later, no_offers, offer, plan_at_half_past_two,
@@ -60,6 +60,23 @@ test "the log stands in for an empty increment" {
   })
 }
 
+test "an increment that's built on an empty one is unusable, and the empty one is blamed" {
+  var rows = rewound_once()
+  rows.incremental[0].size = 0
+  rows.incremental.push(increment("i2", "i1", december(6), 30, size: 5))
+  with_catalog([rows], () => {
+    expect_plan(6, "4 files, 930 bytes", ["full 900 f1", "log 10 l1", "log 10 l2", "log 10 l3"])
+
+    lose("l3")
+    expect_refusal(
+      6,
+      ["backup i1 has 0 bytes in the catalog", "log positions [20, 30): l3 isn't in storage"],
+      offer("earlier", 5)
+        + "nearest later moment that can be restored: 2026-12-06T00:00:00.000001Z, across a rewind\n",
+    )
+  })
+}
+
 test "an empty segment has no changes to give, whole or cut" {
   var rows = rewound_once()
   rows.log[1].size = 0
@@ -86,6 +103,21 @@ test "an idle segment may be empty, and is then judged by what storage has" {
 
     lose("m3")
     expect_section(run_command(command), 0, "{kept}\n  warning: m3 isn't in storage")
+  })
+}
+
+test "a file that's empty only in storage, or an idle segment that isn't, has the wrong size" {
+  (name, size, warning) = each(
+    ("i1", 0, "i1 has 0 bytes in storage, and should have 5"),
+    ("m3", 3, "m3 has 3 bytes in storage, and should have 0"),
+  )
+  var rows = rewound_once()
+  if name == "m3" { rows.log.push(segment("m3", december(10), 40, 40, size: 0)) }
+  with_catalog([rows], () => {
+    store(name, size)
+    run = run_command(report_on_the_ninth)
+    expect run.exit_code == 0
+    expect run.stdout.lines().filter_map(line => line.strip_prefix("  warning: ")) == [warning]
   })
 }
 

@@ -67,6 +67,19 @@ test "if an offer can't be confirmed, nothing is printed" {
   })
 }
 
+test "if the listing is refused, only a small plan and --confirm-log do without it" {
+  with_catalog([rewound_once()], () => {
+    set_peer_behavior("storage", Behavior { path: "/files?", response: :status(403) })
+    small = plan_for(7)
+    expect small.exit_code == 0 and small.stdout.contains(" from 4 files, 930 bytes\n")
+    for run in [plan_for(10), run_command(report_on_the_ninth)] {
+      expect run.exit_code == 3 and run.stdout == ""
+    }
+
+    expect run_command("{report_on_the_ninth} --confirm-log").exit_code == 0
+  })
+}
+
 // ## Simulated faults
 
 // Runs a command while calls and the machine fail. It gives the right answer or none, and once the

@@ -83,6 +83,17 @@ test "a plan after a rewind stops the old log there, and one for an undone momen
   })
 }
 
+test "a moment in another time zone falls on the side of a rewind that it does in UTC" {
+  (asked, answer) = each(
+    ("2026-12-06T01:00:00+01:00", "2026-12-06T00:00:00Z from 3 files, 915 bytes"),
+    ("2026-12-05T23:30:00-01:00", "2026-12-06T00:30:00Z from 4 files, 930 bytes"),
+  )
+  with_catalog([rewound_once()], () => {
+    run = run_command("plan catalog.json acme orders {asked}")
+    expect run.exit_code == 0 and run.stdout.lines()[0] == "acme/orders can be restored to {answer}"
+  })
+}
+
 test "a segment that ends just at the rewind's position isn't cut" {
   var rows = rewound_once()
   rows.log.push(segment("exact", december(4), 10, 15, size: 9))
@@ -292,5 +303,18 @@ test "warnings are about the files of all eras, once each" {
       .lines()
       .filter_map(line => line.strip_prefix("  warning: ")?.cut(' ').0)
     expect warnings == ["promised", "i1", "l1", "l3", "m1"]
+  })
+}
+
+test "a rewind after the promised week is reported, and a loss after it is only a warning" {
+  with_catalog([Entry { ..rewound_once(), created: hour(december(1)) }], () => {
+    lose("m1")
+    expected = """
+      acme/orders: promise kept
+        {rewound_on_the_sixth}
+        restorable 2026-12-01T00:00:00Z to 2026-12-06T00:00:00Z
+        warning: m1 isn't in storage
+      """
+    expect_section(run_command("report catalog.json --as-of 2026-12-05T00:00:00Z"), 0, expected)
   })
 }
