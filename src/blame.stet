@@ -155,7 +155,7 @@ pub spec fn account_for(causes: [Cause], of: Era, stored: Inventory, moment: Mom
 }
 
 // The causes name nothing that isn't behind the gap, and leave out nothing that would close it.
-pub spec fn explain(causes: [Cause], gap: Period, of: Era, stored: Inventory) -> Bool {
+pub spec fn are_causes_of(causes: [Cause], gap: Period, of: Era, stored: Inventory) -> Bool {
   are_behind(causes, gap, of, stored) and every moment: Moment {
     if gap.first <= moment <= gap.last { account_for(causes, of, stored, moment) }
   }
@@ -168,7 +168,7 @@ pub spec fn is_explained_by_era(gap: Gap, of: Database, stored: Inventory) -> Bo
   any era: Era {
     is_era(era, of, era_of(of.rewinds.all, gap.period.first))
       and era.has(gap.period.last)
-      and explain(gap.causes, gap.period, era, stored)
+      and are_causes_of(gap.causes, gap.period, era, stored)
   }
 }
 
@@ -211,6 +211,6 @@ pub spec fn names_file(causes: [Cause], name: Str) -> Bool {
   }
 }
 
-pub spec fn name_file(gaps: [Gap], name: Str) -> Bool {
+pub spec fn any_gap_names(gaps: [Gap], name: Str) -> Bool {
   any gap in gaps { names_file(gap.causes, name) }
 }

@@ -97,7 +97,9 @@ pub fn Entry.title(self) -> Text { "{@customer}/{@name}" }
 
 pub fn Entry.to_database(self, now: Moment) -> Database {
   claim succeeds == rows.are_sound(self, now)
-  claim if succeeds { rows.describe(self, result) and result.has_distinct_names() }
+  claim if succeeds {
+    rows.are_read_as(self, result) and result.has_distinct_names()
+  }
 
   segments = @log.map(row => Segment {
     file: File { name: row.file, size: row.size, is_idle: row.start == row.end },

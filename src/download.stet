@@ -6,7 +6,7 @@ import ./gaps
 import ./inventory { Inventory }
 import ./plan { Plan }
 import ./rules { has_chain, is_restorable, is_stored }
-import ./storage { Storage, is_checked, is_looked_up }
+import ./storage { Storage, has_spoken_of, is_looked_up }
 import ./survey { Survey }
 import ./timeline { Period }
 import ./wording { line }
@@ -67,7 +67,7 @@ pub fn confirmed_plan(
   claim if succeeds and result is some(chosen) { chosen.is_smallest(of, stored, moment) }
   claim if succeeds and result is some(chosen) { is_confirmed(chosen, of, stored) }
   claim if succeeds and result is none {
-    every file in files { is_checked(stored, file) }
+    every file in files { has_spoken_of(stored, file) }
   }
 
   // Only a lookup changes what's known.
@@ -84,7 +84,7 @@ pub fn confirmed_plan(
     invariant 0 <= losses <= 58 and reach == 1 << losses
     invariant plan.smallest.calls.size == losses + if has_checked_all { 1 } else { 0 }
     invariant if has_checked_all {
-      every file in files { is_checked(stored, file) }
+      every file in files { has_spoken_of(stored, file) }
     }
 
     invariant every file in files { looked_up.has(file.name) or stored.has_size_of(file) }
@@ -122,7 +122,7 @@ fn check_all(server: Storage, files: [File], edit stored: Inventory, edit looked
   proved require every file in files { looked_up.has(file.name) or stored.has_size_of(file) }
   claim if succeeds {
     is_learned(old stored, old looked_up, stored, looked_up)
-      and every file in files { looked_up.has(file.name) or is_checked(stored, file) }
+      and every file in files { looked_up.has(file.name) or has_spoken_of(stored, file) }
   }
 
   claim every name: Text {
@@ -340,7 +340,7 @@ pub fn explain_refusal(title: Str, found: Survey, moment: Moment) -> Text {
   proved require found.era.has(moment) and not is_restorable(found.era, found.inventory, moment)
   claim any wording.causes(gap, _, _) returned text {
     result.ends_with(text)
-      and blame.explain(
+      and blame.are_causes_of(
         gap.causes,
         Period { first: moment, last: moment },
         found.era,

@@ -48,7 +48,7 @@ pub fn explain(found: Survey, window: Period) -> List<Gap> {
   }
 
   claim every gap in result {
-    blame.explain(gap.causes, gap.period, found.era, found.inventory)
+    blame.are_causes_of(gap.causes, gap.period, found.era, found.inventory)
   }
 
   periods = found.gaps_within(window)
@@ -117,7 +117,7 @@ fn joined(earlier: Gap, later: Gap) -> Gap {
 fn causes_of(gap: Period, found: Survey, log: LogFaults) -> List<Cause> {
   proved require log.is_of(found.era, found.inventory) and gap.first <= gap.last
   proved require found.era.has(gap.first) and found.era.has(gap.last)
-  claim blame.explain(result, gap, found.era, found.inventory)
+  claim blame.are_causes_of(result, gap, found.era, found.inventory)
 
   backups = found.era.backups[..]
   taken_before = backups.partition_point(backup => backup.mark.time <= gap.first)
@@ -376,16 +376,16 @@ fn LogFaults.faults(self, found: Survey, start: Position, gap: Period) -> List<C
 // Returns the missing files that none of these gaps names.
 pub fn other_missing_files(of: Database, stored: Inventory, gaps: [Gap]) -> List<File> {
   claim result == of.files()
-    .filter(file => not is_stored(stored, file) and not blame.name_file(gaps, file.name))
+    .filter(file => not is_stored(stored, file) and not blame.any_gap_names(gaps, file.name))
 
   var named = Set<Text>()
   for done, gap in gaps {
-    invariant every name: Text { named.has(name) == blame.name_file(gaps[..done], name) }
+    invariant every name: Text { named.has(name) == blame.any_gap_names(gaps[..done], name) }
 
     for seen, cause in gap.causes {
       invariant every name: Text {
         named.has(name)
-          == (blame.name_file(gaps[..done], name) or blame.names_file(gap.causes[..seen], name))
+          == (blame.any_gap_names(gaps[..done], name) or blame.names_file(gap.causes[..seen], name))
       }
 
       match cause {

@@ -69,11 +69,11 @@ fn connect() -> storage.Storage {
 
 // Finds out which of the subjects' files storage holds. Segments are too many to look up on every
 // run, so the listing's word is taken for them unless `confirm_log` is set.
-fn check_storage(server: storage.Storage, subjects: [Subject], confirm_log: Bool) -> Inventory {
+fn ask_storage(server: storage.Storage, subjects: [Subject], confirm_log: Bool) -> Inventory {
   claim if succeeds {
     every subject in subjects {
       if subject.contents is :sound(database) {
-        storage.has_checked(result, database)
+        storage.has_spoken_of_all(result, database)
           and storage.has_confirmed(result, database, confirm_log)
       }
     }
@@ -115,7 +115,7 @@ fn run_report(file: cli.File, options: ReportOptions) -> Answer {
             and every index, entry in entries { subjects[index].is_of(entry) }
         })
         and every subject in subjects {
-          if subject.contents is :sound(database) { storage.has_checked(stored, database) }
+          if subject.contents is :sound(database) { storage.has_spoken_of_all(stored, database) }
         }
     }
   }
@@ -151,9 +151,9 @@ fn run_report(file: cli.File, options: ReportOptions) -> Answer {
   promised = promise.promised_week(options.as_of else Clock.now(), options.archive_delay)
   subjects = judge(read_catalog(file))
 
-  stored = check_storage(server, subjects, options.confirm_log) catch e { fail no_storage(e) }
+  stored = ask_storage(server, subjects, options.confirm_log) catch e { fail no_storage(e) }
   prove every subject in subjects {
-    if subject.contents is :sound(database) { storage.has_checked(stored, database) }
+    if subject.contents is :sound(database) { storage.has_spoken_of_all(stored, database) }
   }
 
   prove any read_catalog(_) returned entries {
@@ -175,10 +175,12 @@ fn run_plan(file: cli.File, customer: Str, name: Str, moment: Moment) -> Answer 
         and (any Entry.to_database(_, _) returned database {
           (any read_catalog(_) returned entries {
             any entry in entries {
-              entry.customer == customer and entry.name == name and rows.describe(entry, database)
+              entry.customer == customer
+                and entry.name == name
+                and rows.are_read_as(entry, database)
             }
           })
-            and (chosen is not none or storage.has_checked(stored, database))
+            and (chosen is not none or storage.has_spoken_of_all(stored, database))
             and storage.has_confirmed_losses(stored, database)
             and history.is_era(era, database, history.era_of(database.rewinds.all, moment))
             and result.is_good == history.is_restorable(database, stored, moment)
@@ -205,7 +207,7 @@ fn run_plan(file: cli.File, customer: Str, name: Str, moment: Moment) -> Answer 
         asked == moment
           and rewinds == database.rewinds
           and offered.are_right(moment, database, stored, looked_up)
-          and storage.has_checked(stored, database)
+          and storage.has_spoken_of_all(stored, database)
           and (every each in looked_up { storage.is_looked_up(stored, each) })
           and any download.explain_refusal(_, found, _) returned _ {
             identical(found.inventory, stored)
@@ -237,7 +239,7 @@ fn run_plan(file: cli.File, customer: Str, name: Str, moment: Moment) -> Answer 
 
   proof speaks_for(era, database, stored, moment)
   prove storage.has_confirmed_losses(stored, database)
-  prove chosen is not none or storage.has_checked(stored, database)
+  prove chosen is not none or storage.has_spoken_of_all(stored, database)
   if chosen is some(plan) {
     return Answer { text: download.describe(title, era, moment, plan), is_good: true }
   }
@@ -247,7 +249,7 @@ fn run_plan(file: cli.File, customer: Str, name: Str, moment: Moment) -> Answer 
   }
 
   proof speaks_for(era, database, stored, moment)
-  prove storage.has_checked(stored, database)
+  prove storage.has_spoken_of_all(stored, database)
   prove every each in looked_up { storage.is_looked_up(stored, each) }
 
   // The causes come after the search, which may find that more of the moment's files are gone.

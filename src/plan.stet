@@ -1,7 +1,7 @@
 // Chooses the smallest download that restores a moment.
 part proofs/plan
 
-import ./cover { Piece }
+import ./shortest_path { Piece }
 import ./database { Database, File }
 import ./era { Era }
 import ./history { era_of, is_era, stands }
@@ -127,9 +127,9 @@ pub fn smallest(found: Survey, moment: Moment) -> Plan? {
   spec available = pieces
   prove every other: Plan {
     if other.works(found.era, found.inventory, moment) {
-      any same: cover.Run {
-        cover.leads(same.pieces, available, origin, needed)
-          and cover.total(same.pieces) == other.bytes(found.era)
+      any same: shortest_path.Run {
+        shortest_path.leads(same.pieces, available, origin, needed)
+          and shortest_path.total(same.pieces) == other.bytes(found.era)
       }
     }
   } by {
@@ -139,14 +139,14 @@ pub fn smallest(found: Survey, moment: Moment) -> Plan? {
   prove every tip in 0..found.era.backups.size {
     every end: Int {
       if restores(found.era, found.inventory, tip, end, moment) {
-        any run: cover.Run { cover.leads(run.pieces, available, origin, needed) }
+        any run: shortest_path.Run { shortest_path.leads(run.pieces, available, origin, needed) }
       }
     }
   } by {
     log_has_run(available, found.era, found.inventory, moment, tip, needed)
   }
 
-  run = try cover.cheapest(pieces, origin, needed)
+  run = try shortest_path.cheapest(pieces, origin, needed)
   chosen = Plan { backups: chain(found, run[0].id), segments: run[1..].map(piece => piece.id) }
   proof run_is_plan(run, chosen, available, found.era, found.inventory, moment, needed)
   proof run_is_logged(run, available, found.era, found.inventory, moment, needed)
@@ -185,11 +185,11 @@ fn log_pieces(found: Survey) -> List<Piece> {
 }
 
 // Returns the size of each backup together with all that it's built on.
-fn chain_sizes(of: Era) -> List<cover.Cost> {
+fn chain_sizes(of: Era) -> List<shortest_path.Cost> {
   claim result.size == of.backups.size
     and every index, size in result { size == chain_size(of, index) }
 
-  var sizes = List<cover.Cost>()
+  var sizes = List<shortest_path.Cost>()
   for backup in of.backups {
     below = if backup.parent is :backup(parent) { sizes[parent] } else { 0 }
     sizes.push(below + backup.file.size)

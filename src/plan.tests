@@ -33,7 +33,7 @@ test "a merged segment is used only if it's smaller than the parts that are need
   expect download(merged, hour(4)) == "f0 l1-3 l4"
 }
 
-test "an empty segment is left out, even if it's free" {
+test "an idle segment is left out, even if it's free" {
   log = [segment("a", 1, 0, 5), segment("idle", 2, 5, 5, size: 0), segment("b", 3, 5, 9)]
   expect download(entry([full("f", 0, 0)], log: log), hour(3)) == "f a b"
 }

@@ -19,7 +19,7 @@ pub data Subject { title: Text, contents: Contents }
 
 pub spec fn Subject.is_of(self, entry: Entry) -> Bool {
   @title == "{entry.customer}/{entry.name}"
-    and if @contents is :sound(database) { rows.describe(entry, database) }
+    and if @contents is :sound(database) { rows.are_read_as(entry, database) }
 }
 
 pub fn Subject.of(entry: Entry, now: Moment) -> Subject {

@@ -50,7 +50,7 @@ pub spec fn are_linked(rows: [Backup], all: [Backup]) -> Bool {
 }
 
 // The database has a backup, a segment or a rewind for each of the entry's rows, and no other.
-pub spec fn describe(entry: Entry, of: Database) -> Bool {
+pub spec fn are_read_as(entry: Entry, of: Database) -> Bool {
   of.created == entry.created
     and are_linked(backups(entry), of.backups)
     and of.segments == segments(entry)

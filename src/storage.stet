@@ -62,13 +62,13 @@ pub spec fn is_from_listing(listed: Inventory) -> Bool {
 }
 
 // Only a lookup can show that storage lacks a file, and only storage's word that it has it.
-pub spec fn is_checked(stored: Inventory, file: File) -> Bool {
+pub spec fn has_spoken_of(stored: Inventory, file: File) -> Bool {
   is_looked_up(stored, file.name)
     or (stored.sizes.get(file.name) == file.size and is_listed(file.name, file.size))
 }
 
-pub spec fn has_checked(stored: Inventory, of: Database) -> Bool {
-  every file in database.files_of(of.backups, of.segments) { is_checked(stored, file) }
+pub spec fn has_spoken_of_all(stored: Inventory, of: Database) -> Bool {
+  every file in database.files_of(of.backups, of.segments) { has_spoken_of(stored, file) }
 }
 
 // Each file has its row's size, unless a lookup said otherwise.
@@ -94,7 +94,7 @@ pub spec fn is_listing_unread() -> Bool { Storage.read_pages never called }
 pub fn Storage.take_inventory(self, files: [File], to_confirm: [File]) -> Inventory {
   proved require every file in to_confirm { files.has(file) }
   claim if succeeds {
-    (every file in files { is_checked(result, file) })
+    (every file in files { has_spoken_of(result, file) })
       and every file in to_confirm { is_looked_up(result, file.name) }
   }
 

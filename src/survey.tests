@@ -34,8 +34,8 @@ test "a moment that two segments share needs both" {
 }
 
 test "an idle database needs no log" {
-  idle = entry([full("f", 0, 7)], log: [segment("empty", 5, 7, 7)])
-  expect restorable(idle, lost: ["empty"]) == [hours(0, 5)]
+  idle = entry([full("f", 0, 7)], log: [segment("idle", 5, 7, 7)])
+  expect restorable(idle, lost: ["idle"]) == [hours(0, 5)]
 }
 
 test "a database with no files is one gap" {

@@ -75,7 +75,7 @@ proof fn chain_adds_up(indexes: [Size], of: Era, stored: Inventory) {
 proof fn log_adds_up(pieces: [Piece], indexes: [Size], of: Era) {
   require pieces.size == indexes.size,
     every i, piece in pieces { piece == log_piece(of, indexes[i]) }
-  claim cover.total(pieces) == log_bytes(indexes, of)
+  claim shortest_path.total(pieces) == log_bytes(indexes, of)
   decreases pieces.size
 
   if pieces.size > 0 {
@@ -96,8 +96,9 @@ proof fn plan_is_run(
     if is_far_enough(of.timeline.marks, end, moment) { needed <= end }
   }
 
-  claim any same: cover.Run {
-    cover.leads(same.pieces, pieces, origin, needed) and cover.total(same.pieces) == given.bytes(of)
+  claim any same: shortest_path.Run {
+    shortest_path.leads(same.pieces, pieces, origin, needed)
+      and shortest_path.total(same.pieces) == given.bytes(of)
   }
 
   chain_adds_up(given.backups, of, stored)
@@ -106,8 +107,8 @@ proof fn plan_is_run(
     prove is_chain_piece(first, of, stored, moment)
     log = given.segments.map(id => log_piece(of, id))
     log_adds_up(log, given.segments, of)
-    same = cover.Run { pieces: [first] + log }
-    prove cover.leads(same.pieces, pieces, origin, needed)
+    same = shortest_path.Run { pieces: [first] + log }
+    prove shortest_path.leads(same.pieces, pieces, origin, needed)
   }
 }
 
@@ -121,11 +122,12 @@ proof fn run_is_plan(
   needed: Int,
 ) {
   require are_pieces(pieces, of, stored, moment), is_far_enough(of.timeline.marks, needed, moment)
-  require cover.leads(run, pieces, origin, needed), every i in 1..run.size { run[i].start > origin }
+  require shortest_path.leads(run, pieces, origin, needed),
+    every i in 1..run.size { run[i].start > origin }
   require is_chain(chosen.backups, of, stored), chosen.backups[chosen.backups.size - 1] == run[0].id
   require chosen.segments.size == run.size - 1,
     every i, id in chosen.segments { id == run[i + 1].id }
-  claim chosen.works(of, stored, moment) and chosen.bytes(of) == cover.total(run)
+  claim chosen.works(of, stored, moment) and chosen.bytes(of) == shortest_path.total(run)
 
   prove is_chain_piece(run[0], of, stored, moment)
   prove every i in 1..run.size { is_log_piece(run[i], of, stored) }
@@ -143,7 +145,8 @@ proof fn run_is_logged(
   end: Int,
 ) {
   require are_pieces(pieces, of, stored, moment)
-  require cover.leads(run, pieces, origin, end), every i in 1..run.size { run[i].start > origin }
+  require shortest_path.leads(run, pieces, origin, end),
+    every i in 1..run.size { run[i].start > origin }
   claim every position in run[0].end..end { is_logged(of, stored, position) }
   decreases run.size
 
@@ -168,35 +171,35 @@ proof fn log_has_run(
       and (every position in of.backups[tip].mark.position..end {
         is_logged(of, stored, position)
       }) {
-    any run: cover.Run { cover.leads(run.pieces, pieces, origin, end) }
+    any run: shortest_path.Run { shortest_path.leads(run.pieces, pieces, origin, end) }
   }
 
   decreases max(end, 0)
 
   if end <= of.backups[tip].mark.position {
     if pieces.first_where(piece => piece.id == tip and piece.start == origin) is some(first) {
-      prove cover.leads(cover.Run { pieces: [first] }.pieces, pieces, origin, end)
+      prove shortest_path.leads(shortest_path.Run { pieces: [first] }.pieces, pieces, origin, end)
     }
   } else if of.segments.find_where(
     segment => is_stored(stored, segment.file) and segment.start <= end - 1 < segment.mark.position
   ) is some(id) {
     last = log_piece(of, id)
     log_has_run(pieces, of, stored, moment, tip, last.start)
-    prove every run: cover.Run {
-      if cover.leads(run.pieces, pieces, origin, last.start) {
-        any longer: cover.Run { cover.leads(longer.pieces, pieces, origin, end) }
+    prove every run: shortest_path.Run {
+      if shortest_path.leads(run.pieces, pieces, origin, last.start) {
+        any longer: shortest_path.Run { shortest_path.leads(longer.pieces, pieces, origin, end) }
       }
     } by {
-      run_exists(cover.Run { pieces: run.pieces + [last] }, pieces, end)
+      run_exists(shortest_path.Run { pieces: run.pieces + [last] }, pieces, end)
     }
   } else {
     prove not is_logged(of, stored, end - 1)
   }
 }
 
-proof fn run_exists(example: cover.Run, pieces: [Piece], end: Int) {
-  require cover.leads(example.pieces, pieces, origin, end)
-  claim any run: cover.Run { cover.leads(run.pieces, pieces, origin, end) }
+proof fn run_exists(example: shortest_path.Run, pieces: [Piece], end: Int) {
+  require shortest_path.leads(example.pieces, pieces, origin, end)
+  claim any run: shortest_path.Run { shortest_path.leads(run.pieces, pieces, origin, end) }
 }
 
 proof fn log_is_unbroken(chosen: Plan, of: Era, stored: Inventory, moment: Moment, count: Int) {

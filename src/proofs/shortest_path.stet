@@ -1,5 +1,5 @@
-// Why the search in cover.stet finds the cheapest run.
-part of cover
+// Why the search in shortest_path.stet finds the cheapest run.
+part of shortest_path
 
 spec fn are_ranked(best: [Size], all: [Route]) -> Bool {
   (every index in best { index < all.size }) and every later in 0..best.size {

@@ -1,5 +1,5 @@
 // Finds the cheapest way to cover a stretch of numbers with pieces that may overlap.
-part proofs/cover
+part proofs/shortest_path
 
 pub type Cost = Int where it >= 0
 
