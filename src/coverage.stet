@@ -16,13 +16,13 @@ pub data Coverage { periods: List<Period>, gaps: List<Gap> }
 
 // Finds every period that can be restored, and the gaps in `window`.
 pub fn Coverage.new(of: Database, stored: Inventory, window: Period) -> Coverage {
-  claim are_separate(result.periods) and are_separate(result.gaps.map(gap => gap.period))
+  claim are_separate(result.periods) and gaps.are_separate(result.gaps)
   claim every moment: Moment {
     is_during(result.periods, moment) == history.is_restorable(of, stored, moment)
   }
 
   claim every moment: Moment {
-    (any gap in result.gaps { gap.period.first <= moment <= gap.period.last })
+    gaps.is_during(result.gaps, moment)
       == (window.first <= moment <= window.last and not history.is_restorable(of, stored, moment))
   }
 

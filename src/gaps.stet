@@ -29,19 +29,13 @@ pub spec fn is_during(gaps: [Gap], moment: Moment) -> Bool {
   any gap in gaps { gap.period.first <= moment <= gap.period.last }
 }
 
-// This is `survey.are_separate`, of the gaps' periods.
-pub spec fn are_separate(gaps: [Gap]) -> Bool {
-  every later, gap in gaps {
-    gap.period.first <= gap.period.last
-      and every earlier in 0..later { gaps[earlier].period.last + 1us < gap.period.first }
-  }
-}
+pub spec fn are_separate(gaps: [Gap]) -> Bool { survey.are_separate(gaps.map(gap => gap.period)) }
 
 // Returns the era's gaps in `window`, oldest first.
 pub fn explain(found: Survey, window: Period) -> List<Gap> {
-  claim survey.are_separate(result.map(gap => gap.period))
+  claim are_separate(result)
   claim every moment: Moment {
-    (any gap in result { gap.period.first <= moment <= gap.period.last })
+    is_during(result, moment)
       == (window.first <= moment <= window.last
         and found.era.has(moment)
         and not is_restorable(found.era, found.inventory, moment))

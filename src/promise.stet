@@ -2,6 +2,7 @@
 import ./blame
 import ./coverage { Coverage }
 import ./database { Database, marks_of }
+import ./gaps
 import ./history { is_restorable }
 import ./inventory { Inventory }
 import ./survey { are_separate, is_during }
@@ -33,13 +34,13 @@ pub spec fn is_kept(of: Database, stored: Inventory, promised: Period) -> Bool {
 // Returns the periods that can be restored, and the gaps that break the promise.
 pub fn assess(of: Database, stored: Inventory, promised: Period) -> Coverage {
   claim result.gaps.is_empty() == is_kept(of, stored, promised)
-  claim are_separate(result.periods) and are_separate(result.gaps.map(gap => gap.period))
+  claim are_separate(result.periods) and gaps.are_separate(result.gaps)
   claim every moment: Moment {
     is_during(result.periods, moment) == is_restorable(of, stored, moment)
   }
 
   claim every moment: Moment {
-    (any gap in result.gaps { gap.period.first <= moment <= gap.period.last })
+    gaps.is_during(result.gaps, moment)
       == (is_owed(of, promised, moment) and not is_restorable(of, stored, moment))
   }
 

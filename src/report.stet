@@ -174,8 +174,7 @@ fn list_findings(
   doubt: DoubtfulDate?,
   missing: [File],
 ) -> List<Finding> {
-  proved require survey.are_separate(periods)
-    and survey.are_separate(breaches.map(gap => gap.period))
+  proved require survey.are_separate(periods) and gaps.are_separate(breaches)
   claim are_in_order(result)
   claim every finding in result {
     match finding {
