@@ -1,4 +1,3 @@
-import ./database { Segment }
 import ./fixtures { checked, hours }
 import ./model { Event, Return }
 import ./wording
@@ -36,21 +35,7 @@ test "putting back what a gap names does as much as putting back everything" (
     lines = wording.causes(gap, stored, indent: "")
     expect Set.of(lines.lines()).size == gap.causes.size
 
-    var repaired = copy world
-    for cause in gap.causes {
-      match cause {
-        :missing_backup(file) | :missing_segment(Segment { file, .. }) => {
-          expect not world.has(file.name, file.size)
-          repaired.put_back(file.name, file.size)
-        }
-        :unlisted_parent(_, _) => repaired.has_unlisted_parents = true
-        :unlisted_log(range) => for position in range.start..range.end {
-          repaired.unlisted_positions.push(position)
-        }
-        :no_backup | :undone_parent(_, _) | :catalog_ends(_, _) => {}
-      }
-    }
-
+    repaired = gaps.with_causes_put_back(world, gap)
     for moment in world.moments() {
       if gap.period.first <= moment <= gap.period.last {
         expect repaired.can_restore(moment) == whole.can_restore(moment)

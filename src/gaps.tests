@@ -1,6 +1,6 @@
 import ./catalog { Entry }
 import ./fixtures { checked, entry, full, hour, hours, increment, segment, six_hours, storage }
-import ./model { Event }
+import ./model { Event, World }
 
 fn label(cause: Cause) -> Text {
   match cause {
@@ -23,6 +23,28 @@ fn blamed(of: Entry, lost: [Str] = [], window: Period = hours(0, 6)) -> Text {
   gaps = explain(found, window)
   causes = gaps.map(gap => gap.causes.map(cause => label(cause)).join(", "))
   "{causes.join("; ")} | {other_missing_files(sound, stored, gaps).map(file => file.name).join(", ")}"
+}
+
+fn is_named(file: Str, gap: Gap) -> Bool { gap.causes.any(cause => label(cause) == file) }
+
+// Puts back all that a gap names, and expects that each such file really was missing.
+pub fn with_causes_put_back(world: World, gap: Gap) -> World {
+  var repaired = copy world
+  for cause in gap.causes {
+    match cause {
+      :missing_backup(file) | :missing_segment(Segment { file, .. }) => {
+        expect not world.has(file.name, file.size)
+        repaired.put_back(file.name, file.size)
+      }
+      :unlisted_parent(_, _) => repaired.has_unlisted_parents = true
+      :unlisted_log(range) => for position in range.start..range.end {
+        repaired.unlisted_positions.push(position)
+      }
+      :no_backup | :undone_parent(_, _) | :catalog_ends(_, _) => {}
+    }
+  }
+
+  repaired
 }
 
 test "each gap names its own files" {
@@ -78,24 +100,15 @@ test "what a gap names is missing, and putting it back closes the gap" (events: 
   found = Survey(era, stored)
   window = hours(each(-1, 2), each(3, 30))
   for gap in explain(found, window) {
-    var repaired = copy world
+    // With no rewinds, what a gap says that the catalog lacks is in none of its rows.
     for cause in gap.causes {
-      match cause {
-        :missing_backup(file) | :missing_segment(Segment { file, .. }) => {
-          expect not world.has(file.name, file.size)
-          repaired.put_back(file.name, file.size)
-        }
-        :unlisted_parent(name, _) => {
-          expect name == "unlisted"
-          repaired.has_unlisted_parents = true
-        }
-        :unlisted_log(range) => for position in range.start..range.end {
-          expect not world.entry.log.any(row => row.start <= position < row.end)
-          repaired.unlisted_positions.push(position)
-        }
-        :undone_parent(_, _) => panic("nothing was rewound")
-        :no_backup | :catalog_ends(_, _) => {}
-      }
+      expect cause is not :undone_parent(_, _)
+      if cause is :unlisted_parent(name, _) { expect name == "unlisted" }
+    }
+
+    repaired = with_causes_put_back(world, gap)
+    for position in repaired.unlisted_positions {
+      expect not world.entry.log.any(row => row.start <= position < row.end)
     }
 
     // No file can bring back a moment before the first backup, or after the catalog's end.
@@ -145,5 +158,3 @@ test "a file that would restore some of a gap by itself is named" (events: List<
     }
   }
 }
-
-fn is_named(file: Str, gap: Gap) -> Bool { gap.causes.any(cause => label(cause) == file) }
