@@ -1,29 +1,11 @@
 #!/usr/bin/env python3
 """Counts the built program's calls to storage, over real HTTP and at a fleet's real size."""
 import collections
-import json
-import os
-import subprocess
-import sys
 import time
-from datetime import datetime, timedelta
-from pathlib import Path
 
-sys.dont_write_bytecode = True
-sys.path.insert(0, str(Path(__file__).resolve().parent.parent / "demo"))
-import storage_server
+from harness import DAY, HOUR, moment, row, run, serve, sizes_of, write_catalog
 
-HOUR = 3600
-DAY = 24 * HOUR
 calls = []
-
-
-def moment(second):
-    return (datetime(2026, 12, 1) + timedelta(seconds=second)).isoformat() + "Z"
-
-
-def row(name, size, second, **fields):
-    return {"file": name, "size": size, "time": moment(second), **fields}
 
 
 def orders(count, seconds, pattern="acme/orders/{file}"):
@@ -39,31 +21,18 @@ def orders(count, seconds, pattern="acme/orders/{file}"):
     }
 
 
-def sizes_of(databases):
-    kinds = ("full", "incremental", "log")
-    return {each["file"]: each["size"] for rows in databases for kind in kinds for each in rows.get(kind, [])}
-
-
-def serve(sizes, allows=lambda: True):
+def serve_and_count(sizes, allows=lambda: True):
     def note(call):
         calls.append(call)
         return allows()
 
-    os.environ["STORAGE_URL"] = f"http://127.0.0.1:{storage_server.start(sizes, 0, allows=note)}"
-
-
-def run(databases, command, *arguments, exit_code=0):
-    Path("catalog.json").write_text(json.dumps({"databases": databases}))
-    calls.clear()
-    done = subprocess.run(
-        [os.environ["PROGRAM"], command, "catalog.json", *arguments], capture_output=True, text=True, timeout=240
-    )
-    assert (done.returncode, done.stderr) == (exit_code, ""), (done.returncode, done.stderr)
-    return done.stdout.splitlines()
+    serve(sizes, allows=note)
 
 
 def plan(database, second, exit_code=0):
-    return run([database], "plan", "acme", "orders", moment(second), exit_code=exit_code)
+    write_catalog([database])
+    calls.clear()
+    return run("plan", "acme", "orders", moment(second), exit_code=exit_code)
 
 
 def check_rate_limit():
@@ -76,7 +45,7 @@ def check_rate_limit():
         return used[second] <= 100
 
     database = orders(480, 60)
-    serve(sizes_of([database]), allows)
+    serve_and_count(sizes_of([database]), allows)
     assert plan(database, 8 * HOUR)[0].endswith(" from 481 files, 5,700 bytes")
 
 
@@ -85,7 +54,7 @@ def check_large_fleet():
     databases = [orders(10080, 60, pattern) for pattern in patterns]
     sizes = sizes_of(databases)
     sizes.update((f"log/c{customer}/orders/{n}", 10) for customer in range(300) for n in range(10080))
-    serve(sizes)
+    serve_and_count(sizes)
     for database in databases:
         assert plan(database, 180)[0].endswith(" from 4 files, 930 bytes")
         assert len(calls) == 4, len(calls)
@@ -96,7 +65,7 @@ def check_large_fleet():
 def check_lost_backup():
     database = orders(60480, 10)
     sizes = sizes_of([database])
-    serve(sizes)
+    serve_and_count(sizes)
     assert plan(database, 20)[0].endswith(" from 3 files, 920 bytes")
     assert len(calls) == 3, len(calls)
 
@@ -123,9 +92,11 @@ def check_clones():
         }
         for n in range(300)
     ]
-    serve(sizes_of(clones))
+    write_catalog(clones)
+    serve_and_count(sizes_of(clones))
     for options, count in (([], 1 + 169), (["--confirm-log"], 169 + 300)):
-        lines = run(clones, "report", "--as-of", moment(8 * DAY), *options)
+        calls.clear()
+        lines = run("report", "--as-of", moment(8 * DAY), *options)
         assert lines[-1] == "300 databases: 300 kept, 0 broken, 0 not checked", lines[-1]
         assert len(calls) == len(set(calls)) == count, len(calls)
 
