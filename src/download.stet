@@ -1,15 +1,11 @@
-// Answers a request for one moment: what to download, or why nothing will do.
-import ./blame
-import ./database { Backup, File, Segment, files_of }
+// Finds the smallest download for a moment, and makes sure that storage holds it.
+import ./database { File, files_of }
 import ./era { Era }
-import ./gaps
 import ./inventory { Inventory }
 import ./plan { Plan }
 import ./rules { has_chain, is_restorable, is_stored }
 import ./storage { Storage, has_spoken_of, is_looked_up }
 import ./survey { Survey }
-import ./timeline { Period }
-import ./wording { line }
 
 // This many lookups take less than a second, which the listing may not.
 const few_lookups = 128
@@ -291,67 +287,6 @@ fn look_up_new(server: Storage, files: [File], edit stored: Inventory, edit look
 
     looked_up.add(file.name)
   }
-}
-
-pub fn describe(title: Str, of: Era, moment: Moment, chosen: Plan) -> Text {
-  proved require chosen.is_within(of)
-  claim result.ends_with(wording.lines(file_lines(of, chosen)))
-
-  files = chosen.files(of)
-  count = files.size.with_noun("file", "files")
-  total = files.sum(file => file.size).with_noun("byte", "bytes")
-  line("{title} can be restored to {timeline.format(moment)} from {count}, {total}")
-    + wording.lines(file_lines(of, chosen))
-}
-
-fn file_lines(of: Era, chosen: Plan) -> List<Text> {
-  proved require chosen.is_within(of)
-  claim result
-    == chosen.backups.map(index => backup_line(of.backups[index]))
-      + chosen.segments.flat_map(index => segment_lines(of.segments[index]))
-
-  chosen.backups.map(index => backup_line(of.backups[index]))
-    + chosen.segments.flat_map(index => segment_lines(of.segments[index]))
-}
-
-fn backup_line(of: Backup) -> Text {
-  claim result
-    == if of.parent is :nothing {
-      "  full {of.file.size} {of.file.name}"
-    } else {
-      "  incremental {of.file.size} {of.file.name}"
-    }
-
-  kind = if of.parent is :nothing { "full" } else { "incremental" }
-  "  {kind} {of.file.size} {of.file.name}"
-}
-
-fn segment_lines(of: Segment) -> List<Text> {
-  claim result.size == if of.is_cut { 2 } else { 1 }
-  claim result[0] == "  log {of.file.size} {of.file.name}"
-  claim if of.is_cut { result[1] == "  stop at position {of.mark.position}" }
-
-  var lines: List<Text> = ["  log {of.file.size} {of.file.name}"]
-  if of.is_cut { lines.push("  stop at position {of.end()}") }
-  lines
-}
-
-pub fn explain_refusal(title: Str, found: Survey, moment: Moment) -> Text {
-  proved require found.era.has(moment) and not is_restorable(found.era, found.inventory, moment)
-  claim any wording.causes(gap, _, _) returned text {
-    result.ends_with(text)
-      and blame.are_causes_of(
-        gap.causes,
-        Period { first: moment, last: moment },
-        found.era,
-        found.inventory,
-      )
-  }
-
-  [gap] = gaps.explain(found, Period { first: moment, last: moment })
-    else panic("a moment that has no plan is in a gap")
-  line("{title} can't be restored to {timeline.format(moment)}")
-    + wording.causes(gap, found.inventory, indent: "  ")
 }
 
 // The rules only ask an inventory for sizes, so the order in which it learned them doesn't matter.

@@ -1,6 +1,7 @@
 import ./catalog { Entry }
 import ./fixtures { checked }
 import ./model { Change, Event, Return, World }
+import ./wording
 
 // Does what a plan's lines say with what's really in the files, and returns the changes it gets.
 fn carry_out(lines: [Str], world: World) -> List<Change> {
@@ -51,7 +52,7 @@ test "a plan is the smallest, and has just the changes that the database held at
     expect chosen.files(era).all(file => world.has(file.name, file.size))
 
     // A restore stops at its moment, though the last segment may go on.
-    changes = carry_out(describe("it", era, moment, chosen).lines()[1..], world)
+    changes = carry_out(wording.plan("it", era, moment, chosen).lines()[1..], world)
     expect changes.filter(change => change.time <= moment) == world.held_at(moment)
   }
 }

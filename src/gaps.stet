@@ -61,6 +61,17 @@ pub fn explain(found: Survey, window: Period) -> List<Gap> {
   gaps
 }
 
+// Returns the causes of one moment that can't be restored, as a gap of just that moment.
+pub fn explain_moment(found: Survey, moment: Moment) -> Gap {
+  proved require found.era.has(moment) and not is_restorable(found.era, found.inventory, moment)
+  claim result.period == Period { first: moment, last: moment }
+  claim blame.are_causes_of(result.causes, result.period, found.era, found.inventory)
+
+  [gap] = explain(found, Period { first: moment, last: moment })
+    else panic("a moment that has no plan is in a gap")
+  gap
+}
+
 // Adds a later gap, and joins it to the one before if they touch, as they may across a rewind.
 pub fn append(edit gaps: List<Gap>, take gap: Gap) {
   proved require are_separate(gaps) and gap.period.first <= gap.period.last

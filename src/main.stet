@@ -9,6 +9,7 @@ import system
 import ./catalog { Entry }
 import ./download
 import ./era { Era, speaks_for }
+import ./gaps
 import ./history
 import ./inventory { Inventory }
 import ./offers
@@ -17,6 +18,7 @@ import ./report { Subject }
 import ./rows
 import ./storage
 import ./survey { Survey }
+import ./wording
 
 // Works out which moments each database can be restored to. STORAGE_URL names the storage server,
 // and STORAGE_TOKEN is its token, if it needs one.
@@ -187,21 +189,23 @@ fn run_plan(file: cli.File, customer: Str, name: Str, moment: Moment) -> Answer 
         })
         and if chosen is some(plan) {
           download.is_confirmed(plan, era, stored)
-            and any download.describe(_, of, reached, described) returned text {
+            and any wording.plan(_, of, reached, described) returned text {
               text == result.text and identical(of, era) and reached == moment and described == plan
             }
         } else {
-          any download.explain_refusal(_, found, refused) returned text {
-            identical(found.era, era)
-              and refused == moment
-              and any offers.Offers.describe(_, _, _) returned lines { result.text == text + lines }
+          any wording.refusal(_, refused, gap, _) returned text {
+            refused == moment
+              and (any gaps.explain_moment(found, explained) returned causes {
+                identical(found.era, era) and explained == moment and causes == gap
+              })
+              and any wording.offers(_, _, _) returned lines { result.text == text + lines }
           }
         }
     }
   }
 
   // A refusal's causes and offers both go by all that storage said of that database.
-  claim before offers.Offers.describe(offered, asked, rewinds) {
+  claim before wording.offers(offered, asked, rewinds) {
     any Entry.to_database(_, _) returned database {
       any offers.find(_, _, stored, looked_up, _) returned _ {
         asked == moment
@@ -209,9 +213,7 @@ fn run_plan(file: cli.File, customer: Str, name: Str, moment: Moment) -> Answer 
           and offered.are_right(moment, database, stored, looked_up)
           and storage.has_spoken_of_all(stored, database)
           and (every each in looked_up { storage.is_looked_up(stored, each) })
-          and any download.explain_refusal(_, found, _) returned _ {
-            identical(found.inventory, stored)
-          }
+          and any gaps.explain_moment(found, _) returned _ { identical(found.inventory, stored) }
       }
     }
   }
@@ -241,7 +243,7 @@ fn run_plan(file: cli.File, customer: Str, name: Str, moment: Moment) -> Answer 
   prove storage.has_confirmed_losses(stored, database)
   prove chosen is not none or storage.has_spoken_of_all(stored, database)
   if chosen is some(plan) {
-    return Answer { text: download.describe(title, era, moment, plan), is_good: true }
+    return Answer { text: wording.plan(title, era, moment, plan), is_good: true }
   }
 
   offered = offers.find(server, database, edit stored, edit looked_up, moment) catch e {
@@ -253,8 +255,9 @@ fn run_plan(file: cli.File, customer: Str, name: Str, moment: Moment) -> Answer 
   prove every each in looked_up { storage.is_looked_up(stored, each) }
 
   // The causes come after the search, which may find that more of the moment's files are gone.
-  refusal = download.explain_refusal(title, Survey(era, stored), moment)
-  Answer { text: refusal + offered.describe(moment, database.rewinds), is_good: false }
+  gap = gaps.explain_moment(Survey(era, stored), moment)
+  refusal = wording.refusal(title, moment, gap, stored)
+  Answer { text: refusal + wording.offers(offered, moment, database.rewinds), is_good: false }
 }
 
 // The answer is all that was printed, and the exit code says whether it's good news.

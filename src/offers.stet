@@ -7,12 +7,11 @@ import ./era { Era }
 import ./history { era_of, is_era, is_restorable }
 import ./inventory { Inventory }
 import ./plan
-import ./rewinds { Rewinds }
+import ./rewinds
 import ./rules { is_stored }
 import ./storage { Storage }
 import ./survey { Survey }
 import ./timeline { Period }
-import ./wording
 
 pub table Side | step: Int {
   earlier      | -1
@@ -228,17 +227,4 @@ fn nearest_during(periods: [Period], asked: Moment, side: Side) -> Moment? {
     :earlier => min((try periods.last_where(period => period.first < asked)).last, asked - 1us)
     :later => max((try periods.first_where(period => period.last > asked)).first, asked + 1us)
   }
-}
-
-pub fn Offers.describe(self, asked: Moment, rewinds: Rewinds) -> Text {
-  wording.lines([
-    offer_line(@earlier, asked, :earlier, rewinds),
-    offer_line(@later, asked, :later, rewinds),
-  ])
-}
-
-fn offer_line(offer: Moment?, asked: Moment, side: Side, rewinds: Rewinds) -> Text {
-  moment = offer else return "no {side.name} moment can be restored"
-  text = "nearest {side.name} moment that can be restored: {timeline.format(moment)}"
-  if rewinds.era_at(moment) == rewinds.era_at(asked) { text } else { "{text}, across a rewind" }
 }
