@@ -1,6 +1,6 @@
 // Asks the storage server what it holds. Every failure to get an answer is passed on, so that it's
 // never mistaken for a missing file.
-part patience
+part listing, patience
 
 import backoff
 import error
@@ -43,8 +43,6 @@ fn Storage.get<T: Json + Owned>(self, path: Url) -> T {
 
 data FileRow is Json { name: Text, size: ByteCount }
 
-data Page is Json { files: List<FileRow>, next_page: Text? }
-
 // A lookup of this name said what the inventory has for it.
 pub spec fn is_looked_up(stored: Inventory, name: Str) -> Bool {
   any Storage.look_up(_, asked) returned size { asked == name and stored.sizes.get(name) == size }
@@ -86,7 +84,7 @@ pub spec fn has_confirmed(stored: Inventory, of: Database, with_log: Bool) -> Bo
     }
 }
 
-pub spec fn is_listing_unread() -> Bool { Storage.read_pages never called }
+pub spec fn is_listing_unread() -> Bool { Storage.next_page never called }
 
 // Finds out which of these files storage holds. The listing may lag, so any file that it leaves
 // out, or shows with another size, is then looked up by name. Those in `to_confirm` are looked up
@@ -131,7 +129,7 @@ pub fn Storage.recheck(self, edit stored: Inventory, files: [File]) {
   }
 
   // Databases may share a file, and one lookup serves them all.
-  names = Set.of(files.map(file => file.name[..])).keys()
+  names = names_of(files).keys()
   sizes = tasks.map(names, max_tasks: lookups_at_once, name => @look_up(name))
   prove every index, name in names {
     any Storage.look_up(_, asked) returned size { asked == name and size == sizes[index] }
@@ -161,83 +159,4 @@ fn Storage.look_up(self, name: Str) -> ByteCount? {
   row.size
 }
 
-// Reads every page of the listing, and keeps what it says about these files.
-fn Storage.list(self, files: [File]) -> Inventory {
-  claim if succeeds { is_from_listing(result) }
-
-  var listed = Inventory()
-  folder = common_folder(files) else return listed
-  _ = @read_pages(folder, files, edit listed, may_give_up: false)
-  listed
-}
-
-// Reads only as much of the listing as is quicker than looking these files up. Where they're among
-// too many others, it parts them by their names' next character, and tries each longer prefix.
-pub fn Storage.skim(self, files: [File]) -> Inventory {
-  proved require files.all_distinct(file => file.name)
-  claim if succeeds { is_from_listing(result) }
-
-  var listed = Inventory(), groups: List<List<File>> = [files]
-  while groups.pop() is some(group) {
-    prefix = common_prefix(group) else continue
-    if @read_pages(prefix, group, edit listed, may_give_up: true) { continue }
-
-    unseen = group.filter(file => not listed.sizes.has(file.name))
-    for _, smaller in unseen.group_by(file => file.name[prefix.size..].chars.first()) {
-      if smaller.size > lookups_at_once { groups.push(smaller) }
-    }
-  }
-
-  listed
-}
-
-// Notes what the listing under `prefix` says about these files, and says whether it read it all.
-fn Storage.read_pages(
-  self,
-  prefix: Str,
-  files: [File],
-  edit listed: Inventory,
-  may_give_up: Bool,
-) -> Bool {
-  claim every name, size in listed.sizes {
-    (old listed).sizes.get(name) == size or is_listed(name, size)
-  }
-
-  var wanted = Set<Str>()
-  for file in files { wanted.add(file.name) }
-
-  first_page: Url = "/files?prefix={prefix}"
-  var token: Text? = none, used_tokens = Set<Text>()
-  loop {
-    page = @get<Page>(first_page.add_query_param("page", token))
-    for row in page.files {
-      if wanted.has(row.name) { listed.record(row.name, row.size) }
-    }
-
-    // A page may be empty without being the last.
-    next = page.next_page else return true
-    if next.is_empty() { return true }
-    if not used_tokens.add(next) { fail error.new(502, "the listing goes round in a circle") }
-    if may_give_up and page.is_crowded(wanted) { return false }
-    token = next
-  }
-}
-
-// The page has mostly other files, and tells less than one round of lookups would.
-fn Page.is_crowded(self, wanted: Set<Str>) -> Bool {
-  found = @files.count(row => wanted.has(row.name))
-  found < lookups_at_once and found < @files.size - found
-}
-
-// Returns what all these files' names begin with, or none if there are no files.
-fn common_prefix(files: [File]) -> Str? {
-  var prefix = (try files.first()).name[..]
-  for file in files { prefix = prefix.common_prefix(file.name) }
-  prefix
-}
-
-// Returns the deepest folder that has all these files, such as "acme/orders/", or "" for the top.
-fn common_folder(files: [File]) -> Str? {
-  prefix = try common_prefix(files)
-  if prefix.find_last('/') is some(slash) { prefix[..slash + 1] } else { "" }
-}
+fn names_of(files: [File]) -> Set<Str> { Set.of(files.map(file => file.name[..])) }
