@@ -74,12 +74,12 @@ pub fn confirmed_plan(
   // However many files are gone, it doesn't start again for each.
   claim plan.smallest.calls.size <= 60
 
-  var reach = 1, has_checked_all = false
+  var reach = 1, has_skimmed = false
   spec var losses = 0
   loop {
     invariant 0 <= losses <= 58 and reach == 1 << losses
-    invariant plan.smallest.calls.size == losses + if has_checked_all { 1 } else { 0 }
-    invariant if has_checked_all {
+    invariant plan.smallest.calls.size == losses + if has_skimmed { 1 } else { 0 }
+    invariant if has_skimmed {
       every file in files { has_spoken_of(stored, file) }
     }
 
@@ -95,9 +95,9 @@ pub fn confirmed_plan(
     spec planned_for = stored
     best = plan.smallest(Survey(of, stored), moment)
     is_quick = best is some(hoped) and looked_up.size + hoped.files(of).size <= few_lookups
-    if not is_quick and not has_checked_all {
-      check_all(server, files, edit stored, edit looked_up)
-      has_checked_all = true
+    if not is_quick and not has_skimmed {
+      skim_and_look_up(server, files, edit stored, edit looked_up)
+      has_skimmed = true
       continue
     }
 
@@ -113,7 +113,12 @@ pub fn confirmed_plan(
 }
 
 // Looks up each of these files that a skim of the listing doesn't show with its size.
-fn check_all(server: Storage, files: [File], edit stored: Inventory, edit looked_up: Set<Text>) {
+fn skim_and_look_up(
+  server: Storage,
+  files: [File],
+  edit stored: Inventory,
+  edit looked_up: Set<Text>,
+) {
   proved require files.all_distinct(file => file.name)
   proved require every file in files { looked_up.has(file.name) or stored.has_size_of(file) }
   claim if succeeds {
@@ -126,12 +131,7 @@ fn check_all(server: Storage, files: [File], edit stored: Inventory, edit looked
   }
 
   listed = server.skim(files)
-  look_up_new(
-    server,
-    files.filter(file => not listed.has_size_of(file)),
-    edit stored,
-    edit looked_up,
-  )
+  look_up_new(server, listed.lacking(files), edit stored, edit looked_up)
 }
 
 // Says whether storage still holds all of a plan's files. Files are often deleted in batches, so if
@@ -278,7 +278,7 @@ fn look_up_new(server: Storage, files: [File], edit stored: Inventory, edit look
   }
 
   unconfirmed = files.filter(file => not looked_up.has(file.name))
-  server.recheck(edit stored, unconfirmed)
+  server.record_lookups(edit stored, unconfirmed)
   for done, file in unconfirmed {
     invariant every name: Text {
       looked_up.has(name)

@@ -28,6 +28,11 @@ pub fn Inventory.record(edit self, name: Str, size: ByteCount?) {
 
 pub fn Inventory.has_size_of(self, file: File) -> Bool { @sizes.get(file.name) == file.size }
 
+// Returns those of the files that it doesn't have with their size.
+pub fn Inventory.lacking(self, files: [File]) -> List<File> {
+  files.filter(file => not @has_size_of(file))
+}
+
 // Says whether a restore can count on this file.
 pub fn Inventory.holds(self, file: File) -> Bool {
   @has_size_of(file) and not file.is_wrongly_empty()

@@ -83,7 +83,7 @@ fn ask_storage(server: storage.Storage, subjects: [Subject], confirm_log: Bool) 
 
   files = subjects.flat_map(subject => subject.files())
   if confirm_log { return server.look_up_all(files) }
-  server.take_inventory(files, to_confirm: subjects.flat_map(subject => subject.backup_files()))
+  server.list_and_look_up(files, to_confirm: subjects.flat_map(subject => subject.backup_files()))
 }
 
 fn judge(take entries: List<Entry>) -> List<Subject> {

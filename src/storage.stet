@@ -89,7 +89,11 @@ pub spec fn is_listing_unread() -> Bool { Storage.next_page never called }
 // Finds out which of these files storage holds. The listing may lag, so any file that it leaves
 // out, or shows with another size, is then looked up by name. Those in `to_confirm` are looked up
 // whatever it shows.
-pub fn Storage.take_inventory(self, files: [File], to_confirm: [File]) -> Inventory {
+//
+// A report mustn't skim instead. A skim leaves some listed segments to be looked up, which may find
+// a loss that the listing hides. The report would then depend on how the files are named, and on
+// what else storage holds.
+pub fn Storage.list_and_look_up(self, files: [File], to_confirm: [File]) -> Inventory {
   proved require every file in to_confirm { files.has(file) }
   claim if succeeds {
     (every file in files { has_spoken_of(result, file) })
@@ -97,8 +101,8 @@ pub fn Storage.take_inventory(self, files: [File], to_confirm: [File]) -> Invent
   }
 
   var stored = @list(files)
-  missing = files.filter(file => not stored.has_size_of(file))
-  @recheck(edit stored, missing + to_confirm.filter(file => stored.has_size_of(file)))
+  doubted = stored.lacking(files) + to_confirm.filter(file => stored.has_size_of(file))
+  @record_lookups(edit stored, doubted)
   stored
 }
 
@@ -109,12 +113,12 @@ pub fn Storage.look_up_all(self, files: [File]) -> Inventory {
   }
 
   var stored = Inventory()
-  @recheck(edit stored, files)
+  @record_lookups(edit stored, files)
   stored
 }
 
-// Replaces what's known of these files with what a lookup of each says now.
-pub fn Storage.recheck(self, edit stored: Inventory, files: [File]) {
+// Looks up each of these files, and puts the answer in place of whatever the inventory had for it.
+pub fn Storage.record_lookups(self, edit stored: Inventory, files: [File]) {
   claim if succeeds {
     every file in files { is_looked_up(stored, file.name) }
   }

@@ -8,7 +8,7 @@ fn ask(names: [Str], replies: [(u16, Str)]) -> (List<Text>, List<Text>) {
   var http = web.FakeHttp { replies: replies.map(((status, body)) => web.reply(status, body)) }
   server = Storage { api: web.Client { site: web.site("https://s.example") } }
   files = files_named(names)
-  stored = with Http = edit http { server.take_inventory(files, to_confirm: []) }
+  stored = with Http = edit http { server.list_and_look_up(files, to_confirm: []) }
   held = files.filter(file => stored.holds(file)).map(file => file.name)
   (held, http.sent.map(request => "{request.url}".trim_prefix("https://s.example")))
 }
