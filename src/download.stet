@@ -2,6 +2,7 @@
 import ./database { File, files_of }
 import ./era { Era }
 import ./inventory { Inventory }
+import ./knowledge { Knowledge }
 import ./plan { Plan }
 import ./rules { has_chain, is_restorable, is_stored }
 import ./storage { Storage, has_spoken_of, is_looked_up }
@@ -9,22 +10,6 @@ import ./survey { Survey }
 
 // This many lookups take less than a second, which the listing may not.
 const few_lookups = 128
-
-// What's known of a name has only changed if it's new in `looked_up`, and then a lookup said so.
-pub spec fn is_learned(
-  was: Inventory,
-  had: Set<Text>,
-  stored: Inventory,
-  looked_up: Set<Text>,
-) -> Bool {
-  (every name in had { looked_up.has(name) }) and every name: Text {
-    if looked_up.has(name) and not had.has(name) {
-      is_looked_up(stored, name)
-    } else {
-      stored.sizes.get(name) == was.sizes.get(name)
-    }
-  }
-}
 
 // What's known has only changed for files of this era that counted as stored.
 pub spec fn only_stored_changed(of: Era, was: Inventory, now: Inventory) -> Bool {
@@ -43,33 +28,26 @@ pub spec fn is_confirmed(chosen: Plan, of: Era, stored: Inventory) -> Bool {
 
 // Returns the smallest plan whose every file a lookup has confirmed. It starts from the catalog's
 // word, and a plan that loses a file is made again without it. The rest of the database's `files`
-// are only checked if that would take more than a few lookups, or there's no plan. The names that
-// it asks about go in `looked_up`, so that a later search needn't ask again.
+// are only asked about if that would take more than a few lookups, or there's no plan.
 pub fn confirmed_plan(
   server: Storage,
   of: Era,
   files: [File],
-  edit stored: Inventory,
-  edit looked_up: Set<Text>,
+  edit known: Knowledge,
   moment: Moment,
 ) -> Plan? {
-  proved require looked_up.is_empty() and files.all_distinct(file => file.name)
-  proved require every file in files { stored.has_size_of(file) }
+  proved require known.is_as_cataloged(files) and files.all_distinct(file => file.name)
   claim if succeeds {
-    every name in looked_up { is_looked_up(stored, name) }
+    (result is not none) == is_restorable(of, known.stored, moment)
   }
 
-  claim if succeeds { (result is not none) == is_restorable(of, stored, moment) }
-  claim if succeeds and result is some(chosen) { chosen.is_smallest(of, stored, moment) }
-  claim if succeeds and result is some(chosen) { is_confirmed(chosen, of, stored) }
+  claim if succeeds and result is some(chosen) { chosen.is_smallest(of, known.stored, moment) }
+  claim if succeeds and result is some(chosen) { is_confirmed(chosen, of, known.stored) }
   claim if succeeds and result is none {
-    every file in files { has_spoken_of(stored, file) }
+    every file in files { has_spoken_of(known.stored, file) }
   }
 
-  // Only a lookup changes what's known.
-  claim every name: Text {
-    stored.sizes.get(name) == (old stored).sizes.get(name) or is_looked_up(stored, name)
-  }
+  claim known.follows(old known)
 
   // However many files are gone, it doesn't start again for each.
   claim plan.smallest.calls.size <= 60
@@ -80,58 +58,35 @@ pub fn confirmed_plan(
     invariant 0 <= losses <= 58 and reach == 1 << losses
     invariant plan.smallest.calls.size == losses + if has_skimmed { 1 } else { 0 }
     invariant if has_skimmed {
-      every file in files { has_spoken_of(stored, file) }
+      every file in files { has_spoken_of(known.stored, file) }
     }
 
-    invariant every file in files { looked_up.has(file.name) or stored.has_size_of(file) }
+    invariant every file in files {
+      known.looked_up.has(file.name) or known.stored.has_size_of(file)
+    }
 
     // No list is that long, so by then every file has been looked up, and this round is the last.
-    invariant reach < 1 << 57 or has_all_stored(looked_up, of, stored)
-    invariant every name in looked_up { is_looked_up(stored, name) }
-    invariant every name: Text {
-      stored.sizes.get(name) == (old stored).sizes.get(name) or is_looked_up(stored, name)
-    }
+    invariant reach < 1 << 57 or has_all_stored(known.looked_up, of, known.stored)
+    invariant known.follows(old known)
 
-    spec planned_for = stored
-    best = plan.smallest(Survey(of, stored), moment)
-    is_quick = best is some(hoped) and looked_up.size + hoped.files(of).size <= few_lookups
+    spec planned_for = known.stored
+    best = plan.smallest(Survey(of, known.stored), moment)
+    is_quick = best is some(hoped) and known.looked_up.size + hoped.files(of).size <= few_lookups
     if not is_quick and not has_skimmed {
-      skim_and_look_up(server, files, edit stored, edit looked_up)
+      known.skim_and_look_up(server, files)
       has_skimmed = true
       continue
     }
 
     chosen = try best
-    if confirm_plan(server, of, chosen, moment, reach, edit stored, edit looked_up) {
-      proof same_sizes(of, planned_for, stored, moment)
+    if confirm_plan(server, of, chosen, moment, reach, edit known) {
+      proof same_sizes(of, planned_for, known.stored, moment)
       return chosen
     }
 
     reach *= 2
     spec losses += 1
   }
-}
-
-// Looks up each of these files that a skim of the listing doesn't show with its size.
-fn skim_and_look_up(
-  server: Storage,
-  files: [File],
-  edit stored: Inventory,
-  edit looked_up: Set<Text>,
-) {
-  proved require files.all_distinct(file => file.name)
-  proved require every file in files { looked_up.has(file.name) or stored.has_size_of(file) }
-  claim if succeeds {
-    is_learned(old stored, old looked_up, stored, looked_up)
-      and every file in files { looked_up.has(file.name) or has_spoken_of(stored, file) }
-  }
-
-  claim every name: Text {
-    stored.sizes.get(name) == (old stored).sizes.get(name) or is_looked_up(stored, name)
-  }
-
-  listed = server.skim(files)
-  look_up_new(server, listed.lacking(files), edit stored, edit looked_up)
 }
 
 // Says whether storage still holds all of a plan's files. Files are often deleted in batches, so if
@@ -143,55 +98,49 @@ pub fn confirm_plan(
   chosen: Plan,
   moment: Moment,
   reach: Int,
-  edit stored: Inventory,
-  edit looked_up: Set<Text>,
+  edit known: Knowledge,
 ) -> Bool {
-  proved require chosen.works(of, stored, moment) and reach >= 0
-  claim if succeeds {
-    is_learned(old stored, old looked_up, stored, looked_up)
-      and only_stored_changed(of, old stored, stored)
-  }
-
-  claim every name: Text {
-    stored.sizes.get(name) == (old stored).sizes.get(name) or is_looked_up(stored, name)
-  }
+  proved require chosen.works(of, known.stored, moment) and reach >= 0
+  claim known.follows(old known)
+  claim if succeeds { only_stored_changed(of, old known.stored, known.stored) }
 
   claim if succeeds and result {
-    (every name: Text { stored.sizes.get(name) == (old stored).sizes.get(name) })
-      and (every index in chosen.backups { looked_up.has(of.backups[index].file.name) })
-      and every index in chosen.segments { looked_up.has(of.segments[index].file.name) }
+    known.stored.has_same_sizes(old known.stored)
+      and (every index in chosen.backups { known.looked_up.has(of.backups[index].file.name) })
+      and every index in chosen.segments { known.looked_up.has(of.segments[index].file.name) }
   }
 
   // With enough reach it looks up every file, and after that no plan loses one.
   claim if succeeds and not result {
-    not has_all_stored(old looked_up, of, old stored)
-      and (reach < max(of.backups.size, of.segments.size) or has_all_stored(looked_up, of, stored))
+    not has_all_stored(old known.looked_up, of, old known.stored)
+      and (reach < max(of.backups.size, of.segments.size)
+        or has_all_stored(known.looked_up, of, known.stored))
   }
 
   files = chosen.files(of)
-  prove every file in files { is_stored(stored, file) }
+  prove every file in files { is_stored(known.stored, file) }
   prove every file in files { files_of(of.backups, of.segments).has(file) }
-  prove if has_all_stored(looked_up, of, stored) {
-    every file in files { looked_up.has(file.name) }
+  prove if has_all_stored(known.looked_up, of, known.stored) {
+    every file in files { known.looked_up.has(file.name) }
   }
 
   // The batches grow with the reach, so that scattered losses don't take a round each.
-  if confirm(server, files, max(reach, storage.lookups_at_once), edit stored, edit looked_up) {
+  if confirm(server, files, max(reach, storage.lookups_at_once), edit known) {
     prove every i, index in chosen.backups {
-      looked_up.has(files[i].name) and files[i] == of.backups[index].file
+      known.looked_up.has(files[i].name) and files[i] == of.backups[index].file
     }
 
     prove every i, index in chosen.segments {
-      looked_up.has(files[chosen.backups.size + i].name)
+      known.looked_up.has(files[chosen.backups.size + i].name)
         and files[chosen.backups.size + i] == of.segments[index].file
     }
 
     return true
   }
 
-  prove only_stored_changed(of, old stored, stored)
-  nearby = nearest_files(of, moment, reach).filter(file => stored.holds(file))
-  look_up_new(server, nearby, edit stored, edit looked_up)
+  prove only_stored_changed(of, old known.stored, known.stored)
+  nearby = nearest_files(of, moment, reach).filter(file => known.stored.holds(file))
+  known.look_up(server, nearby)
   false
 }
 
@@ -219,79 +168,36 @@ fn nearest_files(of: Era, moment: Moment, count: Int) -> List<File> {
 // so it looks them up in batches that double, and stops at the first that has one. It works mostly
 // from the start, which an earlier offer would need anyway. But the last files are shared with
 // other plans for the moment, and a loss there shouldn't wait behind a long log.
-fn confirm(
-  server: Storage,
-  files: [File],
-  first_batch: Int,
-  edit stored: Inventory,
-  edit looked_up: Set<Text>,
-) -> Bool {
-  proved require first_batch > 0 and every file in files { is_stored(stored, file) }
-  claim if succeeds { is_learned(old stored, old looked_up, stored, looked_up) }
-  claim every name: Text {
-    stored.sizes.get(name) == (old stored).sizes.get(name)
-      or any file in files { file.name == name }
-  }
+fn confirm(server: Storage, files: [File], first_batch: Int, edit known: Knowledge) -> Bool {
+  proved require first_batch > 0 and every file in files { is_stored(known.stored, file) }
+  claim known.follows(old known)
+  claim known.stored.differs_only_in(files, old known.stored)
 
   claim if succeeds and result {
-    every file in files { looked_up.has(file.name) }
+    every file in files { known.looked_up.has(file.name) }
   }
 
-  claim every name: Text {
-    stored.sizes.get(name) == (old stored).sizes.get(name) or is_looked_up(stored, name)
-  }
+  claim if succeeds and result { known.stored.has_same_sizes(old known.stored) }
 
-  claim every name: Text {
-    stored.sizes.get(name) == (old stored).sizes.get(name) or fails or looked_up.has(name)
-  }
+  claim if succeeds and every file in files { (old known.looked_up).has(file.name) } { result }
 
-  claim if succeeds and result {
-    every name: Text { stored.sizes.get(name) == (old stored).sizes.get(name) }
-  }
-
-  claim if succeeds and every file in files { (old looked_up).has(file.name) } { result }
-
-  unconfirmed = files.filter(file => not looked_up.has(file.name))
+  unconfirmed = files.filter(file => not known.looked_up.has(file.name))
   var count = first_batch
   loop {
-    invariant count > 0 and is_learned(old stored, old looked_up, stored, looked_up)
-    invariant every name: Text { stored.sizes.get(name) == (old stored).sizes.get(name) }
+    invariant count > 0 and known.follows(old known)
+    invariant known.stored.has_same_sizes(old known.stored)
 
     batch = unconfirmed.first_items(count) + unconfirmed.last_items(count / 4)
-    look_up_new(server, batch, edit stored, edit looked_up)
-    if not batch.all(file => stored.holds(file)) { return false }
+    known.look_up(server, batch)
+    if not batch.all(file => known.stored.holds(file)) { return false }
     if count >= unconfirmed.size { return true }
     count *= 2
   }
 }
 
-// Looks up each of these files that hasn't been yet.
-fn look_up_new(server: Storage, files: [File], edit stored: Inventory, edit looked_up: Set<Text>) {
-  claim if succeeds {
-    is_learned(old stored, old looked_up, stored, looked_up)
-      and every file in files { looked_up.has(file.name) }
-  }
-
-  claim every name: Text {
-    stored.sizes.get(name) == (old stored).sizes.get(name)
-      or (is_looked_up(stored, name) and any file in files { file.name == name })
-  }
-
-  unconfirmed = files.filter(file => not looked_up.has(file.name))
-  server.record_lookups(edit stored, unconfirmed)
-  for done, file in unconfirmed {
-    invariant every name: Text {
-      looked_up.has(name)
-        == ((old looked_up).has(name) or any at in 0..done { unconfirmed[at].name == name })
-    }
-
-    looked_up.add(file.name)
-  }
-}
-
 // The rules only ask an inventory for sizes, so the order in which it learned them doesn't matter.
 pub proof fn same_sizes(of: Era, one: Inventory, other: Inventory, moment: Moment) {
-  require every name: Text { one.sizes.get(name) == other.sizes.get(name) }
+  require one.has_same_sizes(other)
   claim if is_restorable(of, one, moment) { is_restorable(of, other, moment) }
   claim every any_plan: Plan {
     any_plan.works(of, one, moment) == any_plan.works(of, other, moment)

@@ -37,3 +37,13 @@ pub fn Inventory.lacking(self, files: [File]) -> List<File> {
 pub fn Inventory.holds(self, file: File) -> Bool {
   @has_size_of(file) and not file.is_wrongly_empty()
 }
+
+pub spec fn Inventory.has_same_sizes(self, other: Inventory) -> Bool {
+  every name: Text { @sizes.get(name) == other.sizes.get(name) }
+}
+
+pub spec fn Inventory.differs_only_in(self, files: [File], other: Inventory) -> Bool {
+  every name: Text {
+    @sizes.get(name) == other.sizes.get(name) or any file in files { file.name == name }
+  }
+}

@@ -12,6 +12,7 @@ import ./era { Era, speaks_for }
 import ./gaps
 import ./history
 import ./inventory { Inventory }
+import ./knowledge { Knowledge }
 import ./offers
 import ./promise
 import ./report { Subject }
@@ -172,7 +173,7 @@ fn run_plan(file: cli.File, customer: Str, name: Str, moment: Moment) -> Answer 
   // The answer is about the database that was asked for. A plan goes by a lookup of each of its own
   // files and of each that's lost, and a refusal by what storage said of them all.
   claim if succeeds {
-    any download.confirmed_plan(_, era, _, stored, _, at) returned chosen {
+    any download.confirmed_plan(_, era, _, known, at) returned chosen {
       at == moment
         and (any Entry.to_database(_, _) returned database {
           (any read_catalog(_) returned entries {
@@ -182,13 +183,13 @@ fn run_plan(file: cli.File, customer: Str, name: Str, moment: Moment) -> Answer 
                 and rows.are_read_as(entry, database)
             }
           })
-            and (chosen is not none or storage.has_spoken_of_all(stored, database))
-            and storage.has_confirmed_losses(stored, database)
+            and (chosen is not none or storage.has_spoken_of_all(known.stored, database))
+            and storage.has_confirmed_losses(known.stored, database)
             and history.is_era(era, database, history.era_of(database.rewinds.all, moment))
-            and result.is_good == history.is_restorable(database, stored, moment)
+            and result.is_good == history.is_restorable(database, known.stored, moment)
         })
         and if chosen is some(plan) {
-          download.is_confirmed(plan, era, stored)
+          download.is_confirmed(plan, era, known.stored)
             and any wording.plan(_, of, reached, described) returned text {
               text == result.text and identical(of, era) and reached == moment and described == plan
             }
@@ -207,13 +208,15 @@ fn run_plan(file: cli.File, customer: Str, name: Str, moment: Moment) -> Answer 
   // A refusal's causes and offers both go by all that storage said of that database.
   claim before wording.offers(offered, asked, rewinds) {
     any Entry.to_database(_, _) returned database {
-      any offers.find(_, _, stored, looked_up, _) returned _ {
+      any offers.find(_, _, known, _) returned _ {
         asked == moment
           and rewinds == database.rewinds
-          and offered.are_right(moment, database, stored, looked_up)
-          and storage.has_spoken_of_all(stored, database)
-          and (every each in looked_up { storage.is_looked_up(stored, each) })
-          and any gaps.explain_moment(found, _) returned _ { identical(found.inventory, stored) }
+          and offered.are_right(moment, database, known)
+          and storage.has_spoken_of_all(known.stored, database)
+          and known.matches_lookups()
+          and any gaps.explain_moment(found, _) returned _ {
+            identical(found.inventory, known.stored)
+          }
       }
     }
   }
@@ -226,37 +229,28 @@ fn run_plan(file: cli.File, customer: Str, name: Str, moment: Moment) -> Answer 
   database = entry.to_database(Clock.now()) catch e { fail bad_input("{title}: {e.reason}") }
 
   files = database.files()
-  var stored = Inventory.as_cataloged(files), looked_up = Set<Text>()
+  var known = Knowledge.as_cataloged(files)
   era = Era.at(database, moment)
-  chosen = download.confirmed_plan(
-    server,
-    era,
-    files,
-    edit stored,
-    edit looked_up,
-    moment,
-  ) catch e {
+  chosen = download.confirmed_plan(server, era, files, edit known, moment) catch e {
     fail no_storage(e)
   }
 
-  proof speaks_for(era, database, stored, moment)
-  prove storage.has_confirmed_losses(stored, database)
-  prove chosen is not none or storage.has_spoken_of_all(stored, database)
+  proof speaks_for(era, database, known.stored, moment)
+  prove storage.has_confirmed_losses(known.stored, database)
+  prove chosen is not none or storage.has_spoken_of_all(known.stored, database)
   if chosen is some(plan) {
     return Answer { text: wording.plan(title, era, moment, plan), is_good: true }
   }
 
-  offered = offers.find(server, database, edit stored, edit looked_up, moment) catch e {
-    fail no_storage(e)
-  }
+  offered = offers.find(server, database, edit known, moment) catch e { fail no_storage(e) }
 
-  proof speaks_for(era, database, stored, moment)
-  prove storage.has_spoken_of_all(stored, database)
-  prove every each in looked_up { storage.is_looked_up(stored, each) }
+  proof speaks_for(era, database, known.stored, moment)
+  prove storage.has_spoken_of_all(known.stored, database)
+  prove known.matches_lookups()
 
   // The causes come after the search, which may find that more of the moment's files are gone.
-  gap = gaps.explain_moment(Survey(era, stored), moment)
-  refusal = wording.refusal(title, moment, gap, stored)
+  gap = gaps.explain_moment(Survey(era, known.stored), moment)
+  refusal = wording.refusal(title, moment, gap, known.stored)
   Answer { text: refusal + wording.offers(offered, moment, database.rewinds), is_good: false }
 }
 

@@ -2,10 +2,11 @@
 part proofs/offers
 
 import ./database { Database, files_of }
-import ./download { is_learned }
+import ./download
 import ./era { Era }
 import ./history { era_of, is_era, is_restorable }
 import ./inventory { Inventory }
+import ./knowledge { Knowledge }
 import ./plan
 import ./rewinds
 import ./rules { is_stored }
@@ -48,59 +49,44 @@ pub spec fn agree_on(names: Set<Text>, one: Inventory, other: Inventory) -> Bool
 }
 
 // An offered moment is restorable whatever has become of the files that weren't looked up.
-pub spec fn is_confirmed(
-  offer: Moment?,
-  of: Database,
-  stored: Inventory,
-  looked_up: Set<Text>,
-) -> Bool {
+pub spec fn is_confirmed(offer: Moment?, of: Database, known: Knowledge) -> Bool {
   every real: Inventory {
-    if offer is some(offered) and agree_on(looked_up, stored, real) {
+    if offer is some(offered) and agree_on(known.looked_up, known.stored, real) {
       is_restorable(of, real, offered)
     }
   }
 }
 
-pub spec fn Offers.are_right(
-  self,
-  asked: Moment,
-  of: Database,
-  stored: Inventory,
-  looked_up: Set<Text>,
-) -> Bool {
+pub spec fn Offers.are_right(self, asked: Moment, of: Database, known: Knowledge) -> Bool {
   opaque
 
-  is_nearest(@earlier, :earlier, asked, of, stored)
-    and is_nearest(@later, :later, asked, of, stored)
-    and is_confirmed(@earlier, of, stored, looked_up)
-    and is_confirmed(@later, of, stored, looked_up)
+  is_nearest(@earlier, :earlier, asked, of, known.stored)
+    and is_nearest(@later, :later, asked, of, known.stored)
+    and is_confirmed(@earlier, of, known)
+    and is_confirmed(@later, of, known)
 }
 
 // Returns the nearest moment on each side of `asked` that has a plan whose every file a lookup has
 // confirmed. The listing's word isn't enough, since it may still show a file that's gone.
-pub fn find(
-  server: Storage,
-  of: Database,
-  edit stored: Inventory,
-  edit looked_up: Set<Text>,
-  asked: Moment,
-) -> Offers {
+pub fn find(server: Storage, of: Database, edit known: Knowledge, asked: Moment) -> Offers {
   proved require of.has_distinct_names()
-  claim if succeeds { result.are_right(asked, of, stored, looked_up) }
-  claim if succeeds { is_learned(old stored, old looked_up, stored, looked_up) }
+  claim if succeeds { result.are_right(asked, of, known) }
+  claim if succeeds { known.follows(old known) }
 
   // A refusal still stands.
-  claim if succeeds and is_restorable(of, stored, asked) { is_restorable(of, old stored, asked) }
+  claim if succeeds and is_restorable(of, known.stored, asked) {
+    is_restorable(of, old known.stored, asked)
+  }
 
-  earlier = nearest(server, of, edit stored, edit looked_up, asked, :earlier)
-  spec midway = stored
-  spec had = looked_up
-  later = nearest(server, of, edit stored, edit looked_up, asked, :later)
+  earlier = nearest(server, of, edit known, asked, :earlier)
+  spec midway = known.stored
+  spec had = known.looked_up
+  later = nearest(server, of, edit known, asked, :later)
 
   // The second search can't spoil the first's answer, whose files aren't looked up again.
-  proof no_moment_is_gained(of, midway, stored)
-  proof no_moment_is_gained(of, old stored, stored)
-  prove agree_on(had, midway, stored)
+  proof no_moment_is_gained(of, midway, known.stored)
+  proof no_moment_is_gained(of, old known.stored, known.stored)
+  prove agree_on(had, midway, known.stored)
 
   Offers { earlier, later }
 }
@@ -109,29 +95,28 @@ pub fn find(
 fn nearest(
   server: Storage,
   of: Database,
-  edit stored: Inventory,
-  edit looked_up: Set<Text>,
+  edit known: Knowledge,
   asked: Moment,
   side: Side,
 ) -> Moment? {
   proved require of.has_distinct_names()
   claim if succeeds {
-    is_nearest(result, side, asked, of, stored) and is_confirmed(result, of, stored, looked_up)
+    is_nearest(result, side, asked, of, known.stored) and is_confirmed(result, of, known)
   }
 
   claim if succeeds {
-    is_learned(old stored, old looked_up, stored, looked_up) and has_no_more(stored, old stored, of)
+    known.follows(old known) and has_no_more(known.stored, old known.stored, of)
   }
 
   proof rewinds.eras_are_in_order(of.rewinds)
   var number: Int = of.rewinds.era_at(asked)
   while 0 <= number <= of.rewinds.all.size {
-    invariant is_learned(old stored, old looked_up, stored, looked_up)
-    invariant has_no_more(stored, old stored, of)
+    invariant known.follows(old known)
+    invariant has_no_more(known.stored, old known.stored, of)
 
     // The eras that it has passed have nothing to offer.
     invariant every moment: Moment {
-      if is_on(side, asked, moment) and is_restorable(of, stored, moment) {
+      if is_on(side, asked, moment) and is_restorable(of, known.stored, moment) {
         if side is :earlier {
           era_of(of.rewinds.all, moment) <= number
         } else {
@@ -140,11 +125,11 @@ fn nearest(
       }
     }
 
-    spec was = stored
+    spec was = known.stored
     current = Era(of, number)
-    found = nearest_in_era(server, current, edit stored, edit looked_up, asked, side)
-    proof no_file_is_gained(of, current, number, was, stored)
-    proof no_moment_is_gained(of, was, stored)
+    found = nearest_in_era(server, current, edit known, asked, side)
+    proof no_file_is_gained(of, current, number, was, known.stored)
+    proof no_moment_is_gained(of, was, known.stored)
     proof era_speaks_for_all(current, of, number)
     if found is not none { return found }
     number += side.step
@@ -156,17 +141,16 @@ fn nearest(
 fn nearest_in_era(
   server: Storage,
   of: Era,
-  edit stored: Inventory,
-  edit looked_up: Set<Text>,
+  edit known: Knowledge,
   asked: Moment,
   side: Side,
 ) -> Moment? {
   claim if succeeds and result is some(offered) {
     of.has(offered)
       and is_on(side, asked, offered)
-      and rules.is_restorable(of, stored, offered)
+      and rules.is_restorable(of, known.stored, offered)
       and every real: Inventory {
-        if agree_on(looked_up, stored, real) { rules.is_restorable(of, real, offered) }
+        if agree_on(known.looked_up, known.stored, real) { rules.is_restorable(of, real, offered) }
       }
   }
 
@@ -174,36 +158,37 @@ fn nearest_in_era(
     if succeeds
         and of.has(moment)
         and is_on(side, asked, moment)
-        and rules.is_restorable(of, stored, moment) {
+        and rules.is_restorable(of, known.stored, moment) {
       result is some(offered) and not is_on(side, moment, offered)
     }
   }
 
   claim if succeeds {
-    is_learned(old stored, old looked_up, stored, looked_up)
-      and download.only_stored_changed(of, old stored, stored)
+    known.follows(old known) and download.only_stored_changed(of, old known.stored, known.stored)
   }
 
   var reach = 1
   loop {
-    spec planned_for = stored
-    found = Survey(of, stored)
+    spec planned_for = known.stored
+    found = Survey(of, known.stored)
     moment = try nearest_during(found.restorable_periods(), asked, side)
     chosen = plan.smallest(found, moment) else panic("a restorable moment has a plan")
-    if download.confirm_plan(server, of, chosen, moment, reach, edit stored, edit looked_up) {
+    if download.confirm_plan(server, of, chosen, moment, reach, edit known) {
       prove every other: Moment {
-        if rules.is_restorable(of, stored, other) { rules.is_restorable(of, planned_for, other) }
+        if rules.is_restorable(of, known.stored, other) {
+          rules.is_restorable(of, planned_for, other)
+        }
       } by {
-        download.same_sizes(of, stored, planned_for, other)
+        download.same_sizes(of, known.stored, planned_for, other)
       }
 
       prove every real: Inventory {
-        if agree_on(looked_up, stored, real) { rules.is_restorable(of, real, moment) }
+        if agree_on(known.looked_up, known.stored, real) { rules.is_restorable(of, real, moment) }
       } by {
         plan.plan_is_enough(chosen, of, real, moment)
       }
 
-      prove agree_on(looked_up, stored, stored)
+      prove agree_on(known.looked_up, known.stored, known.stored)
       return moment
     }
 

@@ -123,14 +123,8 @@ pub fn Storage.record_lookups(self, edit stored: Inventory, files: [File]) {
     every file in files { is_looked_up(stored, file.name) }
   }
 
-  claim every name: Text {
-    stored.sizes.get(name) == (old stored).sizes.get(name) or is_looked_up(stored, name)
-  }
-
-  claim every name: Text {
-    stored.sizes.get(name) == (old stored).sizes.get(name)
-      or any file in files { file.name == name }
-  }
+  claim stored.differs_only_in(files, old stored)
+  claim if fails { stored.has_same_sizes(old stored) }
 
   // Databases may share a file, and one lookup serves them all.
   names = names_of(files).keys()
