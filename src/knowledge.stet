@@ -24,6 +24,10 @@ pub spec fn Knowledge.matches_lookups(self) -> Bool {
   every name in @looked_up { is_looked_up(@stored, name) }
 }
 
+pub spec fn Knowledge.has_looked_up(self, files: [File]) -> Bool {
+  every file in files { @looked_up.has(file.name) }
+}
+
 // Nothing has been looked up yet, and these files have the sizes in their rows.
 pub spec fn Knowledge.is_as_cataloged(self, files: [File]) -> Bool {
   @looked_up.is_empty() and every file in files { @stored.has_size_of(file) }
@@ -38,9 +42,7 @@ pub fn Knowledge.as_cataloged(files: [File]) -> Knowledge {
 
 // Looks up each of these files that hasn't been yet.
 pub fn Knowledge.look_up(edit self, server: Storage, files: [File]) {
-  claim if succeeds {
-    every file in files { @looked_up.has(file.name) }
-  }
+  claim if succeeds { @has_looked_up(files) }
 
   // It learns of no other file.
   claim @stored.differs_only_in(files, old @stored)

@@ -2,7 +2,6 @@
 part proofs/offers
 
 import ./database { Database, files_of }
-import ./download
 import ./era { Era }
 import ./history { era_of, is_era, is_restorable }
 import ./inventory { Inventory }
@@ -10,6 +9,7 @@ import ./knowledge { Knowledge }
 import ./plan
 import ./rewinds
 import ./rules { is_stored }
+import ./search { Search, only_stored_changed, same_sizes }
 import ./storage { Storage }
 import ./survey { Survey }
 import ./timeline { Period }
@@ -164,22 +164,22 @@ fn nearest_in_era(
   }
 
   claim if succeeds {
-    known.follows(old known) and download.only_stored_changed(of, old known.stored, known.stored)
+    known.follows(old known) and only_stored_changed(of, old known.stored, known.stored)
   }
 
-  var reach = 1
+  var search = Search()
   loop {
     spec planned_for = known.stored
     found = Survey(of, known.stored)
     moment = try nearest_during(found.restorable_periods(), asked, side)
     chosen = plan.smallest(found, moment) else panic("a restorable moment has a plan")
-    if download.confirm_plan(server, of, chosen, moment, reach, edit known) {
+    if search.confirm(server, of, chosen, moment, edit known) {
       prove every other: Moment {
         if rules.is_restorable(of, known.stored, other) {
           rules.is_restorable(of, planned_for, other)
         }
       } by {
-        download.same_sizes(of, known.stored, planned_for, other)
+        same_sizes(of, known.stored, planned_for, other)
       }
 
       prove every real: Inventory {
@@ -191,8 +191,6 @@ fn nearest_in_era(
       prove agree_on(known.looked_up, known.stored, known.stored)
       return moment
     }
-
-    reach *= 2
   }
 }
 

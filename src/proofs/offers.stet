@@ -29,7 +29,7 @@ proof fn no_file_is_gained(
   now: Inventory,
 ) {
   require of.has_distinct_names(), is_era(current, of, number)
-  require download.only_stored_changed(current, was, now)
+  require only_stored_changed(current, was, now)
   claim has_no_more(now, was, of)
 
   all = files_of(of.backups, of.segments)
