@@ -12,7 +12,7 @@ import ./survey { Survey }
 // This many lookups take less than a second, which the listing may not.
 const few_lookups = 128
 
-pub spec fn is_confirmed(chosen: Plan, of: Era, stored: Inventory) -> Bool {
+pub spec fn is_plan_looked_up(chosen: Plan, of: Era, stored: Inventory) -> Bool {
   chosen.is_within(of)
     and (every index in chosen.backups { is_looked_up(stored, of.backups[index].file.name) })
     and every index in chosen.segments { is_looked_up(stored, of.segments[index].file.name) }
@@ -21,7 +21,7 @@ pub spec fn is_confirmed(chosen: Plan, of: Era, stored: Inventory) -> Bool {
 // Returns the smallest plan whose every file a lookup has confirmed. It starts from the catalog's
 // word, and a plan that loses a file is made again without it. The rest of the database's `files`
 // are only asked about if that would take more than a few lookups, or there's no plan.
-pub fn confirmed_plan(
+pub fn find(
   server: Storage,
   of: Era,
   files: [File],
@@ -34,7 +34,7 @@ pub fn confirmed_plan(
   }
 
   claim if succeeds and result is some(chosen) { chosen.is_smallest(of, known.stored, moment) }
-  claim if succeeds and result is some(chosen) { is_confirmed(chosen, of, known.stored) }
+  claim if succeeds and result is some(chosen) { is_plan_looked_up(chosen, of, known.stored) }
   claim if succeeds and result is none {
     every file in files { has_spoken_of(known.stored, file) }
   }

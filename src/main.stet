@@ -77,7 +77,8 @@ fn ask_storage(server: storage.Storage, subjects: [Subject], confirm_log: Bool) 
     every subject in subjects {
       if subject.contents is :sound(database) {
         storage.has_spoken_of_all(result, database)
-          and storage.has_confirmed(result, database, confirm_log)
+          and storage.are_backups_looked_up(result, database)
+          and if confirm_log { storage.is_log_looked_up(result, database) }
       }
     }
   }
@@ -134,7 +135,8 @@ fn run_report(file: cli.File, options: ReportOptions) -> Answer {
   claim before report.write(subjects, stored, _) {
     every subject in subjects {
       if subject.contents is :sound(database) {
-        storage.has_confirmed(stored, database, options.confirm_log)
+        storage.are_backups_looked_up(stored, database)
+          and if options.confirm_log { storage.is_log_looked_up(stored, database) }
       }
     }
   }
@@ -173,7 +175,7 @@ fn run_plan(file: cli.File, customer: Str, name: Str, moment: Moment) -> Answer 
   // The answer is about the database that was asked for. A plan goes by a lookup of each of its own
   // files and of each that's lost, and a refusal by what storage said of them all.
   claim if succeeds {
-    any download.confirmed_plan(_, era, _, known, at) returned chosen {
+    any download.find(_, era, _, known, at) returned chosen {
       at == moment
         and (any Entry.to_database(_, _) returned database {
           (any read_catalog(_) returned entries {
@@ -184,12 +186,12 @@ fn run_plan(file: cli.File, customer: Str, name: Str, moment: Moment) -> Answer 
             }
           })
             and (chosen is not none or storage.has_spoken_of_all(known.stored, database))
-            and storage.has_confirmed_losses(known.stored, database)
+            and storage.are_losses_looked_up(known.stored, database)
             and history.is_era(era, database, history.era_of(database.rewinds.all, moment))
             and result.is_good == history.is_restorable(database, known.stored, moment)
         })
         and if chosen is some(plan) {
-          download.is_confirmed(plan, era, known.stored)
+          download.is_plan_looked_up(plan, era, known.stored)
             and any wording.plan(_, of, reached, described) returned text {
               text == result.text and identical(of, era) and reached == moment and described == plan
             }
@@ -231,12 +233,10 @@ fn run_plan(file: cli.File, customer: Str, name: Str, moment: Moment) -> Answer 
   files = database.files()
   var known = Knowledge.as_cataloged(files)
   era = Era.at(database, moment)
-  chosen = download.confirmed_plan(server, era, files, edit known, moment) catch e {
-    fail no_storage(e)
-  }
+  chosen = download.find(server, era, files, edit known, moment) catch e { fail no_storage(e) }
 
   proof speaks_for(era, database, known.stored, moment)
-  prove storage.has_confirmed_losses(known.stored, database)
+  prove storage.are_losses_looked_up(known.stored, database)
   prove chosen is not none or storage.has_spoken_of_all(known.stored, database)
   if chosen is some(plan) {
     return Answer { text: wording.plan(title, era, moment, plan), is_good: true }

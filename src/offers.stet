@@ -49,7 +49,7 @@ pub spec fn agree_on(names: Set<Text>, one: Inventory, other: Inventory) -> Bool
 }
 
 // An offered moment is restorable whatever has become of the files that weren't looked up.
-pub spec fn is_confirmed(offer: Moment?, of: Database, known: Knowledge) -> Bool {
+pub spec fn rests_on_lookups(offer: Moment?, of: Database, known: Knowledge) -> Bool {
   every real: Inventory {
     if offer is some(offered) and agree_on(known.looked_up, known.stored, real) {
       is_restorable(of, real, offered)
@@ -62,8 +62,8 @@ pub spec fn Offers.are_right(self, asked: Moment, of: Database, known: Knowledge
 
   is_nearest(@earlier, :earlier, asked, of, known.stored)
     and is_nearest(@later, :later, asked, of, known.stored)
-    and is_confirmed(@earlier, of, known)
-    and is_confirmed(@later, of, known)
+    and rests_on_lookups(@earlier, of, known)
+    and rests_on_lookups(@later, of, known)
 }
 
 // Returns the nearest moment on each side of `asked` that has a plan whose every file a lookup has
@@ -101,7 +101,7 @@ fn nearest(
 ) -> Moment? {
   proved require of.has_distinct_names()
   claim if succeeds {
-    is_nearest(result, side, asked, of, known.stored) and is_confirmed(result, of, known)
+    is_nearest(result, side, asked, of, known.stored) and rests_on_lookups(result, of, known)
   }
 
   claim if succeeds {

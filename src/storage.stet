@@ -70,18 +70,18 @@ pub spec fn has_spoken_of_all(stored: Inventory, of: Database) -> Bool {
 }
 
 // Each file has its row's size, unless a lookup said otherwise.
-pub spec fn has_confirmed_losses(stored: Inventory, of: Database) -> Bool {
+pub spec fn are_losses_looked_up(stored: Inventory, of: Database) -> Bool {
   every file in database.files_of(of.backups, of.segments) {
     stored.sizes.get(file.name) == file.size or is_looked_up(stored, file.name)
   }
 }
 
-// Each backup is known by its lookup, and `with_log`, so is each segment.
-pub spec fn has_confirmed(stored: Inventory, of: Database, with_log: Bool) -> Bool {
-  (every backup in of.backups { is_looked_up(stored, backup.file.name) })
-    and if with_log {
-      every segment in of.segments { is_looked_up(stored, segment.file.name) }
-    }
+pub spec fn are_backups_looked_up(stored: Inventory, of: Database) -> Bool {
+  every backup in of.backups { is_looked_up(stored, backup.file.name) }
+}
+
+pub spec fn is_log_looked_up(stored: Inventory, of: Database) -> Bool {
+  every segment in of.segments { is_looked_up(stored, segment.file.name) }
 }
 
 pub spec fn is_listing_unread() -> Bool { Storage.next_page never called }
