@@ -2,18 +2,22 @@
 // restorable plan CATALOG CUSTOMER DATABASE MOMENT
 //
 // Checks a backup catalog against the storage server at STORAGE_URL.
+part plan_answers
+
 import cli
 import error
 import io
 import system
 import ./catalog { Entry }
+import ./database { Database }
 import ./download
 import ./era { Era, speaks_for }
 import ./gaps
 import ./history
 import ./inventory { Inventory }
 import ./knowledge { Knowledge }
-import ./offers
+import ./offers { Offers }
+import ./plan { Plan }
 import ./promise
 import ./report { Subject }
 import ./rows
@@ -172,55 +176,19 @@ fn run_report(file: cli.File, options: ReportOptions) -> Answer {
 }
 
 fn run_plan(file: cli.File, customer: Str, name: Str, moment: Moment) -> Answer {
-  // The answer is about the database that was asked for. A plan goes by a lookup of each of its own
-  // files and of each that's lost, and a refusal by what storage said of them all.
+  // The answer is right for the database that was asked for.
   claim if succeeds {
-    any download.find(_, era, _, known, at) returned chosen {
-      at == moment
-        and (any Entry.to_database(_, _) returned database {
-          (any read_catalog(_) returned entries {
-            any entry in entries {
-              entry.customer == customer
-                and entry.name == name
-                and rows.are_read_as(entry, database)
-            }
-          })
-            and (chosen is not none or storage.has_spoken_of_all(known.stored, database))
-            and storage.are_losses_looked_up(known.stored, database)
-            and history.is_era(era, database, history.era_of(database.rewinds.all, moment))
-            and result.is_good == history.is_restorable(database, known.stored, moment)
-        })
-        and if chosen is some(plan) {
-          download.is_plan_looked_up(plan, era, known.stored)
-            and any wording.plan(_, of, reached, described) returned text {
-              text == result.text and identical(of, era) and reached == moment and described == plan
-            }
-        } else {
-          any wording.refusal(_, refused, gap, _) returned text {
-            refused == moment
-              and (any gaps.explain_moment(found, explained) returned causes {
-                identical(found.era, era) and explained == moment and causes == gap
-              })
-              and any wording.offers(_, _, _) returned lines { result.text == text + lines }
-          }
-        }
+    any Entry.to_database(_, _) returned database {
+      is_cataloged(database, customer, name) and is_right_answer(result, database, moment)
     }
   }
 
-  // A refusal's causes and offers both go by all that storage said of that database.
+  // A refusal takes in all that was learned while looking for its offers.
   claim before wording.offers(offered, asked, rewinds) {
-    any Entry.to_database(_, _) returned database {
-      any offers.find(_, _, known, _) returned _ {
-        asked == moment
-          and rewinds == database.rewinds
-          and offered.are_right(moment, database, known)
-          and storage.has_spoken_of_all(known.stored, database)
-          and known.matches_lookups()
-          and any gaps.explain_moment(found, _) returned _ {
-            identical(found.inventory, known.stored)
-          }
+    asked == moment
+      and any Entry.to_database(_, _) returned database {
+        rewinds == database.rewinds and is_refusal_informed(offered, database, moment)
       }
-    }
   }
 
   server = connect()
