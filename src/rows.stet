@@ -73,7 +73,7 @@ pub spec fn are_sound_rewinds(rows: [Rewind], now: Moment) -> Bool {
   rows.all_distinct(row => row.time) and every row in rows { row.to <= row.time <= now + 1m }
 }
 
-// The entry has none of the flaws that NOTES.md lists.
+// The entry has none of the flaws that README.md lists.
 pub spec fn are_sound(of: Entry, now: Moment) -> Bool {
   files(of).all_distinct(file => file.name)
     and files(of).sum(file => file.size) < 1 << 63
