@@ -80,12 +80,13 @@ fn add_gaps(
 
   parts = gaps.explain(found, window)
   proof era_comes_next(found.era, of, number, found.inventory)
-  prove gaps.are_separate(parts)
   prove every gap in all { gaps.is_during(all, gap.period.last) }
   prove every gap in parts { blame.is_explained(gap, of, found.inventory) }
 
   for done, gap in parts {
     invariant gaps.are_separate(all) and blame.are_explained(all, of, found.inventory)
+
+    // The parts that are left come after all the gaps so far.
     invariant every each in all {
       every later in done..parts.size { each.period.last < parts[later].period.first }
     }

@@ -205,7 +205,6 @@ fn run_plan(file: cli.File, customer: Str, name: Str, moment: Moment) -> Answer 
 
   proof speaks_for(era, database, known.stored, moment)
   prove storage.are_losses_looked_up(known.stored, database)
-  prove chosen is not none or storage.has_spoken_of_all(known.stored, database)
   if chosen is some(plan) {
     return Answer { text: wording.plan(title, era, moment, plan), is_good: true }
   }

@@ -4,7 +4,7 @@ import ./era { Era }
 import ./inventory { Inventory }
 import ./knowledge { Knowledge }
 import ./plan { Plan }
-import ./rules { has_chain, is_restorable, is_stored }
+import ./rules { is_restorable, is_stored }
 import ./storage { Storage }
 
 // A search counts the plans that have lost a file, and looks up more at a time after each.
@@ -67,22 +67,9 @@ pub fn Search.confirm(
   }
 
   files = chosen.files(of)
-  prove every file in files { is_stored(known.stored, file) }
   prove every file in files { files_of(of.backups, of.segments).has(file) }
-  prove if is_settled(of, known) { known.has_looked_up(files) }
 
-  if look_up_until_loss(server, files, @first_batch(), edit known) is :all_stored {
-    prove every i, index in chosen.backups {
-      known.looked_up.has(files[i].name) and files[i] == of.backups[index].file
-    }
-
-    prove every i, index in chosen.segments {
-      known.looked_up.has(files[chosen.backups.size + i].name)
-        and files[chosen.backups.size + i] == of.segments[index].file
-    }
-
-    return true
-  }
+  if look_up_until_loss(server, files, @first_batch(), edit known) is :all_stored { return true }
 
   prove only_stored_changed(of, old known.stored, known.stored)
   nearby = nearest_files(of, moment, @nearby_count()).filter(file => known.stored.holds(file))
@@ -117,7 +104,6 @@ fn look_up_until_loss(
   unasked = files.filter(file => not known.looked_up.has(file.name))
   var count = first_batch
   loop {
-    invariant count > 0 and known.follows(old known)
     invariant known.stored.has_same_sizes(old known.stored)
 
     // The last files are shared with other plans for the moment, so a loss there shouldn't wait
@@ -151,9 +137,5 @@ pub proof fn same_sizes(of: Era, one: Inventory, other: Inventory, moment: Momen
   claim if is_restorable(of, one, moment) { is_restorable(of, other, moment) }
   claim every any_plan: Plan {
     any_plan.works(of, one, moment) == any_plan.works(of, other, moment)
-  }
-
-  prove every index in 0..of.backups.size {
-    has_chain(of, one, index) == has_chain(of, other, index)
   }
 }

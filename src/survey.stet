@@ -164,6 +164,7 @@ fn Survey.periods_within(self, window: Period, restorable: Bool) -> List<Period>
         is_restorable(@era, @inventory, moment) == is_restorable(@era, @inventory, first)
       }
     } by {
+      // No mark falls between the two.
       same_between_marks(@era, @inventory, first, moment)
     }
 

@@ -139,6 +139,7 @@ proof fn moment_is_closed(
     } else if of.backups.find_where(
       each => each.parent is :nothing | :unlisted(_) and each.mark.time <= moment
     ) is some(root) {
+      // A backup that begins its own chain can't be stranded, so it serves instead.
       prove would_restore(causes, of, stored, root, end, moment)
     } else {
       chain_has_root(causes, of, stored, index)

@@ -193,6 +193,7 @@ proof fn log_has_run(
       run_exists(shortest_path.Run { pieces: run.pieces + [last] }, pieces, end)
     }
   } else {
+    // Every stored segment is a piece, so the log has a hole here.
     prove not is_logged(of, stored, end - 1)
   }
 }
