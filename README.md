@@ -155,9 +155,10 @@ that the listing lacks or shows with the wrong size. It looks up a name once, ho
 list it, and always believes a lookup over the listing.
 
 A plan looks up its own files. If one has gone, it stops soon after, looks up some files near the
-moment, and plans again. If 128 lookups settle it, it doesn't need the listing. A larger plan or a
-refusal asks about all of its database's files. It reads the listing under the prefixes that their
-names share, and looks up those that it doesn't find there with the right size.
+moment, and plans again. If 128 lookups settle it, it doesn't read the listing, and works even if
+that's down. A larger plan or a refusal asks about all of its database's files. It reads the listing
+under the prefixes that their names share, and looks up those that it doesn't find there with the
+right size.
 
 ## Limits
 ### What an answer can miss
